@@ -1,0 +1,111 @@
+// A product, and the block that it takes up on the calendar. Weeks and facings count from 1, as
+// they do on the page. A facing is the width of one packet.
+import json { Json }
+
+pub const max_weeks = 26
+pub const max_facings = 24
+
+pub type Week = Int where 1 <= it <= max_weeks, "Enter a week from 1 to 26."
+pub type Facing = Int where 1 <= it <= max_facings, "Enter a number from 1 to 24."
+pub type Name = Text where 1 <= it.size <= 200, "Enter a shorter name."
+pub type CaseSize = Int where 1 <= it <= 999, "A case holds from 1 to 999 units."
+pub type Sales = Int where 0 <= it <= 99_999, "Enter from 0 to 99,999 units."
+pub type Fade = Int where 0 <= it <= 100, "Enter from 0 to 100 percent."
+pub type ShelfLife = Int where 1 <= it <= 52, "Enter from 1 to 52 weeks."
+pub type Price = Int where 0 <= it <= 99_999, "Enter from 0 to 99,999 yen."
+pub type Lift = Int where 0 <= it <= 200, "Enter from 0 to 200 percent."
+
+// A markdown is a percentage off the price. The stickers come in tens, up to half price.
+pub type Markdown = Int where 0 <= it <= 50 and it % 10 == 0
+
+pub const markdowns: List<Markdown> = [0, 10, 20, 30, 40, 50]
+
+pub table Flavor | label: Str     | emoji: Str | hue: Int {
+  sakura         | "Sakura"       | "🌸"       | 350
+  strawberry     | "Strawberry"   | "🍓"       | 10
+  peach          | "Peach"        | "🍑"       | 45
+  shrimp         | "Shrimp"       | "🦐"       | 55
+  chocolate      | "Chocolate"    | "🍫"       | 65
+  honey          | "Honey"        | "🍯"       | 80
+  corn           | "Corn"         | "🌽"       | 92
+  yuzu           | "Yuzu"         | "🍋"       | 105
+  matcha         | "Matcha"       | "🍵"       | 130
+  melon          | "Melon"        | "🍈"       | 150
+  wasabi         | "Wasabi"       | "🌿"       | 172
+  ramune         | "Ramune"       | "🧊"       | 215
+  sea_salt       | "Sea salt"     | "🌊"       | 245
+  blueberry      | "Blueberry"    | "🫐"       | 275
+  grape          | "Grape"        | "🍇"       | 300
+  sweet_potato   | "Sweet potato" | "🍠"       | 325
+}
+
+// The weeks in which a product is ordered, and the facings that are meant for it.
+pub data Block { launch: Week, last_order: Week, first_facing: Facing, last_facing: Facing }
+  where launch <= last_order and first_facing <= last_facing
+
+// Returns none if the numbers don't make a block.
+pub fn Block.between(launch: Int, last_order: Int, first_facing: Int, last_facing: Int) -> Block? {
+  if launch > last_order or first_facing > last_facing { return none }
+  Block {
+    launch: try Week.of(launch),
+    last_order: try Week.of(last_order),
+    first_facing: try Facing.of(first_facing),
+    last_facing: try Facing.of(last_facing),
+  }
+}
+
+pub fn Block.width(self) -> Int { @last_facing - @first_facing + 1 }
+
+pub fn Block.order_weeks(self) -> Int { @last_order - @launch + 1 }
+
+pub fn Block.has_facing(self, facing: Int) -> Bool { @first_facing <= facing <= @last_facing }
+
+pub fn Block.shares_facings(self, other: Block) -> Bool {
+  claim result == any facing in @first_facing..=@last_facing { other.has_facing(facing) }
+
+  @first_facing <= other.last_facing and other.first_facing <= @last_facing
+}
+
+pub fn Block.overlaps(self, other: Block) -> Bool {
+  @shares_facings(other) and @launch <= other.last_order and other.launch <= @last_order
+}
+
+pub data Product {
+  key id: Int,
+  name: Name,
+  flavor: Flavor,
+  block: Block,
+  case_size: CaseSize,
+  // This many sell in the week of the launch, if the product has all of its facings.
+  launch_sales: Sales,
+  // Sales fall by this percentage each week.
+  fade: Fade,
+  // A delivery can be sold for this many weeks, counting the one in which it comes.
+  shelf_life: ShelfLife,
+  price: Price,
+  cost: Price,
+  // Each 10% off adds this percentage to sales.
+  lift: Lift,
+  // This comes off the leftovers, from the week after the last order.
+  markdown: Markdown = 0,
+}
+
+pub Product is Json
+
+pub fn Product.markdown_in(self, week: Int) -> Markdown {
+  if week > @block.last_order { @markdown } else { 0 }
+}
+
+// A marked-down price is rounded down to a whole yen.
+pub fn Product.price_in(self, week: Int) -> Size { @price * (100 - @markdown_in(week)) / 100 }
+
+// How many units shoppers would buy in a week, to the nearest one, if the product had this many
+// of its facings.
+pub fn Product.demand(self, week: Int, facings: Size) -> Size {
+  // The fading is done in millionths of a unit, so that rounding doesn't build up over the weeks.
+  var millionths: Size = @launch_sales * 1_000_000
+  for _ in @block.launch..week { millionths = millionths * (100 - @fade) / 100 }
+
+  lifted = millionths * (100 + @lift * @markdown_in(week) / 10) / 100
+  (lifted * facings / @block.width() + 500_000) / 1_000_000
+}

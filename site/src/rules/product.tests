@@ -1,0 +1,28 @@
+import ./fixtures { block, snack }
+
+test "sales fade from the launch, to the nearest unit" {
+  product = snack(1, block(3, 4, 1, 2))
+  expect List.filled_by(8, age => product.demand(3 + age, 2)) == [40, 20, 10, 5, 3, 1, 1, 0]
+}
+
+test "sales shrink with the facings that a product has" {
+  product = snack(1, block(1, 2, 1, 3))
+  expect List.filled_by(4, facings => product.demand(1, facings)) == [0, 13, 27, 40]
+}
+
+test "a markdown starts in the week after the last order" {
+  product = Product { ..snack(1, block(1, 2, 1, 2)), price: 199, markdown: 30 }
+  expect (product.price_in(2), product.demand(2, 2)) == (199, 20)
+  expect (product.price_in(3), product.demand(3, 2)) == (139, 25)
+}
+
+test "blocks that only touch don't overlap" {
+  expect block(1, 3, 1, 2).overlaps(block(3, 4, 2, 5))
+  expect not block(1, 3, 1, 2).overlaps(block(4, 4, 1, 2))
+  expect not block(1, 3, 1, 2).overlaps(block(1, 3, 3, 4))
+}
+
+test "a block can't be inside out or off the calendar" {
+  expect Block.between(3, 2, 1, 1) is none and Block.between(1, 1, 2, 1) is none
+  expect Block.between(0, 2, 1, 1) is none and Block.between(1, 1, 1, 25) is none
+}
