@@ -1,0 +1,71 @@
+import ./fixtures { block, snack }
+
+const two_free_facings = Room { free_from: [1, 1], depth: 5, last_week: 12 }
+
+// Each week's cases, units sold, units written off and closing stock.
+fn movements(ledger: Ledger) -> List<(Int, Int, Int, Int)> {
+  ledger.entries.map(entry => (entry.cases, entry.sold, entry.written_off, entry.closing))
+}
+
+test "orders cover the sales and the display, and the leftovers make a tail" {
+  // Week 1 needs 40 + 10 units, which is 5 cases. Week 2 needs 20 + 10, and has 20.
+  ledger = forecast(snack(1, block(1, 2, 1, 2)), two_free_facings)
+  expect movements(ledger) == [(5, 40, 0, 20), (1, 20, 0, 12), (0, 10, 0, 2), (0, 2, 0, 0)]
+}
+
+test "what's left at the end of its shelf life is written off" {
+  product = Product { ..snack(1, block(1, 3, 1, 2)), shelf_life: 3 }
+  ledger = forecast(product, two_free_facings)
+  expect movements(ledger)[2..] == [(1, 10, 0, 14), (0, 5, 0, 9), (0, 3, 6, 0)]
+  expect ledger.tally(3, 120) == Tally { delivered: 84, sold: 70, on_hand: 14, profit: 70 * 80 }
+  expect ledger.tally(12, 120)
+    == Tally { delivered: 84, sold: 78, written_off: 6, profit: 78 * 80 - 6 * 120 }
+}
+
+test "a markdown sells the leftovers sooner, for less" {
+  product = Product { ..snack(1, block(1, 2, 1, 2)), markdown: 10 }
+  ledger = forecast(product, two_free_facings)
+  expect movements(ledger)[2..] == [(0, 12, 0, 0)]
+  expect ledger.tally(12, 120).profit == 60 * 80 + 12 * 60
+}
+
+test "a launch that waits for its facings misses sales, and orders less" {
+  ledger = forecast(snack(1, block(1, 3, 1, 2)), Room { ..two_free_facings, free_from: [2, 3] })
+  expect ledger.entries[..3].map(entry => (entry.facings, entry.cases, entry.sold, entry.missed))
+    == [(0, 0, 0, 40), (1, 2, 10, 10), (2, 1, 10, 0)]
+}
+
+test "stock that outlasts the season is still on hand" {
+  ledger = forecast(snack(1, block(11, 12, 1, 2)), two_free_facings)
+  expect ledger.tally(12, 120) == Tally { delivered: 72, sold: 60, on_hand: 12, profit: 60 * 80 }
+}
+
+// This model keeps each delivery apart, with its date, and orders a case at a time.
+fn movements_by_batches(product: Product, depth: Size) -> List<(Int, Int, Int, Int)> {
+  var weeks = List<(Int, Int, Int, Int)>(), batches = List<Int>()
+  for week in product.block.launch..=26 {
+    is_ordering = week <= product.block.last_order
+    if not is_ordering and batches.sum() == 0 { break }
+    demand = product.demand(week, product.block.width())
+    var cases = 0, sold = 0, written_off = 0
+    wanted = demand + product.block.width() * depth - batches.sum()
+    while is_ordering and cases * product.case_size < wanted { cases += 1 }
+    batches.push(cases * product.case_size)
+
+    for edit batch in batches {
+      taken = min(batch, demand - sold)
+      batch -= taken
+      sold += taken
+    }
+
+    if batches.size == product.shelf_life { written_off = batches.remove(0) }
+    weeks.push((cases, sold, written_off, batches.sum()))
+  }
+
+  weeks
+}
+
+test "the ledger agrees with a model that tracks each delivery" (product: Product, depth: u8) {
+  room = Room { free_from: List.filled(product.block.width(), 1), depth, last_week: 26 }
+  expect movements(forecast(product, room)) == movements_by_batches(product, depth)
+}
