@@ -1,4 +1,6 @@
 // Small products for tests, with numbers that are easy to follow by hand.
+import time
+import ./plan { Plan, Shelf }
 import ./product { Block, Product }
 
 pub fn block(launch: Int, last_order: Int, first_facing: Int, last_facing: Int) -> Block {
@@ -20,4 +22,18 @@ pub fn snack(id: Int, at: Block) -> Product {
     cost: 120,
     lift: 50,
   }
+}
+
+pub fn small_shelf() -> Shelf {
+  start = time.Date.of(2027, 3, 2) else panic("that's a date")
+  Shelf { start, weeks: 12, facings: 6, depth: 5 }
+}
+
+pub fn plan_of(products: [Product]) -> Plan {
+  var plan = Plan(small_shelf())
+  for product in products {
+    plan.put(product) catch _ { panic("the products don't fit") }
+  }
+
+  plan
 }

@@ -1,0 +1,101 @@
+// The shelf, and the products that are placed on it. This is all that the page saves.
+import json { Json }
+import time
+import ./product { Block, Facing, Product, Week }
+
+pub type Depth = Int where 1 <= it <= 99, "A facing holds from 1 to 99 units."
+pub type StartDate = time.Date where 2000 <= it.year <= 2999, "Enter a date from 2000 to 2999."
+
+pub data Shelf { start: StartDate, weeks: Week, facings: Facing, depth: Depth }
+
+pub fn Shelf.fits(self, block: Block) -> Bool {
+  block.last_order <= @weeks and block.last_facing <= @facings
+}
+
+pub fn Shelf.first_day_of(self, week: Week) -> time.Date {
+  @start.plus_days((week - 1) * 7) else panic("a season ends long before the year 9999")
+}
+
+// Each case names the product that the change would have put off the shelf, or run into.
+pub type Refusal = off_shelf(name: Text) | taken_by(name: Text)
+
+// Only tails can collide, since two products are never ordered for one facing in the same week.
+pub type Plan { pub readonly shelf: Shelf, pub readonly products: List<Product> }
+  claim every product in @products { @shelf.fits(product.block) }
+  // allow(slow-guard): the largest shelf has room for only 624 products.
+  claim every i, a in @products {
+    every j, b in @products { i == j or (a.id != b.id and not a.block.overlaps(b.block)) }
+  }
+
+pub Plan is Json
+
+pub fn Plan.new(shelf: Shelf) -> Plan { Plan { shelf, products: [] } }
+
+pub fn Plan.find(self, id: Int) -> Product? { @products.first_where(product => product.id == id) }
+
+pub fn Plan.unused_id(self) -> Int {
+  var id = 1
+  while @products.any(product => product.id == id) { id += 1 }
+  id
+}
+
+// Adds a product, or replaces the one that has its id.
+pub fn Plan.put(edit self, product: Product) {
+  spec is_free = every other in old @products {
+    other.id == product.id or not other.block.overlaps(product.block)
+  }
+
+  claim succeeds == (is_free and @shelf.fits(product.block))
+  claim if fails { identical(self, old self) } else { @products.has(product) }
+  claim every other in old @products { other.id == product.id or @products.has(other) }
+  claim @shelf == old @shelf
+
+  if not @shelf.fits(product.block) { fail Refusal.off_shelf(product.name) }
+  for other in @products {
+    if other.id != product.id and other.block.overlaps(product.block) {
+      fail Refusal.taken_by(other.name)
+    }
+  }
+
+  match @products.find_where(other => other.id == product.id) {
+    some(position) => @products[position] = product
+    none => @products.push(product)
+  }
+}
+
+pub fn Plan.remove(edit self, id: Int) {
+  claim every product in @products { product.id != id }
+  claim every product in old @products { product.id == id or @products.has(product) }
+
+  position = @products.find_where(product => product.id == id) else return
+  _ = @products.remove(position)
+}
+
+pub fn Plan.set_shelf(edit self, shelf: Shelf) {
+  claim succeeds == every product in @products { shelf.fits(product.block) }
+  claim if fails { identical(self, old self) } else { @shelf == shelf }
+  claim @products == old @products
+
+  for product in @products {
+    if not shelf.fits(product.block) { fail Refusal.off_shelf(product.name) }
+  }
+
+  @shelf = shelf
+}
+
+// The week of the first later launch on any of a block's facings.
+pub fn Plan.next_launch(self, block: Block) -> Week? {
+  claim (result is none) == every other in @products { not follows(other.block, block) }
+  claim if result is some(week) {
+    (any other in @products { follows(other.block, block) and other.block.launch == week })
+      and every other in @products {
+        not follows(other.block, block) or other.block.launch >= week
+      }
+  }
+
+  @products.filter(other => follows(other.block, block)).map(other => other.block.launch).min()
+}
+
+pub fn follows(later: Block, earlier: Block) -> Bool {
+  later.launch > earlier.launch and later.shares_facings(earlier)
+}
