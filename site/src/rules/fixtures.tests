@@ -37,3 +37,27 @@ pub fn plan_of(products: [Product]) -> Plan {
 
   plan
 }
+
+pub type Small = Int where 1 <= it <= 6
+
+// Generated blocks would seldom meet on a full-size shelf, so these are kept to a small one.
+pub data Placing {
+  launch: Small,
+  is_late: Bool,
+  weeks: Small,
+  facing: Small,
+  width: Small,
+  product: Product,
+}
+
+pub fn crowded_plan(placings: [Placing]) -> Plan {
+  var plan = Plan(small_shelf())
+  for id, placing in placings {
+    launch = placing.launch + if placing.is_late { 6 } else { 0 }
+    last_facing = min(placing.facing + placing.width - 1, 6)
+    at = block(launch, launch + placing.weeks - 1, placing.facing, last_facing)
+    plan.put(Product { ..placing.product, id, block: at }) catch _ { continue }
+  }
+
+  plan
+}

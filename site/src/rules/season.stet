@@ -1,0 +1,143 @@
+// What happens when a plan is carried out. A product keeps its facings until its stock is gone, so
+// a launch that comes too soon has to wait for them. It sells less meanwhile, which can leave it
+// with a longer tail of its own.
+import ./ledger { Ledger, Room, Tally, forecast }
+import ./plan { Plan, Shelf, follows }
+import ./product { Product }
+
+// One product's time on the shelf.
+pub data Run { product: Product, room: Room, ledger: Ledger }
+
+// The first week in which it no longer needs its facings.
+pub fn Run.gone(self) -> Int { @product.block.launch + @ledger.entries.size }
+
+pub fn Run.holds(self, facing: Int, week: Int) -> Bool {
+  block = @product.block
+  free_from = @room.free_from.get(facing - block.first_facing) else return false
+  block.has_facing(facing) and free_from <= week < @gone()
+}
+
+pub fn Run.tally(self, through_week: Int) -> Tally { @ledger.tally(through_week, @product.cost) }
+
+// The runs are in the order of their launches.
+pub data Season { shelf: Shelf, runs: List<Run> }
+
+pub fn play(plan: Plan) -> Season {
+  spec runs = result.runs
+  claim is_permutation(runs.map(run => run.product), plan.products)
+  claim every i in 1..runs.size {
+    runs[i - 1].product.block.launch <= runs[i].product.block.launch
+  }
+
+  // A run doesn't end while it has stock, unless the season does.
+  claim every run in runs { run.ledger.on_hand() == 0 or run.gone() > plan.shelf.weeks }
+
+  // Nothing takes a facing from an earlier product whose run isn't over, so none is held twice.
+  claim takes_turns(runs)
+
+  products = plan.products.sorted_by(product => product.block.launch)
+  var runs_so_far = List<Run>()
+  for done, product in products {
+    invariant runs_so_far.map(run => run.product) == products[..done]
+    invariant takes_turns(runs_so_far)
+
+    runs_so_far.push(run_after(runs_so_far, product, plan.shelf))
+  }
+
+  Season { shelf: plan.shelf, runs: runs_so_far }
+}
+
+spec fn takes_turns(runs: [Run]) -> Bool {
+  every later in 0..runs.size {
+    every earlier in 0..later { waits_for(runs[later], runs[earlier]) }
+  }
+}
+
+spec fn waits_for(later: Run, earlier: Run) -> Bool {
+  every facing in earlier.product.block.first_facing..=earlier.product.block.last_facing {
+    every week in 1..earlier.gone() { not later.holds(facing, week) }
+  }
+}
+
+fn run_after(earlier: [Run], product: Product, shelf: Shelf) -> Run {
+  claim result.product == product
+  claim result.ledger.on_hand() == 0 or result.gone() > shelf.weeks
+  claim every run in earlier { waits_for(result, run) }
+
+  block = product.block
+  free_from =
+    List.filled_by(block.width(), i => free_week(earlier, block.first_facing + i, block.launch))
+  room = Room { free_from, depth: shelf.depth, last_week: shelf.weeks }
+  Run { product, room, ledger: forecast(product, room) }
+}
+
+// The first week, from `launch` on, in which none of the earlier products needs this facing.
+fn free_week(earlier: [Run], facing: Int, launch: Int) -> Int {
+  claim result >= launch
+  claim every run in earlier {
+    not run.product.block.has_facing(facing) or run.gone() <= result
+  }
+
+  claim result == launch or any run in earlier {
+    run.product.block.has_facing(facing) and run.gone() == result
+  }
+
+  var week = launch
+  for run in earlier {
+    if run.product.block.has_facing(facing) { week = max(week, run.gone()) }
+  }
+
+  week
+}
+
+pub fn Season.run_of(self, id: Int) -> Run? { @runs.first_where(run => run.product.id == id) }
+
+pub fn Season.tally(self, through_week: Int) -> Tally {
+  var total = Tally()
+  for run in @runs { total = total.plus(run.tally(through_week)) }
+  total
+}
+
+pub fn Season.profit(self) -> Int { @tally(@shelf.weeks).profit }
+
+// One product still has stock when another launches on some of its facings.
+pub data Collision { tail: Run, launch: Run }
+
+// They're in the order of the launches that they hit.
+pub fn Season.collisions(self) -> List<Collision> {
+  claim every tail in @runs {
+    every launch in @runs {
+      not collides(tail, launch) or result.has(Collision { tail, launch })
+    }
+  }
+
+  claim every found in result { collides(found.tail, found.launch) }
+
+  var found = List<Collision>()
+  for launch in @runs {
+    for tail in @runs {
+      if collides(tail, launch) { found.push(Collision { tail, launch }) }
+    }
+  }
+
+  found
+}
+
+fn collides(tail: Run, launch: Run) -> Bool {
+  follows(launch.product.block, tail.product.block) and tail.gone() > launch.product.block.launch
+}
+
+pub fn Collision.first_week(self) -> Int { @launch.product.block.launch }
+
+pub fn Collision.last_week(self) -> Int { min(@tail.gone(), @launch.gone()) - 1 }
+
+pub fn Collision.first_facing(self) -> Int {
+  max(@tail.product.block.first_facing, @launch.product.block.first_facing)
+}
+
+pub fn Collision.last_facing(self) -> Int {
+  min(@tail.product.block.last_facing, @launch.product.block.last_facing)
+}
+
+// How many units are still there on the morning of the launch.
+pub fn Collision.leftovers(self) -> Int { @tail.tally(@first_week() - 1).on_hand }
