@@ -1,0 +1,135 @@
+// The ways to end a product's run: when to stop ordering, and how far to mark the leftovers down.
+import ./ledger { Room, forecast }
+import ./plan { Plan }
+import ./product { Block, Markdown, Product, Week, markdowns }
+import ./season { Run, play }
+
+pub data Ending { last_order: Week, markdown: Markdown }
+
+pub fn ending_of(product: Product) -> Ending {
+  Ending { last_order: product.block.last_order, markdown: product.markdown }
+}
+
+pub fn with_ending(product: Product, ending: Ending) -> Product {
+  block = Block { ..product.block, last_order: ending.last_order }
+  Product { ..product, block, markdown: ending.markdown }
+}
+
+// Whether the last unit would be gone before the week of the next launch.
+fn clears(run: Run, last_order: Int, markdown: Markdown, next_launch: Week) -> Bool {
+  if not (run.product.block.launch <= last_order < next_launch) { return false }
+  ledger = forecast(with_ending(run.product, Ending { last_order, markdown }), run.room)
+  ledger.on_hand() == 0 and ledger.entries.all(entry => entry.week < next_launch)
+}
+
+// The latest last order that clears before the next launch, or none if even one order is too many.
+pub fn latest_last_order(run: Run, markdown: Markdown, next_launch: Week) -> Week? {
+  claim if result is some(week) { clears(run, week, markdown, next_launch) }
+  claim every week: Week {
+    not clears(run, week, markdown, next_launch) or week <= (result else 0)
+  }
+
+  for week in reverse run.product.block.launch..next_launch {
+    if clears(run, week, markdown, next_launch) { return week }
+  }
+
+  none
+}
+
+// The smallest markdown that clears before the next launch, if the orders stay as they are.
+pub fn smallest_markdown(run: Run, next_launch: Week) -> Markdown? {
+  spec last_order = run.product.block.last_order
+  claim if result is some(markdown) { clears(run, last_order, markdown, next_launch) }
+  claim every markdown: Markdown {
+    not clears(run, last_order, markdown, next_launch)
+      or (result is some(found) and found <= markdown)
+  }
+
+  markdowns.first_where(
+    markdown => clears(run, run.product.block.last_order, markdown, next_launch)
+  )
+}
+
+// What would come of one ending. The gain is for the whole shelf, against the plan as it stands,
+// since leftovers cost later products their sales.
+pub data Outcome { ending: Ending, run: Run, clears: Bool, gain: Int }
+
+// Every ending for a product that has a launch after it, and the ones worth pointing out.
+pub data Comparison {
+  next_launch: Week,
+  // There's one for each last order before the next launch, with each markdown.
+  outcomes: List<Outcome>,
+  as_planned: Ending,
+  // This is for the product's own markdown, while `stop_earlier` is at full price.
+  suggested_last_order: Week?,
+  stop_earlier: Ending?,
+  mark_down: Ending?,
+}
+
+// Returns none if nothing launches on the product's facings after it.
+pub fn compare(plan: Plan, run: Run) -> Comparison? {
+  product = run.product
+  next_launch = try plan.next_launch(product.block)
+  Comparison {
+    next_launch,
+    outcomes: every_outcome(plan, run, next_launch),
+    as_planned: ending_of(product),
+    suggested_last_order: latest_last_order(run, product.markdown, next_launch),
+    stop_earlier: latest_last_order(run, 0, next_launch)
+      .map(week => Ending { last_order: week, markdown: 0 }),
+    mark_down: smallest_markdown(run, next_launch)
+      .map(markdown => Ending { ..ending_of(product), markdown }),
+  }
+}
+
+fn every_outcome(plan: Plan, run: Run, next_launch: Week) -> List<Outcome> {
+  profit_as_planned = play(plan).profit()
+  var outcomes = List<Outcome>()
+  for last_order in run.product.block.launch..next_launch {
+    for markdown in markdowns {
+      ending = Ending { last_order, markdown }
+      season = play(ended(copy plan, run.product, ending))
+      outcomes.push(Outcome {
+        ending,
+        run: season.run_of(run.product.id) else panic("the product is in the plan"),
+        clears: clears(run, last_order, markdown, next_launch),
+        gain: season.profit() - profit_as_planned,
+      })
+    }
+  }
+
+  outcomes
+}
+
+fn ended(take plan: Plan, product: Product, ending: Ending) -> Plan {
+  plan.put(with_ending(product, ending)) catch _ {
+    panic("a block is free to grow until the next launch")
+  }
+
+  plan
+}
+
+pub fn Comparison.outcome_of(self, ending: Ending) -> Outcome {
+  @outcomes.first_where(outcome => outcome.ending == ending)
+    else panic("every ending before the next launch has an outcome")
+}
+
+// The ending that earns most, among those that clear. A tie goes to the smaller markdown, and then
+// to the later order.
+pub fn Comparison.best(self) -> Outcome? {
+  @outcomes
+    .filter(outcome => outcome.clears)
+    .max_by(outcome => (outcome.gain, -outcome.ending.markdown, outcome.ending.last_order))
+}
+
+// Gives each product whose tail collides its best ending, if it has one that clears. The earliest
+// goes first, since its ending changes what the later ones sell.
+pub fn clear_collisions(edit plan: Plan) {
+  for product in plan.products.sorted_by(product => product.block.launch) {
+    next_launch = plan.next_launch(product.block) else continue
+    run = play(plan).run_of(product.id) else panic("the product is in the plan")
+    if run.gone() <= next_launch { continue }
+    best = compare(plan, run)?.best() else continue
+    plan = ended(plan, product, best.ending)
+  }
+}

@@ -1,0 +1,81 @@
+import ./fixtures { Placing, block, crowded_plan, plan_of, snack }
+
+fn run_in(plan: Plan, id: Int) -> Run { play(plan).run_of(id) else panic("no such product") }
+
+fn comparison_of(plan: Plan, id: Int) -> Comparison {
+  compare(plan, run_in(plan, id)) else panic("no launch follows")
+}
+
+// Snack 1 has 20, 12 and 14 units after its three orders, and can sell 20, 10, 5 and 3 in weeks 2
+// to 5.
+fn plan_with_launch_in(week: Int) -> Plan {
+  plan_of([snack(1, block(1, 3, 1, 2)), snack(2, block(week, week, 1, 2))])
+}
+
+test "the suggested last order is the latest that clears" {
+  expect comparison_of(plan_with_launch_in(4), 1).suggested_last_order == 1
+  expect comparison_of(plan_with_launch_in(5), 1).suggested_last_order == 2
+}
+
+test "nothing is suggested if even the first order outlasts the next launch" {
+  plan = plan_of([snack(1, block(1, 1, 1, 2)), snack(2, block(2, 2, 1, 2))])
+  comparison = comparison_of(plan, 1)
+  expect comparison.suggested_last_order is none and comparison.mark_down is none
+  expect comparison.best() is none
+}
+
+test "there's nothing to compare if no launch follows" {
+  plan = plan_with_launch_in(5)
+  expect compare(plan, run_in(plan, 2)) is none
+}
+
+test "stopping earlier is weighed against the smallest markdown that clears" {
+  comparison = comparison_of(plan_with_launch_in(5), 1)
+  expect comparison.stop_earlier == Ending { last_order: 2, markdown: 0 }
+
+  // At 30% off, week 4 sells 5 × 2.5, which rounds to 13 of the 14.
+  expect comparison.mark_down == Ending { last_order: 3, markdown: 40 }
+
+  // As planned, Snack 1 sells 80 and writes off 4, and Snack 2 is never delivered. Once the shelf
+  // is clear, Snack 2 sells 60.
+  as_planned = 80 * 80 - 4 * 120
+  expect comparison.outcome_of(comparison.as_planned).gain == 0
+  expect comparison.outcome_of(Ending { last_order: 2, markdown: 0 }).gain
+    == (72 + 60) * 80 - as_planned
+  expect comparison.outcome_of(Ending { last_order: 3, markdown: 40 }).gain
+    == (70 + 60) * 80 - as_planned
+}
+
+fn has_collision(plan: Plan, id: Int) -> Bool {
+  play(plan).collisions().any(collision => collision.tail.product.id == id)
+}
+
+test "taking the suggestion ends a collision, and no later order would" (placings: List<Placing>) {
+  plan = crowded_plan(placings)
+  for run in play(plan).runs {
+    next_launch = plan.next_launch(run.product.block) else continue
+    markdown = run.product.markdown
+    var latest: Week? = none
+    for last_order in run.product.block.launch..next_launch {
+      changed = ended(plan, run.product, Ending { last_order, markdown })
+      if not has_collision(changed, run.product.id) { latest = last_order }
+    }
+
+    expect latest_last_order(run, markdown, next_launch) == latest
+  }
+}
+
+test "clearing leaves only the collisions that no ending can clear" (placings: List<Placing>) {
+  var plan = crowded_plan(placings)
+  clear_collisions(edit plan)
+  for collision in play(plan).collisions() {
+    expect comparison_of(plan, collision.tail.product.id).best() is none
+  }
+}
+
+test "clearing leaves a plan with no collisions as it is" {
+  before = plan_of([snack(1, block(1, 1, 1, 2)), snack(2, block(9, 9, 1, 2))])
+  var plan = copy before
+  clear_collisions(edit plan)
+  expect plan == before
+}
