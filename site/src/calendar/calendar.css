@@ -1,0 +1,69 @@
+.scroller {
+  overflow-x: auto;
+  padding-bottom: 2px;
+}
+
+.calendar {
+  --row: clamp(26px, 408px / var(--facings), 64px);
+  display: grid;
+  grid-template-columns: 2.5rem 1fr;
+  min-width: calc(2.5rem + var(--weeks) * 46px);
+  user-select: none;
+}
+
+.corner,
+.facings {
+  color: var(--muted-foreground);
+  font-size: 0.7rem;
+}
+
+.corner {
+  padding-top: 5px;
+}
+
+.facings {
+  display: grid;
+  grid-auto-rows: var(--row);
+  place-items: center end;
+  padding-right: 0.5rem;
+  position: relative;
+}
+
+.facings::before {
+  content: "Shelf width, in facings";
+  position: absolute;
+  inset: 0 auto 0 0;
+  writing-mode: vertical-rl;
+  rotate: 180deg;
+  text-align: center;
+}
+
+.weeks {
+  display: grid;
+  grid-template-columns: repeat(var(--weeks), minmax(0, 1fr));
+}
+
+.week {
+  display: grid;
+  justify-items: center;
+  gap: 0;
+  padding: 3px 0 5px;
+  line-height: 1.2;
+  white-space: nowrap;
+}
+
+.week small {
+  color: var(--muted-foreground);
+  font-size: 0.68rem;
+}
+
+#board {
+  position: relative;
+  isolation: isolate;
+  height: calc(var(--row) * var(--facings));
+  border-radius: 4px;
+  box-shadow: 0 0 0 1px var(--border);
+  background:
+    linear-gradient(to right, var(--border) 1px, transparent 0) -1px 0 / calc(100% / var(--weeks)) 100%,
+    linear-gradient(var(--muted) 50%, transparent 0) 0 0 / 100% calc(var(--row) * 2);
+}

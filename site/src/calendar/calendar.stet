@@ -1,0 +1,39 @@
+// The calendar, with weeks along the top and the shelf's width down the side.
+import locale
+import ../rules/plan { Shelf }
+import ../store
+import ./pieces { CollisionMark, ProductBlock, Tail }
+
+pub view Calendar() {
+  live season = store.season
+  live shelf = @season.shelf
+
+  <div class="scroller">
+    <div class="calendar" style.--weeks={@shelf.weeks} style.--facings={@shelf.facings}>
+      <WeekHeadings shelf={@shelf}/>
+      <div class="facings" aria-hidden="true">
+        for facing in 1..=@shelf.facings { <span>"{facing}"</span> }
+      </div>
+      <div id="board" role="group" aria-label="Shelf calendar">
+        // The order is by id, so that a block keeps the focus when it moves past another.
+        for run in @season.runs.sorted_by(run => run.product.id) key run.product.id {
+          <ProductBlock run={run}/>
+          <Tail run={run}/>
+        }
+        for i, collision in @season.collisions() key i { <CollisionMark collision={collision}/> }
+      </div>
+    </div>
+  </div>
+}
+
+view WeekHeadings(shelf: Shelf) {
+  <span class="corner" aria-hidden="true">"Week"</span>
+  <div class="weeks">
+    for week in 1..=shelf.weeks {
+      <div class="week">
+        <b>"{week}"</b>
+        <small>{locale.date(shelf.first_day_of(week), :month_and_day)}</small>
+      </div>
+    }
+  </div>
+}

@@ -1,0 +1,138 @@
+.area {
+  position: absolute;
+  left: calc((var(--week) - 1) * 100% / var(--weeks));
+  width: calc((var(--last-week) - var(--week) + 1) * 100% / var(--weeks));
+  top: calc((var(--facing) - 1) * var(--row) + 2px);
+  height: calc((var(--last-facing) - var(--facing) + 1) * var(--row) - 4px);
+}
+
+/* A block has no z-index of its own, so that its name can stay above a tail that lies on it. */
+.block {
+  position: absolute;
+  inset: 0 0 0 1px;
+  display: flex;
+  flex-direction: column;
+  justify-content: space-between;
+  align-items: stretch;
+  gap: 0;
+  width: auto;
+  min-height: 0;
+  padding: 0;
+  overflow: hidden;
+  border-radius: 8px 2px 2px 8px;
+  background: var(--fill);
+  box-shadow: inset 4px 0 var(--edge);
+  color: var(--ink);
+  text-align: left;
+}
+
+.block[aria-pressed="true"] {
+  box-shadow: inset 4px 0 var(--edge), inset 0 0 0 2px var(--ink);
+}
+
+.name {
+  position: relative;
+  z-index: 3;
+  min-height: 0;
+  padding: 5px 6px 0 10px;
+  overflow: hidden;
+  font-size: 0.8rem;
+  font-weight: 650;
+  line-height: 1.2;
+  white-space: normal;
+}
+
+.thin .name {
+  white-space: nowrap;
+  text-overflow: ellipsis;
+}
+
+.brief .name {
+  padding-inline: 7px 2px;
+  font-size: 0.68rem;
+}
+
+.orders {
+  position: relative;
+  z-index: 3;
+  display: grid;
+  grid-auto-flow: column;
+  grid-auto-columns: minmax(0, 1fr);
+  padding-bottom: 4px;
+  font-size: 0.72rem;
+}
+
+.orders span {
+  display: flex;
+  justify-content: center;
+  align-items: center;
+  gap: 2px;
+}
+
+.orders .skipped {
+  opacity: 0.45;
+}
+
+.thin .orders {
+  display: none;
+}
+
+.tail {
+  z-index: 1;
+  border: 1px dashed var(--edge);
+  border-left: 0;
+  border-radius: 0 8px 8px 0;
+  background: var(--wash);
+  color: var(--ink);
+  font-size: 0.7rem;
+  pointer-events: none;
+}
+
+.tail.selected {
+  border: 2px dashed var(--ink);
+  border-left: 0;
+}
+
+.tail > svg {
+  position: absolute;
+  inset: 0;
+  width: 100%;
+  height: 100%;
+  fill: var(--fill);
+  opacity: 0.62;
+}
+
+.leftovers,
+.waste {
+  position: absolute;
+  white-space: nowrap;
+}
+
+.leftovers {
+  top: 50%;
+  left: 4px;
+  translate: 0 -50%;
+}
+
+.waste {
+  top: 4px;
+  right: 6px;
+}
+
+.sticker {
+  position: absolute;
+  top: 3px;
+  left: 4px;
+}
+
+.collision {
+  z-index: 2;
+  display: grid;
+  place-items: center end;
+  padding-right: 6px;
+  border: 2px solid var(--clash);
+  border-radius: 8px;
+  background: var(--hatching);
+  color: var(--clash);
+  pointer-events: none;
+}

@@ -1,0 +1,104 @@
+// The things that are drawn on the calendar: blocks, their tails, and the places where they
+// collide.
+import icons { Icon }
+import ../rules/ledger { Entry }
+import ../rules/season { Collision, Run }
+import ../store
+import ../words { span, units }
+
+// A rectangle of weeks and facings, which includes its last week and its last facing.
+view Area(weeks: (Int, Int), facings: (Int, Int), children: view(), ...div) {
+  <div
+    class="area"
+    style.--week={weeks.0}
+    style.--last-week={weeks.1}
+    style.--facing={facings.0}
+    style.--last-facing={facings.1}
+    ...
+  >
+    children()
+  </div>
+}
+
+pub view ProductBlock(run: Run) {
+  live product = run.product
+  live block = @product.block
+  live weeks = span("week", @block.launch, @block.last_order)
+  live facings = span("facing", @block.first_facing, @block.last_facing)
+
+  <Area
+    weeks={(@block.launch, @block.last_order)}
+    facings={(@block.first_facing, @block.last_facing)}
+    class="flavored"
+    style.--hue={@product.flavor.hue}
+  >
+    <button
+      id="block-{@product.id}"
+      class="block plain"
+      class.thin={@block.width() == 1}
+      class.brief={@block.order_weeks() == 1}
+      aria-label="{@product.name}, {@weeks}, {@facings}"
+      aria-pressed={store.selected?.product.id == @product.id}
+      on.click={store.select(@product.id)}
+    >
+      <span class="name"><span class="emblem">{@product.flavor.emoji}</span>{@product.name}</span>
+      <span class="orders">
+        for entry in run.ledger.entries[..@block.order_weeks()] key entry.week {
+          <span class.skipped={entry.cases == 0}><Icon name={icons.package}/>"{entry.cases}"</span>
+        }
+      </span>
+    </button>
+  </Area>
+}
+
+// The pale rectangle is the space that the leftovers hold, and the shape in it is how many remain.
+pub view Tail(run: Run) {
+  block = run.product.block
+  entries = run.ledger.entries[block.order_weeks()..]
+  first = entries.first() else return
+  written_off = entries.sum(entry => entry.written_off)
+
+  <Area
+    id="tail-{run.product.id}"
+    weeks={(first.week, run.gone() - 1)}
+    facings={(block.first_facing, block.last_facing)}
+    class="tail flavored"
+    class.selected={store.selected?.product.id == run.product.id}
+    style.--hue={run.product.flavor.hue}
+  >
+    <svg viewBox="0 -100 {entries.size} 200" preserveAspectRatio="none" aria-hidden="true">
+      <polygon points={outline(entries)}/>
+    </svg>
+    <span class="leftovers">"{first.opening} left"</span>
+    if run.product.markdown > 0 { <span class="sticker">"−{run.product.markdown}%"</span> }
+    if written_off > 0 {
+      <span class="waste" role="img" aria-label="{units(written_off)} written off">
+        <Icon name={icons.trash_2}/>"{written_off}"
+      </span>
+    }
+  </Area>
+}
+
+// The tail tapers as units sell, and steps in wherever some are written off.
+fn outline(entries: [Entry]) -> Text {
+  start = entries[0].opening
+  var corners = List<(Int, Int)>()
+  for i, entry in entries {
+    corners.push((i, entry.opening * 100 / start))
+    corners.push((i + 1, (entry.opening - entry.sold) * 100 / start))
+  }
+
+  top = corners.map(((x, y)) => "{x},{-y}")
+  bottom = corners.reversed().map(((x, y)) => "{x},{y}")
+  (top + bottom).join(" ")
+}
+
+pub view CollisionMark(collision: Collision) {
+  <Area
+    weeks={(collision.first_week(), collision.last_week())}
+    facings={(collision.first_facing(), collision.last_facing())}
+    class="collision"
+  >
+    <Icon name={icons.triangle_alert}/>
+  </Area>
+}

@@ -1,0 +1,33 @@
+// What the page tests share. Their shelf has 12 weeks and 6 facings, as in rules/fixtures.tests.
+import json
+import test_tabs { BrowserTab, css, open_blank_tab }
+import ./rules/fixtures { block, plan_of, snack }
+import ./rules/product { Product }
+
+pub fn open_with(products: [Product]) -> BrowserTab {
+  tab = open_blank_tab()
+  tab.store(:local, "plan", json.encode(plan_of(products)))
+  tab.visit("/")
+  tab
+}
+
+// Snack 1 is ordered 5, 1 and 1 cases, and has 14 units left. It sells 5, 3, 1 and 1 of them, and
+// the other 4 are written off in week 8. Until then, Snack 2 has only one of its two facings.
+pub fn open_with_collision() -> BrowserTab {
+  open_with([snack(1, block(1, 3, 1, 2)), snack(2, block(5, 6, 2, 3))])
+}
+
+// The first and last weeks, and the first and last facings, that an element covers on the screen.
+pub fn cells_under(tab: BrowserTab, target: Str) -> (Int, Int, Int, Int) {
+  board = tab.bounding_box(css("#board"))
+  box = tab.bounding_box(target)
+  (week, facing) = (board.width / 12.0, board.height / 6.0)
+  (
+    nearest((box.x - board.x) / week) + 1,
+    nearest((box.x + box.width - board.x) / week),
+    nearest((box.y - board.y) / facing) + 1,
+    nearest((box.y + box.height - board.y) / facing),
+  )
+}
+
+fn nearest(number: F64) -> Int { number.round().to_int() else panic("that isn't a number") }

@@ -1,0 +1,19 @@
+// How numbers are written on the page.
+
+pub fn yen(amount: Int) -> Text {
+  if amount < 0 { "−¥{amount.abs().with_commas()}" } else { "¥{amount.with_commas()}" }
+}
+
+pub fn signed_yen(amount: Int) -> Text {
+  if amount > 0 { "+{yen(amount)}" } else { yen(amount) }
+}
+
+pub fn units(count: Int) -> Text { count.with_noun("unit", "units") }
+
+// Names one week or facing, or a range of them, as in "weeks 3–5".
+pub fn span(noun: Str, first: Int, last: Int) -> Text {
+  if first == last { "{noun} {first}" } else { "{noun}s {first}–{last}" }
+}
+
+expect [yen(0), yen(-1200), signed_yen(1200), signed_yen(0)] == ["¥0", "−¥1,200", "+¥1,200", "¥0"]
+expect [span("week", 3, 3), span("facing", 1, 4)] == ["week 3", "facings 1–4"]
