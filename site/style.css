@@ -79,6 +79,14 @@ main {
   letter-spacing: -0.02em;
 }
 
+main {
+  display: grid;
+  grid-template-columns: minmax(0, 1fr) 370px;
+  align-items: start;
+  gap: 16px;
+  padding-bottom: 32px;
+}
+
 .panel {
   min-width: 0;
   padding: 14px 16px;

@@ -1,14 +1,77 @@
 // The plan, which is saved in the browser, and the product that's selected.
 import storage
+import extra/undo
+import widgets/toasts
+import ./rules/endings { compare }
+import ./rules/plan { Plan, Refusal }
+import ./rules/product { Product }
 import ./rules/season { play }
 import ./sample { sample_plan }
 
-live saved = storage.slot("plan", sample_plan())
+// Undo would erase what another tab has done, so that tab's change ends the history.
+live saved = storage.slot("plan", sample_plan(), on.outside_change: @history.clear())
 
+var history = undo.History<Plan>.new(200)
 var selected_id: Int? = 1
+
+// A change that's being pointed at. The calendar shows it, but it isn't in the plan.
+var trial: Product? = none
 
 pub live plan = @saved.value
 pub live season = play(@plan)
 pub live selected = @season.runs.first_where(run => run.product.id == @selected_id)
+pub live comparison = if @selected is some(run) { compare(@plan, run) } else { none }
 
-pub fn select(id: Int?) { @selected_id = id }
+pub live shown_season = if plan_with(@plan, @trial) is some(tried) { play(tried) } else { @season }
+pub live is_previewing = @trial is some(product) and not @plan.products.has(product)
+
+pub live can_undo = @history.can_undo()
+pub live can_redo = @history.can_redo()
+
+fn plan_with(take changed: Plan, product: Product?) -> Plan? {
+  changed.put(try product) catch _ { return none }
+  changed
+}
+
+pub fn select(id: Int?) { (@selected_id, @trial) = (id, none) }
+
+pub fn preview(product: Product?) { @trial = product }
+
+// Makes this the plan, as one step that can be undone.
+pub fn adopt(next: Plan) {
+  @trial = none
+  if next == @plan { return }
+  @history.record(@plan)
+  @saved.set(next)
+}
+
+// Adds or changes a product. If it doesn't fit, this tells the person why and returns false.
+pub fn put(product: Product) -> ignorable Bool {
+  var next = copy @plan
+  next.put(product) catch refusal {
+    toasts.show(explain(refusal), kind: :warning)
+    return false
+  }
+
+  adopt(next)
+  true
+}
+
+pub fn explain(refusal: Refusal) -> Text {
+  match refusal {
+    :off_shelf(name) => "That would put {name} off the calendar."
+    :taken_by(name) => "{name} is already being ordered for that space."
+  }
+}
+
+pub fn undo_step() {
+  var restored = copy @plan
+  if @history.undo(edit restored) { @saved.set(restored) }
+  @trial = none
+}
+
+pub fn redo_step() {
+  var restored = copy @plan
+  if @history.redo(edit restored) { @saved.set(restored) }
+  @trial = none
+}

@@ -5,7 +5,7 @@ import ../store
 import ./pieces { CollisionMark, ProductBlock, Tail }
 
 pub view Calendar() {
-  live season = store.season
+  live season = store.shown_season
   live shelf = @season.shelf
 
   <div class="scroller">

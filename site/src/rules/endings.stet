@@ -70,15 +70,24 @@ pub data Comparison {
 pub fn compare(plan: Plan, run: Run) -> Comparison? {
   product = run.product
   next_launch = try plan.next_launch(product.block)
+  outcomes = every_outcome(plan, run, next_launch)
+  at_full_price = latest_last_order(run, 0, next_launch)
+
+  // If the orders as they stand need no markdown, or are past saving by one, the markdown worth
+  // comparing is the best that clears more orders than full price does.
+  mark_down = if smallest_markdown(run, next_launch) is some(markdown) and markdown > 0 {
+    some(Ending { ..ending_of(product), markdown })
+  } else {
+    best_of(outcomes.filter(it => it.ending.last_order > (at_full_price else 0)))?.ending
+  }
+
   Comparison {
     next_launch,
-    outcomes: every_outcome(plan, run, next_launch),
+    outcomes,
     as_planned: ending_of(product),
     suggested_last_order: latest_last_order(run, product.markdown, next_launch),
-    stop_earlier: latest_last_order(run, 0, next_launch)
-      .map(week => Ending { last_order: week, markdown: 0 }),
-    mark_down: smallest_markdown(run, next_launch)
-      .map(markdown => Ending { ..ending_of(product), markdown }),
+    stop_earlier: at_full_price.map(week => Ending { last_order: week, markdown: 0 }),
+    mark_down,
   }
 }
 
@@ -114,10 +123,12 @@ pub fn Comparison.outcome_of(self, ending: Ending) -> Outcome {
     else panic("every ending before the next launch has an outcome")
 }
 
+pub fn Comparison.best(self) -> Outcome? { best_of(@outcomes) }
+
 // The ending that earns most, among those that clear. A tie goes to the smaller markdown, and then
 // to the later order.
-pub fn Comparison.best(self) -> Outcome? {
-  @outcomes
+fn best_of(outcomes: [Outcome]) -> Outcome? {
+  outcomes
     .filter(outcome => outcome.clears)
     .max_by(outcome => (outcome.gain, -outcome.ending.markdown, outcome.ending.last_order))
 }

@@ -46,6 +46,11 @@ test "stopping earlier is weighed against the smallest markdown that clears" {
     == (70 + 60) * 80 - as_planned
 }
 
+test "a markdown is still compared once the orders have been stopped in time" {
+  plan = plan_of([snack(1, block(1, 2, 1, 2)), snack(2, block(5, 5, 1, 2))])
+  expect comparison_of(plan, 1).mark_down == Ending { last_order: 3, markdown: 40 }
+}
+
 fn has_collision(plan: Plan, id: Int) -> Bool {
   play(plan).collisions().any(collision => collision.tail.product.id == id)
 }

@@ -1,0 +1,106 @@
+// Compares the plan as it stands with stopping orders earlier, and with marking the leftovers down.
+import ../rules/endings { Comparison, Ending, Outcome, with_ending }
+import ../rules/season { Run }
+import ../store
+import ../words { signed_yen }
+
+pub view Choices(run: Run, comparison: Comparison) {
+  <section class="choices" aria-label="Ways to clear it">
+    <div id="as-planned" class="choice">
+      <Summary title="As planned" comparison={comparison} ending={comparison.as_planned}/>
+    </div>
+    if comparison.stop_earlier is some(ending) {
+      <EndingButton id="stop-orders" class="choice" run={run} ending={ending}>
+        <Summary
+          title={stopping_title(comparison, ending)}
+          comparison={comparison}
+          ending={ending}
+        />
+      </EndingButton>
+    } else {
+      <Unavailable
+        title="Stop orders earlier"
+        why="Even one week's order outlasts the next launch."
+      />
+    }
+    if comparison.mark_down is some(ending) {
+      <EndingButton id="mark-down" class="choice" run={run} ending={ending}>
+        <Summary title="Mark the leftovers down" comparison={comparison} ending={ending}/>
+      </EndingButton>
+    } else {
+      <Unavailable
+        title="Mark the leftovers down"
+        why="Even half price wouldn't clear any more orders in time."
+      />
+    }
+    <small>
+      "Each sum is the change in the whole shelf's profit, counting what later launches gain."
+    </small>
+  </section>
+}
+
+fn stopping_title(comparison: Comparison, ending: Ending) -> Text {
+  planned = comparison.as_planned.last_order
+  if ending.last_order < planned { return "Stop orders earlier" }
+  if ending.last_order > planned { "Order for longer" } else { "Sell out at full price" }
+}
+
+// Pointing at it shows the ending on the calendar, and pressing it puts the ending in the plan.
+pub view EndingButton(run: Run, ending: Ending, children: view(), ...button) {
+  live changed = with_ending(run.product, ending)
+
+  <button
+    class="plain"
+    aria-pressed={@changed == run.product}
+    on.pointerenter={if not event.touch { store.preview(@changed) }}
+    on.pointerleave={store.preview(none)}
+    on.click={store.put(@changed)}
+    ...
+  >
+    children()
+  </button>
+}
+
+view Summary(title: Str, comparison: Comparison, ending: Ending) {
+  outcome = comparison.outcome_of(ending)
+  tally = outcome.run.tally(outcome.run.room.last_week)
+
+  <b class="title">{title}</b>
+  <b class="gain" class.success={outcome.gain > 0} class.danger={outcome.gain < 0}>
+    if ending != comparison.as_planned { {signed_yen(outcome.gain)} }
+  </b>
+  <span class="terms">
+    "Last order in week {ending.last_order}"
+    if ending.markdown > 0 { ", then " <span class="sticker">"−{ending.markdown}%"</span> }
+  </span>
+  <span class="totals">
+    "{tally.sold.with_commas()} sold, {tally.written_off.with_commas()} written off"
+    if tally.on_hand > 0 { ", {tally.on_hand.with_commas()} on hand" }
+  </span>
+  <StockBars outcome={outcome} comparison={comparison}/>
+}
+
+// There's a bar for the stock on each week's first morning. All three choices share one scale.
+view StockBars(outcome: Outcome, comparison: Comparison) {
+  product = outcome.run.product
+  planned = comparison.outcome_of(comparison.as_planned).run
+  last_week = max(planned.gone() - 1, comparison.next_launch)
+  most = planned.ledger.entries.map(entry => entry.opening + entry.delivered).max() else 0
+
+  <span class="bars flavored" style.--hue={product.flavor.hue} aria-hidden="true">
+    for week in product.block.launch..=last_week {
+      stock =
+        outcome.run.ledger.entry_for(week).map(entry => entry.opening + entry.delivered) else 0
+      <span class.late={week >= comparison.next_launch}>
+        <i style.height="{min(stock * 100, most * 100).ceil_div(max(most, 1))}%"></i>
+      </span>
+    }
+  </span>
+}
+
+view Unavailable(title: Str, why: Str) {
+  <div class="choice unavailable">
+    <b class="title">{title}</b>
+    <span class="why">{why}</span>
+  </div>
+}

@@ -1,0 +1,82 @@
+import test_tabs { css, open_tab }
+import ../helpers { cells_under, open_with, open_with_collision }
+import ../rules/fixtures { block, snack }
+
+with test_tabs
+
+// As planned, Snack 1 sells 80 units and writes off 4, for ¥5,920. Snack 2, on one facing, is sent
+// 3 cases and sells them all, for ¥2,880. With both facings it would sell 72 units, for ¥5,760.
+test "the two ways to clear a collision are compared with the plan" {
+  tab = open_with_collision()
+  expect tab.texts(css(".verdict p")) == [
+    "It still has 9 units on the shelf at the launch of Snack 2 in week 5.",
+    "Suggested last order: week 2, at full price.",
+  ]
+  expect tab.texts(css(".choice .terms"))
+    == ["Last order in week 3", "Last order in week 2", "Last order in week 3, then −40%"]
+  expect tab.texts(css(".choice .totals"))
+    == ["80 sold, 4 written off", "72 sold, 0 written off", "84 sold, 0 written off"]
+
+  // Stopping earns Snack 1 ¥5,760. The markdown earns it ¥5,600, since 14 units go at cost.
+  expect tab.texts(css("button .gain")) == ["+¥2,720", "+¥2,560"]
+}
+
+test "stopping earlier clears the collision, and can be undone and redone" {
+  tab = open_with_collision()
+  tab.click(css("#stop-orders"))
+  expect tab.count(css(".collision")) == 0
+  expect tab.is_visible(
+    "Its stock is gone by the end of week 4, in time for the launch of Snack 2 in week 5."
+  )
+  expect tab.texts(css("#mark-down .gain")) == ["−¥160"]
+
+  // A second press changes nothing, so it isn't a step.
+  tab.click(css("#stop-orders"))
+  tab.click("Undo")
+  expect tab.count(css(".collision")) == 1 and tab.is_disabled("Undo")
+  tab.click("Redo")
+  expect tab.count(css(".collision")) == 0
+}
+
+test "a markdown keeps the orders, and is still there after a reload" {
+  tab = open_with_collision()
+  tab.click(css("#mark-down"))
+  tab.reload()
+  expect tab.texts(css("#tail-1 span")) == ["14 left", "−40%"]
+  expect tab.is_visible("Suggested last order: week 3, with 40% off.")
+  expect tab.count(css(".collision")) == 0
+}
+
+test "pointing at a choice only previews it" {
+  tab = open_with_collision()
+  tab.hover(css("#stop-orders"))
+  expect cells_under(tab, css("#tail-1")) == (3, 4, 1, 2)
+  tab.hover(css("h1"))
+  expect cells_under(tab, css("#tail-1")) == (4, 8, 1, 2) and tab.is_disabled("Undo")
+}
+
+test "a launch that's held up says so, and leads to the product in its way" {
+  tab = open_with_collision()
+  tab.focus(css("#block-2"))
+  tab.press("enter")
+
+  // It misses 20, 10, 5 and 2 sales in weeks 5 to 8.
+  expect tab.texts(css(".wait")) == ["It misses 37 sales while it waits for Snack 1 to clear."]
+  expect tab.count(css(".choice")) == 0
+  tab.click(css(".wait button"))
+  expect tab.texts(css(".inspector h2")) == ["Snack 1"]
+}
+
+test "a collision that no ending can clear offers nothing" {
+  tab = open_with([snack(1, block(1, 1, 1, 2)), snack(2, block(2, 2, 1, 2))])
+  expect tab.is_visible("No last order clears in time at full price.")
+  expect tab.count(css(".choice.unavailable")) == 2
+}
+
+test "a change in another tab shows here, and Undo can't erase it" {
+  first = open_with_collision()
+  first.click(css("#stop-orders"))
+  second = open_tab("/")
+  second.click(css("#mark-down"))
+  expect first.texts(css("#tail-1 .sticker")) == ["−40%"] and first.is_disabled("Undo")
+}

@@ -1,0 +1,31 @@
+/* Its height is steady, so that the choices below don't move when one of them is picked. */
+.verdict {
+  display: grid;
+  align-content: center;
+  gap: 4px;
+  min-height: 6.4rem;
+  padding: 8px 12px;
+  border-left: 4px solid var(--input);
+  border-radius: 8px;
+  background: var(--muted);
+  line-height: 1.35;
+  overflow-wrap: anywhere;
+}
+
+.clears {
+  border-color: var(--success);
+  background: var(--success-soft);
+}
+
+.collides {
+  border-color: var(--clash);
+  background: var(--destructive-soft);
+}
+
+.wait {
+  color: var(--muted-foreground);
+}
+
+.wait button {
+  white-space: normal;
+}

@@ -1,0 +1,76 @@
+// Says whether the selected product clears before the next launch, and when to stop ordering it.
+import locale
+import ../rules/endings { Comparison }
+import ../rules/plan { follows }
+import ../rules/season { Run }
+import ../store
+import ../words { units }
+
+pub view Verdict(run: Run, comparison: Comparison?) {
+  if comparison is some(found) {
+    clears = found.outcome_of(found.as_planned).clears
+    <div class="verdict" class.clears={clears} class.collides={not clears} role="status">
+      <p>
+        {if clears { clearing(run, found) } else { collision(run, found) }}
+      </p>
+      <p><b>{suggestion(run, found)}</b></p>
+    </div>
+  } else {
+    <div class="verdict" role="status">
+      <p>"Nothing launches on these facings after it, so there's no date to clear by."</p>
+      <p><b>{open_ending(run)}</b></p>
+    </div>
+  }
+  <Wait run={run}/>
+}
+
+fn clearing(run: Run, comparison: Comparison) -> Text {
+  "Its stock is gone by the end of week {run.gone() - 1}, in time for {launch(run, comparison)}."
+}
+
+fn collision(run: Run, comparison: Comparison) -> Text {
+  leftovers = run.tally(comparison.next_launch - 1).on_hand
+  "It still has {units(leftovers)} on the shelf at {launch(run, comparison)}."
+}
+
+fn launch(run: Run, comparison: Comparison) -> Text {
+  names = store.plan.products
+    .filter(
+      next => follows(next.block, run.product.block) and next.block.launch == comparison.next_launch
+    )
+    .map(next => Text(next.name))
+  "the launch of {locale.list(names)} in week {comparison.next_launch}"
+}
+
+fn suggestion(run: Run, comparison: Comparison) -> Text {
+  markdown = run.product.markdown
+  price = if markdown == 0 { "at full price" } else { "with {markdown}% off" }
+  week = comparison.suggested_last_order else return "No last order clears in time {price}."
+  "Suggested last order: week {week}, {price}."
+}
+
+fn open_ending(run: Run) -> Text {
+  on_hand = run.ledger.on_hand()
+  if on_hand > 0 { return "It ends the season with {units(on_hand)} on hand." }
+  "Its stock is gone by the end of week {run.gone() - 1}."
+}
+
+// If an earlier product holds up this one's launch, that's the one to change.
+view Wait(run: Run) {
+  blockers = store.season.collisions().filter(it => it.launch.product.id == run.product.id)
+
+  if blockers.is_empty() { return }
+
+  missed = run.tally(run.room.last_week).missed
+
+  <p class="wait">
+    "It misses {missed.with_noun("sale", "sales")} while it waits for "
+    for i, blocker in blockers key i {
+      if i > 0 { " and " }
+      <button class="link" on.click={store.select(blocker.tail.product.id)}>
+        {blocker.tail.product.name}
+      </button>
+    }
+    " to clear."
+  </p>
+}
