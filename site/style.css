@@ -18,6 +18,12 @@ body {
   background: var(--paper);
 }
 
+h2,
+h3,
+p {
+  margin: 0;
+}
+
 /* A product's colors all come from the --hue of its flavor. */
 .flavored {
   --fill: light-dark(oklch(0.86 0.105 var(--hue)), oklch(0.45 0.095 var(--hue)));

@@ -2,7 +2,7 @@
 import locale
 import ../rules/plan { Shelf }
 import ../store
-import ./pieces { CollisionMark, ProductBlock, Tail }
+import ./pieces { CollisionMark, ProductBlock, SuggestionFlag, Tail }
 
 pub view Calendar() {
   live season = store.shown_season
@@ -21,6 +21,7 @@ pub view Calendar() {
           <Tail run={run}/>
         }
         for i, collision in @season.collisions() key i { <CollisionMark collision={collision}/> }
+        if not store.is_previewing { <SuggestionFlag/> }
       </div>
     </div>
   </div>

@@ -136,3 +136,17 @@
   color: var(--clash);
   pointer-events: none;
 }
+
+.suggestion {
+  z-index: 2;
+  display: grid;
+  place-items: center end;
+  padding-right: 1px;
+  border-right: 2px dotted var(--foreground);
+  pointer-events: none;
+}
+
+.suggestion :global(svg) {
+  scale: -1 1;
+  fill: currentColor;
+}

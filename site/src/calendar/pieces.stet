@@ -102,3 +102,13 @@ pub view CollisionMark(collision: Collision) {
     <Icon name={icons.triangle_alert}/>
   </Area>
 }
+
+// This points at the week of the selected product's suggested last order.
+pub view SuggestionFlag() {
+  block = store.selected?.product.block else return
+  week = store.comparison?.suggested_last_order else return
+
+  <Area weeks={(week, week)} facings={(block.first_facing, block.last_facing)} class="suggestion">
+    <Icon name={icons.flag}/>
+  </Area>
+}

@@ -3,6 +3,7 @@ import ../rules/season { Run }
 import ../store
 import ../words { span }
 import ./choices { Choices }
+import ./ending_grid { EndingGrid }
 import ./verdict { Verdict }
 
 pub view Inspector() {
@@ -10,7 +11,10 @@ pub view Inspector() {
     if store.selected is some(run) {
       <Heading run={run}/>
       <Verdict run={run} comparison={store.comparison}/>
-      if store.comparison is some(comparison) { <Choices run={run} comparison={comparison}/> }
+      if store.comparison is some(comparison) {
+        <Choices run={run} comparison={comparison}/>
+        <EndingGrid run={run} comparison={comparison}/>
+      }
     } else {
       <p class="empty">"Select a block to see how its stock clears."</p>
     }
