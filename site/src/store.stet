@@ -4,7 +4,7 @@ import extra/undo
 import widgets/toasts
 import ./rules/endings { compare }
 import ./rules/plan { Plan, Refusal }
-import ./rules/product { Product }
+import ./rules/product { Block, Product }
 import ./rules/season { play }
 import ./sample { sample_plan }
 
@@ -55,6 +55,14 @@ pub fn put(product: Product) -> ignorable Bool {
 
   adopt(next)
   true
+}
+
+// A block of none is one that would be beyond the edge of any calendar.
+pub fn place(product: Product, block: Block?) {
+  match block {
+    some(wanted) => put(Product { ..product, block: wanted })
+    none => toasts.show(explain(:off_shelf(product.name)), kind: :warning)
+  }
 }
 
 pub fn explain(refusal: Refusal) -> Text {

@@ -2,7 +2,13 @@
   display: grid;
   grid-template-columns: minmax(0, 1fr);
   align-content: start;
-  gap: 12px;
+  gap: 4px;
+}
+
+.stack {
+  --gap: 12px;
+  margin: 0;
+  padding: 8px 0 0;
 }
 
 header {

@@ -1,20 +1,47 @@
 // The panel beside the calendar, which is about the selected product.
+import widgets/tabs
 import ../rules/season { Run }
 import ../store
 import ../words { span }
 import ./choices { Choices }
+import ./details { Details }
 import ./ending_grid { EndingGrid }
 import ./verdict { Verdict }
+
+pub table Pane | label: Str {
+  clearance    | "Clearance"
+  details      | "Details"
+}
+
+var open_pane = Pane.clearance
+
+pub fn show(pane: Pane) {
+  @open_pane = pane
+  store.preview(none)
+}
 
 pub view Inspector() {
   <aside class="panel inspector" aria-label="Selected product">
     if store.selected is some(run) {
       <Heading run={run}/>
-      <Verdict run={run} comparison={store.comparison}/>
-      if store.comparison is some(comparison) {
-        <Choices run={run} comparison={comparison}/>
-        <EndingGrid run={run} comparison={comparison}/>
-      }
+      <tabs.Tabs
+        id="panes"
+        aria-label="About the product"
+        items={Pane.all}
+        selected={@open_pane}
+        on.select={show(value)}
+      >
+        view label(pane) { {pane.label} }
+      </tabs.Tabs>
+      <tabs.Panel id="panes" class="stack">
+        <Verdict run={run} comparison={store.comparison}/>
+        if @open_pane == :details {
+          <Details key={run.product.id} product={run.product}/>
+        } else if store.comparison is some(comparison) {
+          <Choices run={run} comparison={comparison}/>
+          <EndingGrid run={run} comparison={comparison}/>
+        }
+      </tabs.Panel>
     } else {
       <p class="empty">"Select a block to see how its stock clears."</p>
     }

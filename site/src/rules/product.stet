@@ -54,6 +54,21 @@ pub fn Block.between(launch: Int, last_order: Int, first_facing: Int, last_facin
   }
 }
 
+pub fn Block.moved(self, weeks: Int, facings: Int) -> Block? {
+  Block.between(
+    @launch + weeks,
+    @last_order + weeks,
+    @first_facing + facings,
+    @last_facing + facings,
+  )
+}
+
+// The launch and the first facing stay where they are, and the block can't shrink to nothing.
+pub fn Block.grown(self, weeks: Int, facings: Int) -> Block? {
+  last_order = max(@last_order + weeks, @launch)
+  Block.between(@launch, last_order, @first_facing, max(@last_facing + facings, @first_facing))
+}
+
 pub fn Block.width(self) -> Int { @last_facing - @first_facing + 1 }
 
 pub fn Block.order_weeks(self) -> Int { @last_order - @launch + 1 }

@@ -1,0 +1,83 @@
+import test_tabs { BrowserTab, css }
+import ../helpers { open_with_collision }
+
+with test_tabs
+
+fn open_details() -> BrowserTab {
+  tab = open_with_collision()
+  tab.click("Details")
+  tab
+}
+
+fn enter(tab: BrowserTab, field: Str, text: Str) {
+  tab.type(field, text)
+  tab.press("enter")
+}
+
+test "a new case size changes the orders and the tail" {
+  tab = open_details()
+  enter(tab, "Units in a case", "10")
+  expect tab.texts(css("#block-1 .orders span")) == ["5", "2", "1"]
+  expect tab.texts(css("#tail-1 .leftovers")) == ["10 left"]
+}
+
+test "the fading sales are spelled out" {
+  tab = open_details()
+  enter(tab, "Sales in launch week", "100")
+  enter(tab, "Fade, % a week", "20")
+  expect tab.texts(css("#fading"))
+    == ["At full price, shoppers want 100 → 80 → 64 → 51 → 41 → 33… a week."]
+}
+
+test "each field sets its own number" {
+  tab = open_details()
+  entries = [
+    ("Name", "Plum Chips"), ("Shelf life, in weeks", "9"), ("Price, ¥", "210"), ("Cost, ¥", "99"),
+    ("% more sales per 10% off", "35"), ("First facing", "4"), ("Width, in facings", "3"),
+    ("Launch week", "7"), ("Last order week", "11"),
+  ]
+  for (field, text) in entries { enter(tab, field, text) }
+  tab.type("Leftovers sell at", "20% off")
+  tab.type("Flavor", "🍑 Peach")
+
+  tab.reload()
+  tab.click("Details")
+  for (field, text) in entries { expect tab.value(field) == text }
+  expect tab.value("Leftovers sell at") == "20" and tab.value("Flavor") == "peach"
+  expect tab.name_of(css("#block-1")) == "Plum Chips, weeks 7–11, facings 4–6"
+}
+
+test "an entry that makes no sense changes nothing" {
+  tab = open_details()
+  for (field, text) in [
+    ("Units in a case", "0"), ("Units in a case", ""), ("Price, ¥", "1.5"), ("Name", "  "),
+  ] {
+    enter(tab, field, text)
+    tab.click(css("h1"))
+  }
+
+  expect tab.is_visible("A product needs a name, of up to 50 characters.")
+  expect tab.value("Units in a case") == "12" and tab.value("Name") == "Snack 1"
+  expect tab.is_disabled("Undo")
+}
+
+test "a place that's taken or off the calendar is refused, with the reason" {
+  tab = open_details()
+  enter(tab, "Last order week", "5")
+  expect tab.is_visible("Snack 2 is already being ordered for that space.")
+  expect tab.value("Last order week") == "3"
+  enter(tab, "Width, in facings", "7")
+  expect tab.is_visible("That would put Snack 1 off the calendar.")
+  enter(tab, "Launch week", "2")
+  enter(tab, "Last order week", "1")
+  expect tab.is_visible("The last order can't come before the launch.")
+  expect tab.name_of(css("#block-1")) == "Snack 1, weeks 2–4, facings 1–2"
+}
+
+test "an entry that's left for another block goes to its own product" {
+  tab = open_details()
+  tab.type("Units in a case", "10")
+  tab.click(css("#block-2"))
+  expect tab.value("Name") == "Snack 2" and tab.value("Units in a case") == "12"
+  expect tab.texts(css("#tail-1 .leftovers")) == ["10 left"]
+}
