@@ -1,12 +1,19 @@
 // A calendar for a shelf of limited-edition snacks, whose leftovers linger into the next launch.
+import widgets/shortcuts
 import widgets/toasts
 import widgets/tooltips
 import ./calendar/calendar { Calendar }
+import ./commands { page_commands, run_on_page }
 import ./inspector/inspector { Inspector }
 import ./toolbar { Toolbar }
 
 view Page() {
-  <div class="page">
+  var keys = shortcuts.Listener()
+
+  <div
+    class="page"
+    on.keydown={if @keys.press(event, page_commands) is some(command) { run_on_page(command) }}
+  >
     <header class="masthead">
       <hgroup>
         <h1>"Limited Editions"</h1>

@@ -1,5 +1,6 @@
 // The buttons at the top of the page.
 import icons { Icon }
+import ./commands
 import ./store
 
 pub view Toolbar() {
@@ -21,6 +22,9 @@ pub view Toolbar() {
       on.click={store.redo_step()}
     >
       <Icon name={icons.redo_2}/>
+    </button>
+    <button class="primary" on.click={commands.add_product()}>
+      <Icon name={icons.plus}/>"Add product"
     </button>
   </div>
 }

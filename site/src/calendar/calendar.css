@@ -67,3 +67,12 @@
     linear-gradient(to right, var(--border) 1px, transparent 0) -1px 0 / calc(100% / var(--weeks)) 100%,
     linear-gradient(var(--muted) 50%, transparent 0) 0 0 / 100% calc(var(--row) * 2);
 }
+
+.invitation {
+  display: grid;
+  place-content: center;
+  height: 100%;
+  color: var(--muted-foreground);
+  font-size: 1.1rem;
+  pointer-events: none;
+}

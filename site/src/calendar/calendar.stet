@@ -14,7 +14,12 @@ pub view Calendar() {
       <div class="facings" aria-hidden="true">
         for facing in 1..=@shelf.facings { <span>"{facing}"</span> }
       </div>
-      <div id="board" role="group" aria-label="Shelf calendar">
+      <div id="board" role="group" aria-label="Shelf calendar" tabindex="-1">
+        if @season.runs.is_empty() {
+          <p class="invitation">
+            "The shelf is empty. Drag out a block here, or press Add product."
+          </p>
+        }
         // The order is by id, so that a block keeps the focus when it moves past another.
         for run in @season.runs.sorted_by(run => run.product.id) key run.product.id {
           <ProductBlock run={run}/>

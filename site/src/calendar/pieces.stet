@@ -1,6 +1,8 @@
 // The things that are drawn on the calendar: blocks, their tails, and the places where they
 // collide.
 import icons { Icon }
+import widgets/shortcuts
+import ../commands { block_commands, run_on_block }
 import ../rules/ledger { Entry }
 import ../rules/season { Collision, Run }
 import ../store
@@ -21,6 +23,7 @@ view Area(weeks: (Int, Int), facings: (Int, Int), children: view(), ...div) {
 }
 
 pub view ProductBlock(run: Run) {
+  var keys = shortcuts.Listener()
   live product = run.product
   live block = @product.block
   live weeks = span("week", @block.launch, @block.last_order)
@@ -40,6 +43,11 @@ pub view ProductBlock(run: Run) {
       aria-label="{@product.name}, {@weeks}, {@facings}"
       aria-pressed={store.selected?.product.id == @product.id}
       on.click={store.select(@product.id)}
+      on.keydown={
+        if @keys.press(event, block_commands) is some(command) {
+          run_on_block(command, @product.id)
+        }
+      }
     >
       <span class="name"><span class="emblem">{@product.flavor.emoji}</span>{@product.name}</span>
       <span class="orders">

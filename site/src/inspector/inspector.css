@@ -39,3 +39,7 @@ h2 {
 header p {
   font-size: 0.82rem;
 }
+
+header button {
+  color: inherit;
+}

@@ -1,5 +1,7 @@
 // The panel beside the calendar, which is about the selected product.
+import icons { Icon }
 import widgets/tabs
+import ../commands
 import ../rules/season { Run }
 import ../store
 import ../words { span }
@@ -60,5 +62,13 @@ view Heading(run: Run) {
       <h2>{product.name}</h2>
       <p>"Ordered in {weeks}, for {facings}"</p>
     </div>
+    <button
+      class="ghost icon"
+      aria-label="Remove {product.name}"
+      data-tip="Remove"
+      on.click={commands.remove_product(product)}
+    >
+      <Icon name={icons.trash_2}/>
+    </button>
   </header>
 }

@@ -1,0 +1,70 @@
+// What the toolbar's buttons and the keys do.
+import widgets/shortcuts { Command }
+import widgets/toasts
+import ./inspector/inspector
+import ./rules/newcomers { free_block, newcomer }
+import ./rules/product { Block, Product }
+import ./store
+
+pub type PageCommand = add | undo | redo
+
+pub const page_commands: List<Command<PageCommand>> = [
+  Command { id: :add, label: "Add a product", keys: "n" },
+  Command { id: :undo, label: "Undo", keys: "mod+z" },
+  Command { id: :redo, label: "Redo", keys: "mod+shift+z" },
+]
+
+pub fn run_on_page(command: PageCommand) {
+  match command {
+    :add => add_product()
+    :undo => store.undo_step()
+    :redo => store.redo_step()
+  }
+}
+
+pub type BlockCommand = move(weeks: Int, facings: Int) | grow(weeks: Int, facings: Int) | remove
+
+// These work while a block has the focus.
+pub const block_commands: List<Command<BlockCommand>> = [
+  Command { id: :move(-1, 0), label: "Launch a week earlier", keys: "left" },
+  Command { id: :move(1, 0), label: "Launch a week later", keys: "right" },
+  Command { id: :move(0, -1), label: "Move up a facing", keys: "up" },
+  Command { id: :move(0, 1), label: "Move down a facing", keys: "down" },
+  Command { id: :grow(-1, 0), label: "Stop orders a week earlier", keys: "shift+left" },
+  Command { id: :grow(1, 0), label: "Order for a week longer", keys: "shift+right" },
+  Command { id: :grow(0, -1), label: "Take a facing away", keys: "shift+up" },
+  Command { id: :grow(0, 1), label: "Add a facing", keys: "shift+down" },
+  Command { id: :remove, label: "Remove the product", keys: "delete" },
+]
+
+pub fn run_on_block(command: BlockCommand, id: Int) {
+  product = store.plan.find(id) else return
+  store.select(id)
+  match command {
+    :move(weeks, facings) => store.place(product, product.block.moved(weeks, facings))
+    :grow(weeks, facings) => store.place(product, product.block.grown(weeks, facings))
+    :remove => remove_product(product)
+  }
+}
+
+pub fn add_product() {
+  match free_block(store.season) {
+    some(block) => add_product_at(block)
+    none => toasts.show("The shelf is full. Shorten or remove a block first.", kind: :warning)
+  }
+}
+
+pub fn add_product_at(block: Block) {
+  product = newcomer(store.plan, block)
+  if not store.put(product) { return }
+  store.select(product.id)
+  inspector.show(:details)
+  Window.focus("name")
+}
+
+pub fn remove_product(product: Product) {
+  var next = copy store.plan
+  next.remove(product.id)
+  store.adopt(next)
+  toasts.show("Removed {product.name}. Undo brings it back.")
+}

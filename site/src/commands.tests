@@ -1,0 +1,57 @@
+import test_tabs { css }
+import ./helpers { open_with, open_with_collision }
+import ./rules/fixtures { block, snack }
+
+with test_tabs
+
+test "an empty shelf says what to do, and a new product is ready to be named" {
+  tab = open_with([])
+  expect tab.is_visible("The shelf is empty. Drag out a block here, or press Add product.")
+  tab.click("Add product")
+  expect tab.is_focused("Name")
+  tab.click("Add product")
+  expect tab.name_of(css("#block-1")) == "Sakura Special, weeks 1–3, facings 1–3"
+  expect tab.name_of(css("#block-2")) == "Strawberry Special, weeks 1–3, facings 4–6"
+}
+
+test "nothing is added to a full shelf" {
+  tab = open_with([snack(1, block(1, 12, 1, 6))])
+  tab.press("n")
+  expect tab.is_visible("The shelf is full. Shorten or remove a block first.")
+  expect tab.count(css(".block")) == 1
+}
+
+test "the arrow keys move and resize a block, which keeps the focus" {
+  tab = open_with_collision()
+  tab.focus(css("#block-1"))
+  for key in ["down", "down", "down", "right", "right", "right", "right", "right"] {
+    tab.press(key)
+  }
+
+  for key in ["shift+left", "shift+down"] { tab.press(key) }
+  expect tab.name_of(css("#block-1")) == "Snack 1, weeks 6–7, facings 4–6"
+
+  tab.press("up")
+  expect tab.is_visible("Snack 2 is already being ordered for that space.")
+  tab.press("ctrl+z")
+  expect tab.name_of(css("#block-1")) == "Snack 1, weeks 6–7, facings 4–5"
+}
+
+test "a removed product frees its space, and Undo brings it back" {
+  tab = open_with_collision()
+  tab.click("Remove Snack 1")
+  expect tab.count(css(".block")) == 1 and tab.count(css(".collision")) == 0
+  expect tab.is_visible("Select a block to see how its stock clears.")
+  tab.click("Undo")
+  expect tab.texts(css(".inspector h2")) == ["Snack 1"]
+  tab.press_in(css("#block-2"), "delete")
+  expect tab.count(css("#block-2")) == 0
+}
+
+test "keys that are typed in a field stay in it" {
+  tab = open_with_collision()
+  tab.click("Details")
+  tab.press_in("Name", "n")
+  tab.press_in("Name", "delete")
+  expect tab.count(css(".block")) == 2
+}

@@ -1,0 +1,48 @@
+// Where a new product goes, and what it starts with.
+import ./plan { Plan }
+import ./product { Block, Flavor, Product }
+import ./season { Season }
+
+// It takes a flavor that's least in use, and numbers that are typical for its width.
+pub fn newcomer(plan: Plan, block: Block) -> Product {
+  flavor = Flavor.all.min_by(it => plan.products.count(product => product.flavor == it))
+    else panic("there are flavors")
+  Product {
+    id: plan.unused_id(),
+    name: "{flavor.label} Special",
+    flavor,
+    block,
+    case_size: 12,
+    launch_sales: 24 * block.width(),
+    fade: 25,
+    shelf_life: 6,
+    price: 168,
+    cost: 98,
+    lift: 40,
+  }
+}
+
+// The first of the largest gaps that nothing holds. Failing that, it's a cell under a tail.
+pub fn free_block(season: Season) -> Block? {
+  for (weeks, width) in [(3, 3), (2, 3), (3, 2), (2, 2), (1, 3), (1, 2), (2, 1), (1, 1)] {
+    if first_gap(season, weeks, width, avoids_tails: true) is some(block) { return block }
+  }
+
+  first_gap(season, 1, 1, avoids_tails: false)
+}
+
+fn first_gap(season: Season, weeks: Int, width: Int, avoids_tails: Bool) -> Block? {
+  taken = season.runs.map(run => {
+    block = run.product.block
+    if avoids_tails { Block { ..block, last_order: run.gone() - 1 } } else { block }
+  })
+
+  for launch in 1..=season.shelf.weeks - weeks + 1 {
+    for facing in 1..=season.shelf.facings - width + 1 {
+      block = try Block.between(launch, launch + weeks - 1, facing, facing + width - 1)
+      if not taken.any(other => other.overlaps(block)) { return block }
+    }
+  }
+
+  none
+}

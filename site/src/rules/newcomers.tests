@@ -1,0 +1,12 @@
+import ./fixtures { block, plan_of, snack }
+import ./season { play }
+
+test "a new product goes after the tails that are in its way" {
+  plan = plan_of([snack(1, block(1, 2, 1, 2)), snack(2, block(1, 12, 4, 6))])
+  expect free_block(play(plan)) == block(5, 7, 1, 3)
+}
+
+test "it goes under a tail only if there's nowhere else, and nowhere on a full shelf" {
+  expect free_block(play(plan_of([snack(1, block(1, 11, 1, 6))]))) == block(12, 12, 1, 1)
+  expect free_block(play(plan_of([snack(1, block(1, 12, 1, 6))]))) is none
+}
