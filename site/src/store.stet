@@ -8,8 +8,7 @@ import ./rules/product { Block, Product }
 import ./rules/season { play }
 import ./sample { sample_plan }
 
-// Undo would erase what another tab has done, so that tab's change ends the history.
-live saved = storage.slot("plan", sample_plan(), on.outside_change: @history.clear())
+live saved = storage.slot("plan", sample_plan(), on.outside_change: forget_history())
 
 var history = undo.History<Plan>.new(200)
 var selected_id: Int? = 1
@@ -32,6 +31,8 @@ fn plan_with(take changed: Plan, product: Product?) -> Plan? {
   changed.put(try product) catch _ { return none }
   changed
 }
+
+pub fn accepts(product: Product) -> Bool { plan_with(@plan, product) is not none }
 
 pub fn select(id: Int?) { (@selected_id, @trial) = (id, none) }
 
@@ -81,5 +82,11 @@ pub fn undo_step() {
 pub fn redo_step() {
   var restored = copy @plan
   if @history.redo(edit restored) { @saved.set(restored) }
+  @trial = none
+}
+
+// Undo would erase what another tab has done, so that tab's change ends the history.
+fn forget_history() {
+  @history.clear()
   @trial = none
 }

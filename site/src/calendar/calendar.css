@@ -60,6 +60,8 @@
 #board {
   position: relative;
   isolation: isolate;
+  outline: none;
+  cursor: crosshair;
   height: calc(var(--row) * var(--facings));
   border-radius: 4px;
   box-shadow: 0 0 0 1px var(--border);

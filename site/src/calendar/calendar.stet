@@ -2,7 +2,8 @@
 import locale
 import ../rules/plan { Shelf }
 import ../store
-import ./pieces { CollisionMark, ProductBlock, SuggestionFlag, Tail }
+import ./dragging
+import ./pieces { CollisionMark, ProductBlock, RefusedPlace, SuggestionFlag, Tail }
 
 pub view Calendar() {
   live season = store.shown_season
@@ -14,7 +15,17 @@ pub view Calendar() {
       <div class="facings" aria-hidden="true">
         for facing in 1..=@shelf.facings { <span>"{facing}"</span> }
       </div>
-      <div id="board" role="group" aria-label="Shelf calendar" tabindex="-1">
+      <div
+        id="board"
+        role="group"
+        aria-label="Shelf calendar"
+        tabindex="-1"
+        on.pointerdown={if event.target_is_self { dragging.press_empty_space(event) }}
+        on.pointermove={dragging.follow(event)}
+        on.pointerup={dragging.release(event)}
+        on.pointercancel={dragging.cancel()}
+        on.keydown.escape={dragging.cancel()}
+      >
         if @season.runs.is_empty() {
           <p class="invitation">
             "The shelf is empty. Drag out a block here, or press Add product."
@@ -26,6 +37,7 @@ pub view Calendar() {
           <Tail run={run}/>
         }
         for i, collision in @season.collisions() key i { <CollisionMark collision={collision}/> }
+        if dragging.refused_block is some(block) { <RefusedPlace block={block}/> }
         if not store.is_previewing { <SuggestionFlag/> }
       </div>
     </div>

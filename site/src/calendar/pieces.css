@@ -24,10 +24,59 @@
   box-shadow: inset 4px 0 var(--edge);
   color: var(--ink);
   text-align: left;
+  cursor: grab;
+}
+
+.block:active {
+  cursor: grabbing;
 }
 
 .block[aria-pressed="true"] {
   box-shadow: inset 4px 0 var(--edge), inset 0 0 0 2px var(--ink);
+  touch-action: none;
+}
+
+.name,
+.orders {
+  pointer-events: none;
+}
+
+.edge {
+  position: absolute;
+  z-index: 4;
+}
+
+.edge-left {
+  inset: 0 auto 0 0;
+  width: 7px;
+  cursor: ew-resize;
+}
+
+.edge-right {
+  inset: 0 0 0 auto;
+  width: 12px;
+  cursor: ew-resize;
+}
+
+.edge-top {
+  inset: 0 0 auto;
+  height: 5px;
+  cursor: ns-resize;
+}
+
+.edge-bottom {
+  inset: auto 0 0;
+  height: 7px;
+  cursor: ns-resize;
+}
+
+.block:is(:hover, [aria-pressed="true"]) .edge-right::after {
+  content: "";
+  position: absolute;
+  inset: calc(50% - 9px) 4px calc(50% - 9px) auto;
+  width: 3px;
+  border-radius: 2px;
+  background: var(--ink);
 }
 
 .name {
@@ -149,4 +198,16 @@
 .suggestion :global(svg) {
   scale: -1 1;
   fill: currentColor;
+}
+
+.refused {
+  z-index: 5;
+  display: grid;
+  place-content: center;
+  border: 2px dashed var(--clash);
+  border-radius: 8px;
+  background: color-mix(in srgb, var(--card) 70%, transparent);
+  color: var(--clash);
+  font-size: 1.3rem;
+  pointer-events: none;
 }

@@ -4,9 +4,12 @@ import icons { Icon }
 import widgets/shortcuts
 import ../commands { block_commands, run_on_block }
 import ../rules/ledger { Entry }
+import ../rules/product { Block }
+import ../rules/reshaping { Grip }
 import ../rules/season { Collision, Run }
 import ../store
 import ../words { span, units }
+import ./dragging
 
 // A rectangle of weeks and facings, which includes its last week and its last facing.
 view Area(weeks: (Int, Int), facings: (Int, Int), children: view(), ...div) {
@@ -43,6 +46,8 @@ pub view ProductBlock(run: Run) {
       aria-label="{@product.name}, {@weeks}, {@facings}"
       aria-pressed={store.selected?.product.id == @product.id}
       on.click={store.select(@product.id)}
+      on.pointerdown={if event.target_is_self { dragging.hold(@product.id, :body, event) }}
+      on.pointermove={}
       on.keydown={
         if @keys.press(event, block_commands) is some(command) {
           run_on_block(command, @product.id)
@@ -55,6 +60,12 @@ pub view ProductBlock(run: Run) {
           <span class.skipped={entry.cases == 0}><Icon name={icons.package}/>"{entry.cases}"</span>
         }
       </span>
+      for edge in [Grip.top, :bottom, :left, :right] {
+        <span
+          class="edge edge-{edge.name}"
+          on.pointerdown={dragging.hold(@product.id, edge, event)}
+        ></span>
+      }
     </button>
   </Area>
 }
@@ -118,5 +129,15 @@ pub view SuggestionFlag() {
 
   <Area weeks={(week, week)} facings={(block.first_facing, block.last_facing)} class="suggestion">
     <Icon name={icons.flag}/>
+  </Area>
+}
+
+pub view RefusedPlace(block: Block) {
+  <Area
+    weeks={(block.launch, block.last_order)}
+    facings={(block.first_facing, block.last_facing)}
+    class="refused"
+  >
+    <Icon name={icons.ban}/>
   </Area>
 }

@@ -1,0 +1,114 @@
+import test_tabs { BrowserTab, css }
+import ../helpers { cells_under, open_with_collision }
+
+with test_tabs
+
+// A point is in weeks and facings from the board's corner, so (0.5, 0.5) is in the first cell.
+fn pixels(tab: BrowserTab, weeks: F64, facings: F64) -> (F64, F64) {
+  board = tab.bounding_box(css("#board"))
+  (weeks * board.width / 12.0, facings * board.height / 6.0)
+}
+
+fn move_to(tab: BrowserTab, weeks: F64, facings: F64) {
+  (x, y) = pixels(tab, weeks, facings)
+  tab.point_at(css("#board"), x, y)
+}
+
+fn start_drag(tab: BrowserTab, from: (F64, F64), to: (F64, F64)) {
+  move_to(tab, from.0, from.1)
+  tab.pointer_down()
+  move_to(tab, to.0, to.1)
+}
+
+test "a dragged block's tail follows it, and the whole drag is one step" {
+  tab = open_with_collision()
+  start_drag(tab, (1.5, 0.5), (1.5, 2.5))
+  move_to(tab, 2.5, 3.5)
+  expect cells_under(tab, css("#tail-1")) == (5, 9, 4, 5) and tab.count(css(".collision")) == 0
+  tab.pointer_up()
+  expect tab.name_of(css("#block-1")) == "Snack 1, weeks 2–4, facings 4–5"
+  tab.click("Undo")
+  expect cells_under(tab, css("#block-1")) == (1, 3, 1, 2) and tab.is_disabled("Undo")
+}
+
+test "the right edge sets the last order, and the bottom edge the width" {
+  tab = open_with_collision()
+  start_drag(tab, (2.95, 1.0), (1.95, 1.0))
+  tab.pointer_up()
+  expect tab.count(css(".collision")) == 0
+  start_drag(tab, (1.0, 1.92), (1.0, 3.9))
+  tab.pointer_up()
+  expect tab.name_of(css("#block-1")) == "Snack 1, weeks 1–2, facings 1–4"
+}
+
+test "a block that's dropped on another goes back, with the reason" {
+  tab = open_with_collision()
+  start_drag(tab, (1.5, 0.5), (4.5, 0.5))
+  expect cells_under(tab, css(".refused")) == (4, 6, 1, 2)
+  tab.pointer_up()
+  expect tab.is_visible("Snack 2 is already being ordered for that space.")
+  expect tab.count(css(".refused")) == 0 and tab.is_disabled("Undo")
+}
+
+test "Escape gives a drag up" {
+  tab = open_with_collision()
+  start_drag(tab, (1.5, 0.5), (1.5, 4.5))
+  tab.press("escape")
+  move_to(tab, 2.5, 4.5)
+  tab.pointer_up()
+  expect cells_under(tab, css("#block-1")) == (1, 3, 1, 2) and tab.is_disabled("Undo")
+}
+
+test "a product that's removed in the middle of a drag stays removed" {
+  tab = open_with_collision()
+  start_drag(tab, (1.5, 0.5), (1.5, 4.5))
+  tab.press("delete")
+  move_to(tab, 2.5, 4.5)
+  tab.pointer_up()
+  expect tab.count(css(".block")) == 1
+}
+
+test "a drag across empty space draws a product, in any direction" {
+  tab = open_with_collision()
+  start_drag(tab, (3.5, 5.5), (1.5, 4.5))
+  tab.pointer_up()
+  expect tab.name_of(css("#block-3")) == "Sakura Special, weeks 2–4, facings 5–6"
+  expect tab.is_focused("Name")
+}
+
+test "a click selects a block or its tail, and adds nothing" {
+  tab = open_with_collision()
+  tab.click(css("#block-2"))
+  expect tab.texts(css(".inspector h2")) == ["Snack 2"]
+  for at in [(10.5, 5.5), (3.5, 0.5)] {
+    start_drag(tab, at, (at.0 + 0.03, at.1))
+    tab.pointer_up()
+  }
+
+  expect tab.texts(css(".inspector h2")) == ["Snack 1"] and tab.is_disabled("Undo")
+}
+
+test "a finger moves the selected block, unless it's interrupted" {
+  tab = open_with_collision()
+  (from, to) = (pixels(tab, 1.5, 0.5), pixels(tab, 1.5, 4.5))
+  for is_interrupted in [true, false] {
+    expect cells_under(tab, css("#block-1")) == (1, 3, 1, 2)
+    tab.finger_down(css("#board"), from.0, from.1)
+    tab.finger_move(css("#board"), to.0, to.1)
+    if is_interrupted { tab.cancel_touch() } else { tab.finger_up() }
+  }
+
+  expect cells_under(tab, css("#block-1")) == (1, 3, 5, 6)
+  tab.tap(css("#block-2"))
+  expect tab.texts(css(".inspector h2")) == ["Snack 2"]
+}
+
+test "a drag that begins with an entry half made keeps both" {
+  tab = open_with_collision()
+  tab.click("Details")
+  tab.type("Units in a case", "10")
+  start_drag(tab, (1.5, 0.5), (1.5, 4.5))
+  tab.pointer_up()
+  expect cells_under(tab, css("#block-1")) == (1, 3, 5, 6)
+  expect tab.texts(css("#tail-1 .leftovers")) == ["10 left"]
+}
