@@ -3,9 +3,12 @@ import widgets/shortcuts
 import widgets/toasts
 import widgets/tooltips
 import ./calendar/calendar { Calendar }
+import ./calendar/legend { Legend }
+import ./collisions { Collisions }
 import ./commands { page_commands, run_on_page }
 import ./inspector/inspector { Inspector }
 import ./toolbar { Toolbar }
+import ./totals { Totals }
 
 view Page() {
   var keys = shortcuts.Listener()
@@ -19,10 +22,11 @@ view Page() {
         <h1>"Limited Editions"</h1>
         <p>"New snacks every week, on a shelf that never grows."</p>
       </hgroup>
+      <Totals/>
       <Toolbar/>
     </header>
     <main>
-      <section class="panel" aria-label="Calendar"><Calendar/></section>
+      <section class="panel" aria-label="Calendar"><Collisions/><Calendar/><Legend/></section>
       <Inspector/>
     </main>
     <toasts.ToastList/>

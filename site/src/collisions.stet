@@ -1,0 +1,68 @@
+// The list of collisions above the calendar, and the button that clears them all.
+import icons { Icon }
+import widgets/toasts
+import ./inspector/inspector
+import ./rules/endings { clear_collisions }
+import ./rules/season { Collision }
+import ./store
+import ./words { signed_yen, span, units }
+
+pub view Collisions() {
+  live found = store.season.collisions()
+
+  <div class="collisions" tabindex="-1">
+    if @found.is_empty() {
+      <b class="success"><Icon name={icons.circle_check}/>"No collisions"</b>
+      <span class="muted">"Every launch gets all of its space."</span>
+    } else {
+      <b class="danger">
+        <Icon name={icons.triangle_alert}/>{@found.size.with_noun("collision", "collisions")}
+      </b>
+      <ul>
+        for i, collision in @found key i { <li><CollisionButton collision={collision}/></li> }
+      </ul>
+      <button
+        class="small"
+        data-tip="Give each tail the ending that clears it and earns most"
+        on.click={clear_all()}
+      >
+        <Icon name={icons.sparkles}/>"Clear all"
+      </button>
+    }
+  </div>
+}
+
+view CollisionButton(collision: Collision) {
+  live tail = collision.tail.product
+  live launch = collision.launch.product
+  live weeks = span("week", collision.first_week(), collision.last_week())
+  live story = "{@tail.name} has {units(collision.leftovers())} left when {@launch.name} launches"
+
+  fn inspect() {
+    store.select(@tail.id)
+    inspector.show(:clearance)
+  }
+
+  <button class="small chip" aria-label="{@story}, {@weeks}" data-tip={@story} on.click={inspect()}>
+    "{@tail.flavor.emoji} into {@launch.flavor.emoji} {@weeks}"
+  </button>
+}
+
+fn clear_all() {
+  profit_before = store.season.profit()
+  var cleared = copy store.plan
+  clear_collisions(edit cleared)
+  store.adopt(cleared)
+
+  left = store.season.collisions().size
+  if left == 0 {
+    gain = signed_yen(store.season.profit() - profit_before)
+    toasts.show("Every tail now clears in time. Profit: {gain}.", kind: :success)
+  } else {
+    remaining = left.with_noun("collision", "collisions")
+    toasts.show(
+      "No ending can clear {remaining}. Try a smaller case, or a later launch.",
+      kind: :warning,
+    )
+  }
+}

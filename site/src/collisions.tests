@@ -1,0 +1,47 @@
+import test_tabs { css, open_tab }
+import ./helpers { open_with, open_with_collision }
+import ./rules/fixtures { block, snack }
+
+with test_tabs
+
+test "the totals account for every unit, and follow a preview" {
+  tab = open_with_collision()
+  expect tab.texts(css(".totals dd")) == ["120", "116", "4", "0", "¥8,800"]
+  tab.hover(css("#mark-down"))
+  expect tab.texts(css(".totals dd")) == ["156", "156", "0", "0", "¥11,360"]
+}
+
+test "stock that outlasts the season is on hand, and isn't counted as a loss" {
+  tab = open_with([snack(1, block(11, 12, 1, 2))])
+  expect tab.texts(css(".totals dd")) == ["72", "60", "0", "12", "¥4,800"]
+  expect tab.is_visible("It ends the season with 12 units on hand.")
+}
+
+test "a collision in the list leads to the product that causes it" {
+  tab = open_with_collision()
+  tab.click(css("#block-2"))
+  tab.click("Snack 1 has 9 units left when Snack 2 launches, weeks 5–8")
+  expect tab.texts(css(".inspector h2")) == ["Snack 1"]
+}
+
+test "Clear all picks the ending that earns most" {
+  tab = open_with_collision()
+  tab.click("Clear all")
+  expect tab.is_visible("Every tail now clears in time. Profit: +¥2,720.")
+  expect tab.name_of(css("#block-1")) == "Snack 1, weeks 1–2, facings 1–2"
+}
+
+test "Clear all clears the sample in one step" {
+  tab = open_tab("/")
+  tab.click("Clear all")
+  expect tab.is_visible("No collisions") and tab.count(css(".collision")) == 0
+  tab.click("Undo")
+  expect tab.is_visible("3 collisions")
+}
+
+test "Clear all owns up to what it can't clear" {
+  tab = open_with([snack(1, block(1, 1, 1, 2)), snack(2, block(2, 2, 1, 2))])
+  tab.click("Clear all")
+  expect tab.is_visible("No ending can clear 1 collision. Try a smaller case, or a later launch.")
+  expect tab.is_disabled("Undo")
+}

@@ -1,0 +1,37 @@
+.totals,
+.balance {
+  display: flex;
+  flex-wrap: wrap;
+  gap: 8px 28px;
+  margin: 0;
+}
+
+.figure {
+  position: relative;
+}
+
+.figure::before {
+  content: attr(data-sign);
+  position: absolute;
+  bottom: 2px;
+  left: -19px;
+  color: var(--muted-foreground);
+  font-size: 1.1rem;
+}
+
+dt {
+  color: var(--muted-foreground);
+  font-size: 0.75rem;
+  font-weight: 400;
+}
+
+dd {
+  margin: 0;
+  font-size: 1.2rem;
+  font-weight: 700;
+  font-variant-numeric: tabular-nums;
+}
+
+#profit {
+  color: var(--primary-text);
+}
