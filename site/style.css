@@ -88,9 +88,14 @@ main {
 main {
   display: grid;
   grid-template-columns: minmax(0, 1fr) 370px;
+  grid-template-rows: auto auto 1fr;
   align-items: start;
-  gap: 16px;
+  gap: 12px;
   padding-bottom: 32px;
+}
+
+main > aside {
+  grid-area: 1 / 2 / span 3;
 }
 
 .panel {

@@ -7,6 +7,7 @@ import ./calendar/legend { Legend }
 import ./collisions { Collisions }
 import ./commands { page_commands, run_on_page }
 import ./inspector/inspector { Inspector }
+import ./shelf/shelf { ShelfPicture }
 import ./toolbar { Toolbar }
 import ./totals { Totals }
 
@@ -26,8 +27,13 @@ view Page() {
       <Toolbar/>
     </header>
     <main>
-      <section class="panel" aria-label="Calendar"><Collisions/><Calendar/><Legend/></section>
+      <section class="panel" aria-label="Calendar">
+        <Collisions/>
+        <Calendar/>
+        <Legend/>
+      </section>
       <Inspector/>
+      <section class="panel" aria-label="Shelf"><ShelfPicture/></section>
     </main>
     <toasts.ToastList/>
     <tooltips.Tooltips/>

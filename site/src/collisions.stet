@@ -26,7 +26,7 @@ pub view Collisions() {
         data-tip="Give each tail the ending that clears it and earns most"
         on.click={clear_all()}
       >
-        <Icon name={icons.sparkles}/>"Clear all"
+        <Icon name={icons.sparkles}/>"Resolve all"
       </button>
     }
   </div>

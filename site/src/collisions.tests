@@ -24,24 +24,24 @@ test "a collision in the list leads to the product that causes it" {
   expect tab.texts(css(".inspector h2")) == ["Snack 1"]
 }
 
-test "Clear all picks the ending that earns most" {
+test "Resolve all picks the ending that earns most" {
   tab = open_with_collision()
-  tab.click("Clear all")
+  tab.click("Resolve all")
   expect tab.is_visible("Every tail now clears in time. Profit: +¥2,720.")
   expect tab.name_of(css("#block-1")) == "Snack 1, weeks 1–2, facings 1–2"
 }
 
-test "Clear all clears the sample in one step" {
+test "Resolve all clears the sample in one step" {
   tab = open_tab("/")
-  tab.click("Clear all")
+  tab.click("Resolve all")
   expect tab.is_visible("No collisions") and tab.count(css(".collision")) == 0
   tab.click("Undo")
   expect tab.is_visible("3 collisions")
 }
 
-test "Clear all owns up to what it can't clear" {
+test "Resolve all owns up to what it can't clear" {
   tab = open_with([snack(1, block(1, 1, 1, 2)), snack(2, block(2, 2, 1, 2))])
-  tab.click("Clear all")
+  tab.click("Resolve all")
   expect tab.is_visible("No ending can clear 1 collision. Try a smaller case, or a later launch.")
   expect tab.is_disabled("Undo")
 }

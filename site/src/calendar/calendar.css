@@ -4,7 +4,7 @@
 }
 
 .calendar {
-  --row: clamp(26px, 408px / var(--facings), 64px);
+  --row: clamp(26px, 384px / var(--facings), 64px);
   display: grid;
   grid-template-columns: 2.5rem 1fr;
   min-width: calc(2.5rem + var(--weeks) * 46px);
@@ -47,7 +47,9 @@
   display: grid;
   justify-items: center;
   gap: 0;
+  justify-content: center;
   padding: 3px 0 5px;
+  border-radius: 6px 6px 0 0;
   line-height: 1.2;
   white-space: nowrap;
 }
@@ -55,6 +57,28 @@
 .week small {
   color: var(--muted-foreground);
   font-size: 0.68rem;
+}
+
+.week:hover {
+  background: var(--muted);
+}
+
+.week[aria-pressed="true"] {
+  background: var(--primary);
+  color: var(--primary-foreground);
+}
+
+.week[aria-pressed="true"] small {
+  color: inherit;
+}
+
+.cursor {
+  position: absolute;
+  inset-block: 0;
+  left: calc((var(--week) - 1) * 100% / var(--weeks));
+  width: calc(100% / var(--weeks));
+  background: color-mix(in srgb, var(--primary) 22%, transparent);
+  pointer-events: none;
 }
 
 #board {

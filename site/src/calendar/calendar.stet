@@ -1,6 +1,7 @@
 // The calendar, with weeks along the top and the shelf's width down the side.
 import locale
 import ../rules/plan { Shelf }
+import ../shelf/playback
 import ../store
 import ./dragging
 import ./pieces { CollisionMark, ProductBlock, RefusedPlace, SuggestionFlag, Tail }
@@ -26,6 +27,7 @@ pub view Calendar() {
         on.pointercancel={dragging.cancel()}
         on.keydown.escape={dragging.cancel()}
       >
+        <div class="cursor" style.--week={playback.week}></div>
         if @season.runs.is_empty() {
           <p class="invitation">
             "The shelf is empty. Drag out a block here, or press Add product."
@@ -48,10 +50,15 @@ view WeekHeadings(shelf: Shelf) {
   <span class="corner" aria-hidden="true">"Week"</span>
   <div class="weeks">
     for week in 1..=shelf.weeks {
-      <div class="week">
+      <button
+        class="week plain"
+        aria-label="Show the shelf in week {week}"
+        aria-pressed={week == playback.week}
+        on.click={playback.go_to(week)}
+      >
         <b>"{week}"</b>
         <small>{locale.date(shelf.first_day_of(week), :month_and_day)}</small>
-      </div>
+      </button>
     }
   </div>
 }

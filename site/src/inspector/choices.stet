@@ -89,8 +89,7 @@ view StockBars(outcome: Outcome, comparison: Comparison) {
 
   <span class="bars flavored" style.--hue={product.flavor.hue} aria-hidden="true">
     for week in product.block.launch..=last_week {
-      stock =
-        outcome.run.ledger.entry_for(week).map(entry => entry.opening + entry.delivered) else 0
+      stock = outcome.run.stock_in(week)
       <span class.late={week >= comparison.next_launch}>
         <i style.height="{min(stock * 100, most * 100).ceil_div(max(most, 1))}%"></i>
       </span>

@@ -17,6 +17,11 @@ pub fn Run.holds(self, facing: Int, week: Int) -> Bool {
   block.has_facing(facing) and free_from <= week < @gone()
 }
 
+// The stock on a week's first morning, once any delivery has come.
+pub fn Run.stock_in(self, week: Int) -> Int {
+  @ledger.entry_for(week).map(entry => entry.opening + entry.delivered) else 0
+}
+
 pub fn Run.tally(self, through_week: Int) -> Tally { @ledger.tally(through_week, @product.cost) }
 
 // The runs are in the order of their launches.
