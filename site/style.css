@@ -26,7 +26,7 @@ p {
 
 /* A product's colors all come from the --hue of its flavor. */
 .flavored {
-  --fill: light-dark(oklch(0.86 0.105 var(--hue)), oklch(0.45 0.095 var(--hue)));
+  --fill: light-dark(oklch(0.88 0.105 var(--hue)), oklch(0.45 0.095 var(--hue)));
   --wash: light-dark(oklch(0.965 0.025 var(--hue)), oklch(0.28 0.035 var(--hue)));
   --edge: light-dark(oklch(0.64 0.15 var(--hue)), oklch(0.72 0.14 var(--hue)));
   --ink: light-dark(oklch(0.29 0.07 var(--hue)), oklch(0.97 0.025 var(--hue)));

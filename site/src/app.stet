@@ -8,6 +8,7 @@ import ./collisions { Collisions }
 import ./commands { page_commands, run_on_page }
 import ./inspector/inspector { Inspector }
 import ./shelf/shelf { ShelfPicture }
+import ./tables { Tables }
 import ./toolbar { Toolbar }
 import ./totals { Totals }
 
@@ -34,6 +35,7 @@ view Page() {
       </section>
       <Inspector/>
       <section class="panel" aria-label="Shelf"><ShelfPicture/></section>
+      <section class="panel" aria-label="Numbers"><Tables/></section>
     </main>
     <toasts.ToastList/>
     <tooltips.Tooltips/>

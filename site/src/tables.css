@@ -1,0 +1,5 @@
+.caption {
+  margin-bottom: 8px;
+  color: var(--muted-foreground);
+  overflow-wrap: anywhere;
+}

@@ -1,0 +1,151 @@
+// The numbers behind the calendar: the selected product's weeks, and every product's totals.
+import fields
+import extra/data_table { column }
+import widgets/tabs
+import ./rules/ledger { Entry }
+import ./rules/season { Run }
+import ./store
+import ./words { yen }
+
+table Sheet | label: Str {
+  weeks     | "Week by week"
+  products  | "All products"
+}
+
+pub view Tables() {
+  var sheet = Sheet.weeks
+
+  <tabs.Tabs
+    id="sheets"
+    aria-label="Tables"
+    items={Sheet.all}
+    selected={@sheet}
+    on.select={@sheet = value}
+  >
+    view label(choice) { {choice.label} }
+  </tabs.Tabs>
+  <tabs.Panel id="sheets">
+    if @sheet == :products {
+      <ProductTable/>
+    } else if store.selected is some(run) {
+      <WeekTable run={run}/>
+    } else {
+      <p class="empty">"Select a block to follow its stock."</p>
+    }
+  </tabs.Panel>
+}
+
+data WeekRow {
+  week: Int,
+  facings: Int,
+  opening: Int,
+  cases: Int,
+  delivered: Int,
+  sold: Int,
+  price: Int,
+  written_off: Int,
+  closing: Int,
+}
+
+WeekRow is fields.Fields
+
+fn week_row(entry: Entry) -> WeekRow {
+  WeekRow {
+    week: entry.week,
+    facings: entry.facings,
+    opening: entry.opening,
+    cases: entry.cases,
+    delivered: entry.delivered,
+    sold: entry.sold,
+    price: entry.price,
+    written_off: entry.written_off,
+    closing: entry.closing,
+  }
+}
+
+view WeekTable(run: Run) {
+  live columns = [
+    ("week", "Week"), ("facings", "Facings"), ("price", "Price"), ("cases", "Cases"),
+    ("opening", "Carried in"), ("delivered", "+ Delivered"), ("sold", "− Sold"),
+    ("written_off", "− Written off"), ("closing", "= On hand"),
+  ].map(((field, label)) => column(field, label, sortable: false, numeric: true))
+  live table = data_table.table(
+    run.ledger.entries.map(week_row),
+    row => "{row.week}",
+    @columns,
+    is_paged: false,
+  )
+
+  <p class="caption">
+    "{run.product.flavor.emoji} {run.product.name}, in cases of {run.product.case_size}"
+  </p>
+  <data_table.Table table={@table} label="Stock by week" cards={false} class="pin-first">
+    view cell(row, field) {
+      if field == "price" { {yen(row.price)} } else { {@table.cell_text(row, field)} }
+    }
+  </data_table.Table>
+}
+
+data ProductRow {
+  id: Int,
+  name: Text,
+  launch: Int,
+  delivered: Int,
+  sold: Int,
+  written_off: Int,
+  on_hand: Int,
+  missed: Int,
+  profit: Int,
+}
+
+ProductRow is fields.Fields
+
+fn product_row(run: Run) -> ProductRow {
+  tally = run.tally(run.room.last_week)
+  ProductRow {
+    id: run.product.id,
+    name: run.product.name,
+    launch: run.product.block.launch,
+    delivered: tally.delivered,
+    sold: tally.sold,
+    written_off: tally.written_off,
+    on_hand: tally.on_hand,
+    missed: tally.missed,
+    profit: tally.profit,
+  }
+}
+
+view ProductTable() {
+  live columns = [column("name", "Product")]
+    + [
+      ("launch", "Launch"), ("delivered", "Delivered"), ("sold", "Sold"),
+      ("written_off", "Written off"), ("on_hand", "On hand"), ("missed", "Missed"),
+      ("profit", "Profit"),
+    ].map(((field, label)) => column(field, label, numeric: true))
+  live table = data_table.table(
+    store.season.runs.map(product_row),
+    row => "{row.id}",
+    @columns,
+    default_sort: "launch",
+    is_paged: false,
+  )
+
+  <p class="caption">
+    "Missed sales are those lost while an earlier product's leftovers held the space."
+  </p>
+  <data_table.Table
+    table={@table}
+    label="Totals by product"
+    empty="There are no products yet."
+    cards={false}
+    class="pin-first"
+  >
+    view cell(row, field) {
+      match field {
+        "name" => <button class="link" on.click={store.select(row.id)}>{row.name}</button>
+        "profit" => "{yen(row.profit)}"
+        else => "{@table.cell_text(row, field)}"
+      }
+    }
+  </data_table.Table>
+}

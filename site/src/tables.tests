@@ -1,0 +1,36 @@
+import test_tabs { css }
+import ./helpers { open_with, open_with_collision }
+
+with test_tabs
+
+test "the selected product's stock is listed week by week" {
+  tab = open_with_collision()
+  expect tab.texts(css("tbody tr:has(td + td)")) == [
+    "1 2 ¥200 5 0 60 40 0 20",
+    "2 2 ¥200 1 20 12 20 0 12",
+    "3 2 ¥200 1 12 12 10 0 14",
+    "4 2 ¥200 0 14 0 5 0 9",
+    "5 2 ¥200 0 9 0 3 0 6",
+    "6 2 ¥200 0 6 0 1 0 5",
+    "7 2 ¥200 0 5 0 1 0 4",
+    "8 2 ¥200 0 4 0 0 4 0",
+  ]
+}
+
+test "every product's totals are listed, and can be sorted" {
+  tab = open_with_collision()
+  tab.click("All products")
+  (first, second) = ("Snack 1 1 84 80 4 0 0 ¥5,920", "Snack 2 5 36 36 0 0 37 ¥2,880")
+  expect tab.texts(css("tbody tr:has(td + td)")) == [first, second]
+  tab.click("Profit")
+  expect tab.texts(css("tbody tr:has(td + td)")) == [second, first]
+  tab.click(css("tbody button", text: "Snack 2"))
+  expect tab.texts(css(".inspector h2")) == ["Snack 2"]
+}
+
+test "the tables say so when there's nothing to list" {
+  tab = open_with([])
+  expect tab.is_visible("Select a block to follow its stock.")
+  tab.click("All products")
+  expect tab.is_visible("There are no products yet.")
+}
