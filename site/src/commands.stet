@@ -3,6 +3,7 @@ import widgets/shortcuts { Command }
 import widgets/toasts
 import ./inspector/inspector
 import ./rules/newcomers { free_block, newcomer }
+import ./rules/plan { Plan }
 import ./rules/product { Block, Product }
 import ./store
 
@@ -67,4 +68,11 @@ pub fn remove_product(product: Product) {
   next.remove(product.id)
   store.adopt(next)
   toasts.show("Removed {product.name}. Undo brings it back.")
+}
+
+pub fn replace_plan(plan: Plan, news: Str) {
+  if plan == store.plan { return toasts.show("That's the plan you already have.") }
+  store.adopt(plan)
+  store.select(store.season.runs.first()?.product.id)
+  toasts.show("{news} Undo brings back the plan you had.")
 }

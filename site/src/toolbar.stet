@@ -1,6 +1,10 @@
 // The buttons at the top of the page.
 import icons { Icon }
+import widgets/menus
 import ./commands
+import ./rules/plan { Plan }
+import ./sample { sample_plan }
+import ./settings { Settings }
 import ./store
 
 pub view Toolbar() {
@@ -23,8 +27,26 @@ pub view Toolbar() {
     >
       <Icon name={icons.redo_2}/>
     </button>
+    <PlanMenu/>
     <button class="primary" on.click={commands.add_product()}>
       <Icon name={icons.plus}/>"Add product"
     </button>
   </div>
+}
+
+view PlanMenu() {
+  var shows_settings = false
+
+  <menus.Menu class="ghost">
+    view label() { "Plan" <Icon name={icons.chevron_down}/> }
+    <menus.MenuItem on.click={@shows_settings = true}>"Shelf and season…"</menus.MenuItem>
+    <hr/>
+    <menus.MenuItem on.click={commands.replace_plan(Plan(store.plan.shelf), "Emptied the shelf.")}>
+      "Start an empty shelf"
+    </menus.MenuItem>
+    <menus.MenuItem on.click={commands.replace_plan(sample_plan(), "Loaded the sample.")}>
+      "Load the sample season"
+    </menus.MenuItem>
+  </menus.Menu>
+  if @shows_settings { <Settings shelf={store.plan.shelf} on.close={@shows_settings = false}/> }
 }

@@ -1,0 +1,53 @@
+import test_tabs { BrowserTab, css, role }
+import ./helpers { open_with_collision }
+
+with test_tabs
+
+fn open_settings(tab: BrowserTab) {
+  tab.click("Plan")
+  tab.click("Shelf and season…")
+}
+
+test "the season's dates and the shelf's size can be changed" {
+  tab = open_with_collision()
+  open_settings(tab)
+  tab.type("First day of week 1", "2027-12-28")
+  tab.type("Weeks in the season", "6")
+  tab.type("Shelf width, in facings", "3")
+  tab.type("Units in a full facing", "1")
+  tab.click("Save")
+  expect tab.texts(css(".week small")) == ["Dec 28", "Jan 4", "Jan 11", "Jan 18", "Jan 25", "Feb 1"]
+  expect tab.count(css(".facings span")) == 3
+
+  // Now the orders have to cover only 2 units more than the sales.
+  expect tab.texts(css("#block-1 .orders span")) == ["4", "2", "0"]
+}
+
+test "a shelf that's too small or half filled in is refused, and Cancel forgets it" {
+  tab = open_with_collision()
+  open_settings(tab)
+  tab.type("Weeks in the season", "5")
+  tab.click("Save")
+  expect tab.texts(role(:alert))
+    == ["That would put Snack 2 off the calendar. Move or remove it first."]
+  tab.type("Weeks in the season", "")
+  tab.click("Save")
+  expect tab.texts(role(:alert)) == ["Fill in all four fields."]
+  tab.click("Cancel")
+  expect tab.is_disabled("Undo")
+  open_settings(tab)
+  expect tab.value("Weeks in the season") == "12"
+}
+
+test "the shelf can be emptied or given the sample, and both can be undone" {
+  tab = open_with_collision()
+  for (item, blocks) in [("Start an empty shelf", 0), ("Load the sample season", 12)] {
+    tab.click("Plan")
+    tab.click(item)
+    expect tab.count(css(".block")) == blocks
+  }
+
+  tab.click("Undo")
+  tab.click("Undo")
+  expect tab.count(css(".block")) == 2
+}
