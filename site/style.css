@@ -79,6 +79,10 @@ main {
   padding-block: 14px;
 }
 
+.masthead .alert {
+  flex-basis: 100%;
+}
+
 .masthead h1 {
   font-size: 1.5rem;
   font-weight: 800;

@@ -8,6 +8,7 @@ import ./collisions { Collisions }
 import ./commands { page_commands, run_on_page }
 import ./inspector/inspector { Inspector }
 import ./shelf/shelf { ShelfPicture }
+import ./store
 import ./tables { Tables }
 import ./toolbar { Toolbar }
 import ./totals { Totals }
@@ -26,6 +27,11 @@ view Page() {
       </hgroup>
       <Totals/>
       <Toolbar/>
+      if store.is_unreadable {
+        <p class="alert warning" role="alert">
+          "The plan saved in this browser couldn't be read, so this is the sample."
+        </p>
+      }
     </header>
     <main>
       <section class="panel" aria-label="Calendar">

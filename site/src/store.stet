@@ -17,6 +17,7 @@ var selected_id: Int? = 1
 var trial: Product? = none
 
 pub live plan = @saved.value
+pub live is_unreadable = @saved.is_unreadable
 pub live season = play(@plan)
 pub live selected = @season.runs.first_where(run => run.product.id == @selected_id)
 pub live comparison = if @selected is some(run) { compare(@plan, run) } else { none }

@@ -1,7 +1,9 @@
 // The buttons at the top of the page.
 import icons { Icon }
+import uploads
 import widgets/menus
 import ./commands
+import ./files
 import ./rules/plan { Plan }
 import ./sample { sample_plan }
 import ./settings { Settings }
@@ -27,6 +29,16 @@ pub view Toolbar() {
     >
       <Icon name={icons.redo_2}/>
     </button>
+    <uploads.FileButton
+      class="ghost icon"
+      aria-label="Open a saved plan"
+      data-tip="Open a saved plan"
+      accept=".json"
+      multiple={false}
+      on.files={for file in value { files.open_plan(file) }}
+    >
+      <Icon name={icons.folder_open}/>
+    </uploads.FileButton>
     <PlanMenu/>
     <button class="primary" on.click={commands.add_product()}>
       <Icon name={icons.plus}/>"Add product"
@@ -40,6 +52,8 @@ view PlanMenu() {
   <menus.Menu class="ghost">
     view label() { "Plan" <Icon name={icons.chevron_down}/> }
     <menus.MenuItem on.click={@shows_settings = true}>"Shelf and season…"</menus.MenuItem>
+    <menus.MenuItem on.click={files.download_orders()}>"Download the orders as CSV"</menus.MenuItem>
+    <menus.MenuItem on.click={files.save_plan()}>"Save the plan as a file"</menus.MenuItem>
     <hr/>
     <menus.MenuItem on.click={commands.replace_plan(Plan(store.plan.shelf), "Emptied the shelf.")}>
       "Start an empty shelf"
@@ -48,5 +62,7 @@ view PlanMenu() {
       "Load the sample season"
     </menus.MenuItem>
   </menus.Menu>
-  if @shows_settings { <Settings shelf={store.plan.shelf} on.close={@shows_settings = false}/> }
+  if @shows_settings {
+    <Settings shelf={store.plan.shelf} on.close={@shows_settings = false}/>
+  }
 }

@@ -1,0 +1,48 @@
+import test_tabs { BrowserTab, css, open_blank_tab, open_tab }
+import ./helpers { open_with_collision }
+
+with test_tabs
+
+fn download(tab: BrowserTab, item: Str) -> Text {
+  tab.click("Plan")
+  tab.click(item)
+  tab.downloads()[0].text()
+}
+
+fn open_file(tab: BrowserTab, text: Str) {
+  tab.add_file("plan.json", "application/json", text.bytes)
+  tab.type(css("input[type=file]"), "plan.json")
+}
+
+test "the order sheet has each delivery, and leaves out a week that needs none" {
+  sheet = download(open_with_collision(), "Download the orders as CSV")
+  expect csv.rows(sheet, ',').map(row => row.join("|")) == [
+    "Week|Date|Product|Cases|Units in a case|Units",
+    "1|2027-03-02|Snack 1|5|12|60",
+    "2|2027-03-09|Snack 1|1|12|12",
+    "3|2027-03-16|Snack 1|1|12|12",
+    "5|2027-03-30|Snack 2|3|12|36",
+  ]
+}
+
+test "a saved plan opens in another browser" {
+  saved = download(open_with_collision(), "Save the plan as a file")
+  other = open_tab("/", browser: "colleague")
+  open_file(other, saved)
+  expect other.is_visible("Opened the file. Undo brings back the plan you had.")
+  expect other.texts(css("#profit")) == ["¥8,800"]
+}
+
+test "a file that isn't a plan changes nothing" {
+  tab = open_with_collision()
+  open_file(tab, `{"products": []}`)
+  expect tab.is_visible("That file isn't a shelf plan, so nothing has changed.")
+  expect tab.count(css(".block")) == 2
+}
+
+test "the page says so if the plan in the browser is damaged" {
+  tab = open_blank_tab()
+  tab.store(:local, "plan", "not a plan")
+  tab.visit("/")
+  expect tab.is_visible("The plan saved in this browser couldn't be read, so this is the sample.")
+}
