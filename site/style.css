@@ -109,3 +109,22 @@ main > aside {
   border-radius: 14px;
   background: var(--card);
 }
+
+.toolbar {
+  --gap: 2px;
+}
+
+@media (width < 1000px) {
+  .masthead,
+  main {
+    padding-inline: 10px;
+  }
+
+  main {
+    grid-template: none / minmax(0, 1fr);
+  }
+
+  main > aside {
+    grid-area: auto;
+  }
+}

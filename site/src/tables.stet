@@ -24,7 +24,7 @@ pub view Tables() {
   >
     view label(choice) { {choice.label} }
   </tabs.Tabs>
-  <tabs.Panel id="sheets">
+  <tabs.Panel id="sheets" class="sheet">
     if @sheet == :products {
       <ProductTable/>
     } else if store.selected is some(run) {
@@ -33,6 +33,15 @@ pub view Tables() {
       <p class="empty">"Select a block to follow its stock."</p>
     }
   </tabs.Panel>
+}
+
+fn figures(
+  field: Str,
+  label: Str,
+  width: data_table.Width,
+  sortable: Bool = true,
+) -> data_table.Column {
+  column(field, label, sortable: sortable, width: width, numeric: true)
 }
 
 data WeekRow {
@@ -65,10 +74,16 @@ fn week_row(entry: Entry) -> WeekRow {
 
 view WeekTable(run: Run) {
   live columns = [
-    ("week", "Week"), ("facings", "Facings"), ("price", "Price"), ("cases", "Cases"),
-    ("opening", "Carried in"), ("delivered", "+ Delivered"), ("sold", "− Sold"),
-    ("written_off", "− Written off"), ("closing", "= On hand"),
-  ].map(((field, label)) => column(field, label, sortable: false, numeric: true))
+    figures("week", "Week", 60, sortable: false),
+    figures("facings", "Facings", 80, sortable: false),
+    figures("price", "Price", 80, sortable: false),
+    figures("cases", "Cases", 70, sortable: false),
+    figures("opening", "Carried in", 95, sortable: false),
+    figures("delivered", "+ Delivered", 105, sortable: false),
+    figures("sold", "− Sold", 80, sortable: false),
+    figures("written_off", "− Written off", 115, sortable: false),
+    figures("closing", "= On hand", 100, sortable: false),
+  ]
   live table = data_table.table(
     run.ledger.entries.map(week_row),
     row => "{row.week}",
@@ -116,12 +131,16 @@ fn product_row(run: Run) -> ProductRow {
 }
 
 view ProductTable() {
-  live columns = [column("name", "Product")]
-    + [
-      ("launch", "Launch"), ("delivered", "Delivered"), ("sold", "Sold"),
-      ("written_off", "Written off"), ("on_hand", "On hand"), ("missed", "Missed"),
-      ("profit", "Profit"),
-    ].map(((field, label)) => column(field, label, numeric: true))
+  live columns = [
+    column("name", "Product", width: 160),
+    figures("launch", "Launch", 90),
+    figures("delivered", "Delivered", 95),
+    figures("sold", "Sold", 75),
+    figures("written_off", "Written off", 100),
+    figures("on_hand", "On hand", 90),
+    figures("missed", "Missed", 80),
+    figures("profit", "Profit", 100),
+  ]
   live table = data_table.table(
     store.season.runs.map(product_row),
     row => "{row.id}",

@@ -4,13 +4,16 @@ import uploads
 import widgets/menus
 import ./commands
 import ./files
+import ./help { Help }
 import ./rules/plan { Plan }
 import ./sample { sample_plan }
 import ./settings { Settings }
 import ./store
 
 pub view Toolbar() {
-  <div class="row end">
+  var shows_help = false
+
+  <div class="row end toolbar">
     <button
       class="ghost icon"
       aria-label="Undo"
@@ -29,6 +32,14 @@ pub view Toolbar() {
     >
       <Icon name={icons.redo_2}/>
     </button>
+    <button
+      class="ghost icon"
+      aria-label="How it works"
+      data-tip="How it works"
+      on.click={@shows_help = true}
+    >
+      <Icon name={icons.circle_question_mark}/>
+    </button>
     <uploads.FileButton
       class="ghost icon"
       aria-label="Open a saved plan"
@@ -44,6 +55,7 @@ pub view Toolbar() {
       <Icon name={icons.plus}/>"Add product"
     </button>
   </div>
+  if @shows_help { <Help on.close={@shows_help = false}/> }
 }
 
 view PlanMenu() {

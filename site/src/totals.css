@@ -35,3 +35,23 @@ dd {
 #profit {
   color: var(--primary-text);
 }
+
+@media (width < 480px) {
+  .totals,
+  .balance {
+    column-gap: 16px;
+  }
+
+  .figure::before {
+    left: -12px;
+    font-size: 0.9rem;
+  }
+
+  dt {
+    font-size: 0.68rem;
+  }
+
+  dd {
+    font-size: 1rem;
+  }
+}

@@ -2,9 +2,9 @@
   --hue: 245;
   display: flex;
   flex-wrap: wrap;
-  gap: 4px 18px;
+  gap: 4px 14px;
   margin: 8px 0 -4px;
-  padding: 0 0 0 2.5rem;
+  padding: 0;
   color: var(--muted-foreground);
   font-size: 0.78rem;
 }
@@ -40,4 +40,9 @@ i {
 .flag :global(svg) {
   scale: -1 1;
   fill: currentColor;
+}
+
+.hint {
+  margin-left: auto;
+  font-style: italic;
 }

@@ -9,5 +9,6 @@ pub view Legend() {
     <li><i class="clash"></i>"Collision"</li>
     <li><Icon name={icons.trash_2}/>"Written off"</li>
     <li class="flag"><Icon name={icons.flag}/>"Suggested last order"</li>
+    <li class="hint">"Drag a block or its edges"</li>
   </ul>
 }

@@ -91,9 +91,13 @@
   white-space: normal;
 }
 
-.thin .name {
+.one-line .name {
   white-space: nowrap;
   text-overflow: ellipsis;
+}
+
+.thin .name {
+  padding-top: 3px;
 }
 
 .brief .name {

@@ -42,8 +42,10 @@ pub view ProductBlock(run: Run) {
       id="block-{@product.id}"
       class="block plain"
       class.thin={@block.width() == 1}
+      class.one-line={@block.width() <= 2}
       class.brief={@block.order_weeks() == 1}
       aria-label="{@product.name}, {@weeks}, {@facings}"
+      title={@product.name}
       aria-pressed={store.selected?.product.id == @product.id}
       on.click={store.select(@product.id)}
       on.pointerdown={if event.target_is_self { dragging.hold(@product.id, :body, event) }}
@@ -118,7 +120,7 @@ pub view CollisionMark(collision: Collision) {
     facings={(collision.first_facing(), collision.last_facing())}
     class="collision"
   >
-    <Icon name={icons.triangle_alert}/>
+    if collision.last_week() > collision.first_week() { <Icon name={icons.triangle_alert}/> }
   </Area>
 }
 

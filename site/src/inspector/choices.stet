@@ -34,7 +34,7 @@ pub view Choices(run: Run, comparison: Comparison) {
       />
     }
     <small>
-      "Each sum is the change in the whole shelf's profit, counting what later launches gain."
+      "Point at a choice to preview it, and press it to use it. Each sum is the change in the whole shelf's profit."
     </small>
   </section>
 }

@@ -18,7 +18,7 @@ h2 small {
 }
 
 input {
-  flex: 0 1 18rem;
+  flex: 1 1 14rem;
 }
 
 .scroller {
@@ -29,7 +29,7 @@ input {
   --rail: 32px;
   display: grid;
   grid-template-columns: repeat(var(--facings), minmax(0, 1fr));
-  min-width: calc(var(--facings) * 30px);
+  min-width: calc(var(--facings) * 25px);
   height: 124px;
   border-radius: 8px;
   background:
@@ -91,7 +91,7 @@ input {
 
 .packet .emblem {
   margin: 0;
-  font-size: clamp(0.9rem, 210px / var(--facings), 1.4rem);
+  font-size: clamp(0.75rem, 20vw / var(--facings), 1.4rem);
 }
 
 .flash {
