@@ -24,6 +24,10 @@ p {
   margin: 0;
 }
 
+dialog h2 {
+  margin-bottom: 12px;
+}
+
 /* A product's colors all come from the --hue of its flavor. */
 .flavored {
   --fill: light-dark(oklch(0.88 0.105 var(--hue)), oklch(0.45 0.095 var(--hue)));

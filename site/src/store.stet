@@ -13,7 +13,7 @@ live saved = storage.slot("plan", sample_plan(), on.outside_change: forget_histo
 var history = undo.History<Plan>.new(200)
 var selected_id: Int? = 1
 
-// A change that's being pointed at. The calendar shows it, but it isn't in the plan.
+// A change that's being pointed at or dragged. The calendar shows it, but it isn't in the plan.
 var trial: Product? = none
 
 pub live plan = @saved.value

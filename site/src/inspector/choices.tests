@@ -1,6 +1,7 @@
 import test_tabs { css, open_tab }
 import ../helpers { cells_under, open_with, open_with_collision }
 import ../rules/fixtures { block, snack }
+import ../rules/product { Product }
 
 with test_tabs
 
@@ -79,4 +80,29 @@ test "a change in another tab shows here, and Undo can't erase it" {
   second = open_tab("/")
   second.click(css("#mark-down"))
   expect first.texts(css("#tail-1 .sticker")) == ["−40%"] and first.is_disabled("Undo")
+}
+
+test "a suggestion that clears only by going out of date says so" {
+  // One order of 12 units never sells, and is written off after its 6 weeks.
+  dud = Product { ..snack(1, block(1, 1, 1, 2)), launch_sales: 0 }
+  tab = open_with([dud, snack(2, block(8, 8, 1, 2))])
+  expect tab.is_visible("Suggested last order: week 6, at full price.")
+  expect tab.texts(css(".verdict small")) == ["That means writing off 12 units."]
+}
+
+test "a suggested week that needs no delivery says so" {
+  // One case of 70 leaves 30 and then 10 units, and week 3 would need another.
+  bulky = Product { ..snack(1, block(1, 3, 1, 2)), case_size: 70 }
+  tab = open_with([bulky, snack(2, block(5, 5, 1, 2))])
+  expect tab.is_visible("Suggested last order: week 2, at full price.")
+  expect tab.texts(css(".verdict small")) == ["It needs no more cases after week 1."]
+}
+
+test "the bars show each morning's stock, and mark the weeks after the launch" {
+  tab = open_with_collision()
+  heights = tab.bounding_boxes(css("#as-planned .bars i")).map(bar => bar.height)
+  expect heights.size == 8 and tab.count(css("#as-planned .bars .late")) == 4
+  for week, stock in [60.0, 32.0, 24.0, 14.0, 9.0, 6.0, 5.0, 4.0] {
+    expect (heights[week] / heights[0] * 60.0 - stock).abs() < 1.0
+  }
 }

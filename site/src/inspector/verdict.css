@@ -2,8 +2,8 @@
 .verdict {
   display: grid;
   align-content: center;
-  gap: 4px;
-  min-height: 6.4rem;
+  gap: 2px;
+  min-height: 6.8rem;
   padding: 8px 12px;
   border-left: 4px solid var(--input);
   border-radius: 8px;

@@ -1,6 +1,6 @@
 // Says whether the selected product clears before the next launch, and when to stop ordering it.
 import locale
-import ../rules/endings { Comparison }
+import ../rules/endings { Comparison, Ending }
 import ../rules/plan { follows }
 import ../rules/season { Run }
 import ../store
@@ -14,6 +14,7 @@ pub view Verdict(run: Run, comparison: Comparison?) {
         {if clears { clearing(run, found) } else { collision(run, found) }}
       </p>
       <p><b>{suggestion(run, found)}</b></p>
+      if caveat(found) is some(text) { <small>{text}</small> }
     </div>
   } else {
     <div class="verdict" role="status">
@@ -47,6 +48,21 @@ fn suggestion(run: Run, comparison: Comparison) -> Text {
   price = if markdown == 0 { "at full price" } else { "with {markdown}% off" }
   week = comparison.suggested_last_order else return "No last order clears in time {price}."
   "Suggested last order: week {week}, {price}."
+}
+
+// The latest order isn't always a good one, since stock also clears by going out of date.
+fn caveat(comparison: Comparison) -> Text? {
+  last_order = try comparison.suggested_last_order
+  run = comparison.outcome_of(Ending { ..comparison.as_planned, last_order }).run
+  written_off = run.tally(run.room.last_week).written_off
+  if written_off > 0 { return "That means writing off {units(written_off)}." }
+
+  last_delivery = (try run.ledger.entries.last_where(entry => entry.cases > 0)).week
+  if last_delivery < last_order {
+    "It needs no more cases after week {last_delivery}."
+  } else {
+    none
+  }
 }
 
 fn open_ending(run: Run) -> Text {
