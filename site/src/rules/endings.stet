@@ -11,6 +11,8 @@ pub fn ending_of(product: Product) -> Ending {
 }
 
 pub fn with_ending(product: Product, ending: Ending) -> Product {
+  claim ending_of(result) == ending and result.block.launch == product.block.launch
+
   block = Block { ..product.block, last_order: ending.last_order }
   Product { ..product, block, markdown: ending.markdown }
 }
@@ -68,6 +70,11 @@ pub data Comparison {
 
 // Returns none if nothing launches on the product's facings after it.
 pub fn compare(plan: Plan, run: Run) -> Comparison? {
+  claim result?.next_launch == plan.next_launch(run.product.block)
+  claim if result is some(it) {
+    it.suggested_last_order == latest_last_order(run, run.product.markdown, it.next_launch)
+  }
+
   product = run.product
   next_launch = try plan.next_launch(product.block)
   outcomes = every_outcome(plan, run, next_launch)

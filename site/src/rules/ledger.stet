@@ -59,6 +59,11 @@ pub fn forecast(product: Product, room: Room) -> Ledger {
   claim result.on_hand() == 0 or gone == room.last_week + 1
   claim every entry in entries { entry.week <= product.block.last_order or entry.opening > 0 }
 
+  // No unit is sold that nobody wanted, and no shopper is turned away while there's stock.
+  claim every entry in entries {
+    entry.sold == min(product.demand(entry.week, entry.facings), entry.opening + entry.delivered)
+  }
+
   var entries_so_far = List<Entry>()
   for week in product.block.launch..=room.last_week {
     if week > product.block.last_order and on_hand_after(entries_so_far) == 0 { break }

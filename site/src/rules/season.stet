@@ -40,11 +40,15 @@ pub fn play(plan: Plan) -> Season {
   // Nothing takes a facing from an earlier product whose run isn't over, so none is held twice.
   claim takes_turns(runs)
 
+  // Each product has all of its facings for its whole run, but for those that it's waiting for.
+  claim every i, run in runs { keeps_its_space(run, runs[..i]) }
+
   products = plan.products.sorted_by(product => product.block.launch)
   var runs_so_far = List<Run>()
   for done, product in products {
     invariant runs_so_far.map(run => run.product) == products[..done]
     invariant takes_turns(runs_so_far)
+    invariant every i, run in runs_so_far { keeps_its_space(run, runs_so_far[..i]) }
 
     runs_so_far.push(run_after(runs_so_far, product, plan.shelf))
   }
@@ -64,10 +68,21 @@ spec fn waits_for(later: Run, earlier: Run) -> Bool {
   }
 }
 
+spec fn keeps_its_space(run: Run, earlier: [Run]) -> Bool {
+  every facing in run.product.block.first_facing..=run.product.block.last_facing {
+    every week in run.product.block.launch..run.gone() {
+      run.holds(facing, week) or any other in earlier {
+        other.product.block.has_facing(facing) and week < other.gone()
+      }
+    }
+  }
+}
+
 fn run_after(earlier: [Run], product: Product, shelf: Shelf) -> Run {
   claim result.product == product
   claim result.ledger.on_hand() == 0 or result.gone() > shelf.weeks
   claim every run in earlier { waits_for(result, run) }
+  claim keeps_its_space(result, earlier)
 
   block = product.block
   free_from =
