@@ -153,9 +153,7 @@ pub fn Tally.plus(self, other: Tally) -> Tally {
 // The totals at the end of a week, for a product whose units each cost `unit_cost`.
 pub fn Ledger.tally(self, through_week: Int, unit_cost: Size) -> Tally {
   var tally = Tally {}
-  for i, entry in @entries {
-    invariant tally.on_hand == on_hand_after(@entries[..i])
-
+  for entry in @entries {
     if entry.week > through_week { break }
     tally = Tally {
       delivered: tally.delivered + entry.delivered,

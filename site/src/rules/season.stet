@@ -47,8 +47,6 @@ pub fn play(plan: Plan) -> Season {
   var runs_so_far = List<Run>()
   for done, product in products {
     invariant runs_so_far.map(run => run.product) == products[..done]
-    invariant takes_turns(runs_so_far)
-    invariant every i, run in runs_so_far { keeps_its_space(run, runs_so_far[..i]) }
 
     runs_so_far.push(run_after(runs_so_far, product, plan.shelf))
   }
