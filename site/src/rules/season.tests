@@ -31,6 +31,9 @@ test "a long tail collides with every launch that it reaches" {
   expect season.collisions().map(it => (it.tail.product.id, it.launch.product.id))
     == [(1, 2), (1, 3)]
   expect season.runs[1].tally(12).delivered == 0
+
+  // The first collision ends with the launch that it hits, though the tail goes on.
+  expect season.collisions().map(it => (it.first_week(), it.last_week())) == [(2, 2), (6, 6)]
 }
 
 test "an empty plan has an empty season" {

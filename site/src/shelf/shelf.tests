@@ -11,6 +11,9 @@ test "the shelf shows who holds each facing in the chosen week" {
   expect tab.texts(css(".shelf .flash")) == ["NEW"]
   expect tab.texts(css(".waiting")) == ["🍵 Snack 2 is waiting for 1 facing."]
 
+  // Snack 1's second facing has 1 unit in week 6, which still shows as a packet.
+  tab.type("Week on show", "6")
+  expect tab.count(css(".bay:first-child .packet")) == 3 + 1
   tab.type("Week on show", "7")
   expect tab.count(css(".shelf .bare")) == 1
   tab.type("Week on show", "12")
