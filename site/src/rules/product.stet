@@ -108,19 +108,64 @@ pub data Product {
 pub Product is Json
 
 pub fn Product.markdown_in(self, week: Int) -> Markdown {
+  claim if week <= @block.last_order { result == 0 } else { result == @markdown }
+
   if week > @block.last_order { @markdown } else { 0 }
 }
 
-// A marked-down price is rounded down to a whole yen.
-pub fn Product.price_in(self, week: Int) -> Size { @price * (100 - @markdown_in(week)) / 100 }
+pub fn Product.price_in(self, week: Int) -> Size {
+  // A marked-down price is rounded down to a whole yen, so nobody gets less off than the sticker
+  // says.
+  spec hundredths_off = (@price - result) * 100
+  claim if week <= @block.last_order {
+    result == @price
+  } else {
+    0 <= hundredths_off - @price * @markdown < 100
+  }
+
+  @price * (100 - @markdown_in(week)) / 100
+}
 
 // How many units shoppers would buy in a week, to the nearest one, if the product had this many
 // of its facings.
 pub fn Product.demand(self, week: Int, facings: Size) -> Size {
+  claim result == sales_in(self, week, facings)
+
+  // It launches with the sales that were entered, and sells nothing without a facing.
+  claim if week == @block.launch and facings == @block.width() { result == @launch_sales }
+  claim if facings == 0 { result == 0 }
+
   // The fading is done in millionths of a unit, so that rounding doesn't build up over the weeks.
   var millionths: Size = @launch_sales * 1_000_000
-  for _ in @block.launch..week { millionths = millionths * (100 - @fade) / 100 }
+  for past in @block.launch..week {
+    invariant millionths == faded(self, past)
+
+    millionths = millionths * (100 - @fade) / 100
+  }
 
   lifted = millionths * (100 + @lift * @markdown_in(week) / 10) / 100
   (lifted * facings / @block.width() + 500_000) / 1_000_000
+}
+
+// The faded sales, lifted by any markdown, and then shared out over the facings.
+pub spec fn sales_in(product: Product, week: Int, facings: Int) -> Int {
+  stickers = if week > product.block.last_order { product.markdown / 10 } else { 0 }
+  lifted = faded(product, week) * (100 + stickers * product.lift) / 100
+  (lifted * facings / product.block.width() + 500_000) / 1_000_000
+}
+
+// A week's sales at full price, in millionths of a unit.
+spec fn faded(product: Product, week: Int) -> Int {
+  claim 0 <= result <= product.launch_sales * 1_000_000
+
+  if week <= product.block.launch { return product.launch_sales * 1_000_000 }
+  faded(product, week - 1) * (100 - product.fade) / 100
+}
+
+// Sales never rise by themselves, or fall because of a markdown or another facing.
+pub proof fn demand_only_fades(product: Product, week: Week, facings: Facing) {
+  spec full_price = Product { ..product, markdown: 0 }
+  claim full_price.demand(week + 1, facings) <= full_price.demand(week, facings)
+  claim product.demand(week, facings) >= full_price.demand(week, facings)
+  claim product.demand(week, facings) >= product.demand(week, facings - 1)
 }

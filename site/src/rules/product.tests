@@ -16,6 +16,24 @@ test "a markdown starts in the week after the last order" {
   expect (product.price_in(3), product.demand(3, 2)) == (139, 25)
 }
 
+test "a marked-down price is rounded down, however near the next yen is" {
+  for (price, markdown, expected) in [(198, 20, 158), (198, 30, 138), (199, 50, 99), (1, 10, 0)] {
+    expect Product { ..snack(1, block(1, 1, 1, 1)), price, markdown }.price_in(2) == expected
+  }
+}
+
+test "demand is the exact figure, to the nearest unit" (product: Product, week: Week, has: Facing) {
+  facings = min(has, product.block.width())
+  var exact = F64(product.launch_sales) * F64(facings) / F64(product.block.width())
+  for _ in product.block.launch..week { exact -= exact * F64(product.fade) / 100.0 }
+  if week > product.block.last_order {
+    exact += exact * F64(product.lift) / 100.0 * F64(product.markdown) / 10.0
+  }
+
+  // Each of up to 25 weeks may drop a millionth, which a markdown multiplies by up to 11.
+  expect (F64(product.demand(week, facings)) - exact).abs() < 0.5003
+}
+
 test "blocks that only touch don't overlap" {
   expect block(1, 3, 1, 2).overlaps(block(3, 4, 2, 5))
   expect not block(1, 3, 1, 2).overlaps(block(4, 4, 1, 2))
