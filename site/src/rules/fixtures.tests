@@ -1,7 +1,7 @@
 // Small products for tests, with numbers that are easy to follow by hand.
 import time
 import ./plan { Plan, Shelf }
-import ./product { Block, Product }
+import ./product { Block, Markdown, Product }
 
 pub fn block(launch: Int, last_order: Int, first_facing: Int, last_facing: Int) -> Block {
   Block.between(launch, last_order, first_facing, last_facing) else panic("that isn't a block")
@@ -39,6 +39,30 @@ pub fn plan_of(products: [Product]) -> Plan {
 }
 
 pub type Small = Int where 1 <= it <= 6
+
+// A generated Product mostly has numbers at the ends of their ranges. These are more like a shop's,
+// so that stock both sells and expires within a few weeks.
+pub data Typical {
+  case_size: Small,
+  sales: Small,
+  fade: Small,
+  shelf_life: Small,
+  lift: Small,
+  markdown: Markdown,
+}
+
+pub fn Typical.product(self, id: Int, at: Block) -> Product {
+  Product {
+    ..snack(id, at),
+    case_size: @case_size * 4,
+    launch_sales: (@sales - 1) * 17,
+    fade: @fade * 9,
+    shelf_life: @shelf_life,
+    price: 199,
+    lift: (@lift - 1) * 15,
+    markdown: @markdown,
+  }
+}
 
 // Generated blocks would seldom meet on a full-size shelf, so these are kept to a small one.
 pub data Placing {

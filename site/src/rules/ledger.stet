@@ -1,5 +1,5 @@
 // A product's stock, week by week, from its launch until the last unit has gone.
-import ./product { CaseSize, Product, Week }
+import ./product { CaseSize, Product, Week, sales_in }
 
 // One week of a product's stock.
 pub type Entry {
@@ -27,7 +27,7 @@ pub data Room {
   last_week: Week,
 }
 
-pub fn Room.facings_in(self, week: Int) -> Size { @free_from.count(from => from <= week) }
+fn Room.facings_in(self, week: Int) -> Size { @free_from.count(from => from <= week) }
 
 pub type Ledger { pub readonly entries: List<Entry> }
   // The stock starts from nothing, and nothing appears or vanishes between two weeks.
@@ -59,13 +59,16 @@ pub fn forecast(product: Product, room: Room) -> Ledger {
   claim result.on_hand() == 0 or gone == room.last_week + 1
   claim every entry in entries { entry.week <= product.block.last_order or entry.opening > 0 }
 
-  // No unit is sold that nobody wanted, and no shopper is turned away while there's stock.
-  claim every entry in entries {
-    entry.sold == min(product.demand(entry.week, entry.facings), entry.opening + entry.delivered)
-  }
+  // Each week's facings, order, sales and write-off are just what the rules below make them.
+  claim every i, entry in entries { follows_the_rules(product, room, entries[..i], entry) }
 
   var entries_so_far = List<Entry>()
   for week in product.block.launch..=room.last_week {
+    invariant is_history(product, room, entries_so_far, week)
+    invariant every i, entry in entries_so_far {
+      follows_the_rules(product, room, entries_so_far[..i], entry)
+    }
+
     if week > product.block.last_order and on_hand_after(entries_so_far) == 0 { break }
     entries_so_far.push(trade(product, room, week, entries_so_far))
   }
@@ -73,8 +76,75 @@ pub fn forecast(product: Product, room: Room) -> Ledger {
   Ledger { entries: entries_so_far }
 }
 
+spec fn follows_the_rules(product: Product, room: Room, earlier: [Entry], entry: Entry) -> Bool {
+  opaque
+
+  has_its_free_facings(room, entry)
+    and orders_just_enough(product, room, entry)
+    and sells_what_is_wanted(product, entry)
+    and writes_off_what_expires(product, entry, earlier)
+    and wastes_nothing_in_date(product, entry, earlier)
+}
+
+// A product has each facing from the week in which that one is free, and no stock before the first.
+spec fn has_its_free_facings(room: Room, entry: Entry) -> Bool {
+  entry.facings == room.free_from.count(from => from <= entry.week)
+    and (entry.facings > 0 or entry.opening + entry.delivered == 0)
+}
+
+// An order is the fewest cases that meet the week's sales and leave the facings full.
+spec fn orders_just_enough(product: Product, room: Room, entry: Entry) -> Bool {
+  needed = sales_in(product, entry.week, entry.facings) + entry.facings * room.depth
+  spare = entry.opening + entry.delivered - needed
+  entry.week > product.block.last_order
+    or (spare >= 0 and (entry.cases == 0 or spare < product.case_size))
+}
+
+// No unit is sold that nobody wanted, and no shopper is turned away while there's stock.
+spec fn sells_what_is_wanted(product: Product, entry: Entry) -> Bool {
+  wanted = sales_in(product, entry.week, entry.facings)
+  entry.sold == min(wanted, entry.opening + entry.delivered)
+    and entry.missed == sales_in(product, entry.week, product.block.width()) - wanted
+    and entry.price == product.price_in(entry.week)
+}
+
+// Units leave in the order that they came. So of all those whose time is up by the end of a week,
+// the ones to write off are those that haven't left yet.
+spec fn writes_off_what_expires(product: Product, entry: Entry, earlier: [Entry]) -> Bool {
+  expired = units_expired(product, earlier + [entry])
+  entry.written_off == max(expired - units_gone(earlier) - entry.sold, 0)
+}
+
+// Nothing is thrown away but what's left of the delivery whose shelf life ends in this very week.
+spec fn wastes_nothing_in_date(product: Product, entry: Entry, earlier: [Entry]) -> Bool {
+  expiring = (earlier + [entry]).get(earlier.size + 1 - product.shelf_life)
+  entry.written_off <= (expiring?.delivered else 0)
+}
+
+// A delivery's time is up once it has had `shelf_life` weeks, counting the one in which it came.
+spec fn units_expired(product: Product, entries: [Entry]) -> Int {
+  units_delivered(entries[..max(entries.size + 1 - product.shelf_life, 0)])
+}
+
+spec fn units_delivered(entries: [Entry]) -> Int { entries.sum(entry => entry.delivered) }
+
+spec fn units_gone(entries: [Entry]) -> Int { entries.sum(entry => entry.sold + entry.written_off) }
+
+// What a week can rely on, about the weeks before it.
+spec fn is_history(product: Product, room: Room, earlier: [Entry], week: Int) -> Bool {
+  week == product.block.launch + earlier.size
+    and (every i, entry in earlier { entry.week == product.block.launch + i })
+    and on_hand_after(earlier) == units_delivered(earlier) - units_gone(earlier)
+    and units_gone(earlier) >= units_expired(product, earlier)
+    and (on_hand_after(earlier) == 0 or any from in room.free_from { from < week })
+}
+
 // In each week the delivery comes first, then shoppers buy, and then old stock is written off.
 fn trade(product: Product, room: Room, week: Week, earlier: [Entry]) -> Entry {
+  proved require is_history(product, room, earlier, week)
+  claim follows_the_rules(product, room, earlier, result)
+  claim is_history(product, room, earlier + [result], week + 1)
+
   facings = room.facings_in(week)
   demand = product.demand(week, facings)
   opening = on_hand_after(earlier)
@@ -118,8 +188,23 @@ fn cases_to_cover(units: Int, case_size: CaseSize) -> Size {
 
 // How many of the units delivered so far could still be sold next week.
 fn still_in_date(product: Product, week: Week, delivered: Size, earlier: [Entry]) -> Size {
+  proved require every i, entry in earlier { entry.week == week - earlier.size + i }
+  spec first_in_date = max(earlier.size + 2 - product.shelf_life, 0)
+  claim if product.shelf_life == 1 {
+    result == 0
+  } else {
+    result == delivered + units_delivered(earlier) - units_delivered(earlier[..first_in_date])
+  }
+
   if product.shelf_life == 1 { return 0 }
   recent = earlier.filter(entry => entry.week + product.shelf_life > week + 1)
+  prove recent == earlier[first_in_date..] by {
+    spec (stale, fresh) = (earlier[..first_in_date], earlier[first_in_date..])
+    prove earlier == stale + fresh
+    prove stale.filter(entry => entry.week + product.shelf_life > week + 1) == []
+    prove fresh.filter(entry => entry.week + product.shelf_life > week + 1) == fresh
+  }
+
   delivered + recent.sum(entry => entry.delivered)
 }
 

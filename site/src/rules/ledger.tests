@@ -1,4 +1,4 @@
-import ./fixtures { block, snack }
+import ./fixtures { Small, Typical, block, snack }
 
 const two_free_facings = Room { free_from: [1, 1], depth: 5, last_week: 12 }
 
@@ -35,20 +35,29 @@ test "a launch that waits for its facings misses sales, and orders less" {
     == [(0, 0, 0, 40), (1, 2, 10, 10), (2, 1, 10, 0)]
 }
 
+test "a launch that waits has its shelf life counted from the delivery" {
+  // Nothing sells, and the one case comes in week 3, so it lasts until the end of week 5.
+  dud = Product { ..snack(1, block(1, 3, 1, 2)), launch_sales: 0, shelf_life: 3 }
+  ledger = forecast(dud, Room { ..two_free_facings, free_from: [3, 3] })
+  expect movements(ledger)
+    == [(0, 0, 0, 0), (0, 0, 0, 0), (1, 0, 0, 12), (0, 0, 0, 12), (0, 0, 12, 0)]
+}
+
 test "stock that outlasts the season is still on hand" {
   ledger = forecast(snack(1, block(11, 12, 1, 2)), two_free_facings)
   expect ledger.tally(12, 120) == Tally { delivered: 72, sold: 60, on_hand: 12, profit: 60 * 80 }
 }
 
 // This model keeps each delivery apart, with its date, and orders a case at a time.
-fn movements_by_batches(product: Product, depth: Size) -> List<(Int, Int, Int, Int)> {
+fn movements_by_batches(product: Product, room: Room) -> List<(Int, Int, Int, Int)> {
   var weeks = List<(Int, Int, Int, Int)>(), batches = List<Int>()
-  for week in product.block.launch..=26 {
+  for week in product.block.launch..=room.last_week {
     is_ordering = week <= product.block.last_order
     if not is_ordering and batches.sum() == 0 { break }
-    demand = product.demand(week, product.block.width())
+    facings = room.free_from.filter(from => week >= from).size
+    demand = product.demand(week, facings)
     var cases = 0, sold = 0, written_off = 0
-    wanted = demand + product.block.width() * depth - batches.sum()
+    wanted = demand + facings * room.depth - batches.sum()
     while is_ordering and cases * product.case_size < wanted { cases += 1 }
     batches.push(cases * product.case_size)
 
@@ -67,5 +76,15 @@ fn movements_by_batches(product: Product, depth: Size) -> List<(Int, Int, Int, I
 
 test "the ledger agrees with a model that tracks each delivery" (product: Product, depth: u8) {
   room = Room { free_from: List.filled(product.block.width(), 1), depth, last_week: 26 }
-  expect movements(forecast(product, room)) == movements_by_batches(product, depth)
+  expect movements(forecast(product, room)) == movements_by_batches(product, room)
+}
+
+test "it agrees when the launch waits, too" (
+  numbers: Typical,
+  weeks: Small,
+  free_from: [Small; 3],
+) {
+  product = numbers.product(1, block(2, 1 + weeks, 1, 3))
+  room = Room { free_from: free_from.map(week => week + 1), depth: 5, last_week: 12 }
+  expect movements(forecast(product, room)) == movements_by_batches(product, room)
 }
