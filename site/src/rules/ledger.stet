@@ -32,12 +32,20 @@ fn Room.facings_in(self, week: Int) -> Size { @free_from.count(from => from <= w
 pub type Ledger { pub readonly entries: List<Entry> }
   // The stock starts from nothing, and nothing appears or vanishes between two weeks.
   claim every i, entry in @entries { entry.opening == on_hand_after(@entries[..i]) }
+  claim every i, entry in @entries { entry.week == @entries[0].week + i }
 
 fn on_hand_after(entries: [Entry]) -> Size { entries.last()?.closing else 0 }
 
-pub fn Ledger.on_hand(self) -> Size { on_hand_after(@entries) }
+pub fn Ledger.on_hand(self) -> Size {
+  claim result == units_delivered(@entries) - units_gone(@entries)
+
+  on_hand_after(@entries)
+}
 
 pub fn Ledger.entry_for(self, week: Int) -> Entry? {
+  claim every entry in @entries { (entry.week == week) == (result == entry) }
+  claim if result is some(entry) { @entries.has(entry) }
+
   @entries.first_where(entry => entry.week == week)
 }
 
@@ -237,8 +245,16 @@ pub fn Tally.plus(self, other: Tally) -> Tally {
 
 // The totals at the end of a week, for a product whose units each cost `unit_cost`.
 pub fn Ledger.tally(self, through_week: Int, unit_cost: Size) -> Tally {
+  spec weeks = @through(through_week)
+  claim adds_up(result, weeks, unit_cost)
+  claim result.on_hand == (weeks.last()?.closing else 0)
+
   var tally = Tally {}
-  for entry in @entries {
+  for done, entry in @entries {
+    invariant adds_up(tally, @entries[..done], unit_cost)
+    invariant tally.on_hand == on_hand_after(@entries[..done])
+    invariant done <= @through(through_week).size
+
     if entry.week > through_week { break }
     tally = Tally {
       delivered: tally.delivered + entry.delivered,
@@ -253,4 +269,26 @@ pub fn Ledger.tally(self, through_week: Int, unit_cost: Size) -> Tally {
   }
 
   tally
+}
+
+// The entries up to the end of a week.
+pub spec fn Ledger.through(self, week: Int) -> [Entry] {
+  claim every entry in result { entry.week <= week }
+  claim every entry in @entries[result.size..] { entry.week > week }
+
+  first = @entries.first() else return []
+  @entries[..min(max(week + 1 - first.week, 0), @entries.size)]
+}
+
+spec fn adds_up(tally: Tally, weeks: [Entry], unit_cost: Int) -> Bool {
+  tally.delivered == weeks.sum(entry => entry.delivered)
+    and tally.sold == weeks.sum(entry => entry.sold)
+    and tally.written_off == weeks.sum(entry => entry.written_off)
+    and tally.missed == weeks.sum(entry => entry.missed)
+    and tally.profit == profit_of(weeks, unit_cost)
+}
+
+// Each unit that's sold earns its margin, and each that's written off loses its cost.
+pub spec fn profit_of(weeks: [Entry], unit_cost: Int) -> Int {
+  weeks.sum(entry => entry.sold * (entry.price - unit_cost) - entry.written_off * unit_cost)
 }

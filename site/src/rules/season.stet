@@ -1,7 +1,7 @@
 // What happens when a plan is carried out. A product keeps its facings until its stock is gone, so
 // a launch that comes too soon has to wait for them. It sells less meanwhile, which can leave it
 // with a longer tail of its own.
-import ./ledger { Ledger, Room, Tally, forecast }
+import ./ledger { Entry, Ledger, Room, Tally, forecast, profit_of }
 import ./plan { Plan, Shelf, follows }
 import ./product { Product }
 
@@ -23,6 +23,8 @@ pub fn Run.stock_in(self, week: Int) -> Int {
 }
 
 pub fn Run.tally(self, through_week: Int) -> Tally { @ledger.tally(through_week, @product.cost) }
+
+spec fn Run.through(self, week: Int) -> [Entry] { @ledger.through(week) }
 
 // The runs are in the order of their launches.
 pub data Season { shelf: Shelf, runs: List<Run> }
@@ -111,12 +113,22 @@ fn free_week(earlier: [Run], facing: Int, launch: Int) -> Int {
 pub fn Season.run_of(self, id: Int) -> Run? { @runs.first_where(run => run.product.id == id) }
 
 pub fn Season.tally(self, through_week: Int) -> Tally {
+  claim result.delivered == @runs.sum(run => run.through(through_week).sum(it => it.delivered))
+  claim result.sold == @runs.sum(run => run.through(through_week).sum(it => it.sold))
+  claim result.written_off == @runs.sum(run => run.through(through_week).sum(it => it.written_off))
+  claim result.missed == @runs.sum(run => run.through(through_week).sum(it => it.missed))
+  claim result.profit == @runs.sum(run => profit_of(run.through(through_week), run.product.cost))
+
   var total = Tally()
   for run in @runs { total = total.plus(run.tally(through_week)) }
   total
 }
 
-pub fn Season.profit(self) -> Int { @tally(@shelf.weeks).profit }
+pub fn Season.profit(self) -> Int {
+  claim result == @runs.sum(run => profit_of(run.through(@shelf.weeks), run.product.cost))
+
+  @tally(@shelf.weeks).profit
+}
 
 // One product still has stock when another launches on some of its facings.
 pub data Collision { tail: Run, launch: Run }
