@@ -5,6 +5,10 @@ import ./season { Season }
 
 // It takes a flavor that's least in use, and numbers that are typical for its width.
 pub fn newcomer(plan: Plan, block: Block) -> Product {
+  // Putting it in the plan can't replace a product that's there.
+  claim every other in plan.products { other.id != result.id }
+  claim result.block == block
+
   flavor = Flavor.all.min_by(it => plan.products.count(product => product.flavor == it))
     else panic("there are flavors")
   Product {
@@ -24,6 +28,10 @@ pub fn newcomer(plan: Plan, block: Block) -> Product {
 
 // The first of the largest gaps that nothing holds. Failing that, it's a cell under a tail.
 pub fn free_block(season: Season) -> Block? {
+  claim if result is some(block) {
+    season.shelf.fits(block) and every run in season.runs { not run.product.block.overlaps(block) }
+  }
+
   for (weeks, width) in [(3, 3), (2, 3), (3, 2), (2, 2), (1, 3), (1, 2), (2, 1), (1, 1)] {
     if first_gap(season, weeks, width, avoids_tails: true) is some(block) { return block }
   }

@@ -9,6 +9,10 @@ pub type StartDate = time.Date where 2000 <= it.year <= 2999, "Enter a date from
 pub data Shelf { start: StartDate, weeks: Week, facings: Facing, depth: Depth }
 
 pub fn Shelf.fits(self, block: Block) -> Bool {
+  spec is_in_season = every week in block.launch..=block.last_order { week <= @weeks }
+  spec is_on_shelf = every facing in block.first_facing..=block.last_facing { facing <= @facings }
+  claim result == (is_in_season and is_on_shelf)
+
   block.last_order <= @weeks and block.last_facing <= @facings
 }
 
@@ -34,6 +38,8 @@ pub fn Plan.new(shelf: Shelf) -> Plan { Plan { shelf, products: [] } }
 pub fn Plan.find(self, id: Int) -> Product? { @products.first_where(product => product.id == id) }
 
 pub fn Plan.unused_id(self) -> Int {
+  claim every product in @products { product.id != result }
+
   var id = 1
   while @products.any(product => product.id == id) { id += 1 }
   id
@@ -48,6 +54,7 @@ pub fn Plan.put(edit self, product: Product) {
   claim succeeds == (is_free and @shelf.fits(product.block))
   claim if fails { identical(self, old self) } else { @products.has(product) }
   claim every other in old @products { other.id == product.id or @products.has(other) }
+  claim every other in @products { other == product or (old @products).has(other) }
   claim @shelf == old @shelf
 
   if not @shelf.fits(product.block) { fail Refusal.off_shelf(product.name) }
@@ -66,6 +73,8 @@ pub fn Plan.put(edit self, product: Product) {
 pub fn Plan.remove(edit self, id: Int) {
   claim every product in @products { product.id != id }
   claim every product in old @products { product.id == id or @products.has(product) }
+  claim every product in @products { (old @products).has(product) }
+  claim @shelf == old @shelf
 
   position = @products.find_where(product => product.id == id) else return
   _ = @products.remove(position)
@@ -97,5 +106,9 @@ pub fn Plan.next_launch(self, block: Block) -> Week? {
 }
 
 pub fn follows(later: Block, earlier: Block) -> Bool {
+  // It launches once the other's orders are over, unless the two can't be in one plan.
+  claim later.overlaps(earlier)
+    or result == (later.shares_facings(earlier) and later.launch > earlier.last_order)
+
   later.launch > earlier.launch and later.shares_facings(earlier)
 }

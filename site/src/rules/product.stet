@@ -45,6 +45,13 @@ pub data Block { launch: Week, last_order: Week, first_facing: Facing, last_faci
 
 // Returns none if the numbers don't make a block.
 pub fn Block.between(launch: Int, last_order: Int, first_facing: Int, last_facing: Int) -> Block? {
+  claim (result is not none)
+    == (1 <= launch <= last_order <= max_weeks and 1 <= first_facing <= last_facing <= max_facings)
+  claim if result is some(it) {
+    (it.launch, it.last_order, it.first_facing, it.last_facing)
+      == (launch, last_order, first_facing, last_facing)
+  }
+
   if launch > last_order or first_facing > last_facing { return none }
   Block {
     launch: try Week.of(launch),
@@ -82,6 +89,12 @@ pub fn Block.shares_facings(self, other: Block) -> Bool {
 }
 
 pub fn Block.overlaps(self, other: Block) -> Bool {
+  spec shares_a_week = any week in @launch..=@last_order {
+    other.launch <= week <= other.last_order
+  }
+
+  claim result == (shares_a_week and @shares_facings(other))
+
   @shares_facings(other) and @launch <= other.last_order and other.launch <= @last_order
 }
 

@@ -7,6 +7,13 @@ pub type Grip = body | left | right | top | bottom
 
 // A block that's moved may pass over others, but an edge stops when it meets one.
 pub fn dragged(plan: Plan, product: Product, grip: Grip, weeks: Int, facings: Int) -> Block {
+  claim if plan.products.has(product) { plan.shelf.fits(result) }
+  claim if grip == :body {
+    result.width() == product.block.width() and result.order_weeks() == product.block.order_weeks()
+  } else if plan.products.has(product) {
+    every other in plan.products { other.id == product.id or not other.block.overlaps(result) }
+  }
+
   var block = product.block
   if grip == :body { return slid(block, plan.shelf, weeks, facings) }
 

@@ -6,7 +6,8 @@ import ./plan { Plan, Shelf, follows }
 import ./product { Product }
 
 // One product's time on the shelf.
-pub data Run { product: Product, room: Room, ledger: Ledger }
+pub type Run { pub readonly product: Product, pub readonly room: Room, pub readonly ledger: Ledger }
+  claim @ledger.entries.size >= @product.block.order_weeks()
 
 // The first week in which it no longer needs its facings.
 pub fn Run.gone(self) -> Int { @product.block.launch + @ledger.entries.size }
