@@ -1,6 +1,9 @@
 // A product's stock, week by week, from its launch until the last unit has gone.
 import ./product { CaseSize, Product, Week, sales_in }
 
+// No product's numbers can call for more stock than this, so no sum of it overflows.
+const most_stock = 2_000_000
+
 // One week of a product's stock.
 pub type Entry {
   pub readonly week: Week,
@@ -17,13 +20,14 @@ pub type Entry {
   pub readonly missed: Size,
 }
   claim @opening + @delivered == @sold + @written_off + @closing
+  claim @opening + @delivered <= most_stock
 
 // What a product is given by the shelf and by the products that came before it.
 pub data Room {
   // For each of its facings, the first week in which that facing is its own.
   free_from: List<Int>,
   // A full facing holds this many units.
-  depth: Size,
+  depth: u8,
   last_week: Week,
 }
 
@@ -52,26 +56,17 @@ pub fn Ledger.entry_for(self, week: Int) -> Entry? {
 // Follows a product until its orders are over and its stock is gone, or else the season ends.
 pub fn forecast(product: Product, room: Room) -> Ledger {
   require product.block.last_order <= room.last_week
-  spec entries = result.entries
-  spec gone = product.block.launch + entries.size
-  claim every i, entry in entries { entry.week == product.block.launch + i }
-
-  // Deliveries come in whole cases, and none comes after the last order.
-  claim every entry in entries { entry.delivered == entry.cases * product.case_size }
-  claim every entry in entries {
-    entry.week <= product.block.last_order or entry.delivered == 0
-  }
-
-  // The ledger goes on for as long as there's stock, and no longer.
-  claim product.block.last_order < gone <= room.last_week + 1
-  claim result.on_hand() == 0 or gone == room.last_week + 1
-  claim every entry in entries { entry.week <= product.block.last_order or entry.opening > 0 }
-
-  // Each week's facings, order, sales and write-off are just what the rules below make them.
-  claim every i, entry in entries { follows_the_rules(product, room, entries[..i], entry) }
+  require room.free_from.size == product.block.width()
+  claim never panics
+  claim terminates
+  claim is_forecast(result, product, room)
 
   var entries_so_far = List<Entry>()
   for week in product.block.launch..=room.last_week {
+    invariant every entry in entries_so_far {
+      entry.week <= product.block.last_order or entry.opening > 0
+    }
+
     invariant is_history(product, room, entries_so_far, week)
     invariant every i, entry in entries_so_far {
       follows_the_rules(product, room, entries_so_far[..i], entry)
@@ -84,10 +79,51 @@ pub fn forecast(product: Product, room: Room) -> Ledger {
   Ledger { entries: entries_so_far }
 }
 
+// The ledger goes on for as long as there are orders or stock, and no longer.
+pub spec fn is_forecast(ledger: Ledger, product: Product, room: Room) -> Bool {
+  entries = ledger.entries
+  gone = product.block.launch + entries.size
+  product.block.last_order < gone <= room.last_week + 1
+    and (ledger.on_hand() == 0 or gone == room.last_week + 1)
+    and (every entry in entries { entry.week <= product.block.last_order or entry.opening > 0 })
+    and (every i, entry in entries { entry.week == product.block.launch + i })
+    and (every i, entry in entries { follows_the_rules(product, room, entries[..i], entry) })
+}
+
+// The rules leave nothing open, so a forecast that differs in any figure breaks one of them.
+pub proof fn has_one_forecast(product: Product, room: Room, a: Ledger, b: Ledger) {
+  require is_forecast(a, product, room) and is_forecast(b, product, room)
+  claim a == b
+
+  agree_until(product, room, a, b, min(a.entries.size, b.entries.size))
+}
+
+proof fn agree_until(product: Product, room: Room, a: Ledger, b: Ledger, weeks: Int) {
+  require is_forecast(a, product, room) and is_forecast(b, product, room)
+  require 0 <= weeks <= min(a.entries.size, b.entries.size)
+  claim a.entries[..weeks] == b.entries[..weeks]
+
+  if weeks > 0 {
+    agree_until(product, room, a, b, weeks - 1)
+    has_one_entry(product, room, a.entries[..weeks - 1], a.entries[weeks - 1], b.entries[weeks - 1])
+  }
+}
+
+proof fn has_one_entry(product: Product, room: Room, earlier: [Entry], a: Entry, b: Entry) {
+  require follows_the_rules(product, room, earlier, a)
+    and follows_the_rules(product, room, earlier, b)
+  require a.week == b.week and a.opening == b.opening
+  claim a == b
+
+  prove a.cases == b.cases
+  prove units_expired(product, earlier + [a]) == units_expired(product, earlier + [b])
+}
+
 spec fn follows_the_rules(product: Product, room: Room, earlier: [Entry], entry: Entry) -> Bool {
   opaque
 
   has_its_free_facings(room, entry)
+    and comes_in_whole_cases(product, entry)
     and orders_just_enough(product, room, entry)
     and sells_what_is_wanted(product, entry)
     and writes_off_what_expires(product, entry, earlier)
@@ -98,6 +134,12 @@ spec fn follows_the_rules(product: Product, room: Room, earlier: [Entry], entry:
 spec fn has_its_free_facings(room: Room, entry: Entry) -> Bool {
   entry.facings == room.free_from.count(from => from <= entry.week)
     and (entry.facings > 0 or entry.opening + entry.delivered == 0)
+}
+
+// Deliveries come in whole cases, and none comes after the last order.
+spec fn comes_in_whole_cases(product: Product, entry: Entry) -> Bool {
+  entry.delivered == entry.cases * product.case_size
+    and (entry.week <= product.block.last_order or entry.delivered == 0)
 }
 
 // An order is the fewest cases that meet the week's sales and leave the facings full.
@@ -150,6 +192,8 @@ spec fn is_history(product: Product, room: Room, earlier: [Entry], week: Int) ->
 // In each week the delivery comes first, then shoppers buy, and then old stock is written off.
 fn trade(product: Product, room: Room, week: Week, earlier: [Entry]) -> Entry {
   proved require is_history(product, room, earlier, week)
+  proved require room.free_from.size == product.block.width()
+  claim never panics
   claim follows_the_rules(product, room, earlier, result)
   claim is_history(product, room, earlier + [result], week + 1)
 
@@ -197,6 +241,8 @@ fn cases_to_cover(units: Int, case_size: CaseSize) -> Size {
 // How many of the units delivered so far could still be sold next week.
 fn still_in_date(product: Product, week: Week, delivered: Size, earlier: [Entry]) -> Size {
   proved require every i, entry in earlier { entry.week == week - earlier.size + i }
+  proved require earlier.size < week and delivered <= most_stock
+  claim never panics
   spec first_in_date = max(earlier.size + 2 - product.shelf_life, 0)
   claim if product.shelf_life == 1 {
     result == 0

@@ -142,7 +142,10 @@ pub fn Product.price_in(self, week: Int) -> Size {
 // How many units shoppers would buy in a week, to the nearest one, if the product had this many
 // of its facings.
 pub fn Product.demand(self, week: Int, facings: Size) -> Size {
+  require facings <= @block.width()
+  claim never panics
   claim result == sales_in(self, week, facings)
+  claim result <= @launch_sales * 11
 
   // It launches with the sales that were entered, and sells nothing without a facing.
   claim if week == @block.launch and facings == @block.width() { result == @launch_sales }
@@ -177,6 +180,8 @@ spec fn faded(product: Product, week: Int) -> Int {
 
 // Sales never rise by themselves, or fall because of a markdown or another facing.
 pub proof fn demand_only_fades(product: Product, week: Week, facings: Facing) {
+  require facings <= product.block.width()
+
   spec full_price = Product { ..product, markdown: 0 }
   claim full_price.demand(week + 1, facings) <= full_price.demand(week, facings)
   claim product.demand(week, facings) >= full_price.demand(week, facings)

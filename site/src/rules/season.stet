@@ -1,21 +1,43 @@
 // What happens when a plan is carried out. A product keeps its facings until its stock is gone, so
 // a launch that comes too soon has to wait for them. It sells less meanwhile, which can leave it
 // with a longer tail of its own.
-import ./ledger { Entry, Ledger, Room, Tally, forecast, profit_of }
+import ./ledger { Entry, Ledger, Room, Tally, forecast, is_forecast, profit_of }
 import ./plan { Plan, Shelf, follows }
-import ./product { Product }
+import ./product { Facing, Product, Week }
 
 // One product's time on the shelf.
 pub type Run { pub readonly product: Product, pub readonly room: Room, pub readonly ledger: Ledger }
-  claim @ledger.entries.size >= @product.block.order_weeks()
+  claim @room.free_from.size == @product.block.width()
+  claim every week in @room.free_from { week >= @product.block.launch }
+  claim is_forecast(@ledger, @product, @room)
 
 // The first week in which it no longer needs its facings.
-pub fn Run.gone(self) -> Int { @product.block.launch + @ledger.entries.size }
+pub fn Run.gone(self) -> Int {
+  claim result > @product.block.last_order
+  claim every week in @product.block.last_order + 1..=@room.last_week {
+    (@stock_in(week) > 0) == (week < result)
+  }
+
+  @product.block.launch + @ledger.entries.size
+}
 
 pub fn Run.holds(self, facing: Int, week: Int) -> Bool {
+  claim not result
+    or (@product.block.has_facing(facing) and @product.block.launch <= week < @gone())
+
   block = @product.block
   free_from = @room.free_from.get(facing - block.first_facing) else return false
   block.has_facing(facing) and free_from <= week < @gone()
+}
+
+// Stock is never left with nowhere to stand.
+pub proof fn stock_has_a_facing(run: Run, week: Week) {
+  require run.stock_in(week) > 0
+  claim any facing: Facing { run.holds(facing, week) }
+
+  if run.room.free_from.find_where(from => from <= week) is some(i) {
+    prove run.holds(run.product.block.first_facing + i, week)
+  }
 }
 
 // The stock on a week's first morning, once any delivery has come.
@@ -45,6 +67,10 @@ pub fn play(plan: Plan) -> Season {
 
   // Each product has all of its facings for its whole run, but for those that it's waiting for.
   claim every i, run in runs { keeps_its_space(run, runs[..i]) }
+
+  // Each one's forecast is for this shelf, and for the very facings that the others leave it.
+  claim every run in runs { has_its_room(run, runs, plan.shelf) }
+  claim result.shelf == plan.shelf
 
   products = plan.products.sorted_by(product => product.block.launch)
   var runs_so_far = List<Run>()
@@ -79,16 +105,41 @@ spec fn keeps_its_space(run: Run, earlier: [Run]) -> Bool {
   }
 }
 
+pub spec fn has_its_room(run: Run, runs: [Run], shelf: Shelf) -> Bool {
+  block = run.product.block
+  run.room.depth == shelf.depth
+    and run.room.last_week == shelf.weeks
+    and every i, week in run.room.free_from {
+      is_free_from(week, runs, block.first_facing + i, block.launch)
+    }
+}
+
+// A launch gets a facing as soon as everything that launched on it before has gone.
+spec fn is_free_from(week: Int, runs: [Run], facing: Int, launch: Int) -> Bool {
+  (every run in runs { not run.is_ahead(facing, launch) or run.gone() <= week })
+    and (week == launch or any run in runs { run.is_ahead(facing, launch) and run.gone() == week })
+}
+
+spec fn Run.is_ahead(self, facing: Int, launch: Int) -> Bool {
+  @product.block.has_facing(facing) and @product.block.launch < launch
+}
+
 fn run_after(earlier: [Run], product: Product, shelf: Shelf) -> Run {
   claim result.product == product
   claim result.ledger.on_hand() == 0 or result.gone() > shelf.weeks
   claim every run in earlier { waits_for(result, run) }
   claim keeps_its_space(result, earlier)
+  claim if every run in earlier {
+    run.product.block.launch < product.block.launch
+      or not run.product.block.shares_facings(product.block)
+  } {
+    has_its_room(result, earlier, shelf)
+  }
 
   block = product.block
   free_from =
     List.filled_by(block.width(), i => free_week(earlier, block.first_facing + i, block.launch))
-  room = Room { free_from, depth: shelf.depth, last_week: shelf.weeks }
+  room = Room { free_from, depth: u8(shelf.depth), last_week: shelf.weeks }
   Run { product, room, ledger: forecast(product, room) }
 }
 
@@ -142,7 +193,9 @@ pub fn Season.collisions(self) -> List<Collision> {
     }
   }
 
-  claim every found in result { collides(found.tail, found.launch) }
+  claim every found in result {
+    @runs.has(found.tail) and @runs.has(found.launch) and collides(found.tail, found.launch)
+  }
 
   var found = List<Collision>()
   for launch in @runs {
@@ -155,6 +208,13 @@ pub fn Season.collisions(self) -> List<Collision> {
 }
 
 fn collides(tail: Run, launch: Run) -> Bool {
+  // The tail has stock on the morning of the launch. This is for two runs of one season.
+  spec first = tail.product.block
+  spec second = launch.product.block
+  claim if not first.overlaps(second) and second.launch <= tail.room.last_week {
+    result == (first.shares_facings(second) and tail.stock_in(second.launch) > 0)
+  }
+
   follows(launch.product.block, tail.product.block) and tail.gone() > launch.product.block.launch
 }
 
