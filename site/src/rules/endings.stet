@@ -1,5 +1,5 @@
 // The ways to end a product's run: when to stop ordering, and how far to mark the leftovers down.
-import ./ledger { Room, forecast }
+import ./ledger { forecast, has_one_forecast, is_forecast }
 import ./plan { Plan }
 import ./product { Block, Markdown, Product, Week, markdowns }
 import ./season { Run, play }
@@ -7,20 +7,51 @@ import ./season { Run, play }
 pub data Ending { last_order: Week, markdown: Markdown }
 
 pub fn ending_of(product: Product) -> Ending {
+  claim is_ended(product, product, result.last_order, result.markdown)
+
   Ending { last_order: product.block.last_order, markdown: product.markdown }
 }
 
 pub fn with_ending(product: Product, ending: Ending) -> Product {
-  claim ending_of(result) == ending and result.block.launch == product.block.launch
+  claim is_ended(result, product, ending.last_order, ending.markdown)
 
   block = Block { ..product.block, last_order: ending.last_order }
   Product { ..product, block, markdown: ending.markdown }
 }
 
+// It has that last order and that markdown, and all else is as it was.
+spec fn is_ended(changed: Product, product: Product, last_order: Int, markdown: Int) -> Bool {
+  (was, block) = (product.block, changed.block)
+  block.last_order == last_order
+    and changed.markdown == markdown
+    and (block.launch, block.first_facing, block.last_facing)
+      == (was.launch, was.first_facing, was.last_facing)
+    and Product { ..changed, block: was, markdown: product.markdown } == product
+}
+
+// It's the same product in the same room, with that ending.
+spec fn is_rerun(rerun: Run, run: Run, last_order: Int, markdown: Int) -> Bool {
+  rerun.room == run.room and is_ended(rerun.product, run.product, last_order, markdown)
+}
+
 // Whether the last unit would be gone before the week of the next launch.
 fn clears(run: Run, last_order: Int, markdown: Markdown, next_launch: Week) -> Bool {
+  claim not result or run.product.block.launch <= last_order < next_launch
+  claim every rerun: Run {
+    if is_rerun(rerun, run, last_order, markdown) and next_launch <= run.room.last_week {
+      result == (rerun.gone() <= next_launch)
+    }
+  }
+
   if not (run.product.block.launch <= last_order < next_launch) { return false }
-  ledger = forecast(with_ending(run.product, Ending { last_order, markdown }), run.room)
+  changed = with_ending(run.product, Ending { last_order, markdown })
+  ledger = forecast(changed, run.room)
+  prove every rerun: Run {
+    if is_forecast(rerun.ledger, changed, run.room) { rerun.ledger == ledger }
+  } by {
+    has_one_forecast(changed, run.room, rerun.ledger, ledger)
+  }
+
   ledger.on_hand() == 0 and ledger.entries.all(entry => entry.week < next_launch)
 }
 

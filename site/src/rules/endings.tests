@@ -12,6 +12,12 @@ fn plan_with_launch_in(week: Int) -> Plan {
   plan_of([snack(1, block(1, 3, 1, 2)), snack(2, block(week, week, 1, 2))])
 }
 
+test "an ending changes none of a product's other numbers" {
+  product = Product { ..snack(1, block(2, 3, 4, 5)), shelf_life: 52 }
+  expect with_ending(product, Ending { last_order: 7, markdown: 20 })
+    == Product { ..product, block: block(2, 7, 4, 5), markdown: 20 }
+}
+
 test "the suggested last order is the latest that clears" {
   expect comparison_of(plan_with_launch_in(4), 1).suggested_last_order == 1
   expect comparison_of(plan_with_launch_in(5), 1).suggested_last_order == 2
