@@ -1,5 +1,5 @@
 // The ways to end a product's run: when to stop ordering, and how far to mark the leftovers down.
-import ./ledger { forecast, has_one_forecast, is_forecast }
+import ./ledger { Ledger, forecast, has_one_forecast, is_forecast }
 import ./plan { Plan }
 import ./product { Block, Markdown, Product, Week, markdowns }
 import ./season { Run, play }
@@ -29,38 +29,60 @@ spec fn is_ended(changed: Product, product: Product, last_order: Int, markdown: 
     and Product { ..changed, block: was, markdown: product.markdown } == product
 }
 
-// It's the same product in the same room, with that ending.
-spec fn is_rerun(rerun: Run, run: Run, last_order: Int, markdown: Int) -> Bool {
-  rerun.room == run.room and is_ended(rerun.product, run.product, last_order, markdown)
+// With that ending, the rules of the forecast leave no stock by the week of the next launch. The
+// claims go by this, and not by `clears`, so that they can't move with the code.
+spec fn would_clear(run: Run, last_order: Int, markdown: Int, next_launch: Int) -> Bool {
+  opaque
+
+  claim not result or run.product.block.launch <= last_order < next_launch
+
+  any changed: Product {
+    is_ended(changed, run.product, last_order, markdown) and any ledger: Ledger {
+      is_forecast(ledger, changed, run.room) and is_gone_by(ledger, next_launch)
+    }
+  }
+}
+
+spec fn is_gone_by(ledger: Ledger, week: Int) -> Bool {
+  ledger.on_hand() == 0
+    and ledger.entries.size > 0
+    and ledger.entries[0].week + ledger.entries.size <= week
 }
 
 // Whether the last unit would be gone before the week of the next launch.
 fn clears(run: Run, last_order: Int, markdown: Markdown, next_launch: Week) -> Bool {
-  claim not result or run.product.block.launch <= last_order < next_launch
-  claim every rerun: Run {
-    if is_rerun(rerun, run, last_order, markdown) and next_launch <= run.room.last_week {
-      result == (rerun.gone() <= next_launch)
-    }
-  }
+  claim result == would_clear(run, last_order, markdown, next_launch)
 
   if not (run.product.block.launch <= last_order < next_launch) { return false }
   changed = with_ending(run.product, Ending { last_order, markdown })
   ledger = forecast(changed, run.room)
-  prove every rerun: Run {
-    if is_forecast(rerun.ledger, changed, run.room) { rerun.ledger == ledger }
-  } by {
-    has_one_forecast(changed, run.room, rerun.ledger, ledger)
+  proof one_forecast_decides(run, changed, ledger, next_launch)
+  ledger.on_hand() == 0 and ledger.entries.all(entry => entry.week < next_launch)
+}
+
+proof fn one_forecast_decides(run: Run, changed: Product, ledger: Ledger, next_launch: Int) {
+  spec last_order = changed.block.last_order
+
+  require is_ended(changed, run.product, last_order, changed.markdown)
+  require is_forecast(ledger, changed, run.room)
+
+  claim would_clear(run, last_order, changed.markdown, next_launch)
+    == is_gone_by(ledger, next_launch)
+
+  prove every other: Product {
+    if is_ended(other, run.product, last_order, changed.markdown) { other == changed }
   }
 
-  ledger.on_hand() == 0 and ledger.entries.all(entry => entry.week < next_launch)
+  prove every other: Ledger {
+    if is_forecast(other, changed, run.room) { other == ledger }
+  } by {
+    has_one_forecast(changed, run.room, other, ledger)
+  }
 }
 
 // The latest last order that clears before the next launch, or none if even one order is too many.
 pub fn latest_last_order(run: Run, markdown: Markdown, next_launch: Week) -> Week? {
-  claim if result is some(week) { clears(run, week, markdown, next_launch) }
-  claim every week: Week {
-    not clears(run, week, markdown, next_launch) or week <= (result else 0)
-  }
+  claim is_latest(result, run, markdown, next_launch)
 
   for week in reverse run.product.block.launch..next_launch {
     if clears(run, week, markdown, next_launch) { return week }
@@ -69,12 +91,19 @@ pub fn latest_last_order(run: Run, markdown: Markdown, next_launch: Week) -> Wee
   none
 }
 
+spec fn is_latest(found: Week?, run: Run, markdown: Int, next_launch: Int) -> Bool {
+  (if found is some(week) { would_clear(run, week, markdown, next_launch) } else { true })
+    and every week: Week {
+      not would_clear(run, week, markdown, next_launch) or week <= (found else 0)
+    }
+}
+
 // The smallest markdown that clears before the next launch, if the orders stay as they are.
 pub fn smallest_markdown(run: Run, next_launch: Week) -> Markdown? {
   spec last_order = run.product.block.last_order
-  claim if result is some(markdown) { clears(run, last_order, markdown, next_launch) }
+  claim if result is some(markdown) { would_clear(run, last_order, markdown, next_launch) }
   claim every markdown: Markdown {
-    not clears(run, last_order, markdown, next_launch)
+    not would_clear(run, last_order, markdown, next_launch)
       or (result is some(found) and found <= markdown)
   }
 
@@ -103,7 +132,23 @@ pub data Comparison {
 pub fn compare(plan: Plan, run: Run) -> Comparison? {
   claim result?.next_launch == plan.next_launch(run.product.block)
   claim if result is some(it) {
-    it.suggested_last_order == latest_last_order(run, run.product.markdown, it.next_launch)
+    is_latest(it.suggested_last_order, run, run.product.markdown, it.next_launch)
+  }
+
+  claim if result is some(it) {
+    it.as_planned == ending_of(run.product)
+      and has_every_ending(it.outcomes, run, it.next_launch)
+      and stops_in_time(it, run)
+      and marks_down_in_time(it, run)
+  }
+
+  // Neither of the two choices on offer collides.
+  claim if result is some(it) {
+    every offer in [it.stop_earlier, it.mark_down] {
+      if offer is some(ending) {
+        would_clear(run, ending.last_order, ending.markdown, it.next_launch)
+      }
+    }
   }
 
   product = run.product
@@ -129,11 +174,71 @@ pub fn compare(plan: Plan, run: Run) -> Comparison? {
   }
 }
 
+// Stopping earlier means the latest last order that clears at full price.
+spec fn stops_in_time(comparison: Comparison, run: Run) -> Bool {
+  is_latest(comparison.stop_earlier?.last_order, run, 0, comparison.next_launch)
+    and (comparison.stop_earlier?.markdown else 0) == 0
+}
+
+// The markdown on offer is the smallest that saves the orders as they stand. If they need none, or
+// none will do, it's the best that lets the orders go on for longer than full price does.
+spec fn marks_down_in_time(comparison: Comparison, run: Run) -> Bool {
+  (last_order, next_launch) = (run.product.block.last_order, comparison.next_launch)
+  if not would_clear(run, last_order, 0, next_launch)
+      and any markdown: Markdown { would_clear(run, last_order, markdown, next_launch) } {
+    offer = comparison.mark_down else return false
+    return offer.last_order == last_order and every markdown: Markdown {
+      markdown >= offer.markdown or not would_clear(run, last_order, markdown, next_launch)
+    }
+  }
+
+  at_full_price = comparison.stop_earlier?.last_order else 0
+  longer = comparison.outcomes.filter(it => it.ending.last_order > at_full_price)
+  match comparison.mark_down {
+    some(ending) => ending.markdown > 0
+      and any it in longer { it.ending == ending and is_best(it, longer) }
+    none => every it in longer { not it.clears }
+  }
+}
+
+spec fn has_every_ending(outcomes: [Outcome], run: Run, next_launch: Week) -> Bool {
+  (every outcome in outcomes { is_judged(outcome, run, next_launch) })
+    and every week in run.product.block.launch..next_launch { has_each(outcomes, week, markdowns) }
+}
+
+spec fn is_judged(outcome: Outcome, run: Run, next_launch: Week) -> Bool {
+  ending = outcome.ending
+  run.product.block.launch <= ending.last_order < next_launch
+    and outcome.clears == would_clear(run, ending.last_order, ending.markdown, next_launch)
+}
+
+spec fn has_each(outcomes: [Outcome], last_order: Int, wanted: [Markdown]) -> Bool {
+  every markdown in wanted {
+    any it in outcomes {
+      it.ending.last_order == last_order and it.ending.markdown == markdown
+    }
+  }
+}
+
 fn every_outcome(plan: Plan, run: Run, next_launch: Week) -> List<Outcome> {
+  claim has_every_ending(result, run, next_launch)
+
   profit_as_planned = play(plan).profit()
   var outcomes = List<Outcome>()
   for last_order in run.product.block.launch..next_launch {
-    for markdown in markdowns {
+    invariant every it in outcomes { is_judged(it, run, next_launch) }
+    invariant every week in run.product.block.launch..last_order {
+      has_each(outcomes, week, markdowns)
+    }
+
+    for done, markdown in markdowns {
+      invariant every it in outcomes { is_judged(it, run, next_launch) }
+      invariant every week in run.product.block.launch..last_order {
+        has_each(outcomes, week, markdowns)
+      }
+
+      invariant has_each(outcomes, last_order, markdowns[..done])
+
       ending = Ending { last_order, markdown }
       season = play(ended(copy plan, run.product, ending))
       outcomes.push(Outcome {
@@ -157,15 +262,45 @@ fn ended(take plan: Plan, product: Product, ending: Ending) -> Plan {
 }
 
 pub fn Comparison.outcome_of(self, ending: Ending) -> Outcome {
+  claim result.ending == ending and @outcomes.has(result)
+
   @outcomes.first_where(outcome => outcome.ending == ending)
     else panic("every ending before the next launch has an outcome")
 }
 
-pub fn Comparison.best(self) -> Outcome? { best_of(@outcomes) }
+// This is the ending that gets the star, and that Resolve all takes.
+pub fn Comparison.best(self) -> Outcome? {
+  claim if result is some(best) {
+    is_best(best, @outcomes)
+  } else {
+    every it in @outcomes { not it.clears }
+  }
 
-// The ending that earns most, among those that clear. A tie goes to the smaller markdown, and then
-// to the later order.
+  best_of(@outcomes)
+}
+
+// It clears, and none that clears earns more.
+spec fn is_best(best: Outcome, outcomes: [Outcome]) -> Bool {
+  outcomes.has(best)
+    and best.clears
+    and every other in outcomes { not other.clears or is_no_better(other, best) }
+}
+
+// A tie goes to the smaller markdown, and then to the later order.
+spec fn is_no_better(other: Outcome, best: Outcome) -> Bool {
+  (theirs, ours) = (other.ending, best.ending)
+  if other.gain != best.gain { return other.gain < best.gain }
+  if theirs.markdown != ours.markdown { return theirs.markdown > ours.markdown }
+  theirs.last_order <= ours.last_order
+}
+
 fn best_of(outcomes: [Outcome]) -> Outcome? {
+  claim if result is some(best) {
+    is_best(best, outcomes)
+  } else {
+    every it in outcomes { not it.clears }
+  }
+
   outcomes
     .filter(outcome => outcome.clears)
     .max_by(outcome => (outcome.gain, -outcome.ending.markdown, outcome.ending.last_order))

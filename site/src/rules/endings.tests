@@ -57,6 +57,22 @@ test "a markdown is still compared once the orders have been stopped in time" {
   expect comparison_of(plan, 1).mark_down == Ending { last_order: 3, markdown: 40 }
 }
 
+test "stopping earlier is judged at full price, whatever markdown the product has" {
+  marked = Product { ..snack(1, block(1, 3, 1, 2)), markdown: 40 }
+  comparison = comparison_of(plan_of([marked, snack(2, block(5, 5, 1, 2))]), 1)
+  expect comparison.suggested_last_order == 3
+  expect comparison.stop_earlier == Ending { last_order: 2, markdown: 0 }
+}
+
+test "a tie goes to the smaller markdown, and then to the later order" {
+  // It costs and earns nothing, so all endings that clear tie. Two cases last until the end of
+  // week 4, and an order in that week would bring a third.
+  giveaway = Product { ..snack(1, block(1, 1, 1, 1)), launch_sales: 6, fade: 0, price: 0, cost: 0 }
+  comparison = comparison_of(plan_of([giveaway, snack(2, block(5, 5, 1, 1))]), 1)
+  expect comparison.outcomes.filter(it => it.clears).all(it => it.gain == 0)
+  expect comparison.best()?.ending == Ending { last_order: 3, markdown: 0 }
+}
+
 fn has_collision(plan: Plan, id: Int) -> Bool {
   play(plan).collisions().any(collision => collision.tail.product.id == id)
 }

@@ -20,6 +20,8 @@ pub type Markdown = Int where 0 <= it <= 50 and it % 10 == 0
 
 pub const markdowns: List<Markdown> = [0, 10, 20, 30, 40, 50]
 
+claim every markdown: Markdown { markdowns.has(markdown) }
+
 pub table Flavor | label: Str     | emoji: Str | hue: Int {
   sakura         | "Sakura"       | "🌸"       | 350
   strawberry     | "Strawberry"   | "🍓"       | 10
