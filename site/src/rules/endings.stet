@@ -2,7 +2,7 @@
 import ./ledger { Ledger, forecast, has_one_forecast, is_forecast }
 import ./plan { Plan }
 import ./product { Block, Markdown, Product, Week, markdowns }
-import ./season { Run, play }
+import ./season { Run, Season, collides, is_season_of, keeps_its_room, play }
 
 pub data Ending { last_order: Week, markdown: Markdown }
 
@@ -254,11 +254,52 @@ fn every_outcome(plan: Plan, run: Run, next_launch: Week) -> List<Outcome> {
 }
 
 fn ended(take plan: Plan, product: Product, ending: Ending) -> Plan {
+  claim any changed in result.products {
+    is_ended(changed, product, ending.last_order, ending.markdown)
+      and replaces(changed, old plan, result)
+  }
+
   plan.put(with_ending(product, ending)) catch _ {
     panic("a block is free to grow until the next launch")
   }
 
   plan
+}
+
+// The second plan is the first, with this product in place of the one that had its id.
+spec fn replaces(changed: Product, before: Plan, after: Plan) -> Bool {
+  after.shelf == before.shelf
+    and (every it in before.products { it.id == changed.id or after.products.has(it) })
+    and every it in after.products { it == changed or before.products.has(it) }
+}
+
+// An ending is judged on one product's forecast. That says just what happens on the whole shelf,
+// once the ending is in the plan: its tail collides with nothing if it was said to clear, and
+// otherwise it does collide.
+pub proof fn clearing_is_not_colliding(
+  plan: Plan,
+  season: Season,
+  run: Run,
+  next_plan: Plan,
+  next_season: Season,
+  rerun: Run,
+  next_launch: Week,
+) {
+  spec changed = rerun.product
+
+  require is_season_of(season, plan) and season.runs.has(run)
+  require is_season_of(next_season, next_plan) and next_season.runs.has(rerun)
+  require is_ended(changed, run.product, changed.block.last_order, changed.markdown)
+  require replaces(changed, plan, next_plan)
+  require plan.next_launch(run.product.block) == next_launch
+
+  claim would_clear(run, changed.block.last_order, changed.markdown, next_launch)
+    == every other in next_season.runs { not collides(rerun, other) }
+
+  keeps_its_room(plan.shelf, season.runs, next_season.runs, run, rerun)
+  one_forecast_decides(run, changed, rerun.ledger, next_launch)
+  prove next_launch <= plan.shelf.weeks
+  prove is_gone_by(rerun.ledger, next_launch) == (rerun.gone() <= next_launch)
 }
 
 pub fn Comparison.outcome_of(self, ending: Ending) -> Outcome {

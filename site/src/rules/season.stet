@@ -1,7 +1,7 @@
 // What happens when a plan is carried out. A product keeps its facings until its stock is gone, so
 // a launch that comes too soon has to wait for them. It sells less meanwhile, which can leave it
 // with a longer tail of its own.
-import ./ledger { Entry, Ledger, Room, Tally, forecast, is_forecast, profit_of }
+import ./ledger { Entry, Ledger, Room, Tally, forecast, has_one_forecast, is_forecast, profit_of }
 import ./plan { Plan, Shelf, follows }
 import ./product { Facing, Product, Week }
 
@@ -69,8 +69,7 @@ pub fn play(plan: Plan) -> Season {
   claim every i, run in runs { keeps_its_space(run, runs[..i]) }
 
   // Each one's forecast is for this shelf, and for the very facings that the others leave it.
-  claim every run in runs { has_its_room(run, runs, plan.shelf) }
-  claim result.shelf == plan.shelf
+  claim is_season_of(result, plan)
 
   products = plan.products.sorted_by(product => product.block.launch)
   var runs_so_far = List<Run>()
@@ -105,7 +104,18 @@ spec fn keeps_its_space(run: Run, earlier: [Run]) -> Bool {
   }
 }
 
-pub spec fn has_its_room(run: Run, runs: [Run], shelf: Shelf) -> Bool {
+pub spec fn is_season_of(season: Season, plan: Plan) -> Bool {
+  runs = season.runs
+  season.shelf == plan.shelf
+    and (every product in plan.products {
+      any run in runs { run.product == product }
+    })
+    and every run in runs {
+      plan.products.has(run.product) and has_its_room(run, runs, plan.shelf)
+    }
+}
+
+spec fn has_its_room(run: Run, runs: [Run], shelf: Shelf) -> Bool {
   block = run.product.block
   run.room.depth == shelf.depth
     and run.room.last_week == shelf.weeks
@@ -207,7 +217,7 @@ pub fn Season.collisions(self) -> List<Collision> {
   found
 }
 
-fn collides(tail: Run, launch: Run) -> Bool {
+pub fn collides(tail: Run, launch: Run) -> Bool {
   // The tail has stock on the morning of the launch. This is for two runs of one season.
   spec first = tail.product.block
   spec second = launch.product.block
@@ -232,3 +242,38 @@ pub fn Collision.last_facing(self) -> Int {
 
 // How many units are still there on the morning of the launch.
 pub fn Collision.leftovers(self) -> Int { @tail.tally(@first_week() - 1).on_hand }
+
+// A run's room depends only on what launched before it, so nothing that's changed later can move
+// it.
+pub proof fn keeps_its_room(shelf: Shelf, ours: [Run], theirs: [Run], our: Run, their: Run) {
+  spec block = our.product.block
+
+  require ours.has(our) and theirs.has(their)
+  require their.product.block.launch == block.launch
+  require their.product.block.first_facing == block.first_facing
+  require their.product.block.last_facing == block.last_facing
+  require every run in ours { has_its_room(run, ours, shelf) }
+  require every run in theirs { has_its_room(run, theirs, shelf) }
+  require launches_again(ours, theirs, block.launch) and launches_again(theirs, ours, block.launch)
+
+  claim our.room == their.room
+
+  decreases block.launch
+
+  prove every a in ours {
+    every b in theirs {
+      if a.product == b.product and a.product.block.launch < block.launch { a.gone() == b.gone() }
+    }
+  } by {
+    keeps_its_room(shelf, ours, theirs, a, b)
+    has_one_forecast(a.product, a.room, a.ledger, b.ledger)
+  }
+
+  prove every i, week in our.room.free_from { week == their.room.free_from[i] }
+}
+
+spec fn launches_again(runs: [Run], others: [Run], before: Int) -> Bool {
+  every run in runs {
+    run.product.block.launch >= before or any other in others { other.product == run.product }
+  }
+}
