@@ -350,11 +350,43 @@ fn best_of(outcomes: [Outcome]) -> Outcome? {
 // Gives each product whose tail collides its best ending, if it has one that clears. The earliest
 // goes first, since its ending changes what the later ones sell.
 pub fn clear_collisions(edit plan: Plan) {
+  claim differs_only_in_endings(plan, old plan)
+
   for product in plan.products.sorted_by(product => product.block.launch) {
+    invariant differs_only_in_endings(plan, old plan)
+
     next_launch = plan.next_launch(product.block) else continue
     run = play(plan).run_of(product.id) else panic("the product is in the plan")
     if run.gone() <= next_launch { continue }
     best = compare(plan, run)?.best() else continue
+    spec before = plan
     plan = ended(plan, product, best.ending)
+    proof stays_within_endings(old plan, before, plan, product)
   }
+}
+
+proof fn stays_within_endings(first: Plan, before: Plan, after: Plan, product: Product) {
+  require differs_only_in_endings(before, first) and first.products.has(product)
+  require any it in after.products {
+    has_other_ending(it, product) and replaces(it, before, after)
+  }
+
+  claim differs_only_in_endings(after, first)
+
+  prove every was in first.products { was.id != product.id or was == product }
+}
+
+// No product has been added, lost or moved, and none has a new number but for its ending.
+spec fn differs_only_in_endings(plan: Plan, before: Plan) -> Bool {
+  plan.shelf == before.shelf
+    and (every it in plan.products {
+      any was in before.products { has_other_ending(it, was) }
+    })
+    and every was in before.products {
+      any it in plan.products { has_other_ending(it, was) }
+    }
+}
+
+spec fn has_other_ending(product: Product, was: Product) -> Bool {
+  is_ended(product, was, product.block.last_order, product.markdown)
 }
