@@ -1,0 +1,236 @@
+// A slow, plain version of the whole shelf, written from README.md, and the tests that compare the
+// rules with it. The rules follow one product at a time, while this goes a week at a time, hands
+// the facings over one by one, and keeps each delivery apart. It shares only `demand` with them.
+import random
+import ./bays { bays_in }
+import ./endings { Ending, clear_collisions, compare }
+import ./fixtures { Placing, block, crowded_plan, small_shelf, snack }
+import ./plan { Plan, Shelf }
+import ./product { Block, Product, markdowns }
+import ./season { play }
+
+data Account {
+  product: Product,
+  batches: List<Int> = [],
+  delivered: Int = 0,
+  sold: Int = 0,
+  written_off: Int = 0,
+  missed: Int = 0,
+  profit: Int = 0,
+}
+
+data Story {
+  accounts: List<Account>,
+  // For each week, the id of the product on each facing.
+  holders: List<List<Int?>> = [],
+  // Each has the ids of the tail and the launch, and the units that are left over.
+  collisions: List<(Int, Int, Int)> = [],
+}
+
+fn Account.needs_space(self, week: Int) -> Bool {
+  @product.block.launch <= week <= @product.block.last_order or @batches.sum() > 0
+}
+
+fn meet(a: Block, b: Block) -> Bool {
+  max(a.first_facing, b.first_facing) <= min(a.last_facing, b.last_facing)
+}
+
+fn act_out(shelf: Shelf, products: [Product]) -> Story {
+  in_order = products.sorted_by(product => product.block.launch)
+  var story = Story { accounts: in_order.map(product => Account { product }) }
+  var holders = List<Int?>.filled(shelf.facings, none)
+  for week in 1..=shelf.weeks {
+    for launch in in_order.filter(product => product.block.launch == week) {
+      for tail in story.accounts.filter(it => meet(it.product.block, launch.block)) {
+        left = tail.batches.sum()
+        if left > 0 { story.collisions.push((tail.product.id, launch.id, left)) }
+      }
+    }
+
+    for account in story.accounts.filter(it => not it.needs_space(week)) {
+      for edit holder in holders {
+        if holder == account.product.id { holder = none }
+      }
+    }
+
+    for edit account in story.accounts {
+      if not account.needs_space(week) { continue }
+      for facing in account.product.block.first_facing..=account.product.block.last_facing {
+        if holders[facing - 1] is none { holders[facing - 1] = account.product.id }
+      }
+
+      account.trade(week, holders.count(holder => holder == account.product.id), shelf.depth)
+    }
+
+    story.holders.push(holders)
+  }
+
+  story
+}
+
+fn Account.trade(edit self, week: Int, facings: Int, depth: Int) {
+  product = copy @product
+  is_ordering = week <= product.block.last_order
+  demand = product.demand(week, facings)
+  @missed += product.demand(week, product.block.width()) - demand
+
+  var delivery = 0
+  lacking = demand + facings * depth - @batches.sum()
+  while is_ordering and delivery < lacking { delivery += product.case_size }
+  @batches.push(delivery)
+  @delivered += delivery
+
+  price = product.price
+    - if is_ordering { 0 } else { (product.price * product.markdown).ceil_div(100) }
+  var sold = 0
+  for edit batch in @batches {
+    taken = min(batch, demand - sold)
+    batch -= taken
+    sold += taken
+  }
+
+  stale = if @batches.size == product.shelf_life { @batches.remove(0) } else { 0 }
+  @sold += sold
+  @written_off += stale
+  @profit += sold * (price - product.cost) - stale * product.cost
+}
+
+fn Story.profit(self) -> Int { @accounts.sum(account => account.profit) }
+
+fn Story.has_collision(self, id: Int) -> Bool { @collisions.any(it => it.0 == id) }
+
+// A shelf of many small blocks, with numbers like a shop's, so that tails hold up launches whose
+// own tails hold up others. Some products are free, which makes their endings tie.
+fn busy_plan(seed: u32) -> Plan {
+  var rng = random.new(seed)
+  var plan = Plan(Shelf { ..small_shelf(), depth: 1 + rng.below(8) })
+  for id in 1..=12 {
+    (launch, facing) = (1 + rng.below(12), 1 + rng.below(6))
+    at = block(launch, min(launch + rng.below(3), 12), facing, min(facing + rng.below(3), 6))
+    price = 37 * rng.below(7)
+    plan.put(Product {
+      ..snack(id, at),
+      case_size: 1 + rng.below(30),
+      launch_sales: rng.below(50),
+      fade: rng.below(70),
+      shelf_life: 1 + rng.below(10),
+      price,
+      cost: rng.below(price + 1),
+      lift: 20 * rng.below(5),
+      markdown: markdowns[rng.below(6)] * rng.below(2),
+    }) catch _ {
+      continue
+    }
+  }
+
+  plan
+}
+
+test "busy plans often have a tail from a launch that had to wait, and endings that tie" {
+  plans = List.filled_by(100, seed => busy_plan(u32(seed)))
+  expect plans.count(
+    plan => play(plan).collisions().any(it => it.tail.ledger.entries[0].facings == 0)
+  ) >= 10
+  expect plans.count(plan => plan.products.any(product => {
+    gains = try_endings(plan.shelf, plan.products, product).filter(it => it.1).map(it => it.2)
+    gains.count(gain => gain == gains.max()) > 1
+  })) >= 10
+}
+
+fn check_season(plan: Plan) {
+  (season, story) = (play(plan), act_out(plan.shelf, plan.products))
+  expect season.runs.map(run => run.product) == story.accounts.map(it => it.product)
+  for i, it in story.accounts {
+    tally = season.runs[i].tally(plan.shelf.weeks)
+    expect (tally.delivered, tally.sold, tally.written_off, tally.on_hand)
+      == (it.delivered, it.sold, it.written_off, it.batches.sum())
+    expect (tally.missed, tally.profit) == (it.missed, it.profit)
+  }
+
+  expect season.profit() == story.profit()
+  expect season.collisions().map(it => (it.tail.product.id, it.launch.product.id, it.leftovers()))
+    == story.collisions
+  for i, holders in story.holders {
+    expect bays_in(season, i + 1).flat_map(bay => bay.units.map(_ => bay.holder?.product.id))
+      == holders
+  }
+}
+
+test "a busy season goes as it does in the model" (seed: u32) { check_season(busy_plan(seed)) }
+
+test "so does one with extreme numbers" (placings: List<Placing>) {
+  check_season(crowded_plan(placings))
+}
+
+fn reordered(products: [Product], id: Int, ending: Ending) -> List<Product> {
+  var changed = products.map(it => it)
+  for edit product in changed {
+    if product.id != id { continue }
+    product.block = Block { ..product.block, last_order: ending.last_order }
+    product.markdown = ending.markdown
+  }
+
+  changed
+}
+
+// Each ending up to the next launch, with whether it clears and what it gains. There are none if no
+// launch follows.
+fn try_endings(shelf: Shelf, products: [Product], product: Product) -> List<(Ending, Bool, Int)> {
+  later = products
+    .map(it => it.block)
+    .filter(it => it.launch > product.block.launch and meet(it, product.block))
+  next_launch = later.map(it => it.launch).min() else return []
+  as_planned = act_out(shelf, products).profit()
+  var tried = List<(Ending, Bool, Int)>()
+  for last_order in product.block.launch..next_launch {
+    for markdown in 0..=50 by 10 {
+      ending = Ending { last_order, markdown }
+      story = act_out(shelf, reordered(products, product.id, ending))
+      tried.push((ending, not story.has_collision(product.id), story.profit() - as_planned))
+    }
+  }
+
+  tried
+}
+
+fn winner(tried: [(Ending, Bool, Int)]) -> Ending? {
+  var finalists = tried.filter(it => it.1)
+  most = try finalists.map(it => it.2).max()
+  finalists.retain(it => it.2 == most)
+  least_off = try finalists.map(it => it.0.markdown).min()
+  (try finalists.last_where(it => it.0.markdown == least_off)).0
+}
+
+test "every ending comes out as it does in the model" (seed: u32) {
+  plan = busy_plan(seed)
+  for run in play(plan).runs {
+    tried = try_endings(plan.shelf, plan.products, run.product)
+    comparison = compare(plan, run) else {
+      expect tried.is_empty()
+      continue
+    }
+
+    expect comparison.outcomes.map(it => (it.ending, it.clears, it.gain)) == tried
+    expect comparison.best()?.ending == winner(tried)
+    clearing = tried.filter(it => it.1).map(it => it.0)
+    expect comparison.stop_earlier == clearing.last_where(it => it.markdown == 0)
+    expect comparison.suggested_last_order
+      == clearing.last_where(it => it.markdown == run.product.markdown)?.last_order
+    for outcome in comparison.outcomes {
+      expect outcome.run.product == reordered([run.product], run.product.id, outcome.ending)[0]
+    }
+  }
+}
+
+test "Resolve all gives each tail in turn the model's best ending" (seed: u32) {
+  var plan = busy_plan(seed)
+  var expected = copy plan.products
+  for product in plan.products.sorted_by(it => it.block.launch) {
+    if not act_out(plan.shelf, expected).has_collision(product.id) { continue }
+    best = winner(try_endings(plan.shelf, expected, product)) else continue
+    expected = reordered(expected, product.id, best)
+  }
+
+  clear_collisions(edit plan)
+  expect plan.products == expected
+}
