@@ -54,7 +54,10 @@ fn clear_all() {
   clear_collisions(edit cleared)
   store.adopt(cleared)
 
-  left = store.season.collisions().size
+  // A tail that can't clear its next launch may still be able to clear a later one.
+  left = store.season.collisions()
+    .count(it => store.plan.next_launch(it.tail.product.block) == it.launch.product.block.launch)
+
   if left == 0 {
     gain = signed_yen(store.season.profit() - profit_before)
     toasts.show("Every tail now clears in time. Profit: {gain}.", kind: :success)

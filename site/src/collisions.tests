@@ -1,6 +1,7 @@
 import test_tabs { css, open_tab }
 import ./helpers { open_with, open_with_collision }
 import ./rules/fixtures { block, snack }
+import ./rules/product { Product }
 
 with test_tabs
 
@@ -44,4 +45,16 @@ test "Resolve all owns up to what it can't clear" {
   tab.click("Resolve all")
   expect tab.is_visible("No ending can clear 1 collision. Try a smaller case, or a later launch.")
   expect tab.is_disabled("Undo")
+}
+
+test "Resolve all doesn't call a collision hopeless if a markdown would clear it" {
+  // One case of 80 leaves 40 units, which reach both launches. At half price they go in week 2.
+  bulky = Product { ..snack(1, block(1, 1, 1, 2)), case_size: 80 }
+  tab = open_with([bulky, snack(2, block(2, 2, 1, 2)), snack(3, block(6, 6, 1, 2))])
+  expect tab.is_visible("2 collisions")
+  tab.click("Resolve all")
+  expect tab.is_visible("No ending can clear 1 collision. Try a smaller case, or a later launch.")
+  tab.click("Details")
+  tab.type("Leftovers sell at", "50% off")
+  expect tab.is_visible("1 collision")
 }
