@@ -18,6 +18,21 @@ test "stock that outlasts the season is on hand, and isn't counted as a loss" {
   expect tab.is_visible("It ends the season with 12 units on hand.")
 }
 
+test "the totals are exact with the largest numbers that can be entered" {
+  largest = Product {
+    ..snack(1, block(1, 12, 1, 6)),
+    case_size: 999,
+    launch_sales: 99_999,
+    fade: 0,
+    price: 99_999,
+    cost: 0,
+  }
+
+  // It sells 12 × 99,999 units, and 1,202 cases hold those and the 30 that fill the facings.
+  expect open_with([largest]).texts(css(".totals dd"))
+    == ["1,200,798", "1,199,988", "0", "810", "¥119,997,600,012"]
+}
+
 test "a collision in the list leads to the product that causes it" {
   tab = open_with_collision()
   tab.click(css("#block-2"))

@@ -55,3 +55,27 @@ test "keys that are typed in a field stay in it" {
   tab.press_in("Name", "delete")
   expect tab.count(css(".block")) == 2
 }
+
+test "a key can't push a block off the calendar's start" {
+  tab = open_with_collision()
+  tab.press_in(css("#block-1"), "left")
+  expect tab.is_visible("That would put Snack 1 off the calendar.") and tab.is_disabled("Undo")
+}
+
+test "the last 200 changes can be undone, and no more" {
+  set_time_limit(3m)
+  tab = open_with([snack(1, block(1, 1, 1, 1))])
+  tab.focus(css("#block-1"))
+  tab.press("right")
+  for _ in 0..100 {
+    tab.press("down")
+    tab.press("up")
+  }
+
+  for _ in 0..199 { tab.press("ctrl+z") }
+  expect tab.name_of(css("#block-1")) == "Snack 1, week 2, facing 2"
+  tab.press("ctrl+z")
+  expect tab.name_of(css("#block-1")) == "Snack 1, week 2, facing 1" and tab.is_disabled("Undo")
+  tab.press("ctrl+shift+z")
+  expect tab.name_of(css("#block-1")) == "Snack 1, week 2, facing 2"
+}

@@ -1,5 +1,7 @@
 import test_tabs { BrowserTab, css, open_blank_tab, open_tab }
-import ./helpers { open_with_collision }
+import ./helpers { open_with, open_with_collision }
+import ./rules/fixtures { block, snack }
+import ./rules/product { Product }
 
 with test_tabs
 
@@ -25,6 +27,12 @@ test "the order sheet has each delivery, and leaves out a week that needs none" 
   ]
 }
 
+test "a name can't add a column to the order sheet, or run as a formula" {
+  tab = open_with([Product { ..snack(1, block(1, 1, 1, 2)), name: `=1+1,"桜"` }])
+  rows = csv.rows(download(tab, "Download the orders as CSV"), ',')
+  expect rows[1].join("|") == `1|2027-03-02|'=1+1,"桜"|5|12|60`
+}
+
 test "a saved plan opens in another browser" {
   saved = download(open_with_collision(), "Save the plan as a file")
   other = open_tab("/", browser: "colleague")
@@ -38,6 +46,17 @@ test "a file that isn't a plan changes nothing" {
   open_file(tab, `{"products": []}`)
   expect tab.is_visible("That file isn't a shelf plan, so nothing has changed.")
   expect tab.count(css(".block")) == 2
+}
+
+test "a file whose blocks overlap or are off its shelf changes nothing" {
+  tab = open_with_collision()
+  saved = download(tab, "Save the plan as a file")
+  for (good, bad) in [(`"launch":5`, `"launch":3`), (`"weeks":12`, `"weeks":5`)] {
+    tab.reload()
+    open_file(tab, saved.replace(good, bad))
+    expect tab.is_visible("That file isn't a shelf plan, so nothing has changed.")
+    expect tab.is_disabled("Undo")
+  }
 }
 
 test "the page says so if the plan in the browser is damaged" {

@@ -106,3 +106,30 @@ test "the bars show each morning's stock, and mark the weeks after the launch" {
     expect (heights[week] / heights[0] * 60.0 - stock).abs() < 1.0
   }
 }
+
+test "a launch that's held up by two tails names both" {
+  tab = open_with([
+    snack(1, block(3, 3, 1, 4)), snack(2, block(1, 2, 1, 2)), snack(3, block(1, 2, 3, 4)),
+  ])
+
+  // It has no facing in week 3, which is its only week of orders.
+  expect tab.texts(css(".wait"))
+    == ["It misses 40 sales while it waits for Snack 2 and Snack 3 to clear."]
+}
+
+test "the full-price choice is named for what it does to the orders" {
+  for (last_order, title) in [
+    (1, "Order for longer"),
+    (2, "Sell out at full price"),
+    (3, "Stop orders earlier"),
+  ] {
+    tab = open_with([snack(1, block(1, last_order, 1, 2)), snack(2, block(5, 5, 1, 2))])
+    expect tab.texts(css("#stop-orders .title")) == [title]
+    expect tab.texts(css("#stop-orders .terms")) == ["Last order in week 2"]
+  }
+}
+
+test "a choice counts the stock that outlasts the season" {
+  tab = open_with([snack(1, block(10, 11, 1, 2)), snack(2, block(12, 12, 1, 2))])
+  expect tab.texts(css("#as-planned .totals")) == ["70 sold, 0 written off, 2 on hand"]
+}
