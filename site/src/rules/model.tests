@@ -2,12 +2,12 @@
 // rules with it. The rules follow one product at a time, while this goes a week at a time, hands
 // the facings over one by one, and keeps each delivery apart. It shares only `demand` with them.
 import random
-import ./bays { bays_in }
+import ./bays { bays_in, waiting_in }
 import ./endings { Ending, clear_collisions, compare }
 import ./fixtures { Placing, block, crowded_plan, small_shelf, snack }
 import ./plan { Plan, Shelf }
 import ./product { Block, Product, markdowns }
-import ./season { play }
+import ./season { Season, play }
 
 data Account {
   product: Product,
@@ -150,10 +150,30 @@ fn check_season(plan: Plan) {
   expect season.profit() == story.profit()
   expect season.collisions().map(it => (it.tail.product.id, it.launch.product.id, it.leftovers()))
     == story.collisions
-  for i, holders in story.holders {
-    expect bays_in(season, i + 1).flat_map(bay => bay.units.map(_ => bay.holder?.product.id))
-      == holders
+  for i, holders in story.holders { check_picture(season, i + 1, holders) }
+}
+
+// Each product's stock is put out a facing at a time, and it waits for those that it hasn't got.
+fn check_picture(season: Season, week: Int, holders: [Int?]) {
+  var expected = holders.map(holder => (holder, 0)), waiting = List<(Int, Int)>()
+  for run in season.runs {
+    var stock = run.stock_in(week)
+    for edit facing in expected {
+      if facing.0 != run.product.id { continue }
+      facing.1 = min(stock, season.shelf.depth)
+      stock -= facing.1
+    }
+
+    lacking = run.product.block.width() - holders.count(holder => holder == run.product.id)
+    if run.product.block.launch <= week < run.gone() and lacking > 0 {
+      waiting.push((run.product.id, lacking))
+    }
   }
+
+  expect bays_in(season, week)
+      .flat_map(bay => bay.units.map(units => (bay.holder?.product.id, units)))
+    == expected
+  expect waiting_in(season, week).map(((run, lacking)) => (run.product.id, lacking)) == waiting
 }
 
 test "a busy season goes as it does in the model" (seed: u32) { check_season(busy_plan(seed)) }

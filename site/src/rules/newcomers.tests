@@ -10,3 +10,18 @@ test "it goes under a tail only if there's nowhere else, and nowhere on a full s
   expect free_block(play(plan_of([snack(1, block(1, 11, 1, 6))]))) == block(12, 12, 1, 1)
   expect free_block(play(plan_of([snack(1, block(1, 12, 1, 6))]))) is none
 }
+
+test "the shelf's last free cell is found, wherever it is" {
+  for week in 1..=12 {
+    for facing in 1..=6 {
+      around = [
+        Block.between(1, 12, 1, facing - 1),
+        Block.between(1, 12, facing + 1, 6),
+        Block.between(1, week - 1, facing, facing),
+        Block.between(week + 1, 12, facing, facing),
+      ].filter_map(it => it)
+      plan = plan_of(List.filled_by(around.size, id => snack(id, around[id])))
+      expect free_block(play(plan)) == block(week, week, facing, facing)
+    }
+  }
+}

@@ -35,7 +35,12 @@ pub Plan is Json
 
 pub fn Plan.new(shelf: Shelf) -> Plan { Plan { shelf, products: [] } }
 
-pub fn Plan.find(self, id: Int) -> Product? { @products.first_where(product => product.id == id) }
+pub fn Plan.find(self, id: Int) -> Product? {
+  claim every product in @products { (product.id == id) == (result == product) }
+  claim if result is some(product) { @products.has(product) }
+
+  @products.first_where(product => product.id == id)
+}
 
 pub fn Plan.unused_id(self) -> Int {
   claim every product in @products { product.id != result }

@@ -42,3 +42,9 @@ test "a saved plan reads back, unless it has been edited to break a rule" {
   expect json.try_decode<Plan>(saved.replace(`"id":2`, `"id":1`)) is none
   expect json.try_decode<Plan>(saved.replace(`"case_size":12`, `"case_size":0`)) is none
 }
+
+test "the longest season's weeks are dated across a new year and a leap day" {
+  shelf = Shelf { ..small_shelf(), start: time.Date.of(2027, 12, 28) else panic("that's a date") }
+  expect [1, 10, 26].map(week => "{shelf.first_day_of(week)}")
+    == ["2027-12-28", "2028-02-29", "2028-06-20"]
+}

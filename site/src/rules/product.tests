@@ -44,3 +44,8 @@ test "a block can't be inside out or off the calendar" {
   expect Block.between(3, 2, 1, 1) is none and Block.between(1, 1, 2, 1) is none
   expect Block.between(0, 2, 1, 1) is none and Block.between(1, 1, 1, 25) is none
 }
+
+test "a block that's shrunk too far keeps one week and one facing" {
+  expect block(3, 4, 5, 6).grown(-2, 0) == block(3, 3, 5, 6)
+  expect block(3, 4, 5, 6).grown(0, -2) == block(3, 4, 5, 5)
+}

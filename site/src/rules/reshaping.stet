@@ -46,5 +46,14 @@ fn edge_moved(block: Block, edge: Grip, step: Int) -> Block? {
 
 // The block that has two cells as its opposite corners. Each is a week and a facing.
 pub fn spanning(a: (Int, Int), b: (Int, Int)) -> Block? {
+  claim if result is some(block) {
+    block.order_weeks() == (a.0 - b.0).abs() + 1
+      and block.width() == (a.1 - b.1).abs() + 1
+      and block.has_facing(a.1)
+      and block.has_facing(b.1)
+      and block.launch <= a.0 <= block.last_order
+      and block.launch <= b.0 <= block.last_order
+  }
+
   Block.between(min(a.0, b.0), max(a.0, b.0), min(a.1, b.1), max(a.1, b.1))
 }

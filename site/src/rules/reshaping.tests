@@ -17,3 +17,10 @@ test "an edge stops at another block, at the shelf's end and at the opposite edg
   expect drag(:top, 1, -1) == block(3, 4, 2, 4)
   expect drag(:bottom, 0, 99) == block(3, 4, 3, 6)
 }
+
+test "each edge moves both ways, and leaves the others alone" {
+  expect (drag(:left, -1, 9), drag(:left, 1, 9)) == (block(2, 4, 3, 4), block(4, 4, 3, 4))
+  expect (drag(:right, -1, 9), drag(:right, 1, 9)) == (block(3, 3, 3, 4), block(3, 5, 3, 4))
+  expect (drag(:top, 9, -1), drag(:top, 9, 1)) == (block(3, 4, 2, 4), block(3, 4, 4, 4))
+  expect (drag(:bottom, 9, -1), drag(:bottom, 9, 1)) == (block(3, 4, 3, 3), block(3, 4, 3, 5))
+}

@@ -42,6 +42,11 @@ pub proof fn stock_has_a_facing(run: Run, week: Week) {
 
 // The stock on a week's first morning, once any delivery has come.
 pub fn Run.stock_in(self, week: Int) -> Int {
+  claim match @ledger.entries.get(week - @product.block.launch) {
+    some(entry) => result == entry.sold + entry.written_off + entry.closing
+    none => result == 0
+  }
+
   @ledger.entry_for(week).map(entry => entry.opening + entry.delivered) else 0
 }
 
@@ -172,7 +177,15 @@ fn free_week(earlier: [Run], facing: Int, launch: Int) -> Int {
   week
 }
 
-pub fn Season.run_of(self, id: Int) -> Run? { @runs.first_where(run => run.product.id == id) }
+pub fn Season.run_of(self, id: Int) -> Run? {
+  claim if result is some(run) {
+    @runs.has(run) and run.product.id == id
+  } else {
+    every run in @runs { run.product.id != id }
+  }
+
+  @runs.first_where(run => run.product.id == id)
+}
 
 pub fn Season.tally(self, through_week: Int) -> Tally {
   claim result.delivered == @runs.sum(run => run.through(through_week).sum(it => it.delivered))
@@ -238,6 +251,19 @@ pub fn Collision.first_facing(self) -> Int {
 
 pub fn Collision.last_facing(self) -> Int {
   min(@tail.product.block.last_facing, @launch.product.block.last_facing)
+}
+
+// A collision is marked just where the tail and the launch both need a facing.
+pub proof fn marks_the_contested_cells(collision: Collision, week: Week, facing: Facing) {
+  require collides(collision.tail, collision.launch)
+
+  spec is_marked = collision.first_week() <= week <= collision.last_week()
+    and collision.first_facing() <= facing <= collision.last_facing()
+  claim is_marked == (collision.tail.needs(facing, week) and collision.launch.needs(facing, week))
+}
+
+spec fn Run.needs(self, facing: Int, week: Int) -> Bool {
+  @product.block.has_facing(facing) and @product.block.launch <= week < @gone()
 }
 
 // How many units are still there on the morning of the launch.
