@@ -69,10 +69,6 @@ proof fn one_forecast_decides(run: Run, changed: Product, ledger: Ledger, next_l
   claim would_clear(run, last_order, changed.markdown, next_launch)
     == is_gone_by(ledger, next_launch)
 
-  prove every other: Product {
-    if is_ended(other, run.product, last_order, changed.markdown) { other == changed }
-  }
-
   prove every other: Ledger {
     if is_forecast(other, changed, run.room) { other == ledger }
   } by {
@@ -227,12 +223,8 @@ fn every_outcome(plan: Plan, run: Run, next_launch: Week) -> List<Outcome> {
   var outcomes = List<Outcome>()
   for last_order in run.product.block.launch..next_launch {
     invariant every it in outcomes { is_judged(it, run, next_launch) }
-    invariant every week in run.product.block.launch..last_order {
-      has_each(outcomes, week, markdowns)
-    }
 
     for done, markdown in markdowns {
-      invariant every it in outcomes { is_judged(it, run, next_launch) }
       invariant every week in run.product.block.launch..last_order {
         has_each(outcomes, week, markdowns)
       }
@@ -353,8 +345,6 @@ pub fn clear_collisions(edit plan: Plan) {
   claim differs_only_in_endings(plan, old plan)
 
   for product in plan.products.sorted_by(product => product.block.launch) {
-    invariant differs_only_in_endings(plan, old plan)
-
     next_launch = plan.next_launch(product.block) else continue
     run = play(plan).run_of(product.id) else panic("the product is in the plan")
     if run.gone() <= next_launch { continue }
@@ -372,8 +362,6 @@ proof fn stays_within_endings(first: Plan, before: Plan, after: Plan, product: P
   }
 
   claim differs_only_in_endings(after, first)
-
-  prove every was in first.products { was.id != product.id or was == product }
 }
 
 // No product has been added, lost or moved, and none has a new number but for its ending.

@@ -114,9 +114,6 @@ proof fn has_one_entry(product: Product, room: Room, earlier: [Entry], a: Entry,
     and follows_the_rules(product, room, earlier, b)
   require a.week == b.week and a.opening == b.opening
   claim a == b
-
-  prove a.cases == b.cases
-  prove units_expired(product, earlier + [a]) == units_expired(product, earlier + [b])
 }
 
 spec fn follows_the_rules(product: Product, room: Room, earlier: [Entry], entry: Entry) -> Bool {
@@ -255,8 +252,6 @@ fn still_in_date(product: Product, week: Week, delivered: Size, earlier: [Entry]
   prove recent == earlier[first_in_date..] by {
     spec (stale, fresh) = (earlier[..first_in_date], earlier[first_in_date..])
     prove earlier == stale + fresh
-    prove stale.filter(entry => entry.week + product.shelf_life > week + 1) == []
-    prove fresh.filter(entry => entry.week + product.shelf_life > week + 1) == fresh
   }
 
   delivered + recent.sum(entry => entry.delivered)
