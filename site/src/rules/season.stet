@@ -5,6 +5,9 @@ import ./ledger { Entry, Ledger, Room, Tally, forecast, has_one_forecast, is_for
 import ./plan { Plan, Shelf, follows }
 import ./product { Facing, Product, Week }
 
+part specs/season
+part lemmas/season
+
 // One product's time on the shelf.
 pub type Run { pub readonly product: Product, pub readonly room: Room, pub readonly ledger: Ledger }
   claim @room.free_from.size == @product.block.width()
@@ -30,16 +33,6 @@ pub fn Run.holds(self, facing: Int, week: Int) -> Bool {
   block.has_facing(facing) and free_from <= week < @gone()
 }
 
-// Stock is never left with nowhere to stand.
-pub proof fn stock_has_a_facing(run: Run, week: Week) {
-  require run.stock_in(week) > 0
-  claim any facing: Facing { run.holds(facing, week) }
-
-  if run.room.free_from.find_where(from => from <= week) is some(i) {
-    prove run.holds(run.product.block.first_facing + i, week)
-  }
-}
-
 // The stock on a week's first morning, once any delivery has come.
 pub fn Run.stock_in(self, week: Int) -> Int {
   claim match @ledger.entries.get(week - @product.block.launch) {
@@ -51,8 +44,6 @@ pub fn Run.stock_in(self, week: Int) -> Int {
 }
 
 pub fn Run.tally(self, through_week: Int) -> Tally { @ledger.tally(through_week, @product.cost) }
-
-spec fn Run.through(self, week: Int) -> [Entry] { @ledger.through(week) }
 
 // The runs are in the order of their launches.
 pub data Season { shelf: Shelf, runs: List<Run> }
@@ -85,58 +76,6 @@ pub fn play(plan: Plan) -> Season {
   }
 
   Season { shelf: plan.shelf, runs: runs_so_far }
-}
-
-spec fn takes_turns(runs: [Run]) -> Bool {
-  every later in 0..runs.size {
-    every earlier in 0..later { waits_for(runs[later], runs[earlier]) }
-  }
-}
-
-spec fn waits_for(later: Run, earlier: Run) -> Bool {
-  every facing in earlier.product.block.first_facing..=earlier.product.block.last_facing {
-    every week in 1..earlier.gone() { not later.holds(facing, week) }
-  }
-}
-
-spec fn keeps_its_space(run: Run, earlier: [Run]) -> Bool {
-  every facing in run.product.block.first_facing..=run.product.block.last_facing {
-    every week in run.product.block.launch..run.gone() {
-      run.holds(facing, week) or any other in earlier {
-        other.product.block.has_facing(facing) and week < other.gone()
-      }
-    }
-  }
-}
-
-pub spec fn is_season_of(season: Season, plan: Plan) -> Bool {
-  runs = season.runs
-  season.shelf == plan.shelf
-    and (every product in plan.products {
-      any run in runs { run.product == product }
-    })
-    and every run in runs {
-      plan.products.has(run.product) and has_its_room(run, runs, plan.shelf)
-    }
-}
-
-spec fn has_its_room(run: Run, runs: [Run], shelf: Shelf) -> Bool {
-  block = run.product.block
-  run.room.depth == shelf.depth
-    and run.room.last_week == shelf.weeks
-    and every i, week in run.room.free_from {
-      is_free_from(week, runs, block.first_facing + i, block.launch)
-    }
-}
-
-// A launch gets a facing as soon as everything that launched on it before has gone.
-spec fn is_free_from(week: Int, runs: [Run], facing: Int, launch: Int) -> Bool {
-  (every run in runs { not run.is_ahead(facing, launch) or run.gone() <= week })
-    and (week == launch or any run in runs { run.is_ahead(facing, launch) and run.gone() == week })
-}
-
-spec fn Run.is_ahead(self, facing: Int, launch: Int) -> Bool {
-  @product.block.has_facing(facing) and @product.block.launch < launch
 }
 
 fn run_after(earlier: [Run], product: Product, shelf: Shelf) -> Run {
@@ -253,53 +192,5 @@ pub fn Collision.last_facing(self) -> Int {
   min(@tail.product.block.last_facing, @launch.product.block.last_facing)
 }
 
-// A collision is marked just where the tail and the launch both need a facing.
-pub proof fn marks_the_contested_cells(collision: Collision, week: Week, facing: Facing) {
-  require collides(collision.tail, collision.launch)
-
-  spec is_marked = collision.first_week() <= week <= collision.last_week()
-    and collision.first_facing() <= facing <= collision.last_facing()
-  claim is_marked == (collision.tail.needs(facing, week) and collision.launch.needs(facing, week))
-}
-
-spec fn Run.needs(self, facing: Int, week: Int) -> Bool {
-  @product.block.has_facing(facing) and @product.block.launch <= week < @gone()
-}
-
 // How many units are still there on the morning of the launch.
 pub fn Collision.leftovers(self) -> Int { @tail.tally(@first_week() - 1).on_hand }
-
-// A run's room depends only on what launched before it, so nothing that's changed later can move
-// it.
-pub proof fn keeps_its_room(shelf: Shelf, ours: [Run], theirs: [Run], our: Run, their: Run) {
-  spec block = our.product.block
-
-  require ours.has(our) and theirs.has(their)
-  require their.product.block.launch == block.launch
-  require their.product.block.first_facing == block.first_facing
-  require their.product.block.last_facing == block.last_facing
-  require every run in ours { has_its_room(run, ours, shelf) }
-  require every run in theirs { has_its_room(run, theirs, shelf) }
-  require launches_again(ours, theirs, block.launch) and launches_again(theirs, ours, block.launch)
-
-  claim our.room == their.room
-
-  decreases block.launch
-
-  prove every a in ours {
-    every b in theirs {
-      if a.product == b.product and a.product.block.launch < block.launch { a.gone() == b.gone() }
-    }
-  } by {
-    keeps_its_room(shelf, ours, theirs, a, b)
-    has_one_forecast(a.product, a.room, a.ledger, b.ledger)
-  }
-
-  prove every i, week in our.room.free_from { week == their.room.free_from[i] }
-}
-
-spec fn launches_again(runs: [Run], others: [Run], before: Int) -> Bool {
-  every run in runs {
-    run.product.block.launch >= before or any other in others { other.product == run.product }
-  }
-}

@@ -1,0 +1,104 @@
+// What the claims in ledger.stet mean: the rules of the forecast, stated apart from the code.
+part of ledger
+
+// The ledger goes on for as long as there are orders or stock, and no longer.
+pub spec fn is_forecast(ledger: Ledger, product: Product, room: Room) -> Bool {
+  entries = ledger.entries
+  gone = product.block.launch + entries.size
+  product.block.last_order < gone <= room.last_week + 1
+    and (ledger.on_hand() == 0 or gone == room.last_week + 1)
+    and (every entry in entries { entry.week <= product.block.last_order or entry.opening > 0 })
+    and (every i, entry in entries { entry.week == product.block.launch + i })
+    and (every i, entry in entries { follows_the_rules(product, room, entries[..i], entry) })
+}
+
+// The rules leave nothing open, so a forecast that differs in any figure breaks one of them.
+pub proof fn has_one_forecast(product: Product, room: Room, a: Ledger, b: Ledger) {
+  require is_forecast(a, product, room) and is_forecast(b, product, room)
+  claim a == b
+
+  agree_until(product, room, a, b, min(a.entries.size, b.entries.size))
+}
+
+spec fn follows_the_rules(product: Product, room: Room, earlier: [Entry], entry: Entry) -> Bool {
+  opaque
+
+  has_its_free_facings(room, entry)
+    and comes_in_whole_cases(product, entry)
+    and orders_just_enough(product, room, entry)
+    and sells_what_is_wanted(product, entry)
+    and writes_off_what_expires(product, entry, earlier)
+    and wastes_nothing_in_date(product, entry, earlier)
+}
+
+// A product has each facing from the week in which that one is free, and no stock before the first.
+spec fn has_its_free_facings(room: Room, entry: Entry) -> Bool {
+  entry.facings == room.free_from.count(from => from <= entry.week)
+    and (entry.facings > 0 or entry.opening + entry.delivered == 0)
+}
+
+// Deliveries come in whole cases, and none comes after the last order.
+spec fn comes_in_whole_cases(product: Product, entry: Entry) -> Bool {
+  entry.delivered == entry.cases * product.case_size
+    and (entry.week <= product.block.last_order or entry.delivered == 0)
+}
+
+// An order is the fewest cases that meet the week's sales and leave the facings full.
+spec fn orders_just_enough(product: Product, room: Room, entry: Entry) -> Bool {
+  needed = sales_in(product, entry.week, entry.facings) + entry.facings * room.depth
+  spare = entry.opening + entry.delivered - needed
+  entry.week > product.block.last_order
+    or (spare >= 0 and (entry.cases == 0 or spare < product.case_size))
+}
+
+// No unit is sold that nobody wanted, and no shopper is turned away while there's stock.
+spec fn sells_what_is_wanted(product: Product, entry: Entry) -> Bool {
+  wanted = sales_in(product, entry.week, entry.facings)
+  entry.sold == min(wanted, entry.opening + entry.delivered)
+    and entry.missed == sales_in(product, entry.week, product.block.width()) - wanted
+    and entry.price == product.price_in(entry.week)
+}
+
+// Units leave in the order that they came. So of all those whose time is up by the end of a week,
+// the ones to write off are those that haven't left yet.
+spec fn writes_off_what_expires(product: Product, entry: Entry, earlier: [Entry]) -> Bool {
+  expired = units_expired(product, earlier + [entry])
+  entry.written_off == max(expired - units_gone(earlier) - entry.sold, 0)
+}
+
+// Nothing is thrown away but what's left of the delivery whose shelf life ends in this very week.
+spec fn wastes_nothing_in_date(product: Product, entry: Entry, earlier: [Entry]) -> Bool {
+  expiring = (earlier + [entry]).get(earlier.size + 1 - product.shelf_life)
+  entry.written_off <= (expiring?.delivered else 0)
+}
+
+// A delivery's time is up once it has had `shelf_life` weeks, counting the one in which it came.
+spec fn units_expired(product: Product, entries: [Entry]) -> Int {
+  units_delivered(entries[..max(entries.size + 1 - product.shelf_life, 0)])
+}
+
+spec fn units_delivered(entries: [Entry]) -> Int { entries.sum(entry => entry.delivered) }
+
+spec fn units_gone(entries: [Entry]) -> Int { entries.sum(entry => entry.sold + entry.written_off) }
+
+// The entries up to the end of a week.
+pub spec fn Ledger.through(self, week: Int) -> [Entry] {
+  claim every entry in result { entry.week <= week }
+  claim every entry in @entries[result.size..] { entry.week > week }
+
+  first = @entries.first() else return []
+  @entries[..min(max(week + 1 - first.week, 0), @entries.size)]
+}
+
+spec fn adds_up(tally: Tally, weeks: [Entry], unit_cost: Int) -> Bool {
+  tally.delivered == weeks.sum(entry => entry.delivered)
+    and tally.sold == weeks.sum(entry => entry.sold)
+    and tally.written_off == weeks.sum(entry => entry.written_off)
+    and tally.missed == weeks.sum(entry => entry.missed)
+    and tally.profit == profit_of(weeks, unit_cost)
+}
+
+// Each unit that's sold earns its margin, and each that's written off loses its cost.
+pub spec fn profit_of(weeks: [Entry], unit_cost: Int) -> Int {
+  weeks.sum(entry => entry.sold * (entry.price - unit_cost) - entry.written_off * unit_cost)
+}
