@@ -106,3 +106,14 @@ test "clearing leaves a plan with no collisions as it is" {
   clear_collisions(edit plan)
   expect plan == before
 }
+
+test "a launch that has to wait isn't told to stop before its first delivery" {
+  // Snack 1 holds the facings in week 2, so Snack 2's only delivery comes in week 3.
+  before =
+    plan_of([snack(1, block(1, 1, 1, 2)), snack(2, block(2, 3, 1, 2)), snack(3, block(4, 4, 1, 2))])
+  expect comparison_of(before, 2).suggested_last_order is none
+
+  var plan = copy before
+  clear_collisions(edit plan)
+  expect run_in(plan, 2).tally(12).delivered == 36
+}
