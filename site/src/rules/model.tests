@@ -254,3 +254,12 @@ test "Resolve all gives each tail in turn the model's best ending" (seed: u32) {
   clear_collisions(edit plan)
   expect plan.products == expected
 }
+
+test "each product that Resolve all changes is still delivered" (seed: u32) {
+  before = busy_plan(seed)
+  var plan = copy before
+  clear_collisions(edit plan)
+  for account in act_out(plan.shelf, plan.products).accounts {
+    expect before.products.has(account.product) or account.delivered > 0
+  }
+}

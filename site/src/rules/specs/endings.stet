@@ -120,6 +120,18 @@ pub proof fn clearing_is_not_colliding(
   prove is_gone_by(rerun.ledger, next_launch) == (rerun.gone() <= next_launch)
 }
 
+// Following the page's advice never cancels the product. Every ending that's suggested, offered or
+// starred is one that would clear.
+pub proof fn clearing_is_not_canceling(run: Run, changed: Product, ledger: Ledger, next_launch: Week) {
+  require is_ended(changed, run.product, changed.block.last_order, changed.markdown)
+  require is_forecast(ledger, changed, run.room)
+  require would_clear(run, changed.block.last_order, changed.markdown, next_launch)
+
+  claim any entry in ledger.entries { entry.delivered >= changed.case_size }
+
+  one_forecast_decides(run, changed, ledger, next_launch)
+}
+
 // It clears, and none that clears earns more.
 spec fn is_best(best: Outcome, outcomes: [Outcome]) -> Bool {
   outcomes.has(best)
