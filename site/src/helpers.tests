@@ -17,6 +17,15 @@ pub fn open_with_collision() -> BrowserTab {
   open_with([snack(1, block(1, 3, 1, 2)), snack(2, block(5, 6, 2, 3))])
 }
 
+// Snack 2 holds the facings until the end of week 2. Snack 1 is meant to launch in that week.
+pub fn open_with_wait(last_order: Int, next_launch: Int) -> BrowserTab {
+  open_with([
+    snack(1, block(2, last_order, 1, 2)),
+    snack(2, block(1, 1, 1, 2)),
+    snack(3, block(next_launch, next_launch, 1, 2)),
+  ])
+}
+
 // The first and last weeks, and the first and last facings, that an element covers on the screen.
 pub fn cells_under(tab: BrowserTab, target: Str) -> (Int, Int, Int, Int) {
   board = tab.bounding_box(css("#board"))

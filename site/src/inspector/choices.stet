@@ -18,10 +18,7 @@ pub view Choices(run: Run, comparison: Comparison) {
         />
       </EndingButton>
     } else {
-      <Unavailable
-        title="Stop orders earlier"
-        why="Even one week's order outlasts the next launch."
-      />
+      <Unavailable title="Stop orders earlier" why={why_stopping_fails(comparison)}/>
     }
     if comparison.mark_down is some(ending) {
       <EndingButton id="mark-down" class="choice" run={run} ending={ending}>
@@ -37,6 +34,14 @@ pub view Choices(run: Run, comparison: Comparison) {
       "Point at a choice to preview it, and press it to use it. Each sum is the change in the whole shelf's profit."
     </small>
   </section>
+}
+
+fn why_stopping_fails(comparison: Comparison) -> Text {
+  if comparison.outcomes.any(outcome => outcome.run.ledger.has_delivery()) {
+    "Even one week's order outlasts the next launch."
+  } else {
+    "It doesn't get a facing before the next launch."
+  }
 }
 
 fn stopping_title(comparison: Comparison, ending: Ending) -> Text {

@@ -1,5 +1,5 @@
 import test_tabs { css, open_tab }
-import ../helpers { cells_under, open_with, open_with_collision }
+import ../helpers { cells_under, open_with, open_with_collision, open_with_wait }
 import ../rules/fixtures { block, snack }
 import ../rules/product { Product }
 
@@ -132,4 +132,19 @@ test "the full-price choice is named for what it does to the orders" {
 test "a choice counts the stock that outlasts the season" {
   tab = open_with([snack(1, block(10, 11, 1, 2)), snack(2, block(12, 12, 1, 2))])
   expect tab.texts(css("#as-planned .totals")) == ["70 sold, 0 written off, 2 on hand"]
+}
+
+test "a product that's never delivered says so, whether or not a launch follows" {
+  undelivered = "It's never delivered, since its orders stop before it gets a facing."
+  tab = open_with_wait(last_order: 2, next_launch: 7)
+  expect tab.texts(css(".verdict p"))
+    == [undelivered, "Suggested last order: week 3, at full price."]
+  tab.press_in(css("#block-3"), "delete")
+  tab.click(css("#block-1"))
+  expect tab.texts(css(".verdict b")) == [undelivered]
+}
+
+test "a launch that waits until the next one is told why it has no choices" {
+  tab = open_with_wait(last_order: 2, next_launch: 3)
+  expect tab.is_visible("It doesn't get a facing before the next launch.")
 }

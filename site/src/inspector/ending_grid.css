@@ -43,6 +43,12 @@ small {
   background: var(--hatching);
 }
 
+.cell.undelivered {
+  background: var(--muted);
+  color: var(--muted-foreground);
+  text-decoration: line-through;
+}
+
 .cell:hover {
   box-shadow: inset 0 0 0 1px var(--foreground);
 }

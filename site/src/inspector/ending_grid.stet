@@ -5,6 +5,17 @@ import ../rules/season { Run }
 import ../words { signed_yen }
 import ./choices { EndingButton }
 
+table Fate    | label: Str {
+  clears      | "clears"
+  collides    | "collides"
+  undelivered | "never delivered"
+}
+
+fn fate_of(outcome: Outcome) -> Fate {
+  if outcome.clears { return :clears }
+  if outcome.run.ledger.has_delivery() { :collides } else { :undelivered }
+}
+
 pub view EndingGrid(run: Run, comparison: Comparison) {
   live best = comparison.best()?.ending
 
@@ -20,7 +31,8 @@ pub view EndingGrid(run: Run, comparison: Comparison) {
           <EndingButton
             id="ending-{last_order}-{markdown}"
             class="cell"
-            class.collides={not outcome.clears}
+            class.collides={fate_of(outcome) == :collides}
+            class.undelivered={fate_of(outcome) == :undelivered}
             class.best={outcome.ending == @best}
             aria-label={describe(outcome)}
             data-tip={describe(outcome)}
@@ -35,6 +47,9 @@ pub view EndingGrid(run: Run, comparison: Comparison) {
     <small>
       "Change in profit, in thousands of yen. Striped endings collide"
       if @best is none { "." } else { ", and ★ earns the most of those that clear." }
+      if comparison.outcomes.any(outcome => fate_of(outcome) == :undelivered) {
+        " Gray ones stop before the first delivery."
+      }
     </small>
   </section>
 }
@@ -46,8 +61,7 @@ fn markdown_name(markdown: Int) -> Text {
 fn describe(outcome: Outcome) -> Text {
   ending = outcome.ending
   price = if ending.markdown == 0 { "full price" } else { "{ending.markdown}% off" }
-  fate = if outcome.clears { "clears" } else { "collides" }
-  "Week {ending.last_order}, {price}: {fate}, {signed_yen(outcome.gain)}"
+  "Week {ending.last_order}, {price}: {fate_of(outcome).label}, {signed_yen(outcome.gain)}"
 }
 
 // A cell has room for about six characters, so a large sum loses its tenths.

@@ -1,5 +1,5 @@
 import test_tabs { css }
-import ../helpers { cells_under, open_with_collision }
+import ../helpers { cells_under, open_with_collision, open_with_wait }
 
 with test_tabs
 
@@ -27,4 +27,11 @@ test "the calendar flags the week of the suggested last order" {
   expect cells_under(tab, css(".suggestion")) == (2, 2, 1, 2)
   tab.click(css("#mark-down"))
   expect cells_under(tab, css(".suggestion")) == (3, 3, 1, 2)
+}
+
+test "an ending that stops before the first delivery neither clears nor collides" {
+  tab = open_with_wait(last_order: 3, next_launch: 4)
+  expect tab.count(css(".cell.undelivered")) == 6 and tab.count(css(".cell.collides")) == 6
+  expect tab.count(css(".cell.best")) == 0
+  expect tab.name_of(css("#ending-2-0")).starts_with("Week 2, full price: never delivered")
 }

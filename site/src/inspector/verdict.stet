@@ -6,12 +6,14 @@ import ../rules/season { Run }
 import ../store
 import ../words { units }
 
+const undelivered = "It's never delivered, since its orders stop before it gets a facing."
+
 pub view Verdict(run: Run, comparison: Comparison?) {
   if comparison is some(found) {
     clears = found.outcome_of(found.as_planned).clears
     <div class="verdict" class.clears={clears} class.collides={not clears} role="status">
       <p>
-        {if clears { clearing(run, found) } else { collision(run, found) }}
+        {if clears { clearing(run, found) } else { problem(run, found) }}
       </p>
       <p><b>{suggestion(run, found)}</b></p>
       if caveat(found) is some(text) { <small>{text}</small> }
@@ -29,7 +31,8 @@ fn clearing(run: Run, comparison: Comparison) -> Text {
   "Its stock is gone by the end of week {run.gone() - 1}, in time for {launch(run, comparison)}."
 }
 
-fn collision(run: Run, comparison: Comparison) -> Text {
+fn problem(run: Run, comparison: Comparison) -> Text {
+  if not run.ledger.has_delivery() { return undelivered }
   leftovers = run.tally(comparison.next_launch - 1).on_hand
   "It still has {units(leftovers)} on the shelf at {launch(run, comparison)}."
 }
@@ -66,6 +69,7 @@ fn caveat(comparison: Comparison) -> Text? {
 }
 
 fn open_ending(run: Run) -> Text {
+  if not run.ledger.has_delivery() { return undelivered }
   on_hand = run.ledger.on_hand()
   if on_hand > 0 { return "It ends the season with {units(on_hand)} on hand." }
   "Its stock is gone by the end of week {run.gone() - 1}."

@@ -22,7 +22,7 @@ pub fn with_ending(product: Product, ending: Ending) -> Product {
   Product { ..product, block, markdown: ending.markdown }
 }
 
-// Whether the last unit would be gone before the week of the next launch.
+// Whether it would be delivered, and its last unit be gone before the week of the next launch.
 fn clears(run: Run, last_order: Int, markdown: Markdown, next_launch: Week) -> Bool {
   claim result == would_clear(run, last_order, markdown, next_launch)
 
@@ -30,7 +30,9 @@ fn clears(run: Run, last_order: Int, markdown: Markdown, next_launch: Week) -> B
   changed = with_ending(run.product, Ending { last_order, markdown })
   ledger = forecast(changed, run.room)
   proof one_forecast_decides(run, changed, ledger, next_launch)
-  ledger.on_hand() == 0 and ledger.entries.all(entry => entry.week < next_launch)
+  ledger.has_delivery()
+    and ledger.on_hand() == 0
+    and ledger.entries.all(entry => entry.week < next_launch)
 }
 
 // The latest last order that clears before the next launch, or none if even one order is too many.

@@ -85,7 +85,8 @@ test "taking the suggestion ends a collision, and no later order would" (placing
     var latest: Week? = none
     for last_order in run.product.block.launch..next_launch {
       changed = ended(plan, run.product, Ending { last_order, markdown })
-      if not has_collision(changed, run.product.id) { latest = last_order }
+      is_delivered = run_in(changed, run.product.id).tally(12).delivered > 0
+      if is_delivered and not has_collision(changed, run.product.id) { latest = last_order }
     }
 
     expect latest_last_order(run, markdown, next_launch) == latest

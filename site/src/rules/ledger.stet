@@ -49,6 +49,13 @@ pub fn Ledger.on_hand(self) -> Size {
   on_hand_after(@entries)
 }
 
+// A launch has none if it's still waiting for its first facing when its orders stop.
+pub fn Ledger.has_delivery(self) -> Bool {
+  claim result == (units_delivered(@entries) > 0)
+
+  @entries.any(entry => entry.delivered > 0)
+}
+
 pub fn Ledger.entry_for(self, week: Int) -> Entry? {
   claim every entry in @entries { (entry.week == week) == (result == entry) }
   claim if result is some(entry) { @entries.has(entry) }

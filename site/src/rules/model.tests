@@ -206,7 +206,9 @@ fn try_endings(shelf: Shelf, products: [Product], product: Product) -> List<(End
     for markdown in 0..=50 by 10 {
       ending = Ending { last_order, markdown }
       story = act_out(shelf, reordered(products, product.id, ending))
-      tried.push((ending, not story.has_collision(product.id), story.profit() - as_planned))
+      is_delivered = story.accounts.any(it => it.product.id == product.id and it.delivered > 0)
+      clears = is_delivered and not story.has_collision(product.id)
+      tried.push((ending, clears, story.profit() - as_planned))
     }
   }
 

@@ -8,7 +8,7 @@ proof fn one_forecast_decides(run: Run, changed: Product, ledger: Ledger, next_l
   require is_forecast(ledger, changed, run.room)
 
   claim would_clear(run, last_order, changed.markdown, next_launch)
-    == is_gone_by(ledger, next_launch)
+    == (ledger.has_delivery() and is_gone_by(ledger, next_launch))
 
   prove every other: Ledger {
     if is_forecast(other, changed, run.room) { other == ledger }

@@ -11,8 +11,8 @@ spec fn is_ended(changed: Product, product: Product, last_order: Int, markdown: 
     and Product { ..changed, block: was, markdown: product.markdown } == product
 }
 
-// With that ending, the rules of the forecast leave no stock by the week of the next launch. The
-// claims go by this, and not by `clears`, so that they can't move with the code.
+// With that ending, the rules of the forecast bring some stock, and leave none by the week of the
+// next launch. The claims go by this, and not by `clears`, so that they can't move with the code.
 spec fn would_clear(run: Run, last_order: Int, markdown: Int, next_launch: Int) -> Bool {
   opaque
 
@@ -20,7 +20,9 @@ spec fn would_clear(run: Run, last_order: Int, markdown: Int, next_launch: Int) 
 
   any changed: Product {
     is_ended(changed, run.product, last_order, markdown) and any ledger: Ledger {
-      is_forecast(ledger, changed, run.room) and is_gone_by(ledger, next_launch)
+      is_forecast(ledger, changed, run.room)
+        and ledger.has_delivery()
+        and is_gone_by(ledger, next_launch)
     }
   }
 }
@@ -93,7 +95,7 @@ spec fn replaces(changed: Product, before: Plan, after: Plan) -> Bool {
 
 // An ending is judged on one product's forecast. That says just what happens on the whole shelf,
 // once the ending is in the plan: its tail collides with nothing if it was said to clear, and
-// otherwise it does collide.
+// otherwise it does collide, or is never delivered.
 pub proof fn clearing_is_not_colliding(
   plan: Plan,
   season: Season,
@@ -112,7 +114,8 @@ pub proof fn clearing_is_not_colliding(
   require plan.next_launch(run.product.block) == next_launch
 
   claim would_clear(run, changed.block.last_order, changed.markdown, next_launch)
-    == every other in next_season.runs { not collides(rerun, other) }
+    == (rerun.ledger.has_delivery()
+      and every other in next_season.runs { not collides(rerun, other) })
 
   keeps_its_room(plan.shelf, season.runs, next_season.runs, run, rerun)
   one_forecast_decides(run, changed, rerun.ledger, next_launch)
@@ -122,7 +125,12 @@ pub proof fn clearing_is_not_colliding(
 
 // Following the page's advice never cancels the product. Every ending that's suggested, offered or
 // starred is one that would clear.
-pub proof fn clearing_is_not_canceling(run: Run, changed: Product, ledger: Ledger, next_launch: Week) {
+pub proof fn clearing_is_not_canceling(
+  run: Run,
+  changed: Product,
+  ledger: Ledger,
+  next_launch: Week,
+) {
   require is_ended(changed, run.product, changed.block.last_order, changed.markdown)
   require is_forecast(ledger, changed, run.room)
   require would_clear(run, changed.block.last_order, changed.markdown, next_launch)
