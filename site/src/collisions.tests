@@ -1,7 +1,8 @@
 import test_tabs { css, open_tab }
-import ./helpers { open_with, open_with_collision }
-import ./rules/fixtures { block, snack }
+import ./helpers { open_with, open_with_collision, reload_with, saved_plan }
+import ./rules/fixtures { block, busy_plan, snack }
 import ./rules/product { Product }
+import ./rules/season { play }
 
 with test_tabs
 
@@ -72,4 +73,16 @@ test "Resolve all doesn't call a collision hopeless if a markdown would clear it
   tab.click("Details")
   tab.type("Leftovers sell at", "50% off")
   expect tab.is_visible("1 collision")
+}
+
+test "on a busy shelf, every collision is listed and marked, and looking saves nothing" {
+  set_time_limit(2m)
+  tab = open_with([])
+  for seed in 0..6 {
+    plan = busy_plan(u32(seed))
+    reload_with(tab, plan)
+    count = play(plan).collisions().size
+    expect tab.count(css(".chip")) == count and tab.count(css(".collision")) == count
+    expect saved_plan(tab) == plan
+  }
 }

@@ -2,6 +2,7 @@
 import json
 import test_tabs { BrowserTab, css, open_blank_tab }
 import ./rules/fixtures { block, plan_of, snack }
+import ./rules/plan { Plan }
 import ./rules/product { Product }
 
 pub fn open_with(products: [Product]) -> BrowserTab {
@@ -9,6 +10,16 @@ pub fn open_with(products: [Product]) -> BrowserTab {
   tab.store(:local, "plan", json.encode(plan_of(products)))
   tab.visit("/")
   tab
+}
+
+// Starts the page afresh on another plan, which is much quicker than opening another tab.
+pub fn reload_with(tab: BrowserTab, plan: Plan) {
+  tab.store(:local, "plan", json.encode(plan))
+  tab.reload()
+}
+
+pub fn saved_plan(tab: BrowserTab) -> Plan {
+  json.try_decode<Plan>(tab.stored(:local, "plan") else "") else panic("no plan is saved")
 }
 
 // Snack 1 is ordered 5, 1 and 1 cases, and has 14 units left. It sells 5, 3, 1 and 1 of them, and

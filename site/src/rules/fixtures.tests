@@ -1,7 +1,8 @@
 // Small products for tests, with numbers that are easy to follow by hand.
+import random
 import time
 import ./plan { Plan, Shelf }
-import ./product { Block, Markdown, Product }
+import ./product { Block, Markdown, Product, markdowns }
 
 pub fn block(launch: Int, last_order: Int, first_facing: Int, last_facing: Int) -> Block {
   Block.between(launch, last_order, first_facing, last_facing) else panic("that isn't a block")
@@ -81,6 +82,33 @@ pub fn crowded_plan(placings: [Placing]) -> Plan {
     last_facing = min(placing.facing + placing.width - 1, 6)
     at = block(launch, launch + placing.weeks - 1, placing.facing, last_facing)
     plan.put(Product { ..placing.product, id, block: at }) catch _ { continue }
+  }
+
+  plan
+}
+
+// A shelf of many small blocks, with numbers like a shop's, so that tails hold up launches whose
+// own tails hold up others. Some products are free, which makes their endings tie.
+pub fn busy_plan(seed: u32) -> Plan {
+  var rng = random.new(seed)
+  var plan = Plan(Shelf { ..small_shelf(), depth: 1 + rng.below(8) })
+  for id in 1..=12 {
+    (launch, facing) = (1 + rng.below(12), 1 + rng.below(6))
+    at = block(launch, min(launch + rng.below(3), 12), facing, min(facing + rng.below(3), 6))
+    price = 37 * rng.below(7)
+    plan.put(Product {
+      ..snack(id, at),
+      case_size: 1 + rng.below(30),
+      launch_sales: rng.below(50),
+      fade: rng.below(70),
+      shelf_life: 1 + rng.below(10),
+      price,
+      cost: rng.below(price + 1),
+      lift: 20 * rng.below(5),
+      markdown: markdowns[rng.below(6)] * rng.below(2),
+    }) catch _ {
+      continue
+    }
   }
 
   plan

@@ -1,12 +1,11 @@
 // A slow, plain version of the whole shelf, written from README.md, and the tests that compare the
 // rules with it. The rules follow one product at a time, while this goes a week at a time, hands
 // the facings over one by one, and keeps each delivery apart. It shares only `demand` with them.
-import random
 import ./bays { bays_in, waiting_in }
 import ./endings { Ending, clear_collisions, compare }
-import ./fixtures { Placing, block, crowded_plan, small_shelf, snack }
+import ./fixtures { Placing, busy_plan, crowded_plan }
 import ./plan { Plan, Shelf }
-import ./product { Block, Product, markdowns }
+import ./product { Block, Product }
 import ./season { Season, play }
 
 data Account {
@@ -98,33 +97,6 @@ fn Account.trade(edit self, week: Int, facings: Int, depth: Int) {
 fn Story.profit(self) -> Int { @accounts.sum(account => account.profit) }
 
 fn Story.has_collision(self, id: Int) -> Bool { @collisions.any(it => it.0 == id) }
-
-// A shelf of many small blocks, with numbers like a shop's, so that tails hold up launches whose
-// own tails hold up others. Some products are free, which makes their endings tie.
-fn busy_plan(seed: u32) -> Plan {
-  var rng = random.new(seed)
-  var plan = Plan(Shelf { ..small_shelf(), depth: 1 + rng.below(8) })
-  for id in 1..=12 {
-    (launch, facing) = (1 + rng.below(12), 1 + rng.below(6))
-    at = block(launch, min(launch + rng.below(3), 12), facing, min(facing + rng.below(3), 6))
-    price = 37 * rng.below(7)
-    plan.put(Product {
-      ..snack(id, at),
-      case_size: 1 + rng.below(30),
-      launch_sales: rng.below(50),
-      fade: rng.below(70),
-      shelf_life: 1 + rng.below(10),
-      price,
-      cost: rng.below(price + 1),
-      lift: 20 * rng.below(5),
-      markdown: markdowns[rng.below(6)] * rng.below(2),
-    }) catch _ {
-      continue
-    }
-  }
-
-  plan
-}
 
 test "busy plans often have a tail from a launch that had to wait, and endings that tie" {
   plans = List.filled_by(100, seed => busy_plan(u32(seed)))
