@@ -86,3 +86,15 @@ test "on a busy shelf, every collision is listed and marked, and looking saves n
     expect saved_plan(tab) == plan
   }
 }
+
+test "Resolve all says what it changed, even if a collision is left" {
+  tab = open_with([
+    snack(1, block(1, 3, 1, 2)), snack(2, block(5, 6, 2, 3)),
+    snack(3, block(1, 1, 5, 6)), snack(4, block(2, 2, 5, 6)),
+  ])
+  tab.click("Resolve all")
+  expect tab.has_text(
+    css("body"),
+    "Changed 1 ending. Profit: +¥2,720. No ending can clear 1 collision.",
+  )
+}
