@@ -3,6 +3,7 @@ import ./helpers { open_with, open_with_collision, reload_with, saved_plan }
 import ./rules/fixtures { block, busy_plan, snack }
 import ./rules/product { Product }
 import ./rules/season { play }
+import ./words { signed_yen }
 
 with test_tabs
 
@@ -97,4 +98,24 @@ test "Resolve all says what it changed, even if a collision is left" {
     css("body"),
     "Changed 1 ending. Profit: +¥2,720. No ending can clear 1 collision.",
   )
+}
+
+test "Resolve all gives the change in profit whenever it changes the plan, and only then" {
+  set_time_limit(2m)
+  tab = open_with([])
+  var losses = 0
+  for seed in 0..16 {
+    before = busy_plan(u32(seed))
+    if play(before).collisions().is_empty() { continue }
+    reload_with(tab, before)
+    tab.click("Resolve all")
+
+    after = saved_plan(tab)
+    gain = play(after).profit() - play(before).profit()
+    expect tab.has_text(css("body"), "Profit: {signed_yen(gain)}.") == (after != before)
+    expect tab.has_text(css("body"), "Every tail now clears") == play(after).collisions().is_empty()
+    if gain < 0 { losses += 1 }
+  }
+
+  expect losses > 0
 }
