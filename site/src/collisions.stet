@@ -52,20 +52,27 @@ fn clear_all() {
   profit_before = store.season.profit()
   var cleared = copy store.plan
   clear_collisions(edit cleared)
+  changed = cleared.products.count(product => not store.plan.products.has(product))
   store.adopt(cleared)
 
   // A tail that can't clear its next launch may still be able to clear a later one.
   left = store.season.collisions()
     .count(it => store.plan.next_launch(it.tail.product.block) == it.launch.product.block.launch)
 
+  profit = "Profit: {signed_yen(store.season.profit() - profit_before)}."
   if left == 0 {
-    gain = signed_yen(store.season.profit() - profit_before)
-    toasts.show("Every tail now clears in time. Profit: {gain}.", kind: :success)
-  } else {
-    remaining = left.with_noun("collision", "collisions")
-    toasts.show(
-      "No ending can clear {remaining}. Try a smaller case, or a later launch.",
-      kind: :warning,
-    )
+    return toasts.show("Every tail now clears in time. {profit}", kind: :success)
   }
+
+  done = if changed > 0 {
+    "Changed {changed.with_noun("ending", "endings")}. {profit} "
+  } else {
+    ""
+  }
+
+  remaining = left.with_noun("collision", "collisions")
+  toasts.show(
+    "{done}No ending can clear {remaining}. Try a smaller case, or a later launch.",
+    kind: :warning,
+  )
 }
