@@ -1,5 +1,5 @@
 import test_tabs { BrowserTab, css }
-import ../helpers { cells_under, open_with_collision }
+import ../helpers { cells_under, open_with_collision, saved_plan }
 
 with test_tabs
 
@@ -111,4 +111,20 @@ test "a drag that begins with an entry half made keeps both" {
   tab.pointer_up()
   expect cells_under(tab, css("#block-1")) == (1, 3, 5, 6)
   expect tab.texts(css("#tail-1 .leftovers")) == ["10 left"]
+}
+
+fn tap_at(tab: BrowserTab, weeks: F64, facings: F64) {
+  (x, y) = pixels(tab, weeks, facings)
+  tab.finger_down(css("#board"), x, y)
+  tab.finger_up()
+}
+
+test "a tap on another product's tail keeps what's been typed" {
+  tab = open_with_collision()
+  tab.click(css("#block-2"))
+  tab.click("Details")
+  tab.type("Name", "Plum Chips")
+  tap_at(tab, 3.5, 0.5)
+  expect tab.texts(css(".inspector h2")) == ["Snack 1"]
+  expect saved_plan(tab).find(2)?.name == "Plum Chips"
 }
