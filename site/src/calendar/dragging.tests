@@ -1,5 +1,5 @@
 import test_tabs { BrowserTab, css }
-import ../helpers { cells_under, open_with_collision, saved_plan }
+import ../helpers { cells_under, open_with_collision, reload_with, saved_plan }
 
 with test_tabs
 
@@ -127,4 +127,29 @@ test "a tap on another product's tail keeps what's been typed" {
   tap_at(tab, 3.5, 0.5)
   expect tab.texts(css(".inspector h2")) == ["Snack 1"]
   expect saved_plan(tab).find(2)?.name == "Plum Chips"
+}
+
+// The page uses raw pointer events only on the board, so only there can it get ahead of a field.
+test "an entry is kept, whatever a finger or the mouse presses on the board" {
+  set_time_limit(3m)
+  is_finger = each(true, false)
+  tab = open_with_collision()
+  before = saved_plan(tab)
+
+  // These are another block, its edge and its tail, this block, a collision and empty space.
+  for at in [(1.5, 0.5), (2.95, 1.0), (3.5, 0.5), (4.5, 2.5), (6.5, 1.5), (10.5, 5.5)] {
+    reload_with(tab, before)
+    tab.press_in(css("#block-2"), "enter")
+    tab.click("Details")
+    tab.type("Units in a case", "7")
+    if is_finger {
+      tap_at(tab, at.0, at.1)
+    } else {
+      start_drag(tab, at, at)
+      tab.pointer_up()
+    }
+
+    tab.click(css("h1"))
+    expect saved_plan(tab).products.map(product => product.case_size) == [12, 7]
+  }
 }
