@@ -95,7 +95,13 @@ fn is_drawing(current: Drag, event: PointerEvent) -> Bool {
   not event.touch and (current.result is not none or max(across, down) >= least_stroke)
 }
 
-fn select_tail_at(cell: (Int, Int)) {
+action select_tail_at(cell: (Int, Int)) {
+  restart if running
+
+  // A finger hasn't moved the focus yet, and a field has to be left before it's taken away.
+  Window.focus("board")
+  await next_draw()
+
   (week, facing) = cell
   run = store.season.runs.first_where(it => it.holds(facing, week)) else return
   store.select(run.product.id)
