@@ -13,6 +13,9 @@ import ./tables { Tables }
 import ./toolbar { Toolbar }
 import ./totals { Totals }
 
+// Nothing is saved without a look at what's there, which may be another tab's work.
+claim never uses Storage.set except [Storage.set_if_unchanged]
+
 view Page() {
   var keys = shortcuts.Listener()
 

@@ -1,6 +1,6 @@
 import json
 import test_tabs { BrowserTab, css }
-import ./helpers { open_with_collision, saved_plan }
+import ./helpers { open_with_collision, reload_with, saved_plan }
 import ./rules/fixtures { block, snack }
 
 with test_tabs
@@ -18,4 +18,95 @@ test "a tab that has missed another's change doesn't save over it" {
   _ = add_unheard(tab)
   tab.press_in(css("#block-1"), "down")
   expect saved_plan(tab).find(3)?.name == "Snack 3"
+}
+
+type Change =
+  | nudge
+  | field
+  | ending
+  | resolve
+  | add
+  | remove
+  | settings
+  | empty
+  | file
+  | undo
+  | redo
+
+fn make(tab: BrowserTab, change: Change) {
+  match change {
+    :nudge => tab.press_in(css("#block-1"), "down")
+    :field => {
+      tab.click("Details")
+      tab.type("Leftovers sell at", "20% off")
+    }
+    :ending => tab.click(css("#stop-orders"))
+    :resolve => tab.click("Resolve all")
+    :add => tab.click("Add product")
+    :remove => tab.click("Remove Snack 1")
+    :settings => {
+      if tab.count(css("dialog")) == 0 {
+        tab.click("Plan")
+        tab.click("Shelf and season…")
+        tab.type("Weeks in the season", "13")
+      }
+
+      tab.click("Save")
+    }
+    :empty => {
+      tab.click("Plan")
+      tab.click("Start an empty shelf")
+    }
+    :file => {
+      tab.add_file("plan.json", "application/json", json.encode(sample_plan()).bytes)
+      tab.type(css("input[type=file]"), "plan.json")
+    }
+    :undo => tab.click("Undo")
+    :redo => tab.click("Redo")
+  }
+}
+
+test "every kind of change to a plan that's out of date is turned down, and the tab catches up" {
+  set_time_limit(3m)
+  tab = open_with_collision()
+  start = saved_plan(tab)
+  for change in Change.all {
+    // This leaves a step to undo, and one to redo.
+    reload_with(tab, start)
+    for key in ["down", "down", "ctrl+z"] { tab.press_in(css("#block-1"), key) }
+
+    theirs = add_unheard(tab)
+    make(tab, change)
+    expect saved_plan(tab) == theirs
+    expect tab.count(css(".block")) == 3 and tab.is_disabled("Undo") and tab.is_disabled("Redo")
+    expect tab.has_text(css("body"), "Another tab has changed the plan")
+    for boast in ["Undo brings", "Profit:"] { expect not tab.has_text(css("body"), boast) }
+
+    if change is :undo | :redo { continue }
+    make(tab, change)
+    expect saved_plan(tab) != theirs
+    tab.click("Undo")
+    expect saved_plan(tab) == theirs
+  }
+}
+
+test "changes go on, and can be undone, while the browser's storage is full" {
+  tab = open_with_collision()
+  tab.set_storage_full(true)
+  for key in ["down", "down", "down", "ctrl+z"] { tab.press_in(css("#block-1"), key) }
+  expect tab.name_of(css("#block-1")) == "Snack 1, weeks 1–3, facings 3–4"
+  expect tab.is_visible("Your changes couldn't be saved on this device.")
+
+  tab.set_storage_full(false)
+  tab.press("down")
+  expect saved_plan(tab).find(1)?.block == block(1, 3, 4, 5)
+}
+
+test "a saved plan that can't be read is put aside, and not saved over" {
+  tab = open_with_collision()
+  tab.store(:local, "plan", "not a plan")
+  tab.reload()
+  tab.click("Add product")
+  expect tab.stored(:local, "plan.unread") == "not a plan"
+  expect saved_plan(tab).products.size == 13
 }
