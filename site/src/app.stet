@@ -13,8 +13,8 @@ import ./tables { Tables }
 import ./toolbar { Toolbar }
 import ./totals { Totals }
 
-// Nothing is saved without a look at what's there, which may be another tab's work.
-claim never uses Storage.set except [Storage.set_if_unchanged]
+// All saving goes through one function, which first looks for another tab's work.
+claim never uses Storage.set except [store.save]
 
 view Page() {
   var keys = shortcuts.Listener()

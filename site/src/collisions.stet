@@ -53,7 +53,7 @@ fn clear_all() {
   var cleared = copy store.plan
   clear_collisions(edit cleared)
   changed = cleared.products.count(product => not store.plan.products.has(product))
-  store.adopt(cleared)
+  if not store.adopt(cleared) { return }
 
   // A tail that can't clear its next launch may still be able to clear a later one.
   left = store.season.collisions()

@@ -66,13 +66,13 @@ pub fn add_product_at(block: Block) {
 pub fn remove_product(product: Product) {
   var next = copy store.plan
   next.remove(product.id)
-  store.adopt(next)
+  if not store.adopt(next) { return }
   toasts.show("Removed {product.name}. Undo brings it back.")
 }
 
 pub fn replace_plan(plan: Plan, news: Str) {
   if plan == store.plan { return toasts.show("That's the plan you already have.") }
-  store.adopt(plan)
+  if not store.adopt(plan) { return }
   store.select(store.season.runs.first()?.product.id)
   toasts.show("{news} Undo brings back the plan you had.")
 }

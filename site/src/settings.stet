@@ -27,8 +27,7 @@ pub view Settings(shelf: Shelf, on.close) {
       return
     }
 
-    store.adopt(next)
-    on.close()
+    if store.adopt(next) { on.close() }
   }
 
   <dialog.Dialog aria-label="Shelf and season" on.close={on.close()}>

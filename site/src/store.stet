@@ -39,15 +39,36 @@ pub fn select(id: Int?) { (@selected_id, @trial) = (id, none) }
 
 pub fn preview(product: Product?) { @trial = product }
 
-// Makes this the plan, as one step that can be undone.
-pub fn adopt(next: Plan) {
+// Makes this the plan, as one step that can be undone. Returns false if `save` turns it down.
+pub fn adopt(next: Plan) -> Bool {
   @trial = none
-  if next == @plan { return }
-  @history.record(@plan)
-  @saved.set(next)
+  before = copy @plan
+  if next == before { return true }
+  if not save(next) { return false }
+  @history.record(before)
+  true
 }
 
-// Adds or changes a product. If it doesn't fit, this tells the person why and returns false.
+// This tab may not have heard of another's change yet. Then it takes that tab's plan, tells the
+// person and returns false.
+fn save(next: Plan) -> ignorable Bool {
+  known = copy @plan
+  is_saved = @saved.change(newest => {
+    // The sample stands in when nothing is saved, and is nobody's work.
+    is_safe = newest == known or newest == sample_plan()
+    if is_safe { newest = copy next }
+    is_safe
+  })
+
+  if not is_saved {
+    forget_history()
+    toasts.show("Another tab has changed the plan, so check it and try again.", kind: :warning)
+  }
+
+  is_saved
+}
+
+// Adds or changes a product. If it can't, this tells the person why and returns false.
 pub fn put(product: Product) -> ignorable Bool {
   var next = copy @plan
   next.put(product) catch refusal {
@@ -56,7 +77,6 @@ pub fn put(product: Product) -> ignorable Bool {
   }
 
   adopt(next)
-  true
 }
 
 // A block of none is one that would be beyond the edge of any calendar.
@@ -76,13 +96,13 @@ pub fn explain(refusal: Refusal) -> Text {
 
 pub fn undo_step() {
   var restored = copy @plan
-  if @history.undo(edit restored) { @saved.set(restored) }
+  if @history.undo(edit restored) { save(restored) }
   @trial = none
 }
 
 pub fn redo_step() {
   var restored = copy @plan
-  if @history.redo(edit restored) { @saved.set(restored) }
+  if @history.redo(edit restored) { save(restored) }
   @trial = none
 }
 

@@ -110,3 +110,10 @@ test "a saved plan that can't be read is put aside, and not saved over" {
   expect tab.stored(:local, "plan.unread") == "not a plan"
   expect saved_plan(tab).products.size == 13
 }
+
+test "if the saved plan has vanished unnoticed, the next change saves this tab's" {
+  tab = open_with_collision()
+  tab.store(:local, "plan", none, is_heard: false)
+  tab.press_in(css("#block-1"), "down")
+  expect saved_plan(tab).products.map(it => it.block) == [block(1, 3, 2, 3), block(5, 6, 2, 3)]
+}
