@@ -1,5 +1,5 @@
-import test_tabs { BrowserTab, css, role }
-import ./helpers { open_with_collision }
+import test_tabs { BrowserTab, css, open_tab, role }
+import ./helpers { open_with_collision, saved_plan }
 
 with test_tabs
 
@@ -50,4 +50,15 @@ test "the shelf can be emptied or given the sample, and both can be undone" {
   tab.click("Undo")
   tab.click("Undo")
   expect tab.count(css(".block")) == 2
+}
+
+test "a dialog that's been left open doesn't undo another tab's setting" {
+  (first, second) = (open_with_collision(), open_tab("/"))
+  open_settings(first)
+  open_settings(second)
+  second.type("Units in a full facing", "9")
+  second.click("Save")
+  first.type("Weeks in the season", "13")
+  first.click("Save")
+  expect (saved_plan(first).shelf.weeks, saved_plan(first).shelf.depth) == (13, 9)
 }
