@@ -1,5 +1,5 @@
 import test_tabs { BrowserTab, css, open_tab, role }
-import ./helpers { open_with_collision, saved_plan }
+import ./helpers { open_with_collision, reload_with, saved_plan }
 
 with test_tabs
 
@@ -61,4 +61,27 @@ test "a dialog that's been left open doesn't undo another tab's setting" {
   first.type("Weeks in the season", "13")
   first.click("Save")
   expect (saved_plan(first).shelf.weeks, saved_plan(first).shelf.depth) == (13, 9)
+}
+
+test "an entry stays in the dialog, while the other three settings follow another tab" {
+  set_time_limit(3m)
+  entries = [
+    ("First day of week 1", "2027-12-28"), ("Weeks in the season", "13"),
+    ("Shelf width, in facings", "7"), ("Units in a full facing", "9"),
+  ]
+  (first, second) = (open_with_collision(), open_tab("/"))
+  start = saved_plan(first)
+  for (own_field, own_text) in entries {
+    reload_with(first, start)
+    open_settings(first)
+    first.type(own_field, own_text)
+
+    open_settings(second)
+    for (field, text) in entries {
+      if field != own_field { second.type(field, text) }
+    }
+
+    second.click("Save")
+    for (field, text) in entries { expect first.value(field) == text }
+  }
 }
