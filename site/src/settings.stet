@@ -10,6 +10,18 @@ pub view Settings(shelf: Shelf, on.close) {
   var facings: Facing? = shelf.facings
   var depth: Depth? = shelf.depth
   var problem: Text? = none
+  var last_seen = copy shelf
+
+  // Save writes all four settings, so it would undo one that wasn't kept up to date.
+  task follow_other_tabs {
+    restart on shelf
+
+    if shelf.start != @last_seen.start { @start = shelf.start }
+    if shelf.weeks != @last_seen.weeks { @weeks = shelf.weeks }
+    if shelf.facings != @last_seen.facings { @facings = shelf.facings }
+    if shelf.depth != @last_seen.depth { @depth = shelf.depth }
+    @last_seen = shelf
+  }
 
   fn entered() -> Shelf? {
     Shelf { start: try @start, weeks: try @weeks, facings: try @facings, depth: try @depth }
