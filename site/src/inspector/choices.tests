@@ -148,3 +148,13 @@ test "a launch that waits until the next one is told why it has no choices" {
   tab = open_with_wait(last_order: 2, next_launch: 3)
   expect tab.is_visible("It doesn't get a facing before the next launch.")
 }
+
+test "a choice's bars show its stock, even if the plan as it stands has none" {
+  tab = open_with_wait(last_order: 2, next_launch: 7)
+
+  // An order in week 3 brings 36 units, which go down to 16, 6 and 1.
+  heights = [2, 3, 4, 5].map(
+    n => tab.attribute(css("#stop-orders .bars :nth-child({n}) i"), "style") else ""
+  )
+  expect heights == ["height: 100%;", "height: 45%;", "height: 17%;", "height: 3%;"]
+}
