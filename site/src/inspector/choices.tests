@@ -1,7 +1,9 @@
 import test_tabs { css, open_tab }
-import ../helpers { cells_under, open_with, open_with_collision, open_with_wait }
-import ../rules/fixtures { block, snack }
+import ../helpers { cells_under, open_with, open_with_collision, open_with_wait, reload_with }
+import ../rules/endings { compare }
+import ../rules/fixtures { block, busy_plan, snack }
 import ../rules/product { Product }
+import ../rules/season { play }
 
 with test_tabs
 
@@ -157,4 +159,34 @@ test "a choice's bars show its stock, even if the plan as it stands has none" {
     n => tab.attribute(css("#stop-orders .bars :nth-child({n}) i"), "style") else ""
   )
   expect heights == ["height: 100%;", "height: 45%;", "height: 17%;", "height: 3%;"]
+}
+
+test "the bars of all three choices are in proportion to their stock" {
+  set_time_limit(3m)
+  tab = open_with([])
+  for seed in 0..8 {
+    plan = busy_plan(u32(seed))
+    reload_with(tab, plan)
+    for run in play(plan).runs {
+      comparison = compare(plan, run) else continue
+      stocks = [some(comparison.as_planned), comparison.stop_earlier, comparison.mark_down]
+        .filter_map(it => it)
+        .flat_map(
+          ending => comparison.outcome_of(ending).run.ledger.entries
+            .map(it => it.opening + it.delivered)
+        )
+        .filter(stock => stock > 0)
+      most = stocks.max() else continue
+
+      tab.press_in(css("#block-{run.product.id}"), "enter")
+      full = tab.bounding_boxes(css(".bars span"))[0].height
+      bars = tab.bounding_boxes(css(".bars i")).filter(bar => bar.height > 0.0)
+      expect bars.size == stocks.size
+
+      // A bar is rounded up to a whole percent.
+      for i, stock in stocks {
+        expect (bars[i].height / full - F64(stock) / F64(most)).abs() < 0.011
+      }
+    }
+  }
 }
