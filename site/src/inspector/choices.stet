@@ -90,16 +90,29 @@ view StockBars(outcome: Outcome, comparison: Comparison) {
   product = outcome.run.product
   planned = comparison.outcome_of(comparison.as_planned).run
   last_week = max(planned.gone() - 1, comparison.next_launch)
-  most = planned.ledger.entries.map(entry => entry.opening + entry.delivered).max() else 0
+  scale = bar_scale(comparison)
 
   <span class="bars flavored" style.--hue={product.flavor.hue} aria-hidden="true">
     for week in product.block.launch..=last_week {
       stock = outcome.run.stock_in(week)
       <span class.late={week >= comparison.next_launch}>
-        <i style.height="{min(stock * 100, most * 100).ceil_div(max(most, 1))}%"></i>
+        <i style.height="{(stock * 100).ceil_div(scale)}%"></i>
       </span>
     }
   </span>
+}
+
+// The most stock that any of the three choices has, or 1 if none of them is delivered.
+fn bar_scale(comparison: Comparison) -> Int {
+  var most = 1
+  for choice in [some(comparison.as_planned), comparison.stop_earlier, comparison.mark_down] {
+    ending = choice else continue
+    for entry in comparison.outcome_of(ending).run.ledger.entries {
+      most = max(most, entry.opening + entry.delivered)
+    }
+  }
+
+  most
 }
 
 view Unavailable(title: Str, why: Str) {
