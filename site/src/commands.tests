@@ -1,6 +1,7 @@
 import test_tabs { css }
-import ./helpers { open_with, open_with_collision }
-import ./rules/fixtures { block, snack }
+import ./helpers { open_with, open_with_collision, reload_with }
+import ./rules/fixtures { block, plan_of, small_shelf, snack }
+import ./rules/plan { Shelf }
 
 with test_tabs
 
@@ -78,4 +79,20 @@ test "the last 200 changes can be undone, and no more" {
   expect tab.name_of(css("#block-1")) == "Snack 1, week 2, facing 1" and tab.is_disabled("Undo")
   tab.press("ctrl+shift+z")
   expect tab.name_of(css("#block-1")) == "Snack 1, week 2, facing 2"
+}
+
+test "a block stays in sight wherever the arrow keys take it" {
+  set_time_limit(3m)
+  var plan = plan_of([snack(1, block(1, 2, 1, 2))])
+  plan.set_shelf(Shelf { ..small_shelf(), weeks: 26, facings: 24 })
+  tab = open_with([])
+  tab.resize(500, 400)
+  reload_with(tab, plan)
+
+  tab.focus(css("#block-1"))
+  for key in ["right", "down", "left", "up"] {
+    for _ in 0..15 { tab.press(key) }
+    box = tab.bounding_box(css("#block-1"))
+    expect 0.0 < box.x + box.width / 2.0 < 500.0 and 0.0 < box.y + box.height / 2.0 < 400.0
+  }
 }
