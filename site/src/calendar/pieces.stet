@@ -53,6 +53,7 @@ pub view ProductBlock(run: Run) {
       on.keydown={
         if @keys.press(event, block_commands) is some(command) {
           run_on_block(command, @product.id)
+          Window.scroll_into_view("block-{@product.id}")
         }
       }
     >
