@@ -36,6 +36,21 @@
   touch-action: none;
 }
 
+/* A tail would cover the block's own focus ring, so this one is drawn above the tails. */
+.block:focus-visible {
+  outline: none;
+}
+
+.area:has(> .block:focus-visible)::after {
+  content: "";
+  position: absolute;
+  inset: -2px;
+  z-index: 5;
+  border: 3px solid var(--primary);
+  border-radius: 8px;
+  pointer-events: none;
+}
+
 .name,
 .orders {
   pointer-events: none;
