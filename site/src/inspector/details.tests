@@ -81,3 +81,20 @@ test "an entry that's left for another block goes to its own product" {
   expect tab.value("Name") == "Snack 2" and tab.value("Units in a case") == "12"
   expect tab.texts(css("#tail-1 .leftovers")) == ["10 left"]
 }
+
+test "the browser asks before a reload loses an entry, and only then" {
+  tab = open_details()
+  enter(tab, "Name", "Plum Chips")
+  tab.type("Flavor", "🍑 Peach")
+  tab.reload()
+  tab.click("Details")
+  tab.type("Units in a case", "12")
+  tab.click(css("h1"))
+  tab.reload()
+  expect tab.browser_messages().is_empty()
+
+  tab.click("Details")
+  tab.type("Name", "Plum Crisps")
+  tab.reload()
+  expect tab.browser_messages() == ["Leave site?"]
+}
