@@ -1,11 +1,25 @@
 // The selected product's numbers. Each goes into the plan as soon as its field is left.
+import router
 import unicode
 import widgets/toasts
 import ../rules/product { Block, Facing, Flavor, Name, Product, Week, markdowns }
 import ../store
 
 pub view Details(product: Product) {
-  <div class="details">
+  var is_typing = false
+
+  task protect_entry {
+    run while @is_typing
+
+    await router.ask_before_leaving("Leave without saving what you've typed?")
+  }
+
+  <div
+    class="details"
+    on.input={@is_typing = true}
+    on.change={@is_typing = false}
+    on.focusout={@is_typing = false}
+  >
     <Naming product={product}/>
     <Stock product={product}/>
     <Prices product={product}/>
