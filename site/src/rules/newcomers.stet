@@ -32,6 +32,13 @@ pub fn free_block(season: Season) -> Block? {
     season.shelf.fits(block) and every run in season.runs { not run.product.block.overlaps(block) }
   }
 
+  // The shelf is said to be full only if no block would go on it.
+  claim if result is none {
+    every place: Block {
+      not season.shelf.fits(place) or any run in season.runs { run.product.block.overlaps(place) }
+    }
+  }
+
   for (weeks, width) in [(3, 3), (2, 3), (3, 2), (2, 2), (1, 3), (1, 2), (2, 1), (1, 1)] {
     if first_gap(season, weeks, width, avoids_tails: true) is some(block) { return block }
   }
@@ -46,7 +53,23 @@ fn first_gap(season: Season, weeks: Int, width: Int, avoids_tails: Bool) -> Bloc
   })
 
   for launch in 1..=season.shelf.weeks - weeks + 1 {
+    invariant if weeks == 1 and width == 1 {
+      every place: Block {
+        if season.shelf.fits(place) and place.launch < launch {
+          any other in taken { other.overlaps(place) }
+        }
+      }
+    }
+
     for facing in 1..=season.shelf.facings - width + 1 {
+      invariant if weeks == 1 and width == 1 {
+        every place: Block {
+          if place.launch == launch and place.first_facing < facing {
+            any other in taken { other.overlaps(place) }
+          }
+        }
+      }
+
       block = try Block.between(launch, launch + weeks - 1, facing, facing + width - 1)
       if not taken.any(other => other.overlaps(block)) { return block }
     }
