@@ -25,7 +25,7 @@ pub view Help(on.close) {
           </li>
           <li>"A markdown starts in the week after the last order."</li>
           <li>
-            "The suggested last order is the latest that clears before the next launch on any of the same facings."
+            "The suggested last order is the latest that clears before the next launch on any of the same facings. It's never before the first delivery."
           </li>
           <li>"Profit is the takings, less the cost of what's sold or written off."</li>
         </ul>
