@@ -1,6 +1,6 @@
 import test_tabs { css, open_tab }
 import ./helpers { open_with, open_with_collision, reload_with, saved_plan }
-import ./rules/fixtures { block, busy_plan, snack }
+import ./rules/fixtures { block, busy_plan, lettered, snack }
 import ./rules/product { Product }
 import ./rules/season { play }
 import ./words { signed_yen }
@@ -118,4 +118,12 @@ test "Resolve all gives the change in profit whenever it changes the plan, and o
   }
 
   expect losses > 0
+}
+
+test "Resolve all counts both launches that one tail runs into" {
+  stubborn = Product { ..lettered(1, 1, 1), case_size: 200, lift: 0 }
+  tab = open_with([stubborn, lettered(2, 2, 2), lettered(3, 6, 6)])
+  tab.click("Resolve all")
+  expect tab.count(css(".chip")) == 2 and tab.has_text(css("[data-kind]"), "2 collisions")
+  expect tab.count(css("dialog")) == 0 and tab.is_disabled("Undo")
 }

@@ -25,6 +25,12 @@ pub fn snack(id: Int, at: Block) -> Product {
   }
 }
 
+// Products 1, 2 and 3 are A, B and C. They share two facings, and sell 40, 30, 23, 17… a week.
+pub fn lettered(id: Int, launch: Int, last_order: Int) -> Product {
+  name = ["A", "B", "C"][id - 1]
+  Product { ..snack(id, block(launch, last_order, 1, 2)), name, fade: 25, lift: 40 }
+}
+
 pub fn small_shelf() -> Shelf {
   start = time.Date.of(2027, 3, 2) else panic("that's a date")
   Shelf { start, weeks: 12, facings: 6, depth: 5 }
