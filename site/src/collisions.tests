@@ -127,3 +127,23 @@ test "Resolve all counts both launches that one tail runs into" {
   expect tab.count(css(".chip")) == 2 and tab.has_text(css("[data-kind]"), "2 collisions")
   expect tab.count(css("dialog")) == 0 and tab.is_disabled("Undo")
 }
+
+test "on a busy shelf, Resolve all's message counts what's left in the list" {
+  set_time_limit(3m)
+  tab = open_with([])
+  var counts = Set<Int>()
+  for seed in 0..16 {
+    plan = busy_plan(u32(seed))
+    if play(plan).collisions().is_empty() { continue }
+    reload_with(tab, plan)
+    tab.click("Resolve all")
+
+    left = tab.count(css(".chip"))
+    message = " " + tab.texts(css("[data-kind]")).join(" ")
+    expect message.contains(" {left} collision") == (left > 0)
+    expect message.contains("Every tail now clears") == (left == 0)
+    counts.add(left)
+  }
+
+  expect [0, 1, 2].all(count => counts.has(count))
+}
