@@ -55,10 +55,7 @@ fn clear_all() {
   changed = cleared.products.count(product => not store.plan.products.has(product))
   if not store.adopt(cleared) { return }
 
-  // A tail that can't clear its next launch may still be able to clear a later one.
-  left = store.season.collisions()
-    .count(it => store.plan.next_launch(it.tail.product.block) == it.launch.product.block.launch)
-
+  left = store.season.collisions().size
   profit = "Profit: {signed_yen(store.season.profit() - profit_before)}."
   if left == 0 {
     return toasts.show("Every tail now clears in time. {profit}", kind: :success)
@@ -70,9 +67,6 @@ fn clear_all() {
     ""
   }
 
-  remaining = left.with_noun("collision", "collisions")
-  toasts.show(
-    "{done}No ending can clear {remaining}. Try a smaller case, or a later launch.",
-    kind: :warning,
-  )
+  remaining = left.with_noun("collision is", "collisions are")
+  toasts.show("{done}{remaining} left. Try a smaller case, or a later launch.", kind: :warning)
 }

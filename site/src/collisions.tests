@@ -60,7 +60,7 @@ test "Resolve all clears the sample in one step" {
 test "Resolve all owns up to what it can't clear" {
   tab = open_with([snack(1, block(1, 1, 1, 2)), snack(2, block(2, 2, 1, 2))])
   tab.click("Resolve all")
-  expect tab.is_visible("No ending can clear 1 collision. Try a smaller case, or a later launch.")
+  expect tab.is_visible("1 collision is left. Try a smaller case, or a later launch.")
   expect tab.is_disabled("Undo")
 }
 
@@ -70,7 +70,7 @@ test "Resolve all doesn't call a collision hopeless if a markdown would clear it
   tab = open_with([bulky, snack(2, block(2, 2, 1, 2)), snack(3, block(6, 6, 1, 2))])
   expect tab.is_visible("2 collisions")
   tab.click("Resolve all")
-  expect tab.is_visible("No ending can clear 1 collision. Try a smaller case, or a later launch.")
+  expect tab.is_visible("2 collisions are left. Try a smaller case, or a later launch.")
   tab.click("Details")
   tab.type("Leftovers sell at", "50% off")
   expect tab.is_visible("1 collision")
@@ -94,10 +94,7 @@ test "Resolve all says what it changed, even if a collision is left" {
     snack(3, block(1, 1, 5, 6)), snack(4, block(2, 2, 5, 6)),
   ])
   tab.click("Resolve all")
-  expect tab.has_text(
-    css("body"),
-    "Changed 1 ending. Profit: +¥2,720. No ending can clear 1 collision.",
-  )
+  expect tab.has_text(css("body"), "Changed 1 ending. Profit: +¥2,720. 1 collision is left.")
 }
 
 test "Resolve all gives the change in profit whenever it changes the plan, and only then" {
