@@ -144,3 +144,9 @@ test "on a busy shelf, Resolve all's message counts what's left in the list" {
 
   expect [0, 1, 2].all(count => counts.has(count))
 }
+
+test "Resolve all's message has a word joiner between the sign and the sum" {
+  tab = open_tab("/")
+  tab.click("Resolve all")
+  expect tab.has_text(css("[data-kind]"), "Profit: +\u{2060}¥30,010.")
+}
