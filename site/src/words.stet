@@ -17,3 +17,10 @@ pub fn span(noun: Str, first: Int, last: Int) -> Text {
 
 expect [yen(0), yen(-1200), signed_yen(1200), signed_yen(0)] == ["¥0", "−¥1,200", "+¥1,200", "¥0"]
 expect [span("week", 3, 3), span("facing", 1, 4)] == ["week 3", "facings 1–4"]
+
+test "a sign is always joined to its sum" (amount: i32) {
+  for text in [yen(amount), signed_yen(amount)] {
+    sign = text.cut_text("¥").0
+    expect sign.is_empty() or sign.ends_with("\u{2060}")
+  }
+}
