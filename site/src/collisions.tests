@@ -45,7 +45,7 @@ test "a collision in the list leads to the product that causes it" {
 test "Resolve all picks the ending that earns most" {
   tab = open_with_collision()
   tab.click("Resolve all")
-  expect tab.is_visible("Every tail now clears in time. Profit: +¥2,720.")
+  expect tab.is_visible("Every tail now clears in time. Profit: +\u{2060}¥2,720.")
   expect tab.name_of(css("#block-1")) == "Snack 1, weeks 1–2, facings 1–2"
 }
 
@@ -94,7 +94,10 @@ test "Resolve all says what it changed, even if a collision is left" {
     snack(3, block(1, 1, 5, 6)), snack(4, block(2, 2, 5, 6)),
   ])
   tab.click("Resolve all")
-  expect tab.has_text(css("body"), "Changed 1 ending. Profit: +¥2,720. 1 collision is left.")
+  expect tab.has_text(
+    css("body"),
+    "Changed 1 ending. Profit: +\u{2060}¥2,720. 1 collision is left.",
+  )
 }
 
 test "Resolve all gives the change in profit whenever it changes the plan, and only then" {

@@ -1,11 +1,15 @@
 // How numbers are written on the page.
 
+// Without this, a browser may break a line between a sign and the ¥ that follows it.
+const word_joiner = "\u{2060}"
+
 pub fn yen(amount: Int) -> Text {
-  if amount < 0 { "−¥{amount.abs().with_commas()}" } else { "¥{amount.with_commas()}" }
+  sum = "¥{amount.abs().with_commas()}"
+  if amount < 0 { "−{word_joiner}{sum}" } else { sum }
 }
 
 pub fn signed_yen(amount: Int) -> Text {
-  if amount > 0 { "+{yen(amount)}" } else { yen(amount) }
+  if amount > 0 { "+{word_joiner}{yen(amount)}" } else { yen(amount) }
 }
 
 pub fn units(count: Int) -> Text { count.with_noun("unit", "units") }
@@ -15,7 +19,9 @@ pub fn span(noun: Str, first: Int, last: Int) -> Text {
   if first == last { "{noun} {first}" } else { "{noun}s {first}–{last}" }
 }
 
-expect [yen(0), yen(-1200), signed_yen(1200), signed_yen(0)] == ["¥0", "−¥1,200", "+¥1,200", "¥0"]
+expect [yen(0), yen(-1200), signed_yen(1200), signed_yen(0)]
+  == ["¥0", "−\u{2060}¥1,200", "+\u{2060}¥1,200", "¥0"]
+
 expect [span("week", 3, 3), span("facing", 1, 4)] == ["week 3", "facings 1–4"]
 
 test "a sign is always joined to its sum" (amount: i32) {

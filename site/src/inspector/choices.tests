@@ -21,7 +21,7 @@ test "the two ways to clear a collision are compared with the plan" {
     == ["80 sold, 4 written off", "72 sold, 0 written off", "84 sold, 0 written off"]
 
   // Stopping earns Snack 1 ¥5,760. The markdown earns it ¥5,600, since 14 units go at cost.
-  expect tab.texts(css("button .gain")) == ["+¥2,720", "+¥2,560"]
+  expect tab.texts(css("button .gain")) == ["+\u{2060}¥2,720", "+\u{2060}¥2,560"]
 }
 
 test "stopping earlier clears the collision, and can be undone and redone" {
@@ -31,7 +31,7 @@ test "stopping earlier clears the collision, and can be undone and redone" {
   expect tab.is_visible(
     "Its stock is gone by the end of week 4, in time for the launch of Snack 2 in week 5."
   )
-  expect tab.texts(css("#mark-down .gain")) == ["−¥160"]
+  expect tab.texts(css("#mark-down .gain")) == ["−\u{2060}¥160"]
 
   // A second press changes nothing, so it isn't a step.
   tab.click(css("#stop-orders"))

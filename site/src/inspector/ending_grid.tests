@@ -10,7 +10,7 @@ test "the grid marks the endings that collide, and the best of the rest" {
   // After a last order in week 4, no week is left for a markdown to work in.
   expect tab.count(css(".cell.collides")) == 4 + 6
   expect tab.name_of(css(".cell[aria-pressed=true]")) == "Week 3, full price: collides, ¥0"
-  expect tab.name_of(css(".cell.best")) == "Week 2, full price: clears, +¥2,720"
+  expect tab.name_of(css(".cell.best")) == "Week 2, full price: clears, +\u{2060}¥2,720"
 
   // One order sells 60 units, which is ¥960 less than two do.
   expect tab.texts(css("#ending-1-0")) == ["+1.8"]
