@@ -1,8 +1,8 @@
 import test_tabs { css, open_tab }
 import ../helpers { cells_under, open_with, open_with_collision, open_with_wait, reload_with }
 import ../rules/endings { compare }
-import ../rules/fixtures { block, busy_plan, snack }
-import ../rules/product { Product }
+import ../rules/fixtures { block, busy_plan, lettered, snack }
+import ../rules/product { Block, Product }
 import ../rules/season { play }
 
 with test_tabs
@@ -90,6 +90,47 @@ test "a suggestion that clears only by going out of date says so" {
   tab = open_with([dud, snack(2, block(8, 8, 1, 2))])
   expect tab.is_visible("Suggested last order: week 6, at full price.")
   expect tab.texts(css(".verdict small")) == ["That means writing off 12 units."]
+}
+
+test "a suggestion that earns less than the plan says how much less, until it's taken" {
+  tab = open_with([Product { ..lettered(1, 1, 2), fade: 50, shelf_life: 3 }, lettered(2, 7, 9)])
+  expect tab.is_visible("No collisions")
+  expect tab.is_visible("Suggested last order: week 6, at full price.")
+  expect tab.texts(css(".verdict small"))
+    == ["That means writing off 17 units.", "That earns ¥1,480 less than the plan as it stands."]
+
+  // The lost line doesn't move the choices from under the pointer.
+  height = tab.bounding_box(css(".verdict")).height
+  tab.click(css("#stop-orders"))
+  expect tab.texts(css(".verdict small")) == ["That means writing off 17 units."]
+  expect tab.bounding_box(css(".verdict")).height == height
+}
+
+test "on a busy shelf, a suggestion's loss is the whole shelf's, at the product's own markdown" {
+  set_time_limit(3m)
+  tab = open_with([])
+  var losses = 0
+  for seed in 0..8 {
+    plan = busy_plan(u32(seed))
+    reload_with(tab, plan)
+    for run in play(plan).runs {
+      last_order = compare(plan, run)?.suggested_last_order else continue
+      var taken = copy plan
+      taken.put(Product { ..run.product, block: Block { ..run.product.block, last_order } })
+      loss = play(plan).profit() - play(taken).profit()
+
+      tab.press_in(css("#block-{run.product.id}"), "enter")
+      if loss > 0 {
+        losses += 1
+        expect tab.texts(css(".loss"))
+          == ["That earns ¥{loss.with_commas()} less than the plan as it stands."]
+      } else {
+        expect tab.count(css(".loss")) == 0
+      }
+    }
+  }
+
+  expect losses > 0
 }
 
 test "a suggested week that needs no delivery says so" {

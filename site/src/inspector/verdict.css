@@ -3,7 +3,7 @@
   display: grid;
   align-content: center;
   gap: 2px;
-  min-height: 6.8rem;
+  min-height: 8.2rem;
   padding: 8px 12px;
   border-left: 4px solid var(--input);
   border-radius: 8px;
@@ -20,6 +20,11 @@
 .collides {
   border-color: var(--clash);
   background: var(--destructive-soft);
+}
+
+.loss {
+  color: var(--clash);
+  font-weight: 600;
 }
 
 .wait {

@@ -1,10 +1,10 @@
 // Says whether the selected product clears before the next launch, and when to stop ordering it.
 import locale
-import ../rules/endings { Comparison, Ending }
+import ../rules/endings { Comparison, Ending, Outcome }
 import ../rules/plan { follows }
 import ../rules/season { Run }
 import ../store
-import ../words { units }
+import ../words { units, yen }
 
 const undelivered = "It's never delivered, since its orders stop before it gets a facing."
 
@@ -16,7 +16,13 @@ pub view Verdict(run: Run, comparison: Comparison?) {
         {if clears { clearing(run, found) } else { problem(run, found) }}
       </p>
       <p><b>{suggestion(run, found)}</b></p>
-      if caveat(found) is some(text) { <small>{text}</small> }
+      if found.suggested_last_order is some(last_order) {
+        outcome = found.outcome_of(Ending { ..found.as_planned, last_order })
+        if caveat(outcome) is some(text) { <small>{text}</small> }
+        if outcome.gain < 0 {
+          <small class="loss">"That earns {yen(-outcome.gain)} less than the plan as it stands."</small>
+        }
+      }
     </div>
   } else {
     <div class="verdict" role="status">
@@ -54,14 +60,13 @@ fn suggestion(run: Run, comparison: Comparison) -> Text {
 }
 
 // The latest order isn't always a good one, since stock also clears by going out of date.
-fn caveat(comparison: Comparison) -> Text? {
-  last_order = try comparison.suggested_last_order
-  run = comparison.outcome_of(Ending { ..comparison.as_planned, last_order }).run
+fn caveat(suggested: Outcome) -> Text? {
+  run = suggested.run
   written_off = run.tally(run.room.last_week).written_off
   if written_off > 0 { return "That means writing off {units(written_off)}." }
 
   last_delivery = (try run.ledger.entries.last_where(entry => entry.cases > 0)).week
-  if last_delivery < last_order {
+  if last_delivery < suggested.ending.last_order {
     "It needs no more cases after week {last_delivery}."
   } else {
     none
