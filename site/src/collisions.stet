@@ -23,7 +23,7 @@ pub view Collisions() {
       </ul>
       <button
         class="small"
-        data-tip="Give each tail the ending that clears it and earns most"
+        data-tip="Give each colliding tail the ending that earns most, and clears it if any can"
         on.click={clear_all()}
       >
         <Icon name={icons.sparkles}/>"Resolve all"

@@ -64,16 +64,26 @@ test "Resolve all owns up to what it can't clear" {
   expect tab.is_disabled("Undo")
 }
 
-test "Resolve all doesn't call a collision hopeless if a markdown would clear it" {
+test "Resolve all frees a later launch from a tail that can't clear the next one" {
   // One case of 80 leaves 40 units, which reach both launches. At half price they go in week 2.
   bulky = Product { ..snack(1, block(1, 1, 1, 2)), case_size: 80 }
   tab = open_with([bulky, snack(2, block(2, 2, 1, 2)), snack(3, block(6, 6, 1, 2))])
   expect tab.is_visible("2 collisions")
   tab.click("Resolve all")
-  expect tab.is_visible("2 collisions are left. Try a smaller case, or a later launch.")
-  tab.click("Details")
-  tab.type("Leftovers sell at", "50% off")
-  expect tab.is_visible("1 collision")
+  expect tab.has_text(css("[data-kind]"), "1 collision is left.") and tab.is_visible("1 collision")
+}
+
+test "Resolve all marks down a tail that no ending clears, and doesn't say that it clears" {
+  bulky = Product { ..lettered(1, 1, 1), case_size: 200 }
+  tab = open_with([bulky, lettered(2, 2, 2), lettered(3, 6, 6)])
+  expect tab.is_visible("2 collisions") and tab.texts(css("#profit")) == ["¥2,400"]
+  tab.click("Resolve all")
+  expect saved_plan(tab).find(1) == Product { ..bulky, markdown: 30 }
+  expect tab.texts(css("#profit")) == ["¥11,200"]
+  expect tab.name_of(css(".chip")) == "A has 160 units left when B launches, week 2"
+  expect tab.has_text(css("[data-kind]"), "Profit: +\u{2060}¥8,800. 1 collision is left.")
+  expect tab.count(css(".cell.best")) == 0 and tab.count(css(".verdict.collides")) == 1
+  expect tab.name_of(css("#ending-1-30")) == "Week 1, 30% off: collides, ¥0"
 }
 
 test "on a busy shelf, every collision is listed and marked, and looking saves nothing" {

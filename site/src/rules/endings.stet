@@ -171,7 +171,7 @@ pub fn Comparison.outcome_of(self, ending: Ending) -> Outcome {
     else panic("every ending before the next launch has an outcome")
 }
 
-// This is the ending that gets the star, and that Resolve all takes.
+// This is the ending that gets the star.
 pub fn Comparison.best(self) -> Outcome? {
   claim if result is some(best) {
     is_best(best, @outcomes)
@@ -189,13 +189,29 @@ fn best_of(outcomes: [Outcome]) -> Outcome? {
     every it in outcomes { not it.clears }
   }
 
-  outcomes
-    .filter(outcome => outcome.clears)
-    .max_by(outcome => (outcome.gain, -outcome.ending.markdown, outcome.ending.last_order))
+  top_earner(outcomes.filter(outcome => outcome.clears))
 }
 
-// Gives each product whose tail collides its best ending, if it has one that clears. The earliest
-// goes first, since its ending changes what the later ones sell.
+fn top_earner(outcomes: [Outcome]) -> Outcome? {
+  outcomes.max_by(outcome => (outcome.gain, -outcome.ending.markdown, outcome.ending.last_order))
+}
+
+// What Resolve all gives a colliding tail. If no ending clears, one may still make it less costly.
+fn Comparison.remedy(self) -> Outcome? {
+  claim if any it in @outcomes { it.clears } {
+    result is some(best) and is_best(best, @outcomes)
+  } else if result is some(found) {
+    helps_most(found, @outcomes)
+  } else {
+    every it in @outcomes { not it.run.ledger.has_delivery() or it.gain <= 0 }
+  }
+
+  if @best() is some(best) { return best }
+  top_earner(@outcomes.filter(outcome => outcome.gain > 0 and outcome.run.ledger.has_delivery()))
+}
+
+// Gives each product whose tail collides its remedy, if it has one. The earliest goes first, since
+// its ending changes what the later ones sell.
 pub fn clear_collisions(edit plan: Plan) {
   claim differs_only_in_endings(plan, old plan)
 
@@ -203,9 +219,9 @@ pub fn clear_collisions(edit plan: Plan) {
     next_launch = plan.next_launch(product.block) else continue
     run = play(plan).run_of(product.id) else panic("the product is in the plan")
     if run.gone() <= next_launch { continue }
-    best = compare(plan, run)?.best() else continue
+    remedy = compare(plan, run)?.remedy() else continue
     spec before = plan
-    plan = ended(plan, product, best.ending)
+    plan = ended(plan, product, remedy.ending)
     proof stays_within_endings(old plan, before, plan, product)
   }
 }

@@ -1,4 +1,4 @@
-import ./fixtures { Placing, block, crowded_plan, plan_of, snack }
+import ./fixtures { Placing, block, crowded_plan, lettered, plan_of, snack }
 
 fn run_in(plan: Plan, id: Int) -> Run { play(plan).run_of(id) else panic("no such product") }
 
@@ -117,4 +117,22 @@ test "a launch that has to wait isn't told to stop before its first delivery" {
   var plan = copy before
   clear_collisions(edit plan)
   expect run_in(plan, 2).tally(12).delivered == 36
+}
+
+test "a tail that can't clear is left alone if another ending would only earn the same" {
+  // Nothing sells after its launch, so a tie would go to full price.
+  stuck = Product { ..lettered(1, 1, 1), fade: 100, markdown: 20 }
+  before = plan_of([stuck, lettered(2, 2, 2)])
+  var plan = copy before
+  clear_collisions(edit plan)
+  expect plan == before
+}
+
+test "a tail that can't clear isn't canceled, even if that would earn most" {
+  // B loses money on every unit, and a last order in week 2 would bring none.
+  loser = Product { ..lettered(2, 2, 3), case_size: 200, price: 10 }
+  var plan = plan_of([lettered(1, 1, 1), loser, lettered(3, 4, 4)])
+  expect comparison_of(plan, 2).outcomes.max_by(it => it.gain)?.ending.last_order == 2
+  clear_collisions(edit plan)
+  expect run_in(plan, 2).tally(12).delivered == 200
 }

@@ -98,6 +98,10 @@ fn Story.profit(self) -> Int { @accounts.sum(account => account.profit) }
 
 fn Story.has_collision(self, id: Int) -> Bool { @collisions.any(it => it.0 == id) }
 
+fn Story.delivers(self, id: Int) -> Bool {
+  @accounts.any(it => it.product.id == id and it.delivered > 0)
+}
+
 test "busy plans often have a tail from a launch that had to wait, and endings that tie" {
   plans = List.filled_by(100, seed => busy_plan(u32(seed)))
   expect plans.count(
@@ -178,8 +182,7 @@ fn try_endings(shelf: Shelf, products: [Product], product: Product) -> List<(End
     for markdown in 0..=50 by 10 {
       ending = Ending { last_order, markdown }
       story = act_out(shelf, reordered(products, product.id, ending))
-      is_delivered = story.accounts.any(it => it.product.id == product.id and it.delivered > 0)
-      clears = is_delivered and not story.has_collision(product.id)
+      clears = story.delivers(product.id) and not story.has_collision(product.id)
       tried.push((ending, clears, story.profit() - as_planned))
     }
   }
@@ -187,8 +190,9 @@ fn try_endings(shelf: Shelf, products: [Product], product: Product) -> List<(End
   tried
 }
 
-fn winner(tried: [(Ending, Bool, Int)]) -> Ending? {
-  var finalists = tried.filter(it => it.1)
+fn winner(tried: [(Ending, Bool, Int)]) -> Ending? { richest(tried.filter(it => it.1)) }
+
+fn richest(take finalists: List<(Ending, Bool, Int)>) -> Ending? {
   most = try finalists.map(it => it.2).max()
   finalists.retain(it => it.2 == most)
   least_off = try finalists.map(it => it.0.markdown).min()
@@ -221,7 +225,12 @@ test "Resolve all gives each tail in turn the model's best ending" (seed: u32) {
   var expected = copy plan.products
   for product in plan.products.sorted_by(it => it.block.launch) {
     if not act_out(plan.shelf, expected).has_collision(product.id) { continue }
-    best = winner(try_endings(plan.shelf, expected, product)) else continue
+    tried = try_endings(plan.shelf, expected, product)
+    helpful = tried.filter(
+      it => it.2 > 0
+        and act_out(plan.shelf, reordered(expected, product.id, it.0)).delivers(product.id)
+    )
+    best = winner(tried) else richest(helpful) else continue
     expected = reordered(expected, product.id, best)
   }
 

@@ -147,6 +147,16 @@ spec fn is_best(best: Outcome, outcomes: [Outcome]) -> Bool {
     and every other in outcomes { not other.clears or is_no_better(other, best) }
 }
 
+// It delivers the product and earns more than the plan does, and none that delivers it earns more.
+spec fn helps_most(found: Outcome, outcomes: [Outcome]) -> Bool {
+  outcomes.has(found)
+    and found.run.ledger.has_delivery()
+    and found.gain > 0
+    and every other in outcomes {
+      not other.run.ledger.has_delivery() or is_no_better(other, found)
+    }
+}
+
 // A tie goes to the smaller markdown, and then to the later order.
 spec fn is_no_better(other: Outcome, best: Outcome) -> Bool {
   (theirs, ours) = (other.ending, best.ending)
