@@ -6,6 +6,7 @@ import ./endings { Ending, clear_collisions, compare }
 import ./fixtures { Placing, busy_plan, crowded_plan }
 import ./plan { Plan, Shelf }
 import ./product { Block, Product }
+import ./resolution { resolve }
 import ./season { Season, play }
 
 data Account {
@@ -245,4 +246,19 @@ test "each product that Resolve all changes is still delivered" (seed: u32) {
   for account in act_out(plan.shelf, plan.products).accounts {
     expect before.products.has(account.product) or account.delivered > 0
   }
+}
+
+test "Resolve all's harms are those of the model" (seed: u32) {
+  plan = busy_plan(seed)
+  found = resolve(plan)
+  (was, now) = (act_out(plan.shelf, plan.products), act_out(plan.shelf, found.after.products))
+  known = was.collisions.flat_map(it => [(it.0, it.1), (it.1, it.0)])
+  fresh = now.collisions.map(it => (it.0, it.1)).filter(pair => not known.has(pair))
+  lost =
+    now.accounts.map(it => it.product.id).filter(id => was.delivers(id) and not now.delivers(id))
+
+  expect found.gain == now.profit() - was.profit()
+  expect found.new_collisions.map(it => (it.tail.product.id, it.launch.product.id)) == fresh
+  expect found.undelivered.map(run => run.product.id) == lost
+  expect found.does_harm() == (now.profit() < was.profit() or fresh.size + lost.size > 0)
 }

@@ -166,7 +166,7 @@ spec fn is_no_better(other: Outcome, best: Outcome) -> Bool {
 }
 
 // No product has been added, lost or moved, and none has a new number but for its ending.
-spec fn differs_only_in_endings(plan: Plan, before: Plan) -> Bool {
+pub spec fn differs_only_in_endings(plan: Plan, before: Plan) -> Bool {
   plan.shelf == before.shelf
     and (every it in plan.products {
       any was in before.products { has_other_ending(it, was) }
