@@ -20,6 +20,13 @@ test "a tab that has missed another's change doesn't save over it" {
   expect saved_plan(tab).find(3)?.name == "Snack 3"
 }
 
+test "nor does it save over the sample, if another tab has loaded that" {
+  tab = open_with_collision()
+  tab.store(:local, "plan", json.encode(sample_plan()), is_heard: false)
+  tab.click("Resolve all")
+  expect saved_plan(tab) == sample_plan()
+}
+
 type Change =
   | nudge
   | field
