@@ -1,7 +1,7 @@
 import json
 import test_tabs { BrowserTab, css }
 import ./helpers { open_with_collision, reload_with, saved_plan }
-import ./rules/fixtures { block, snack }
+import ./rules/fixtures { block, busy_plan, snack }
 
 with test_tabs
 
@@ -25,6 +25,19 @@ test "nor does it save over the sample, if another tab has loaded that" {
   tab.store(:local, "plan", json.encode(sample_plan()), is_heard: false)
   tab.click("Resolve all")
   expect saved_plan(tab) == sample_plan()
+}
+
+test "a change is saved over what this tab hasn't heard of only if that's no plan at all" {
+  tab = open_with_collision()
+  start = saved_plan(tab)
+  plans = [Plan(start.shelf), busy_plan(1), sample_plan()].map(it => some(json.encode(it)))
+  no_plans: List<Text?> = [none, "", "not a plan"]
+  for theirs in plans + no_plans {
+    reload_with(tab, start)
+    tab.store(:local, "plan", theirs, is_heard: false)
+    tab.press_in(css("#block-1"), "down")
+    expect (tab.stored(:local, "plan") == theirs) == plans.has(theirs)
+  }
 }
 
 type Change =
