@@ -1,4 +1,5 @@
 // The plan, which is saved in the browser, and the product that's selected.
+import json
 import storage
 import extra/undo
 import widgets/toasts
@@ -53,9 +54,10 @@ pub fn adopt(next: Plan) -> Bool {
 // person and returns false.
 fn save(next: Plan) -> ignorable Bool {
   known = copy @plan
+  stored = Storage.get(:local, "plan") else ""
   is_saved = @saved.change(newest => {
-    // The sample stands in when nothing is saved, and is nobody's work.
-    is_safe = newest == known or newest == sample_plan()
+    // The sample stands in when no plan is saved, and then it's nobody's work.
+    is_safe = newest == known or not is_plan(stored)
     if is_safe { newest = copy next }
     is_safe
   })
@@ -67,6 +69,8 @@ fn save(next: Plan) -> ignorable Bool {
 
   is_saved
 }
+
+fn is_plan(text: Str) -> Bool { json.try_decode<Plan>(text) is not none }
 
 // Adds or changes a product. If it can't, this tells the person why and returns false.
 pub fn put(product: Product) -> ignorable Bool {
