@@ -28,6 +28,11 @@ dialog h2 {
   margin-bottom: 12px;
 }
 
+/* Resolve all's question has a line for each harm. */
+[role="alertdialog"] p {
+  white-space: pre-line;
+}
+
 /* A product's colors all come from the --hue of its flavor. */
 .flavored {
   --fill: light-dark(oklch(0.88 0.105 var(--hue)), oklch(0.45 0.095 var(--hue)));

@@ -1,4 +1,5 @@
 // A calendar for a shelf of limited-edition snacks, whose leftovers linger into the next launch.
+import widgets/dialog
 import widgets/shortcuts
 import widgets/toasts
 import widgets/tooltips
@@ -7,6 +8,7 @@ import ./calendar/legend { Legend }
 import ./collisions { Collisions }
 import ./commands { page_commands, run_on_page }
 import ./inspector/inspector { Inspector }
+import ./resolve_all
 import ./shelf/shelf { ShelfPicture }
 import ./store
 import ./tables { Tables }
@@ -15,6 +17,11 @@ import ./totals { Totals }
 
 // All saving goes through one function, which first looks for another tab's work.
 claim never uses Storage.set except [store.save]
+
+// Resolve all applies a result only if it does no harm, or the person has agreed to that very one.
+claim before resolve_all.apply(resolution) {
+  not resolution.does_harm() or resolve_all.is_wanted(resolution) returned true
+}
 
 view Page() {
   var keys = shortcuts.Listener()
@@ -46,6 +53,7 @@ view Page() {
       <section class="panel" aria-label="Shelf"><ShelfPicture/></section>
       <section class="panel" aria-label="Numbers"><Tables/></section>
     </main>
+    <dialog.ConfirmDialog/>
     <toasts.ToastList/>
     <tooltips.Tooltips/>
   </div>

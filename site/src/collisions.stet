@@ -1,11 +1,10 @@
 // The list of collisions above the calendar, and the button that clears them all.
 import icons { Icon }
-import widgets/toasts
 import ./inspector/inspector
-import ./rules/endings { clear_collisions }
+import ./resolve_all
 import ./rules/season { Collision }
 import ./store
-import ./words { signed_yen, span, units }
+import ./words { span, units }
 
 pub view Collisions() {
   live found = store.season.collisions()
@@ -24,7 +23,7 @@ pub view Collisions() {
       <button
         class="small"
         data-tip="Give each colliding tail the ending that earns most, and clears it if any can"
-        on.click={clear_all()}
+        on.click={resolve_all.start()}
       >
         <Icon name={icons.sparkles}/>"Resolve all"
       </button>
@@ -46,27 +45,4 @@ view CollisionButton(collision: Collision) {
   <button class="small chip" aria-label="{@story}, {@weeks}" data-tip={@story} on.click={inspect()}>
     "{@tail.flavor.emoji} into {@launch.flavor.emoji} {@weeks}"
   </button>
-}
-
-fn clear_all() {
-  profit_before = store.season.profit()
-  var cleared = copy store.plan
-  clear_collisions(edit cleared)
-  changed = cleared.products.count(product => not store.plan.products.has(product))
-  if not store.adopt(cleared) { return }
-
-  left = store.season.collisions().size
-  profit = "Profit: {signed_yen(store.season.profit() - profit_before)}."
-  if left == 0 {
-    return toasts.show("Every tail now clears in time. {profit}", kind: :success)
-  }
-
-  done = if changed > 0 {
-    "Changed {changed.with_noun("ending", "endings")}. {profit} "
-  } else {
-    ""
-  }
-
-  remaining = left.with_noun("collision is", "collisions are")
-  toasts.show("{done}{remaining} left. Try a smaller case, or a later launch.", kind: :warning)
 }

@@ -2,6 +2,7 @@ import test_tabs { css, open_tab }
 import ./helpers { open_with, open_with_collision, reload_with, saved_plan }
 import ./rules/fixtures { block, busy_plan, lettered, snack }
 import ./rules/product { Product }
+import ./rules/resolution { resolve }
 import ./rules/season { play }
 import ./words { signed_yen }
 
@@ -53,6 +54,7 @@ test "Resolve all clears the sample in one step" {
   tab = open_tab("/")
   tab.click("Resolve all")
   expect tab.is_visible("No collisions") and tab.count(css(".collision")) == 0
+  expect tab.texts(css("#profit")) == ["¥168,626"] and tab.count(css("[data-kind]")) == 1
   tab.click("Undo")
   expect tab.is_visible("3 collisions")
 }
@@ -119,8 +121,14 @@ test "Resolve all gives the change in profit whenever it changes the plan, and o
     if play(before).collisions().is_empty() { continue }
     reload_with(tab, before)
     tab.click("Resolve all")
+    expect tab.is_visible("Apply") == resolve(before).does_harm()
+    if tab.is_visible("Apply") {
+      expect saved_plan(tab) == before
+      tab.click("Apply")
+    }
 
     after = saved_plan(tab)
+    expect after == resolve(before).after
     gain = play(after).profit() - play(before).profit()
     expect tab.has_text(css("body"), "Profit: {signed_yen(gain)}.") == (after != before)
     expect tab.has_text(css("body"), "Every tail now clears") == play(after).collisions().is_empty()
@@ -147,6 +155,7 @@ test "on a busy shelf, Resolve all's message counts what's left in the list" {
     if play(plan).collisions().is_empty() { continue }
     reload_with(tab, plan)
     tab.click("Resolve all")
+    if tab.is_visible("Apply") { tab.click("Apply") }
 
     left = tab.count(css(".chip"))
     message = " " + tab.texts(css("[data-kind]")).join(" ")

@@ -1,0 +1,100 @@
+import json
+import test_tabs { BrowserTab, css, open_tab }
+import ./helpers { open_with, reload_with, saved_plan }
+import ./rules/fixtures { lettered, plan_of }
+import ./rules/product { Product }
+import ./sample { sample_plan }
+
+with test_tabs
+
+// A sells twice as well as B, so making way for B loses money.
+fn costly_pair() -> List<Product> {
+  [lettered(1, 1, 3), Product { ..lettered(2, 4, 5), launch_sales: 20 }]
+}
+
+fn ask_about(products: [Product]) -> BrowserTab {
+  tab = open_with(products)
+  tab.click("Resolve all")
+  expect tab.is_visible("Apply") and saved_plan(tab) == plan_of(products)
+  tab
+}
+
+test "a loss is shown first, and Apply is one step for Undo" {
+  tab = ask_about(costly_pair())
+  expect tab.texts(css("dialog p")) == ["Change in profit: −\u{2060}¥960."]
+  expect tab.texts(css("#profit")) == ["¥11,520"]
+
+  tab.click("Apply")
+  expect saved_plan(tab) == plan_of([lettered(1, 1, 2), costly_pair()[1]])
+  expect tab.is_visible("No collisions") and tab.texts(css("#profit")) == ["¥10,560"]
+  expect tab.count(css("[data-kind]")) == 1
+  expect tab.is_visible("Every tail now clears in time. Profit: −\u{2060}¥960.")
+  tab.click("Undo")
+  expect tab.texts(css("#profit")) == ["¥11,520"] and tab.is_disabled("Undo")
+}
+
+test "Cancel, Escape and a second Enter change nothing" {
+  tab = ask_about(costly_pair())
+  tab.click("Cancel")
+  for key in ["escape", "enter"] {
+    tab.press_in("Resolve all", "enter")
+    expect tab.is_visible("Apply")
+    tab.press(key)
+    expect not tab.is_visible("Apply")
+  }
+
+  expect saved_plan(tab) == plan_of(costly_pair()) and tab.is_disabled("Undo")
+}
+
+test "a new collision and a lost launch are named, even though profit rises" {
+  dearer = Product { ..lettered(2, 3, 3), price: 300 }
+  tab = ask_about([lettered(1, 1, 2), dearer, lettered(3, 4, 4)])
+  expect tab.texts(css("dialog p")) == [
+    "Change in profit: +\u{2060}¥4,080. B would run into C in week 4. C would never be delivered.",
+  ]
+
+  tab.click("Apply")
+  expect saved_plan(tab).find(1)?.block.last_order == 1
+  expect tab.texts(css("#profit")) == ["¥15,600"]
+  expect tab.count(css(".chip")) == 1 and tab.has_text(css("[data-kind]"), " 1 collision is left.")
+}
+
+test "the question goes when another tab changes the plan" {
+  first = ask_about(costly_pair())
+  second = open_tab("/")
+  second.click("Add product")
+  expect not first.is_visible("Apply")
+  expect first.has_text(css("[data-kind]"), "The plan has changed, so nothing was applied.")
+  expect saved_plan(first).products[..2] == costly_pair()
+}
+
+test "Apply is turned down after a change that this tab hasn't heard of, even to the sample" {
+  tab = open_with([])
+  for theirs in [plan_of([lettered(1, 1, 3)]), sample_plan()] {
+    reload_with(tab, plan_of(costly_pair()))
+    tab.click("Resolve all")
+    tab.store(:local, "plan", json.encode(theirs), is_heard: false)
+    tab.click("Apply")
+    expect saved_plan(tab) == theirs and tab.is_disabled("Undo")
+    expect tab.count(css(".block")) == theirs.products.size
+    expect tab.count(css("[data-kind]")) == 1
+    expect tab.has_text(css("[data-kind]"), "Another tab has changed the plan")
+  }
+}
+
+test "Apply keeps a change that the browser had no room to save" {
+  tab = open_with(costly_pair())
+  tab.set_storage_full(true)
+  tab.click("Add product")
+  tab.click("Resolve all")
+  tab.click("Apply")
+  expect tab.count(css(".block")) == 3
+  expect tab.name_of(css("#block-1")) == "A, weeks 1–2, facings 1–2"
+}
+
+test "Apply keeps this tab's plan if the saved one has vanished unnoticed" {
+  tab = ask_about(costly_pair())
+  tab.store(:local, "plan", none, is_heard: false)
+  tab.click("Apply")
+  expect saved_plan(tab).find(1) == lettered(1, 1, 2)
+}
