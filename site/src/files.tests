@@ -8,7 +8,7 @@ with test_tabs
 fn download(tab: BrowserTab, item: Str) -> Text {
   tab.click("Plan")
   tab.click(item)
-  tab.downloads()[0].text()
+  (tab.downloads().last() else panic("nothing was downloaded")).text()
 }
 
 fn open_file(tab: BrowserTab, text: Str) {
@@ -64,4 +64,44 @@ test "the page says so if the plan in the browser is damaged" {
   tab.store(:local, "plan", "not a plan")
   tab.visit("/")
   expect tab.is_visible("The plan saved in this browser couldn't be read, so this is the sample.")
+}
+
+const rescue = "Download the unreadable plan"
+
+test "an unreadable plan can be downloaded, also after a change and a reload" {
+  tab = open_blank_tab()
+  tab.store(:local, "plan", "not a plan")
+  tab.visit("/")
+  expect download(tab, rescue) == "not a plan"
+  tab.click("Add product")
+  expect download(tab, rescue) == "not a plan"
+  tab.reload()
+  expect download(tab, rescue) == "not a plan"
+}
+
+test "it's offered only while there is one, and comes exactly as it was stored" {
+  tab = open_with_collision()
+  good = tab.stored(:local, "plan")
+  for text in ["", " \{\"shelf\": \"桜🌸\"}\r\n\t"] {
+    tab.store(:local, "plan", text)
+    expect download(tab, rescue) == text
+  }
+
+  for readable in [good, none] {
+    tab.store(:local, "plan", readable)
+    tab.click("Plan")
+    expect tab.is_visible("Save the plan as a file") and not tab.is_visible(rescue)
+    tab.press("escape")
+  }
+}
+
+test "a later unreadable plan doesn't hide an earlier one" {
+  tab = open_with_collision()
+  for text in ["first", "second"] {
+    tab.store(:local, "plan", text)
+    tab.click("Add product")
+  }
+
+  tab.store(:local, "plan", "third")
+  expect [1, 2, 3].map(n => download(tab, "{rescue} ({n} of 3)")) == ["first", "second", "third"]
 }

@@ -72,6 +72,20 @@ fn save(next: Plan) -> ignorable Bool {
 
 fn is_plan(text: Str) -> Bool { json.try_decode<Plan>(text) is not none }
 
+// The texts that couldn't be read, oldest first. One stays in the plan's place until the next save,
+// which moves it to "plan.unread", or to "plan.unread.2" and so on if that's taken.
+pub fn unreadable_plans() -> List<Text> {
+  var texts = Storage.keys(:local)
+    .filter(key => key.starts_with("plan.unread"))
+    .sorted_by(key => key.size)
+    .filter_map(key => Storage.get(:local, key))
+  if Storage.get(:local, "plan") is some(text) and not is_plan(text) and not texts.has(text) {
+    texts.push(text)
+  }
+
+  texts
+}
+
 // Adds or changes a product. If it can't, this tells the person why and returns false.
 pub fn put(product: Product) -> ignorable Bool {
   var next = copy @plan

@@ -66,6 +66,7 @@ view PlanMenu() {
     <menus.MenuItem on.click={@shows_settings = true}>"Shelf and season…"</menus.MenuItem>
     <menus.MenuItem on.click={files.download_orders()}>"Download the orders as CSV"</menus.MenuItem>
     <menus.MenuItem on.click={files.save_plan()}>"Save the plan as a file"</menus.MenuItem>
+    <UnreadablePlans/>
     <hr/>
     <menus.MenuItem on.click={commands.replace_plan(Plan(store.plan.shelf), "Emptied the shelf.")}>
       "Start an empty shelf"
@@ -76,5 +77,17 @@ view PlanMenu() {
   </menus.Menu>
   if @shows_settings {
     <Settings shelf={store.plan.shelf} on.close={@shows_settings = false}/>
+  }
+}
+
+view UnreadablePlans() {
+  // This is read afresh each time that the menu opens.
+  var texts = store.unreadable_plans()
+
+  for i, text in @texts key i {
+    <menus.MenuItem on.click={files.download_unreadable(text)}>
+      "Download the unreadable plan"
+      if @texts.size > 1 { " ({i + 1} of {@texts.size})" }
+    </menus.MenuItem>
   }
 }
