@@ -1,7 +1,9 @@
 import test_tabs { BoundingBox, css, open_tab }
-import ../helpers { cells_under, open_with, open_with_collision }
-import ../rules/fixtures { lettered }
+import ../helpers { cells_under, open_with, open_with_collision, reload_with }
+import ../rules/fixtures { block, busy_plan, lettered, plan_of, snack }
+import ../rules/plan { Shelf }
 import ../rules/product { Product }
+import ../rules/season { play }
 
 with test_tabs
 
@@ -44,4 +46,45 @@ fn overlap(a: BoundingBox, b: BoundingBox) -> Bool {
 test "a bin isn't drawn over the name of the launch that its tail hits" {
   tab = open_with([Product { ..lettered(1, 1, 1), case_size: 200 }, lettered(2, 6, 7)])
   expect not overlap(tab.bounding_box(css(".waste")), tab.bounding_box(css("#block-2 .name")))
+}
+
+test "on a busy shelf, each product that writes anything off has a bin with its season's count" {
+  set_time_limit(2m)
+  tab = open_with([])
+  for seed in 0..6 {
+    plan = busy_plan(u32(seed))
+    reload_with(tab, plan)
+    counts = play(plan).runs.sorted_by(run => run.product.id).map(run => run.tally(12).written_off)
+    expect tab.texts(css(".waste")) == counts.filter(count => count > 0).map(count => "{count}")
+  }
+}
+
+fn encloses(outer: BoundingBox, inner: BoundingBox) -> Bool {
+  outer.x <= inner.x <= outer.x + outer.width - inner.width
+    and outer.y <= inner.y <= outer.y + outer.height - inner.height
+}
+
+test "even on the smallest cells, no bin lies on a name or is cut off" {
+  set_time_limit(2m)
+  var smallest = List<Product>()
+  for (first, last) in [(1, 1), (2, 3), (4, 6)] {
+    for (launch, last_order) in [(1, 1), (3, 4), (6, 8)] {
+      small = snack(smallest.size + 1, block(launch, last_order, first, last))
+      smallest.push(Product { ..small, name: "Sakura Mochi Bites", case_size: 999, shelf_life: 3 })
+    }
+  }
+
+  tab = open_with([])
+  tab.resize(800, 900)
+  for start in [plan_of(smallest), busy_plan(0), busy_plan(1), busy_plan(2)] {
+    var plan = copy start
+    plan.set_shelf(Shelf { ..plan.shelf, weeks: 26, facings: 24 })
+    reload_with(tab, plan)
+    (names, areas) = (tab.bounding_boxes(css(".block .name")), tab.bounding_boxes(css(".area")))
+    expect names.all(name => name.height >= 12.0 and name.width >= 36.0)
+    for bin in tab.bounding_boxes(css(".waste")) {
+      expect not names.any(name => overlap(bin, name))
+      expect areas.any(area => encloses(area, bin))
+    }
+  }
 }
