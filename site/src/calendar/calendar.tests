@@ -21,10 +21,12 @@ test "blocks, tails and collisions are drawn over the right weeks and facings" {
   expect cells_under(tab, css(".collision")) == (5, 8, 2, 2)
 }
 
-test "a block shows its orders, and its tail shows what's left and what's written off" {
+test "a block shows its orders and what's written off, and its tail shows what's left" {
   tab = open_with_collision()
   expect tab.texts(css("#block-1 .orders span")) == ["5", "1", "1"]
-  expect tab.texts(css("#tail-1 span")) == ["14 left", "4"]
+  expect tab.texts(css("#tail-1 span")) == ["14 left"]
+  expect tab.texts(css("#block-1 .waste")) == ["4"]
+  expect tab.attribute(css("#block-1"), "aria-description") == "4 units written off"
 
   // The stock goes 14, 9, 6, 5, 4, and these are its percentages of the 14.
   points = tab.attribute(css("#tail-1 polygon"), "points") else ""

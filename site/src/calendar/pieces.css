@@ -52,6 +52,7 @@
 }
 
 .name,
+.waste,
 .orders {
   pointer-events: none;
 }
@@ -145,6 +146,34 @@
   display: none;
 }
 
+/* The margin leaves room for the flag. */
+.waste {
+  z-index: 3;
+  display: flex;
+  flex: none;
+  align-items: center;
+  align-self: end;
+  margin: auto 18px 0 0;
+  padding: 0 3px;
+  border-radius: 4px;
+  background: var(--wash);
+  font-size: 0.7rem;
+  line-height: 1.2;
+  white-space: nowrap;
+}
+
+.brief .waste {
+  align-self: start;
+  margin: auto 0 0 4px;
+  padding: 0 1px;
+}
+
+/* One facing is just high enough for two lines, if they're set tight. */
+.thin:has(.waste) .name {
+  padding-top: 0;
+  font-size: 0.68rem;
+}
+
 .tail {
   z-index: 1;
   border: 1px dashed var(--edge);
@@ -170,21 +199,12 @@
   opacity: 0.62;
 }
 
-.leftovers,
-.waste {
-  position: absolute;
-  white-space: nowrap;
-}
-
 .leftovers {
+  position: absolute;
   top: 50%;
   left: 4px;
   translate: 0 -50%;
-}
-
-.waste {
-  top: 4px;
-  right: 6px;
+  white-space: nowrap;
 }
 
 .sticker {

@@ -31,6 +31,7 @@ pub view ProductBlock(run: Run) {
   live block = @product.block
   live weeks = span("week", @block.launch, @block.last_order)
   live facings = span("facing", @block.first_facing, @block.last_facing)
+  live written_off = run.tally(run.room.last_week).written_off
 
   <Area
     weeks={(@block.launch, @block.last_order)}
@@ -45,6 +46,7 @@ pub view ProductBlock(run: Run) {
       class.one-line={@block.width() <= 2}
       class.brief={@block.order_weeks() == 1}
       aria-label="{@product.name}, {@weeks}, {@facings}"
+      aria-description={if @written_off > 0 { some("{units(@written_off)} written off") } else { none }}
       title={@product.name}
       aria-pressed={store.selected?.product.id == @product.id}
       on.click={store.select(@product.id)}
@@ -58,6 +60,10 @@ pub view ProductBlock(run: Run) {
       }
     >
       <span class="name"><span class="emblem">{@product.flavor.emoji}</span>{@product.name}</span>
+      // The bin is on the block, since a tail may be missing, or lie on another product's name.
+      if @written_off > 0 {
+        <span class="waste"><Icon name={icons.trash_2}/>"{@written_off}"</span>
+      }
       <span class="orders">
         for entry in run.ledger.entries[..@block.order_weeks()] key entry.week {
           <span class.skipped={entry.cases == 0}><Icon name={icons.package}/>"{entry.cases}"</span>
@@ -78,7 +84,6 @@ pub view Tail(run: Run) {
   block = run.product.block
   entries = run.ledger.entries[block.order_weeks()..]
   first = entries.first() else return
-  written_off = entries.sum(entry => entry.written_off)
 
   <Area
     id="tail-{run.product.id}"
@@ -93,11 +98,6 @@ pub view Tail(run: Run) {
     </svg>
     <span class="leftovers">"{first.opening} left"</span>
     if run.product.markdown > 0 { <span class="sticker">"−{run.product.markdown}%"</span> }
-    if written_off > 0 {
-      <span class="waste" role="img" aria-label="{units(written_off)} written off">
-        <Icon name={icons.trash_2}/>"{written_off}"
-      </span>
-    }
   </Area>
 }
 
