@@ -1,10 +1,10 @@
-/* It's always one row, so that the calendar stays still as collisions come and go. */
+/* Its height is fixed, so that the calendar stays still as collisions come and go. */
 .collisions {
   display: flex;
   align-items: center;
   gap: 12px;
-  height: 40px;
-  margin: -6px 0 4px;
+  height: 52px;
+  margin: -10px 0 0;
   outline: none;
   white-space: nowrap;
 }
@@ -41,8 +41,44 @@ button {
 }
 
 .chip {
+  display: grid;
+  gap: 0;
+  padding: 3px 10px 3px 8px;
   border-color: transparent;
-  border-radius: 999px;
   background: var(--destructive-soft);
   box-shadow: none;
+  font-size: 0.78rem;
+  line-height: 15px;
+}
+
+.chip > span {
+  display: flex;
+  gap: 4px;
+}
+
+.name {
+  max-width: 15em;
+  overflow: hidden;
+  text-overflow: ellipsis;
+}
+
+small {
+  color: var(--muted-foreground);
+  font-size: inherit;
+  font-weight: 400;
+}
+
+/* On a phone, the names need a row of their own. */
+@media (width < 600px) {
+  .collisions {
+    flex-wrap: wrap;
+    justify-content: space-between;
+    row-gap: 0;
+    height: 88px;
+  }
+
+  ul {
+    flex-basis: 100%;
+    order: 1;
+  }
 }

@@ -43,6 +43,9 @@ view CollisionButton(collision: Collision) {
   }
 
   <button class="small chip" aria-label="{@story}, {@weeks}" data-tip={@story} on.click={inspect()}>
-    "{@tail.flavor.emoji} into {@launch.flavor.emoji} {@weeks}"
+    <span><span class="name">"{@tail.flavor.emoji} {@tail.name}"</span><small>"into"</small></span>
+    <span>
+      <span class="name">"{@launch.flavor.emoji} {@launch.name}"</span><small>{@weeks}</small>
+    </span>
   </button>
 }
