@@ -61,6 +61,12 @@ test "an entry that makes no sense changes nothing" {
   expect tab.is_disabled("Undo")
 }
 
+test "a case of no units is told how many a case can hold" {
+  tab = open_details()
+  enter(tab, "Units in a case", "0")
+  expect tab.has_text(css("body"), "1 to 999")
+}
+
 test "a place that's taken or off the calendar is refused, with the reason" {
   tab = open_details()
   enter(tab, "Last order week", "5")
