@@ -39,6 +39,51 @@ test "a shelf that's too small or half filled in is refused, and Cancel forgets 
   expect tab.value("Weeks in the season") == "12"
 }
 
+test "every setting that's refused is told its range, and both ends of that range are taken" {
+  set_time_limit(3m)
+
+  // Snack 2 needs 6 weeks and 3 facings.
+  fields = [
+    ("Weeks in the season", 6, 26),
+    ("Shelf width, in facings", 3, 24),
+    ("Units in a full facing", 1, 99),
+  ]
+  tab = open_with_collision()
+  for (field, least, most) in fields {
+    before = saved_plan(tab)
+    open_settings(tab)
+    expect tab.count(css("dialog input[type=number]")) == fields.size
+    for text in ["-1", "{least - 1}", "{most + 1}", "7.5", "9".repeat(20), "1e999", ""] {
+      tab.type(field, text)
+      tab.click("Save")
+      expect tab.has_text(css("dialog"), "“{field}” takes a whole number: {least} to {most}.")
+      expect saved_plan(tab) == before
+      tab.click("Cancel")
+      open_settings(tab)
+    }
+
+    for number in [least, most] {
+      tab.type(field, "{number}")
+      tab.click("Save")
+      open_settings(tab)
+      expect tab.value(field) == "{number}"
+    }
+
+    tab.click("Cancel")
+  }
+}
+
+test "so is a first day that's too early or too late" {
+  tab = open_with_collision()
+  for day in ["1999-12-31", "3000-01-01", "20271-03-02"] {
+    open_settings(tab)
+    tab.type("First day of week 1", day)
+    tab.click("Save")
+    expect tab.has_text(css("dialog"), "“First day of week 1” takes a date from 2000 to 2999.")
+    tab.click("Cancel")
+  }
+}
+
 test "the shelf can be emptied or given the sample, and both can be undone" {
   tab = open_with_collision()
   for (item, blocks) in [("Start an empty shelf", 0), ("Load the sample season", 12)] {

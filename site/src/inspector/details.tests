@@ -1,5 +1,5 @@
 import test_tabs { BrowserTab, css }
-import ../helpers { open_with_collision }
+import ../helpers { open_with_collision, reload_with, saved_plan }
 
 with test_tabs
 
@@ -65,6 +65,44 @@ test "a case of no units is told how many a case can hold" {
   tab = open_details()
   enter(tab, "Units in a case", "0")
   expect tab.has_text(css("body"), "1 to 999")
+}
+
+test "every number that's refused is told its range, and both ends of that range are taken" {
+  set_time_limit(4m)
+
+  // The last four follow from the shelf's size, and from Snack 2 in weeks 5 and 6.
+  fields = [
+    ("Units in a case", 1, 999, "1 to 999"),
+    ("Shelf life, in weeks", 1, 52, "1 to 52"),
+    ("Sales in launch week", 0, 99_999, "0 to 99,999"),
+    ("Fade, % a week", 0, 100, "0 to 100"),
+    ("Price, ¥", 0, 99_999, "0 to 99,999"),
+    ("Cost, ¥", 0, 99_999, "0 to 99,999"),
+    ("% more sales per 10% off", 0, 200, "0 to 200"),
+    ("Launch week", 1, 10, "1 to 2, or 7 to 10"),
+    ("Last order week", 1, 4, "1 to 4"),
+    ("First facing", 1, 5, "1 to 5"),
+    ("Width, in facings", 1, 6, "1 to 6"),
+  ]
+  tab = open_details()
+  start = saved_plan(tab)
+  expect tab.count(css(".details input[type=number]")) == fields.size
+  for (field, least, most, range) in fields {
+    reload_with(tab, start)
+    tab.click("Details")
+    was = tab.value(field)
+    for text in ["{least - 1}", "{most + 1}", "1.5", "{Int.max_value()}", "9".repeat(20), ""] {
+      enter(tab, field, text)
+      expect tab.has_text(css("body"), "“{field}” takes a whole number: {range}.")
+      tab.click("Dismiss")
+      expect tab.value(field) == was and saved_plan(tab) == start
+    }
+
+    for number in [least, most] {
+      enter(tab, field, "{number}")
+      expect tab.value(field) == "{number}" and not tab.is_visible("Dismiss")
+    }
+  }
 }
 
 test "a place that's taken or off the calendar is refused, with the reason" {
