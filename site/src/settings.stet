@@ -1,14 +1,23 @@
 // The dialog that sets the size of the shelf and the dates of the season.
+import time
 import widgets/dialog
 import ./rules/plan { Depth, Shelf, StartDate }
-import ./rules/product { Facing, Week }
+import ./rules/product { Facing, Week, max_facings, max_weeks }
 import ./store
+import ./words { allowed }
+
+const weeks_label = "Weeks in the season"
+const facings_label = "Shelf width, in facings"
+const depth_label = "Units in a full facing"
+
+fn start_date(typed: Str) -> StartDate? { StartDate.of(try time.Date.parse(typed)) }
 
 pub view Settings(shelf: Shelf, on.close) {
-  var start: StartDate? = shelf.start
-  var weeks: Week? = shelf.weeks
-  var facings: Facing? = shelf.facings
-  var depth: Depth? = shelf.depth
+  // The fields hold text, since Stet would refuse a bad number by itself, and not give the range.
+  var start = "{shelf.start}"
+  var weeks = "{shelf.weeks}"
+  var facings = "{shelf.facings}"
+  var depth = "{shelf.depth}"
   var problem: Text? = none
   var last_seen = copy shelf
 
@@ -16,27 +25,49 @@ pub view Settings(shelf: Shelf, on.close) {
   task follow_other_tabs {
     restart on shelf
 
-    if shelf.start != @last_seen.start { @start = shelf.start }
-    if shelf.weeks != @last_seen.weeks { @weeks = shelf.weeks }
-    if shelf.facings != @last_seen.facings { @facings = shelf.facings }
-    if shelf.depth != @last_seen.depth { @depth = shelf.depth }
+    if shelf.start != @last_seen.start { @start = "{shelf.start}" }
+    if shelf.weeks != @last_seen.weeks { @weeks = "{shelf.weeks}" }
+    if shelf.facings != @last_seen.facings { @facings = "{shelf.facings}" }
+    if shelf.depth != @last_seen.depth { @depth = "{shelf.depth}" }
     @last_seen = shelf
   }
 
   fn entered() -> Shelf? {
-    Shelf { start: try @start, weeks: try @weeks, facings: try @facings, depth: try @depth }
+    Shelf {
+      start: try start_date(@start),
+      weeks: try Week.of(try @weeks.to_int()),
+      facings: try Facing.of(try @facings.to_int()),
+      depth: try Depth.of(try @depth.to_int()),
+    }
+  }
+
+  // Gives the range of each field that's outside it. The shelf has to hold the blocks that it has.
+  fn refuse(reason: Str) {
+    var message = Text(reason)
+    if start_date(@start) is none {
+      message.add(" “First day of week 1” takes a date from 2000 to 2999.")
+    }
+
+    blocks = store.plan.products.map(product => product.block)
+    for (label, typed, least, most) in [
+      (weeks_label, @weeks, blocks.map(it => it.last_order).max() else 1, max_weeks),
+      (facings_label, @facings, blocks.map(it => it.last_facing).max() else 1, max_facings),
+      (depth_label, @depth, 1, 99),
+    ] {
+      if typed.to_int() is some(number) and least <= number <= most { continue }
+      message.add(" {allowed(label, [(least, most)])}")
+    }
+
+    @problem = message.trim()
   }
 
   fn save() {
-    wanted = entered() else {
-      @problem = "Fill in all four fields."
-      return
-    }
+    if [@start, @weeks, @facings, @depth].has("") { return refuse("Fill in all four fields.") }
+    wanted = entered() else return refuse("")
 
     var next = copy store.plan
     next.set_shelf(wanted) catch refusal {
-      @problem = "{store.explain(refusal)} Move or remove it first."
-      return
+      return refuse("{store.explain(refusal)} Move or remove it first.")
     }
 
     if store.adopt(next) { on.close() }
@@ -44,11 +75,11 @@ pub view Settings(shelf: Shelf, on.close) {
 
   <dialog.Dialog aria-label="Shelf and season" on.close={on.close()}>
     <h2>"Shelf and season"</h2>
-    <form on.submit={save()}>
+    <form novalidate on.submit={save()}>
       <label>"First day of week 1" <input type="date" value={edit @start}/></label>
-      <label>"Weeks in the season" <input type="number" value={edit @weeks}/></label>
-      <label>"Shelf width, in facings" <input type="number" value={edit @facings}/></label>
-      <label>"Units in a full facing" <input type="number" value={edit @depth}/></label>
+      <label>{weeks_label} <input type="number" step="any" value={edit @weeks}/></label>
+      <label>{facings_label} <input type="number" step="any" value={edit @facings}/></label>
+      <label>{depth_label} <input type="number" step="any" value={edit @depth}/></label>
       <small class="muted">
         "A facing is the width of one packet. Orders keep every facing full, so a deeper shelf leaves longer tails."
       </small>

@@ -24,15 +24,16 @@ test "the season's dates and the shelf's size can be changed" {
 }
 
 test "a shelf that's too small or half filled in is refused, and Cancel forgets it" {
+  range = "“Weeks in the season” takes a whole number: 6 to 26."
   tab = open_with_collision()
   open_settings(tab)
   tab.type("Weeks in the season", "5")
   tab.click("Save")
   expect tab.texts(role(:alert))
-    == ["That would put Snack 2 off the calendar. Move or remove it first."]
+    == ["That would put Snack 2 off the calendar. Move or remove it first. {range}"]
   tab.type("Weeks in the season", "")
   tab.click("Save")
-  expect tab.texts(role(:alert)) == ["Fill in all four fields."]
+  expect tab.texts(role(:alert)) == ["Fill in all four fields. {range}"]
   tab.click("Cancel")
   expect tab.is_disabled("Undo")
   open_settings(tab)

@@ -46,7 +46,9 @@ pub view ProductBlock(run: Run) {
       class.one-line={@block.width() <= 2}
       class.brief={@block.order_weeks() == 1}
       aria-label="{@product.name}, {@weeks}, {@facings}"
-      aria-description={if @written_off > 0 { some("{units(@written_off)} written off") } else { none }}
+      aria-description={
+        if @written_off > 0 { some("{units(@written_off)} written off") } else { none }
+      }
       title={@product.name}
       aria-pressed={store.selected?.product.id == @product.id}
       on.click={store.select(@product.id)}

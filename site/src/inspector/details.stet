@@ -2,8 +2,9 @@
 import router
 import unicode
 import widgets/toasts
-import ../rules/product { Block, Facing, Flavor, Name, Product, Week, markdowns }
+import ../rules/product { Flavor, Name, Product, markdowns }
 import ../store
+import ./fields { Measure, NumberField, PlaceField }
 
 pub view Details(product: Product) {
   var is_typing = false
@@ -55,38 +56,30 @@ view Naming(product: Product) {
 view Stock(product: Product) {
   <h3>"Cases and sales"</h3>
   <div class="fields">
-    <label>
-      "Units in a case"
-      <input
-        type="number"
-        value={product.case_size}
-        on.change={store.put(Product { ..product, case_size: value })}
-      />
-    </label>
-    <label>
-      "Shelf life, in weeks"
-      <input
-        type="number"
-        value={product.shelf_life}
-        on.change={store.put(Product { ..product, shelf_life: value })}
-      />
-    </label>
-    <label>
-      "Sales in launch week"
-      <input
-        type="number"
-        value={product.launch_sales}
-        on.change={store.put(Product { ..product, launch_sales: value })}
-      />
-    </label>
-    <label>
-      "Fade, % a week"
-      <input
-        type="number"
-        value={product.fade}
-        on.change={store.put(Product { ..product, fade: value })}
-      />
-    </label>
+    <NumberField
+      label="Units in a case"
+      number={product.case_size}
+      range={(1, 999)}
+      on.accept={store.put(Product { ..product, case_size: value })}
+    />
+    <NumberField
+      label="Shelf life, in weeks"
+      number={product.shelf_life}
+      range={(1, 52)}
+      on.accept={store.put(Product { ..product, shelf_life: value })}
+    />
+    <NumberField
+      label="Sales in launch week"
+      number={product.launch_sales}
+      range={(0, 99_999)}
+      on.accept={store.put(Product { ..product, launch_sales: value })}
+    />
+    <NumberField
+      label="Fade, % a week"
+      number={product.fade}
+      range={(0, 100)}
+      on.accept={store.put(Product { ..product, fade: value })}
+    />
   </div>
   <small id="fading">"At full price, shoppers want {fading(product)}… a week."</small>
 }
@@ -102,22 +95,18 @@ fn fading(product: Product) -> Text {
 view Prices(product: Product) {
   <h3>"Prices"</h3>
   <div class="fields">
-    <label>
-      "Price, ¥"
-      <input
-        type="number"
-        value={product.price}
-        on.change={store.put(Product { ..product, price: value })}
-      />
-    </label>
-    <label>
-      "Cost, ¥"
-      <input
-        type="number"
-        value={product.cost}
-        on.change={store.put(Product { ..product, cost: value })}
-      />
-    </label>
+    <NumberField
+      label="Price, ¥"
+      number={product.price}
+      range={(0, 99_999)}
+      on.accept={store.put(Product { ..product, price: value })}
+    />
+    <NumberField
+      label="Cost, ¥"
+      number={product.cost}
+      range={(0, 99_999)}
+      on.accept={store.put(Product { ..product, cost: value })}
+    />
     <label>
       "Leftovers sell at"
       <select
@@ -131,58 +120,18 @@ view Prices(product: Product) {
         }
       </select>
     </label>
-    <label>
-      "% more sales per 10% off"
-      <input
-        type="number"
-        value={product.lift}
-        on.change={store.put(Product { ..product, lift: value })}
-      />
-    </label>
+    <NumberField
+      label="% more sales per 10% off"
+      number={product.lift}
+      range={(0, 200)}
+      on.accept={store.put(Product { ..product, lift: value })}
+    />
   </div>
 }
 
 view Placement(product: Product) {
-  live block = product.block
-  live width: Facing = @block.width()
-
-  fn set_last_order(week: Week) {
-    if week < @block.launch {
-      toasts.show("The last order can't come before the launch.", kind: :warning)
-    } else {
-      store.place(product, Block { ..@block, last_order: week })
-    }
-  }
-
   <h3>"Place on the calendar"</h3>
   <div class="fields">
-    <label>
-      "Launch week"
-      <input
-        type="number"
-        value={@block.launch}
-        on.change={store.place(product, @block.moved(value - @block.launch, 0))}
-      />
-    </label>
-    <label>
-      "Last order week"
-      <input type="number" value={@block.last_order} on.change={set_last_order(value)}/>
-    </label>
-    <label>
-      "First facing"
-      <input
-        type="number"
-        value={@block.first_facing}
-        on.change={store.place(product, @block.moved(0, value - @block.first_facing))}
-      />
-    </label>
-    <label>
-      "Width, in facings"
-      <input
-        type="number"
-        value={@width}
-        on.change={store.place(product, @block.grown(0, value - @width))}
-      />
-    </label>
+    for measure in Measure.all { <PlaceField product={product} measure={measure}/> }
   </div>
 }

@@ -108,13 +108,19 @@ test "every number that's refused is told its range, and both ends of that range
 test "a place that's taken or off the calendar is refused, with the reason" {
   tab = open_details()
   enter(tab, "Last order week", "5")
-  expect tab.is_visible("Snack 2 is already being ordered for that space.")
+  expect tab.is_visible(
+    "Snack 2 is already being ordered for that space. “Last order week” takes a whole number: 1 to 4."
+  )
   expect tab.value("Last order week") == "3"
   enter(tab, "Width, in facings", "7")
-  expect tab.is_visible("That would put Snack 1 off the calendar.")
+  expect tab.is_visible(
+    "That would put Snack 1 off the calendar. “Width, in facings” takes a whole number: 1 to 6."
+  )
   enter(tab, "Launch week", "2")
   enter(tab, "Last order week", "1")
-  expect tab.is_visible("The last order can't come before the launch.")
+  expect tab.is_visible(
+    "The last order can't come before the launch. “Last order week” takes a whole number: 2 to 4."
+  )
   expect tab.name_of(css("#block-1")) == "Snack 1, weeks 2–4, facings 1–2"
 }
 

@@ -20,7 +20,9 @@ pub view Verdict(run: Run, comparison: Comparison?) {
         outcome = found.outcome_of(Ending { ..found.as_planned, last_order })
         if caveat(outcome) is some(text) { <small>{text}</small> }
         if outcome.gain < 0 {
-          <small class="loss">"That earns {yen(-outcome.gain)} less than the plan as it stands."</small>
+          <small class="loss">
+            "That earns {yen(-outcome.gain)} less than the plan as it stands."
+          </small>
         }
       }
     </div>

@@ -1,0 +1,99 @@
+// The number fields under Details. Whatever one refuses is told the numbers that it would take.
+import widgets/toasts
+import ../rules/product { Block, Product, max_facings, max_weeks }
+import ../store
+import ../words { allowed }
+
+// It holds text, since Stet would refuse a bad number by itself, and not give the range.
+view Field(label: Str, number: Int, on.enter: Int?) {
+  live text = "{number}"
+
+  <label>
+    {label}
+    <input type="number" step="any" value={@text} on.change={on.enter(value.to_int())}/>
+  </label>
+}
+
+// The range includes both of its ends.
+pub view NumberField(label: Str, number: Int, range: (Int, Int), on.accept: Int) {
+  fn enter(typed: Int?) {
+    if typed is some(wanted) and range.0 <= wanted <= range.1 {
+      on.accept(wanted)
+    } else {
+      toasts.show(allowed(label, [range]), kind: :warning)
+    }
+  }
+
+  <Field label={label} number={number} on.enter={enter(value)}/>
+}
+
+pub table Measure | label: Str          | most: Int {
+  launch          | "Launch week"       | max_weeks
+  last_order      | "Last order week"   | max_weeks
+  first_facing    | "First facing"      | max_facings
+  width           | "Width, in facings" | max_facings
+}
+
+fn measured(block: Block, measure: Measure) -> Int {
+  match measure {
+    :launch => block.launch
+    :last_order => block.last_order
+    :first_facing => block.first_facing
+    :width => block.width()
+  }
+}
+
+// Returns none if that number doesn't make a block.
+fn placed(product: Product, measure: Measure, number: Int) -> Product? {
+  was = product.block
+  change = number - measured(was, measure)
+  block = try match measure {
+    :launch => was.moved(change, 0)
+    :last_order => Block.between(was.launch, number, was.first_facing, was.last_facing)
+    :first_facing => was.moved(0, change)
+    :width => was.grown(0, change)
+  }
+
+  Product { ..product, block }
+}
+
+// What it takes depends on the shelf and on the other blocks, so it can have several ranges.
+pub view PlaceField(product: Product, measure: Measure) {
+  fn enter(typed: Int?) {
+    number = typed else return refuse("")
+    if not (1 <= number <= measure.most) { return refuse("") }
+    if measure == :last_order and number < product.block.launch {
+      return refuse("The last order can't come before the launch.")
+    }
+
+    changed =
+      placed(product, measure, number) else return refuse(store.explain(:off_shelf(product.name)))
+    var next = copy store.plan
+    next.put(changed) catch refusal { return refuse(store.explain(refusal)) }
+    _ = store.adopt(next)
+  }
+
+  fn refuse(reason: Str) {
+    toasts.show(
+      "{reason} {allowed(measure.label, free_ranges(product, measure))}".trim(),
+      kind: :warning,
+    )
+  }
+
+  <Field label={measure.label} number={measured(product.block, measure)} on.enter={enter(value)}/>
+}
+
+fn free_ranges(product: Product, measure: Measure) -> List<(Int, Int)> {
+  var ranges = List<(Int, Int)>()
+  for number in 1..=measure.most {
+    changed = placed(product, measure, number) else continue
+    if not store.accepts(changed) { continue }
+    if ranges.last()?.1 == number - 1 {
+      ranges[ranges.size - 1].1 = number
+    } else {
+      ranges.push((number, number))
+    }
+  }
+
+  ranges
+}
