@@ -1,7 +1,7 @@
 import json
 import test_tabs { BrowserTab, css, open_tab }
 import ./helpers { open_with, reload_with, saved_plan }
-import ./rules/fixtures { lettered, plan_of }
+import ./rules/fixtures { block, lettered, plan_of, snack }
 import ./rules/product { Product }
 import ./sample { sample_plan }
 
@@ -57,6 +57,33 @@ test "a new collision and a lost launch are named, even though profit rises" {
   expect saved_plan(tab).find(1)?.block.last_order == 1
   expect tab.texts(css("#profit")) == ["¥15,600"]
   expect tab.count(css(".chip")) == 1 and tab.has_text(css("[data-kind]"), " 1 collision is left.")
+}
+
+test "a long list names every harm, and opens with the profit and the buttons in sight" {
+  // Freeing week 3 swaps which of a facing's weekly launches are delivered.
+  var products = List<Product>()
+  for facing in 1..=6 {
+    products.push(Product { ..snack(facing * 100, block(1, 2, facing, facing)), fade: 25 })
+    for week in 3..=12 {
+      products.push(snack(facing * 100 + week, block(week, week, facing, facing)))
+    }
+  }
+
+  tab = open_with(products)
+  for (width, height) in [(1366, 768), (360, 740), (740, 360)] {
+    tab.resize(width, height)
+    tab.click("Resolve all")
+    button = tab.bounding_box("Apply")
+    expect tab.bounding_box(css("dialog p")).y > 0.0 and button.y + button.height < F64(height)
+
+    shown = tab.texts(css("dialog p"))[0]
+    for it in products.filter(product => product.block.launch % 2 == 0) {
+      expect shown.contains("Snack {it.id - 1} would run into {it.name} in week {it.block.launch}.")
+      expect shown.contains("{it.name} would never be delivered.")
+    }
+
+    tab.press("escape")
+  }
 }
 
 test "the question goes when another tab changes the plan" {
