@@ -28,8 +28,11 @@ dialog h2 {
   margin-bottom: 12px;
 }
 
-/* Resolve all's question has a line for each harm. */
+/* Resolve all's question has a line for each harm, and a long list of them scrolls by itself. */
 [role="alertdialog"] p {
+  max-height: calc(100dvh - 16rem);
+  overflow-y: auto;
+  overflow-wrap: anywhere;
   white-space: pre-line;
 }
 

@@ -25,19 +25,29 @@ task withdraw_old_question {
 fn is_wanted(resolution: Resolution) -> Bool {
   claim if result { dialog.confirm returned true }
 
-  lines = ["Change in profit: {signed_yen(resolution.gain)}."]
-    + resolution.new_collisions.map(
-      it => "{it.tail.product.name} would run into {it.launch.product.name} in week {it.first_week()}."
-    )
-    + resolution.undelivered.map(run => "{run.product.name} would never be delivered.")
-
   await dialog.confirm(
     "Resolve all would make some things worse",
-    detail: lines.join("\n"),
+    detail: describe(resolution),
     accept: "Apply",
     decline: "Cancel",
     is_destructive: true,
   )
+}
+
+// The totals come first, since a long list has to be scrolled.
+fn describe(resolution: Resolution) -> Text {
+  (collisions, undelivered) = (resolution.new_collisions, resolution.undelivered)
+  var text = "Change in profit: {signed_yen(resolution.gain)}.\n"
+  if not collisions.is_empty() { text.add("New collisions: {collisions.size}.\n") }
+  if not undelivered.is_empty() { text.add("Products left undelivered: {undelivered.size}.\n") }
+
+  for collision in collisions {
+    (tail, launch) = (collision.tail.product, collision.launch.product)
+    text.add("\n{tail.name} would run into {launch.name} in week {launch.block.launch}.")
+  }
+
+  for run in undelivered { text.add("\n{run.product.name} would never be delivered.") }
+  text
 }
 
 fn apply(resolution: Resolution) {

@@ -50,7 +50,8 @@ test "a new collision and a lost launch are named, even though profit rises" {
   dearer = Product { ..lettered(2, 3, 3), price: 300 }
   tab = ask_about([lettered(1, 1, 2), dearer, lettered(3, 4, 4)])
   expect tab.texts(css("dialog p")) == [
-    "Change in profit: +\u{2060}¥4,080. B would run into C in week 4. C would never be delivered.",
+    "Change in profit: +\u{2060}¥4,080. New collisions: 1. Products left undelivered: 1. "
+      + "B would run into C in week 4. C would never be delivered.",
   ]
 
   tab.click("Apply")
