@@ -27,6 +27,9 @@ pub view Help(on.close) {
           <li>
             "The suggested last order is the latest that clears before the next launch on any of the same facings. It's never before the first delivery."
           </li>
+          <li>
+            "Resolve all asks first if it would lower profit, make a new collision or leave a product undelivered."
+          </li>
           <li>"Profit is the takings, less the cost of what's sold or written off."</li>
         </ul>
       </div>
