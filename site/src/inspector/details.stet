@@ -85,7 +85,7 @@ view Stock(product: Product) {
 }
 
 fn fading(product: Product) -> Text {
-  unmarked = Product { ..product, markdown: 0 }
+  unmarked = Product { ..product, markdown: 0, actuals: [] }
   block = product.block
   List
     .filled_by(6, age => unmarked.demand(block.launch + age, block.width()).with_commas())

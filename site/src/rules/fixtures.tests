@@ -87,7 +87,7 @@ pub fn crowded_plan(placings: [Placing]) -> Plan {
     launch = placing.launch + if placing.is_late { 6 } else { 0 }
     last_facing = min(placing.facing + placing.width - 1, 6)
     at = block(launch, launch + placing.weeks - 1, placing.facing, last_facing)
-    plan.put(Product { ..placing.product, id, block: at }) catch _ { continue }
+    plan.put(Product { ..placing.product, id, block: at, actuals: [] }) catch _ { continue }
   }
 
   plan

@@ -1,11 +1,12 @@
 // A product's stock, week by week, from its launch until the last unit has gone.
-import ./product { CaseSize, Product, Week, sales_in }
+import ./product { Actual, CaseSize, Closed, Pace, Product, Week, max_weeks, sales_in }
 
 part specs/ledger
 part lemmas/ledger
 
 // No product's numbers can call for more stock than this, so no sum of it overflows.
-const most_stock = 2_000_000
+const most_in_a_week = 5_000_000
+const most_stock = most_in_a_week * max_weeks
 
 // One week of a product's stock.
 pub type Entry {
@@ -21,6 +22,8 @@ pub type Entry {
   pub readonly price: Size,
   // Shoppers would have bought this many more if it had all of its facings.
   pub readonly missed: Size,
+  // Only a closed week has this. It's the demand by the product's present numbers, with no pace.
+  pub readonly expected: Size?,
 }
   claim @opening + @delivered == @sold + @written_off + @closing
   claim @opening + @delivered <= most_stock
@@ -32,9 +35,19 @@ pub data Room {
   // A full facing holds this many units.
   depth: u8,
   last_week: Week,
+  closed: Closed = 0,
 }
 
 fn Room.facings_in(self, week: Int) -> Size { @free_from.count(from => from <= week) }
+
+// The product has figures for the closed weeks, and had a facing for each delivery in them.
+pub fn Room.bears_out(self, product: Product) -> Bool {
+  @closed <= @last_week
+    and product.is_recorded_through(@closed)
+    and every age, actual in product.actuals {
+      actual.cases == 0 or @free_from.any(from => from <= product.block.launch + age)
+    }
+}
 
 pub type Ledger { pub readonly entries: List<Entry> }
   // The stock starts from nothing, and nothing appears or vanishes between two weeks.
@@ -63,10 +76,35 @@ pub fn Ledger.entry_for(self, week: Int) -> Entry? {
   @entries.first_where(entry => entry.week == week)
 }
 
-// Follows a product until its orders are over and its stock is gone, or else the season ends.
+pub fn Ledger.pace(self) -> Pace {
+  claim result == pace_from(@entries)
+
+  pace_after(@entries)
+}
+
+fn pace_after(entries: [Entry]) -> Pace {
+  claim never panics
+  claim result == pace_from(entries)
+
+  var weeks = 0, sold = 0, expected = 0
+  for entry in reverse entries {
+    wanted = entry.expected else continue
+    ran_short = entry.sold == entry.opening + entry.delivered and entry.sold < wanted
+    if wanted == 0 or ran_short { continue }
+    (weeks, sold, expected) = (weeks + 1, sold + entry.sold, expected + wanted)
+    if weeks == 2 { break }
+  }
+
+  if weeks == 0 { return 100 }
+  ((sold * 200 + expected) / (expected * 2)).clamp(25, 400)
+}
+
+// Follows a product until its orders are over and its stock is gone, or else the season ends. It
+// takes the closed weeks as they really went.
 pub fn forecast(product: Product, room: Room) -> Ledger {
   require product.block.last_order <= room.last_week
   require room.free_from.size == product.block.width()
+  proved require room.bears_out(product)
   claim never panics
   claim terminates
   claim is_forecast(result, product, room)
@@ -92,13 +130,15 @@ pub fn forecast(product: Product, room: Room) -> Ledger {
 // In each week the delivery comes first, then shoppers buy, and then old stock is written off.
 fn trade(product: Product, room: Room, week: Week, earlier: [Entry]) -> Entry {
   proved require is_history(product, room, earlier, week)
-  proved require room.free_from.size == product.block.width()
+  proved require room.free_from.size == product.block.width() and room.bears_out(product)
   claim never panics
   claim follows_the_rules(product, room, earlier, result)
   claim is_history(product, room, earlier + [result], week + 1)
 
+  actual = product.actual_in(week)
   facings = room.facings_in(week)
-  demand = product.demand(week, facings)
+  pace = if actual is none { pace_after(earlier) } else { 100 }
+  demand = product.demand(week, facings, pace)
   opening = on_hand_after(earlier)
 
   // An order has to meet the week's sales and still leave the facings full.
@@ -108,9 +148,9 @@ fn trade(product: Product, room: Room, week: Week, earlier: [Entry]) -> Entry {
     0
   }
 
-  cases = cases_to_cover(shortfall, product.case_size)
+  cases = actual?.cases else cases_to_cover(shortfall, product.case_size)
   delivered = cases * product.case_size
-  sold = min(demand, opening + delivered)
+  sold = actual?.sold else min(demand, opening + delivered)
   unsold = opening + delivered - sold
 
   // The oldest units sell first, so whatever the newer deliveries can't account for is out of date.
@@ -126,7 +166,8 @@ fn trade(product: Product, room: Room, week: Week, earlier: [Entry]) -> Entry {
     written_off: unsold - closing,
     closing,
     price: product.price_in(week),
-    missed: product.demand(week, product.block.width()) - demand,
+    missed: product.demand(week, product.block.width(), pace) - demand,
+    expected: if actual is none { none } else { demand },
   }
 }
 

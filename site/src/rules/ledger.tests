@@ -1,4 +1,4 @@
-import ./fixtures { Small, Typical, block, snack }
+import ./fixtures { Small, Typical, block, lettered, snack }
 
 const two_free_facings = Room { free_from: [1, 1], depth: 5, last_week: 12 }
 
@@ -48,6 +48,49 @@ test "stock that outlasts the season is still on hand" {
   expect ledger.tally(12, 120) == Tally { delivered: 72, sold: 60, on_hand: 12, profit: 60 * 80 }
 }
 
+// Each pair is a closed week's cases and units sold.
+fn ledger_after(product: Product, weeks: [(Int, Int)]) -> Ledger {
+  actuals = weeks.map(((cases, sold)) => Actual { cases, sold, markdown: 0 })
+  forecast(Product { ..product, actuals }, Room { ..two_free_facings, closed: weeks.size })
+}
+
+test "a closed week has its real figures, and the open ones follow its pace and its stock" {
+  ledger = ledger_after(lettered(1, 1, 4), [(5, 20)])
+  expect ledger.pace() == 50
+  expect movements(ledger)[..6]
+    == [(5, 20, 0, 40), (0, 15, 0, 25), (0, 11, 0, 14), (1, 8, 0, 18), (0, 6, 0, 12), (0, 5, 0, 7)]
+  expect ledger.entries[..2].map(entry => entry.expected) == [some(40), none]
+}
+
+test "a closed week writes off what's out of date" {
+  ledger = ledger_after(Product { ..lettered(1, 1, 4), shelf_life: 2 }, [(5, 20), (1, 5)])
+  expect movements(ledger)[..2] == [(5, 20, 0, 40), (1, 5, 35, 12)]
+}
+
+// A is expected to sell 40, 30, 23 and 17.
+fn pace_of(weeks: [(Int, Int)]) -> Int { ledger_after(lettered(1, 1, 4), weeks).pace() }
+
+test "the pace is that of the last two weeks together, with halves up, from 25% to 400%" {
+  expect pace_of([]) == 100
+  expect pace_of([(5, 40), (2, 30), (2, 15), (1, 10)]) == 63
+  expect pace_of([(5, 20), (0, 30)]) == 71
+  expect (pace_of([(5, 0)]), pace_of([(20, 200)])) == (25, 400)
+}
+
+test "a week that ran short is ignored, but not one that sold out as expected or better" {
+  expect pace_of([(2, 24)]) == 100 and pace_of([(0, 0)]) == 100
+  expect pace_of([(5, 60)]) == 150
+  expect pace_of([(5, 30), (0, 30)]) == 86
+
+  // Weeks 2 and 3 ran short, so the pace is that of weeks 1 and 4.
+  expect pace_of([(3, 20), (0, 16), (1, 12), (2, 17)]) == 65
+}
+
+test "so is a week in which nothing was expected, while one that ends in waste counts" {
+  expect ledger_after(Product { ..lettered(1, 1, 4), fade: 100 }, [(5, 20), (0, 9)]).pace() == 50
+  expect ledger_after(Product { ..lettered(1, 1, 4), shelf_life: 1 }, [(5, 20)]).pace() == 50
+}
+
 // This model keeps each delivery apart, with its date, and orders a case at a time.
 fn movements_by_batches(product: Product, room: Room) -> List<(Int, Int, Int, Int)> {
   var weeks = List<(Int, Int, Int, Int)>(), batches = List<Int>()
@@ -74,7 +117,8 @@ fn movements_by_batches(product: Product, room: Room) -> List<(Int, Int, Int, In
   weeks
 }
 
-test "the ledger agrees with a model that tracks each delivery" (product: Product, depth: u8) {
+test "the ledger agrees with a model that tracks each delivery" (drawn: Product, depth: u8) {
+  product = Product { ..drawn, actuals: [] }
   room = Room { free_from: List.filled(product.block.width(), 1), depth, last_week: 26 }
   expect movements(forecast(product, room)) == movements_by_batches(product, room)
 }

@@ -2,6 +2,8 @@
 // they do on the page. A facing is the width of one packet.
 import json { Json }
 
+part actuals
+
 pub const max_weeks = 26
 pub const max_facings = 24
 
@@ -14,6 +16,9 @@ pub type Fade = Int where 0 <= it <= 100, "Enter from 0 to 100 percent."
 pub type ShelfLife = Int where 1 <= it <= 52, "Enter from 1 to 52 weeks."
 pub type Price = Int where 0 <= it <= 99_999, "Enter from 0 to 99,999 yen."
 pub type Lift = Int where 0 <= it <= 200, "Enter from 0 to 200 percent."
+
+// Real sales as a percentage of those that were expected.
+pub type Pace = Int where 25 <= it <= 400
 
 // A markdown is a percentage off the price. The stickers come in tens, up to half price.
 pub type Markdown = Int where 0 <= it <= 50 and it % 10 == 0
@@ -118,13 +123,19 @@ pub data Product {
   lift: Lift,
   // This comes off the leftovers, from the week after the last order.
   markdown: Markdown = 0,
+  // There's one for each closed week, from its launch until it's gone.
+  actuals: Actuals = [],
 }
 
 pub Product is Json
 
 pub fn Product.markdown_in(self, week: Int) -> Markdown {
-  claim if week <= @block.last_order { result == 0 } else { result == @markdown }
+  claim result == match @actuals.get(week - @block.launch) {
+    some(actual) => actual.markdown
+    none => if week <= @block.last_order { 0 } else { @markdown }
+  }
 
+  if @actual_in(week) is some(actual) { return actual.markdown }
   if week > @block.last_order { @markdown } else { 0 }
 }
 
@@ -132,25 +143,25 @@ pub fn Product.price_in(self, week: Int) -> Size {
   // A marked-down price is rounded down to a whole yen, so nobody gets less off than the sticker
   // says.
   spec hundredths_off = (@price - result) * 100
-  claim if week <= @block.last_order {
-    result == @price
-  } else {
-    0 <= hundredths_off - @price * @markdown < 100
-  }
+  claim 0 <= hundredths_off - @price * @markdown_in(week) < 100
+  claim if @markdown_in(week) == 0 { result == @price }
 
   @price * (100 - @markdown_in(week)) / 100
 }
 
 // How many units shoppers would buy in a week, to the nearest one, if the product had this many
-// of its facings.
-pub fn Product.demand(self, week: Int, facings: Size) -> Size {
+// of its facings and sold at this pace.
+pub fn Product.demand(self, week: Int, facings: Size, pace: Pace = 100) -> Size {
   require facings <= @block.width()
   claim never panics
-  claim result == sales_in(self, week, facings)
-  claim result <= @launch_sales * 11
+  claim result == sales_in(self, week, facings, pace)
+  claim result * 100 <= @launch_sales * 11 * pace + 50
 
   // It launches with the sales that were entered, and sells nothing without a facing.
-  claim if week == @block.launch and facings == @block.width() { result == @launch_sales }
+  claim if week == @block.launch and facings == @block.width() {
+    pace != 100 or @markdown_in(week) > 0 or result == @launch_sales
+  }
+
   claim if facings == 0 { result == 0 }
 
   // The fading is done in millionths of a unit, so that rounding doesn't build up over the weeks.
@@ -162,14 +173,14 @@ pub fn Product.demand(self, week: Int, facings: Size) -> Size {
   }
 
   lifted = millionths * (100 + @lift * @markdown_in(week) / 10) / 100
-  (lifted * facings / @block.width() + 500_000) / 1_000_000
+  (lifted * facings * pace / (@block.width() * 100) + 500_000) / 1_000_000
 }
 
-// The faded sales, lifted by any markdown, and then shared out over the facings.
-pub spec fn sales_in(product: Product, week: Int, facings: Int) -> Int {
-  stickers = if week > product.block.last_order { product.markdown / 10 } else { 0 }
+// The faded sales, lifted by any markdown, shared out over the facings and multiplied by the pace.
+pub spec fn sales_in(product: Product, week: Int, facings: Int, pace: Int) -> Int {
+  stickers = product.markdown_in(week) / 10
   lifted = faded(product, week) * (100 + stickers * product.lift) / 100
-  (lifted * facings / product.block.width() + 500_000) / 1_000_000
+  (lifted * facings * pace / (product.block.width() * 100) + 500_000) / 1_000_000
 }
 
 // A week's sales at full price, in millionths of a unit.
@@ -181,11 +192,11 @@ spec fn faded(product: Product, week: Int) -> Int {
 }
 
 // Sales never rise by themselves, or fall because of a markdown or another facing.
-pub proof fn demand_only_fades(product: Product, week: Week, facings: Facing) {
+pub proof fn demand_only_fades(product: Product, week: Week, facings: Facing, pace: Pace) {
   require facings <= product.block.width()
 
-  spec full_price = Product { ..product, markdown: 0 }
-  claim full_price.demand(week + 1, facings) <= full_price.demand(week, facings)
-  claim product.demand(week, facings) >= full_price.demand(week, facings)
-  claim product.demand(week, facings) >= product.demand(week, facings - 1)
+  spec full_price = Product { ..product, markdown: 0, actuals: [] }
+  claim full_price.demand(week + 1, facings, pace) <= full_price.demand(week, facings, pace)
+  claim product.demand(week, facings, pace) >= full_price.demand(week, facings, pace)
+  claim product.demand(week, facings, pace) >= product.demand(week, facings - 1, pace)
 }

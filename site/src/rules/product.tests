@@ -22,7 +22,8 @@ test "a marked-down price is rounded down, however near the next yen is" {
   }
 }
 
-test "demand is the exact figure, to the nearest unit" (product: Product, week: Week, has: Facing) {
+test "demand is the exact figure, to the nearest unit" (drawn: Product, week: Week, has: Facing) {
+  product = Product { ..drawn, actuals: [] }
   facings = min(has, product.block.width())
   var exact = F64(product.launch_sales) * F64(facings) / F64(product.block.width())
   for _ in product.block.launch..week { exact -= exact * F64(product.fade) / 100.0 }
@@ -32,6 +33,20 @@ test "demand is the exact figure, to the nearest unit" (product: Product, week: 
 
   // Each of up to 25 weeks may drop a millionth, which a markdown multiplies by up to 11.
   expect (F64(product.demand(week, facings)) - exact).abs() < 0.5003
+}
+
+test "demand is multiplied by the pace before it's rounded" {
+  // Week 5 wants 2.5 units, and a third of the facings want 13⅓ in week 1.
+  product = snack(1, block(1, 2, 1, 3))
+  expect [25, 50, 100, 400].map(pace => product.demand(5, 3, pace: pace)) == [1, 1, 3, 10]
+  expect product.demand(1, 1, pace: 300) == 40
+}
+
+test "a closed week keeps the markdown that it had" {
+  actuals = [0, 20].map(markdown => Actual { cases: 0, sold: 0, markdown })
+  product = Product { ..snack(1, block(1, 1, 1, 2)), markdown: 50, actuals }
+  expect [1, 2, 3].map(week => (product.price_in(week), product.demand(week, 2)))
+    == [(200, 40), (160, 40), (100, 35)]
 }
 
 test "blocks that only touch don't overlap" {

@@ -6,6 +6,7 @@ pub spec fn is_forecast(ledger: Ledger, product: Product, room: Room) -> Bool {
   entries = ledger.entries
   gone = product.block.launch + entries.size
   product.block.last_order < gone <= room.last_week + 1
+    and product.actuals.size <= entries.size
     and (ledger.on_hand() == 0 or gone == room.last_week + 1)
     and (every entry in entries { entry.week <= product.block.last_order or entry.opening > 0 })
     and (every i, entry in entries { entry.week == product.block.launch + i })
@@ -25,8 +26,12 @@ spec fn follows_the_rules(product: Product, room: Room, earlier: [Entry], entry:
 
   has_its_free_facings(room, entry)
     and comes_in_whole_cases(product, entry)
-    and orders_just_enough(product, room, entry)
-    and sells_what_is_wanted(product, entry)
+    and entry.price == product.price_in(entry.week)
+    and match product.actuals.get(earlier.size) {
+      some(actual) => is_as_entered(product, actual, entry)
+      none => orders_just_enough(product, room, pace_from(earlier), entry)
+        and sells_what_is_wanted(product, pace_from(earlier), entry)
+    }
     and writes_off_what_expires(product, entry, earlier)
     and wastes_nothing_in_date(product, entry, earlier)
 }
@@ -43,20 +48,46 @@ spec fn comes_in_whole_cases(product: Product, entry: Entry) -> Bool {
     and (entry.week <= product.block.last_order or entry.delivered == 0)
 }
 
+// A closed week has the real figures. What it expected and missed are worked out with no pace.
+spec fn is_as_entered(product: Product, actual: Actual, entry: Entry) -> Bool {
+  wanted = sales_in(product, entry.week, entry.facings, 100)
+  entry.cases == actual.cases
+    and entry.sold == actual.sold
+    and entry.expected == wanted
+    and entry.missed == sales_in(product, entry.week, product.block.width(), 100) - wanted
+}
+
+// Sales as a percentage of what was expected, over the last two closed weeks that tell anything.
+// It's to the nearest percent, with halves up.
+spec fn pace_from(entries: [Entry]) -> Int {
+  telling = entries.filter(tells_the_pace)
+  recent = telling[max(telling.size - 2, 0)..]
+  if recent.is_empty() { return 100 }
+  (sold, expected) = (recent.sum(entry => entry.sold), recent.sum(entry => entry.expected else 0))
+  percent = sold * 100 / expected + if sold * 100 % expected * 2 >= expected { 1 } else { 0 }
+  min(max(percent, 25), 400)
+}
+
+// A week that sold all of its stock, and still less than expected, might have sold more.
+spec fn tells_the_pace(entry: Entry) -> Bool {
+  expected = entry.expected else 0
+  expected > 0 and (entry.sold >= expected or entry.written_off + entry.closing > 0)
+}
+
 // An order is the fewest cases that meet the week's sales and leave the facings full.
-spec fn orders_just_enough(product: Product, room: Room, entry: Entry) -> Bool {
-  needed = sales_in(product, entry.week, entry.facings) + entry.facings * room.depth
+spec fn orders_just_enough(product: Product, room: Room, pace: Int, entry: Entry) -> Bool {
+  needed = sales_in(product, entry.week, entry.facings, pace) + entry.facings * room.depth
   spare = entry.opening + entry.delivered - needed
   entry.week > product.block.last_order
     or (spare >= 0 and (entry.cases == 0 or spare < product.case_size))
 }
 
 // No unit is sold that nobody wanted, and no shopper is turned away while there's stock.
-spec fn sells_what_is_wanted(product: Product, entry: Entry) -> Bool {
-  wanted = sales_in(product, entry.week, entry.facings)
+spec fn sells_what_is_wanted(product: Product, pace: Int, entry: Entry) -> Bool {
+  wanted = sales_in(product, entry.week, entry.facings, pace)
   entry.sold == min(wanted, entry.opening + entry.delivered)
-    and entry.missed == sales_in(product, entry.week, product.block.width()) - wanted
-    and entry.price == product.price_in(entry.week)
+    and entry.missed == sales_in(product, entry.week, product.block.width(), pace) - wanted
+    and entry.expected is none
 }
 
 // Units leave in the order that they came. So of all those whose time is up by the end of a week,

@@ -1,0 +1,67 @@
+// What a product really did in the weeks that are closed. Nothing here depends on the forecast, so
+// figures that were sound when they were entered stay sound, whatever is guessed later.
+part of product
+
+pub const max_delivery = 500_000
+
+// This many weeks are closed, counting from week 1.
+pub type Closed = Int where 0 <= it <= max_weeks
+
+pub type Cases = Int where 0 <= it <= max_delivery
+pub type Sold = Int where 0 <= it <= max_delivery * max_weeks
+
+// One closed week of a product. Its markdown is kept, since the product's own may change later.
+pub data Actual { cases: Cases, sold: Sold, markdown: Markdown }
+
+pub type Actuals = List<Actual> where it.size <= max_weeks
+
+pub fn Product.actual_in(self, week: Int) -> Actual? { @actuals.get(week - @block.launch) }
+
+// The first week from its launch on for which it has no figures.
+pub fn Product.unrecorded_week(self) -> Int { @block.launch + @actuals.size }
+
+pub fn Product.most_cases_in(self, week: Int) -> Cases {
+  claim every cases: Cases {
+    (cases <= result)
+      == (cases == 0 or (week <= @block.last_order and cases * @case_size <= 500_000))
+  }
+
+  if week > @block.last_order { 0 } else { max_delivery / @case_size }
+}
+
+// The stock after these weeks, which start at a launch. The oldest units sell first, so whatever
+// the newer deliveries can't account for has been written off.
+pub fn stock_left(weeks: [Actual], case_size: CaseSize, shelf_life: ShelfLife) -> Int {
+  require weeks.size <= max_weeks
+
+  last = weeks.last() else return 0
+  opening = stock_left(weeks[..weeks.size - 1], case_size, shelf_life)
+  in_date = weeks[max(weeks.size + 1 - shelf_life, 0)..].sum(week => week.cases * case_size)
+  min(opening + last.cases * case_size - last.sold, in_date)
+}
+
+// Its stock after its first so many weeks.
+pub fn Product.stock_after(self, weeks: Size) -> Int {
+  stock_left(@actuals[..weeks], @case_size, @shelf_life)
+}
+
+// Whether it still has orders or stock, after its first so many weeks.
+pub fn Product.goes_on_after(self, weeks: Size) -> Bool {
+  @block.launch + weeks <= @block.last_order or @stock_after(weeks) > 0
+}
+
+// It has possible figures for each closed week from its launch until it's gone, and for no other.
+pub fn Product.is_recorded_through(self, closed: Closed) -> Bool {
+  (@actuals.is_empty() or @unrecorded_week() <= closed + 1)
+    and (every age, actual in @actuals { @could_have(age, actual) })
+    and (@unrecorded_week() > closed or not @goes_on_after(@actuals.size))
+}
+
+// Whether these could be its figures, this many weeks after its launch.
+pub fn Product.could_have(self, age: Size, actual: Actual) -> Bool {
+  week = @block.launch + age
+  @goes_on_after(age)
+    and actual.cases <= @most_cases_in(week)
+    and actual.sold <= @stock_after(age) + actual.cases * @case_size
+    and (week > @block.last_order or actual.markdown == 0)
+}
