@@ -65,7 +65,10 @@ pub fn add_product_at(block: Block) {
 
 pub fn remove_product(product: Product) {
   var next = copy store.plan
-  next.remove(product.id)
+  next.remove(product.id) catch refusal {
+    return toasts.show(store.explain(refusal), kind: :warning)
+  }
+
   if not store.adopt(next) { return }
   toasts.show("Removed {product.name}. Undo brings it back.")
 }

@@ -52,7 +52,8 @@ pub fn Product.goes_on_after(self, weeks: Size) -> Bool {
 
 // It has possible figures for each closed week from its launch until it's gone, and for no other.
 pub fn Product.is_recorded_through(self, closed: Closed) -> Bool {
-  (@actuals.is_empty() or @unrecorded_week() <= closed + 1)
+  if @block.launch > closed { return @actuals.is_empty() }
+  @unrecorded_week() <= closed + 1
     and (every age, actual in @actuals { @could_have(age, actual) })
     and (@unrecorded_week() > closed or not @goes_on_after(@actuals.size))
 }
@@ -64,4 +65,11 @@ pub fn Product.could_have(self, age: Size, actual: Actual) -> Bool {
     and actual.cases <= @most_cases_in(week)
     and actual.sold <= @stock_after(age) + actual.cases * @case_size
     and (week > @block.last_order or actual.markdown == 0)
+}
+
+// Whether a block's last order may be in this week. It may always stay where it is.
+pub fn Block.may_stop_in(self, week: Int, closed: Closed) -> Bool {
+  claim result == (week == @last_order or (@last_order >= closed and week >= closed))
+
+  week == @last_order or min(week, @last_order) >= closed
 }

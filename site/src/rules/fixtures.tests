@@ -1,8 +1,9 @@
 // Small products for tests, with numbers that are easy to follow by hand.
 import random
 import time
-import ./plan { Plan, Shelf }
+import ./plan { Figures, Plan, Shelf }
 import ./product { Block, Markdown, Product, markdowns }
+import ./season { play }
 
 pub fn block(launch: Int, last_order: Int, first_facing: Int, last_facing: Int) -> Block {
   Block.between(launch, last_order, first_facing, last_facing) else panic("that isn't a block")
@@ -44,6 +45,26 @@ pub fn plan_of(products: [Product]) -> Plan {
 
   plan
 }
+
+// A is ordered in weeks 1 to 4, and B in weeks 7 to 9. They don't collide, and earn ¥18,240.
+pub fn pair() -> Plan { plan_of([lettered(1, 1, 4), lettered(2, 7, 9)]) }
+
+// Closes the next few weeks. Each has A's cases and units sold, and the rest go as forecast.
+pub fn closed_with(take plan: Plan, weeks: [(Int, Int)]) -> Plan {
+  for (cases, sold) in weeks {
+    figures = play(plan)
+      .forecast_figures()
+      .map(it => if it.id == 1 { Figures { id: 1, cases, sold } } else { it })
+    plan.close_week(figures) catch _ { panic("those figures are impossible") }
+  }
+
+  plan
+}
+
+// A sells as forecast for two weeks, and then slows down. It has 25 units left after week 4.
+pub const slowing: List<(Int, Int)> = [
+  (5, 40), (2, 30), (2, 15), (1, 10), (0, 7), (0, 3), (0, 2), (0, 13),
+]
 
 pub type Small = Int where 1 <= it <= 6
 

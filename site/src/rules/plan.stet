@@ -1,7 +1,10 @@
 // The shelf, and the products that are placed on it. This is all that the page saves.
 import json { Json }
 import time
-import ./product { Block, Facing, Product, Week }
+import ./product { Actual, Block, Cases, Closed, Facing, Product, Sold, Week }
+
+part closing
+part specs/plan
 
 pub type Depth = Int where 1 <= it <= 99, "A facing holds from 1 to 99 units."
 pub type StartDate = time.Date where 2000 <= it.year <= 2999, "Enter a date from 2000 to 2999."
@@ -20,16 +23,35 @@ pub fn Shelf.first_day_of(self, week: Week) -> time.Date {
   @start.plus_days((week - 1) * 7) else panic("a season ends long before the year 9999")
 }
 
-// Each case names the product that the change would have put off the shelf, or run into.
-pub type Refusal = off_shelf(name: Text) | taken_by(name: Text)
+// The first two name the product that the change would have put off the shelf, or run into. The
+// others would have changed a closed week.
+pub type Refusal =
+  | off_shelf(name: Text)
+  | taken_by(name: Text)
+  | locked(name: Text)
+  | launched(name: Text)
+  | orders_over(name: Text)
+  | early_launch(closed: Week)
+  | early_last_order(closed: Week)
+  | start_locked
+  | short_season(closed: Week)
 
 // Only tails can collide, since two products are never ordered for one facing in the same week.
-pub type Plan { pub readonly shelf: Shelf, pub readonly products: List<Product> }
+pub type Plan {
+  pub readonly shelf: Shelf,
+  pub readonly products: List<Product>,
+  pub readonly closed: Closed = 0,
+}
   claim every product in @products { @shelf.fits(product.block) }
   // allow(slow-guard): the largest shelf has room for only 624 products.
   claim every i, a in @products {
     every j, b in @products { i == j or (a.id != b.id and not a.block.overlaps(b.block)) }
   }
+  claim @closed <= @shelf.weeks
+  claim every product in @products { product.is_recorded_through(@closed) }
+  claim every product in @products { had_facings(product, @products) }
+  // The past is fixed, against any method that's added later too.
+  claim every method except [reopen_week] { keeps_the_past(self, old self) }
 
 pub Plan is Json
 
@@ -56,12 +78,13 @@ pub fn Plan.put(edit self, product: Product) {
     other.id == product.id or not other.block.overlaps(product.block)
   }
 
-  claim succeeds == (is_free and @shelf.fits(product.block))
+  claim succeeds == (is_free and @shelf.fits(product.block) and spares_the_past(old self, product))
   claim if fails { identical(self, old self) } else { @products.has(product) }
   claim every other in old @products { other.id == product.id or @products.has(other) }
   claim every other in @products { other == product or (old @products).has(other) }
-  claim @shelf == old @shelf
+  claim @shelf == old @shelf and @closed == old @closed
 
+  @check_past(product)
   if not @shelf.fits(product.block) { fail Refusal.off_shelf(product.name) }
   for other in @products {
     if other.id != product.id and other.block.overlaps(product.block) {
@@ -76,20 +99,33 @@ pub fn Plan.put(edit self, product: Product) {
 }
 
 pub fn Plan.remove(edit self, id: Int) {
-  claim every product in @products { product.id != id }
+  claim fails
+    == any product in old @products { product.id == id and product.block.launch <= @closed }
+  claim if fails {
+    identical(self, old self)
+  } else {
+    every product in @products { product.id != id }
+  }
+
   claim every product in old @products { product.id == id or @products.has(product) }
   claim every product in @products { (old @products).has(product) }
-  claim @shelf == old @shelf
+  claim @shelf == old @shelf and @closed == old @closed
 
   position = @products.find_where(product => product.id == id) else return
+  if @has_launched(@products[position]) { fail Refusal.launched(@products[position].name) }
   _ = @products.remove(position)
 }
 
 pub fn Plan.set_shelf(edit self, shelf: Shelf) {
-  claim succeeds == every product in @products { shelf.fits(product.block) }
+  spec keeps_closed_weeks =
+    old @closed == 0 or (shelf.start == old @shelf.start and shelf.weeks >= old @closed)
+  claim succeeds
+    == (keeps_closed_weeks and every product in @products { shelf.fits(product.block) })
   claim if fails { identical(self, old self) } else { @shelf == shelf }
-  claim @products == old @products
+  claim @products == old @products and @closed == old @closed
 
+  if @closed > 0 and shelf.start != @shelf.start { fail Refusal.start_locked }
+  if shelf.weeks < @closed { fail Refusal.short_season(@closed) }
   for product in @products {
     if not shelf.fits(product.block) { fail Refusal.off_shelf(product.name) }
   }

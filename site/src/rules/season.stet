@@ -2,8 +2,8 @@
 // a launch that comes too soon has to wait for them. It sells less meanwhile, which can leave it
 // with a longer tail of its own.
 import ./ledger { Entry, Ledger, Room, Tally, forecast, has_one_forecast, is_forecast, profit_of }
-import ./plan { Plan, Shelf, follows }
-import ./product { Facing, Product, Week }
+import ./plan { Figures, Plan, Shelf, follows }
+import ./product { Closed, Facing, Product, Week }
 
 part specs/season
 part lemmas/season
@@ -12,7 +12,7 @@ part lemmas/season
 pub type Run { pub readonly product: Product, pub readonly room: Room, pub readonly ledger: Ledger }
   claim @room.free_from.size == @product.block.width()
   claim every week in @room.free_from { week >= @product.block.launch }
-  claim is_forecast(@ledger, @product, @room)
+  claim @room.bears_out(@product) and is_forecast(@ledger, @product, @room)
 
 // The first week in which it no longer needs its facings.
 pub fn Run.gone(self) -> Int {
@@ -46,7 +46,7 @@ pub fn Run.stock_in(self, week: Int) -> Int {
 pub fn Run.tally(self, through_week: Int) -> Tally { @ledger.tally(through_week, @product.cost) }
 
 // The runs are in the order of their launches.
-pub data Season { shelf: Shelf, runs: List<Run> }
+pub data Season { shelf: Shelf, closed: Closed, runs: List<Run> }
 
 pub fn play(plan: Plan) -> Season {
   spec runs = result.runs
@@ -72,28 +72,33 @@ pub fn play(plan: Plan) -> Season {
   for done, product in products {
     invariant runs_so_far.map(run => run.product) == products[..done]
 
-    runs_so_far.push(run_after(runs_so_far, product, plan.shelf))
+    runs_so_far.push(run_after(runs_so_far, product, plan))
   }
 
-  Season { shelf: plan.shelf, runs: runs_so_far }
+  Season { shelf: plan.shelf, closed: plan.closed, runs: runs_so_far }
 }
 
-fn run_after(earlier: [Run], product: Product, shelf: Shelf) -> Run {
+fn run_after(earlier: [Run], product: Product, plan: Plan) -> Run {
+  proved require plan.products.has(product)
+  proved require every run in earlier {
+    plan.products.has(run.product) and run.room.closed == plan.closed
+  }
+
   claim result.product == product
-  claim result.ledger.on_hand() == 0 or result.gone() > shelf.weeks
+  claim result.ledger.on_hand() == 0 or result.gone() > plan.shelf.weeks
   claim every run in earlier { waits_for(result, run) }
   claim keeps_its_space(result, earlier)
   claim if every run in earlier {
     run.product.block.launch < product.block.launch
       or not run.product.block.shares_facings(product.block)
   } {
-    has_its_room(result, earlier, shelf)
+    has_its_room(result, earlier, plan.shelf, plan.closed)
   }
 
-  block = product.block
+  (block, shelf) = (product.block, plan.shelf)
   free_from =
     List.filled_by(block.width(), i => free_week(earlier, block.first_facing + i, block.launch))
-  room = Room { free_from, depth: u8(shelf.depth), last_week: shelf.weeks }
+  room = Room { free_from, depth: u8(shelf.depth), last_week: shelf.weeks, closed: plan.closed }
   Run { product, room, ledger: forecast(product, room) }
 }
 
@@ -142,6 +147,14 @@ pub fn Season.profit(self) -> Int {
   claim result == @runs.sum(run => profit_of(run.through(@shelf.weeks), run.product.cost))
 
   @tally(@shelf.weeks).profit
+}
+
+// The figures that would close this week just as it's forecast.
+pub fn Season.forecast_figures(self) -> List<Figures> {
+  @runs.filter_map(run => {
+    entry = try run.ledger.entry_for(@closed + 1)
+    Figures { id: run.product.id, cases: entry.cases, sold: entry.sold }
+  })
 }
 
 // One product still has stock when another launches on some of its facings.

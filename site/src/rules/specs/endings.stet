@@ -89,6 +89,7 @@ spec fn has_each(outcomes: [Outcome], last_order: Int, wanted: [Markdown]) -> Bo
 // The second plan is the first, with this product in place of the one that had its id.
 spec fn replaces(changed: Product, before: Plan, after: Plan) -> Bool {
   after.shelf == before.shelf
+    and after.closed == before.closed
     and (every it in before.products { it.id == changed.id or after.products.has(it) })
     and every it in after.products { it == changed or before.products.has(it) }
 }
@@ -117,7 +118,7 @@ pub proof fn clearing_is_not_colliding(
     == (rerun.ledger.has_delivery()
       and every other in next_season.runs { not collides(rerun, other) })
 
-  keeps_its_room(plan.shelf, season.runs, next_season.runs, run, rerun)
+  keeps_its_room(plan.shelf, plan.closed, season.runs, next_season.runs, run, rerun)
   one_forecast_decides(run, changed, rerun.ledger, next_launch)
   prove next_launch <= plan.shelf.weeks
   prove is_gone_by(rerun.ledger, next_launch) == (rerun.gone() <= next_launch)
@@ -168,6 +169,7 @@ spec fn is_no_better(other: Outcome, best: Outcome) -> Bool {
 // No product has been added, lost or moved, and none has a new number but for its ending.
 pub spec fn differs_only_in_endings(plan: Plan, before: Plan) -> Bool {
   plan.shelf == before.shelf
+    and plan.closed == before.closed
     and (every it in plan.products {
       any was in before.products { has_other_ending(it, was) }
     })

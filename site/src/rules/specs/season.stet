@@ -39,18 +39,20 @@ spec fn keeps_its_space(run: Run, earlier: [Run]) -> Bool {
 pub spec fn is_season_of(season: Season, plan: Plan) -> Bool {
   runs = season.runs
   season.shelf == plan.shelf
+    and season.closed == plan.closed
     and (every product in plan.products {
       any run in runs { run.product == product }
     })
     and every run in runs {
-      plan.products.has(run.product) and has_its_room(run, runs, plan.shelf)
+      plan.products.has(run.product) and has_its_room(run, runs, plan.shelf, plan.closed)
     }
 }
 
-spec fn has_its_room(run: Run, runs: [Run], shelf: Shelf) -> Bool {
+spec fn has_its_room(run: Run, runs: [Run], shelf: Shelf, closed: Closed) -> Bool {
   block = run.product.block
   run.room.depth == shelf.depth
     and run.room.last_week == shelf.weeks
+    and run.room.closed == closed
     and every i, week in run.room.free_from {
       is_free_from(week, runs, block.first_facing + i, block.launch)
     }

@@ -1,0 +1,54 @@
+// What the claims in plan.stet and closing.stet mean: how the past is fixed, stated apart from the
+// code.
+part of plan
+
+// The weeks that were closed still are, on the same dates. Just the same products launched in them,
+// and each still has its locked numbers and its figures for those weeks.
+pub spec fn keeps_the_past(plan: Plan, before: Plan) -> Bool {
+  closed = before.closed
+  plan.closed >= closed
+    and (closed == 0 or plan.shelf.start == before.shelf.start)
+    and (every was in before.products {
+      was.block.launch > closed or any it in plan.products { has_its_past(it, was, closed) }
+    })
+    and every it in plan.products {
+      it.block.launch > closed or any was in before.products { has_its_past(it, was, closed) }
+    }
+}
+
+pub spec fn has_its_past(product: Product, was: Product, closed: Int) -> Bool {
+  differs_only_where_free(product, was)
+    and min(product.block.last_order, closed) == min(was.block.last_order, closed)
+    and product.actuals[..min(product.actuals.size, max(closed + 1 - was.block.launch, 0))]
+      == was.actuals
+}
+
+// It has the same launch, facings, case size, shelf life, price and cost.
+spec fn differs_only_where_free(product: Product, was: Product) -> Bool {
+  (ours, theirs) = (product.block, was.block)
+  product.id == was.id
+    and (ours.launch, ours.first_facing, ours.last_facing)
+      == (theirs.launch, theirs.first_facing, theirs.last_facing)
+    and (product.case_size, product.shelf_life, product.price, product.cost)
+      == (was.case_size, was.shelf_life, was.price, was.cost)
+}
+
+// One that has launched keeps its past. Any other launches in an open week, and has no figures.
+spec fn spares_the_past(plan: Plan, product: Product) -> Bool {
+  if plan.find(product.id) is some(was) and was.block.launch <= plan.closed {
+    has_its_past(product, was, plan.closed) and product.actuals == was.actuals
+  } else {
+    product.block.launch > plan.closed and product.actuals.is_empty()
+  }
+}
+
+// It has gained the figures that were given for it, with that week's markdown, and nothing else.
+spec fn has_figures(product: Product, was: Product, figures: [Figures], week: Int) -> Bool {
+  Product { ..product, actuals: was.actuals } == was
+    and match figures.first_where(it => it.id == was.id) {
+      some(given) => product.actual_in(week) is some(actual)
+        and (actual.cases, actual.sold) == (given.cases, given.sold)
+        and actual.markdown == (if week > was.block.last_order { was.markdown } else { 0 })
+      none => product == was
+    }
+}
