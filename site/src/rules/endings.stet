@@ -2,7 +2,7 @@
 import ./ledger { Ledger, forecast, has_one_forecast, is_forecast }
 import ./plan { Plan }
 import ./product { Block, Markdown, Product, Week, markdowns }
-import ./season { Run, Season, collides, is_season_of, keeps_its_room, play }
+import ./season { Run, Season, collides, is_season_of, keeps_its_room, play, still_collides }
 
 part specs/endings
 part lemmas/endings
@@ -22,11 +22,13 @@ pub fn with_ending(product: Product, ending: Ending) -> Product {
   Product { ..product, block, markdown: ending.markdown }
 }
 
-// Whether it would be delivered, and its last unit be gone before the week of the next launch.
+// Whether that ending may still be set, and the product would be delivered, and its last unit be
+// gone before the week of the next launch.
 fn clears(run: Run, last_order: Int, markdown: Markdown, next_launch: Week) -> Bool {
   claim result == would_clear(run, last_order, markdown, next_launch)
 
   if not (run.product.block.launch <= last_order < next_launch) { return false }
+  if not run.may_stop_in(last_order) { return false }
   changed = with_ending(run.product, Ending { last_order, markdown })
   ledger = forecast(changed, run.room)
   proof one_forecast_decides(run, changed, ledger, next_launch)
@@ -67,7 +69,7 @@ pub data Outcome { ending: Ending, run: Run, clears: Bool, gain: Int }
 // Every ending for a product that has a launch after it, and the ones worth pointing out.
 pub data Comparison {
   next_launch: Week,
-  // There's one for each last order before the next launch, with each markdown.
+  // There's one for each last order that may be set before the next launch, with each markdown.
   outcomes: List<Outcome>,
   as_planned: Ending,
   // This is for the product's own markdown, while `stop_earlier` is at full price.
@@ -76,9 +78,14 @@ pub data Comparison {
   mark_down: Ending?,
 }
 
-// Returns none if nothing launches on the product's facings after it.
+// Returns none if the product is finished, or nothing launches on its facings after it.
 pub fn compare(plan: Plan, run: Run) -> Comparison? {
-  claim result?.next_launch == plan.next_launch(run.product.block)
+  claim if run.is_finished() {
+    result is none
+  } else {
+    result?.next_launch == plan.next_launch(run.product.block)
+  }
+
   claim if result is some(it) {
     is_latest(it.suggested_last_order, run, run.product.markdown, it.next_launch)
   }
@@ -99,6 +106,7 @@ pub fn compare(plan: Plan, run: Run) -> Comparison? {
     }
   }
 
+  if run.is_finished() { return none }
   product = run.product
   next_launch = try plan.next_launch(product.block)
   outcomes = every_outcome(plan, run, next_launch)
@@ -130,9 +138,10 @@ fn every_outcome(plan: Plan, run: Run, next_launch: Week) -> List<Outcome> {
   for last_order in run.product.block.launch..next_launch {
     invariant every it in outcomes { is_judged(it, run, next_launch) }
 
+    if not run.may_stop_in(last_order) { continue }
     for done, markdown in markdowns {
       invariant every week in run.product.block.launch..last_order {
-        has_each(outcomes, week, markdowns)
+        not may_set(run, week) or has_each(outcomes, week, markdowns)
       }
 
       invariant has_each(outcomes, last_order, markdowns[..done])
@@ -158,7 +167,7 @@ fn ended(take plan: Plan, product: Product, ending: Ending) -> Plan {
   }
 
   plan.put(with_ending(product, ending)) catch _ {
-    panic("a block is free to grow until the next launch")
+    panic("a last order that may move is free to go anywhere before the next launch")
   }
 
   plan
@@ -168,7 +177,7 @@ pub fn Comparison.outcome_of(self, ending: Ending) -> Outcome {
   claim result.ending == ending and @outcomes.has(result)
 
   @outcomes.first_where(outcome => outcome.ending == ending)
-    else panic("every ending before the next launch has an outcome")
+    else panic("every ending that may be set before the next launch has an outcome")
 }
 
 // This is the ending that gets the star.
@@ -210,15 +219,16 @@ fn Comparison.remedy(self) -> Outcome? {
   top_earner(@outcomes.filter(outcome => outcome.gain > 0 and outcome.run.ledger.has_delivery()))
 }
 
-// Gives each product whose tail collides its remedy, if it has one. The earliest goes first, since
-// its ending changes what the later ones sell.
+// Gives each product whose tail still collides its remedy, if it has one. The earliest goes first,
+// since its ending changes what the later ones sell.
 pub fn clear_collisions(edit plan: Plan) {
   claim differs_only_in_endings(plan, old plan)
 
   for product in plan.products.sorted_by(product => product.block.launch) {
-    next_launch = plan.next_launch(product.block) else continue
-    run = play(plan).run_of(product.id) else panic("the product is in the plan")
-    if run.gone() <= next_launch { continue }
+    if plan.next_launch(product.block) is none { continue }
+    season = play(plan)
+    run = season.run_of(product.id) else panic("the product is in the plan")
+    if not season.runs.any(launch => still_collides(run, launch)) { continue }
     remedy = compare(plan, run)?.remedy() else continue
     spec before = plan
     plan = ended(plan, product, remedy.ending)

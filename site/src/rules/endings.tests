@@ -1,4 +1,6 @@
-import ./fixtures { Placing, block, crowded_plan, lettered, plan_of, snack }
+import ./fixtures {
+  Placing, block, closed_with, crowded_plan, lettered, pair, plan_of, slowing, snack,
+}
 
 fn run_in(plan: Plan, id: Int) -> Run { play(plan).run_of(id) else panic("no such product") }
 
@@ -135,4 +137,46 @@ test "a tail that can't clear isn't canceled, even if that would earn most" {
   expect comparison_of(plan, 2).outcomes.max_by(it => it.gain)?.ending.last_order == 2
   clear_collisions(edit plan)
   expect run_in(plan, 2).tally(12).delivered == 200
+}
+
+fn last_orders(comparison: Comparison) -> List<Int> {
+  comparison.outcomes.filter(it => it.ending.markdown == 0).map(it => it.ending.last_order)
+}
+
+test "once weeks are closed, only the endings that may still be set are compared" {
+  // Stopping in week 3 would have cleared at full price.
+  comparison = comparison_of(closed_with(pair(), slowing[..4]), 1)
+  expect last_orders(comparison) == [4, 5, 6]
+  expect comparison.suggested_last_order is none and comparison.stop_earlier is none
+  expect comparison.best().map(it => (it.ending, it.gain))
+    == (Ending { last_order: 4, markdown: 20 }, 7840)
+}
+
+test "a last order that can't move leaves only the markdown to choose" {
+  var plan = closed_with(pair(), slowing[..5])
+  expect last_orders(comparison_of(plan, 1)) == [4] and comparison_of(plan, 1).best() is none
+  clear_collisions(edit plan)
+  expect plan.find(1)?.markdown == 30 and play(plan).profit() == 14_280
+}
+
+test "a product is finished once its stock is gone and its last order can't move" {
+  plan = closed_with(pair(), slowing)
+  expect run_in(plan, 1).is_finished() and compare(plan, run_in(plan, 1)) is none
+  expect not run_in(closed_with(pair(), slowing[..7]), 1).is_finished()
+
+  // It has sold out in the week of its last order, which can still move.
+  sold_out = closed_with(plan_of([lettered(1, 1, 1), lettered(2, 4, 4)]), [(5, 60)])
+  expect last_orders(comparison_of(sold_out, 1)) == [1, 2, 3]
+}
+
+test "a tail whose collision is over is left alone, though it has stock and a markdown would pay" {
+  // B's only week has gone by, while A held its facings.
+  bulky = Product { ..lettered(1, 1, 1), case_size: 200 }
+  before = closed_with(plan_of([bulky, lettered(2, 2, 2)]), [(1, 40), (0, 30)])
+  expect play(before).collisions().size == 1 and play(before).open_collisions().is_empty()
+  expect comparison_of(before, 1).remedy() is not none
+
+  var plan = copy before
+  clear_collisions(edit plan)
+  expect plan == before
 }

@@ -26,16 +26,21 @@ pub fn newcomer(plan: Plan, block: Block) -> Product {
   }
 }
 
-// The first of the largest gaps that nothing holds. Failing that, it's a cell under a tail.
+// The first of the largest gaps in open weeks that nothing holds. Failing that, it's a cell under a
+// tail.
 pub fn free_block(season: Season) -> Block? {
   claim if result is some(block) {
-    season.shelf.fits(block) and every run in season.runs { not run.product.block.overlaps(block) }
+    season.shelf.fits(block)
+      and block.launch > season.closed
+      and every run in season.runs { not run.product.block.overlaps(block) }
   }
 
   // The shelf is said to be full only if no block would go on it.
   claim if result is none {
     every place: Block {
-      not season.shelf.fits(place) or any run in season.runs { run.product.block.overlaps(place) }
+      not season.shelf.fits(place)
+        or place.launch <= season.closed
+        or any run in season.runs { run.product.block.overlaps(place) }
     }
   }
 
@@ -52,10 +57,10 @@ fn first_gap(season: Season, weeks: Int, width: Int, avoids_tails: Bool) -> Bloc
     if avoids_tails { Block { ..block, last_order: run.gone() - 1 } } else { block }
   })
 
-  for launch in 1..=season.shelf.weeks - weeks + 1 {
+  for launch in season.closed + 1..=season.shelf.weeks - weeks + 1 {
     invariant if weeks == 1 and width == 1 {
       every place: Block {
-        if season.shelf.fits(place) and place.launch < launch {
+        if season.shelf.fits(place) and season.closed < place.launch < launch {
           any other in taken { other.overlaps(place) }
         }
       }

@@ -1,4 +1,4 @@
-import ./fixtures { block, plan_of, snack }
+import ./fixtures { block, closed_with, pair, plan_of, slowing, snack }
 import ./season { play }
 
 test "a new product goes after the tails that are in its way" {
@@ -9,6 +9,16 @@ test "a new product goes after the tails that are in its way" {
 test "it goes under a tail only if there's nowhere else, and nowhere on a full shelf" {
   expect free_block(play(plan_of([snack(1, block(1, 11, 1, 6))]))) == block(12, 12, 1, 1)
   expect free_block(play(plan_of([snack(1, block(1, 12, 1, 6))]))) is none
+}
+
+test "it goes in open weeks only" {
+  expect free_block(play(closed_with(pair(), slowing[..2]))) == block(3, 5, 3, 5)
+
+  var plan = plan_of([])
+  for _ in 1..=11 { plan.close_week([]) }
+  expect free_block(play(plan)) == block(12, 12, 1, 3)
+  plan.close_week([])
+  expect free_block(play(plan)) is none
 }
 
 test "the shelf's last free cell is found, wherever it is" {

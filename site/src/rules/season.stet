@@ -45,6 +45,16 @@ pub fn Run.stock_in(self, week: Int) -> Int {
 
 pub fn Run.tally(self, through_week: Int) -> Tally { @ledger.tally(through_week, @product.cost) }
 
+// It has no stock, and its last order can't move, so no ending would change anything.
+pub fn Run.is_finished(self) -> Bool {
+  claim result
+    == (@product.block.last_order < @room.closed and @through(@room.closed).last()?.closing == 0)
+
+  @product.block.last_order < @room.closed and @tally(@room.closed).on_hand == 0
+}
+
+pub fn Run.may_stop_in(self, week: Int) -> Bool { @product.block.may_stop_in(week, @room.closed) }
+
 // The runs are in the order of their launches.
 pub data Season { shelf: Shelf, closed: Closed, runs: List<Run> }
 
@@ -180,6 +190,17 @@ pub fn Season.collisions(self) -> List<Collision> {
   }
 
   found
+}
+
+// These are the ones in the page's list. The others lie wholly in closed weeks.
+pub fn Season.open_collisions(self) -> List<Collision> {
+  claim result == @collisions().filter(it => it.last_week() > it.tail.room.closed)
+
+  @collisions().filter(it => still_collides(it.tail, it.launch))
+}
+
+pub fn still_collides(tail: Run, launch: Run) -> Bool {
+  collides(tail, launch) and min(tail.gone(), launch.gone()) - 1 > tail.room.closed
 }
 
 pub fn collides(tail: Run, launch: Run) -> Bool {

@@ -4,7 +4,7 @@ part of endings
 proof fn one_forecast_decides(run: Run, changed: Product, ledger: Ledger, next_launch: Int) {
   spec last_order = changed.block.last_order
 
-  require is_ended(changed, run.product, last_order, changed.markdown)
+  require is_ended(changed, run.product, last_order, changed.markdown) and may_set(run, last_order)
   require is_forecast(ledger, changed, run.room)
 
   claim would_clear(run, last_order, changed.markdown, next_launch)

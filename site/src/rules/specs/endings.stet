@@ -11,14 +11,23 @@ spec fn is_ended(changed: Product, product: Product, last_order: Int, markdown: 
     and Product { ..changed, block: was, markdown: product.markdown } == product
 }
 
-// With that ending, the rules of the forecast bring some stock, and leave none by the week of the
-// next launch. The claims go by this, and not by `clears`, so that they can't move with the code.
+// A last order can stay where it is. It can move only if it's in the last closed week or later, and
+// only to such a week.
+spec fn may_set(run: Run, last_order: Int) -> Bool {
+  (planned, closed) = (run.product.block.last_order, run.room.closed)
+  last_order == planned or (planned >= closed and last_order >= closed)
+}
+
+// That ending may be set, and with it the rules of the forecast bring some stock, and leave none by
+// the week of the next launch. The claims go by this, and not by `clears`, so that they can't move
+// with the code.
 spec fn would_clear(run: Run, last_order: Int, markdown: Int, next_launch: Int) -> Bool {
   opaque
 
   claim not result or run.product.block.launch <= last_order < next_launch
+  claim not result or may_set(run, last_order)
 
-  any changed: Product {
+  may_set(run, last_order) and any changed: Product {
     is_ended(changed, run.product, last_order, markdown) and any ledger: Ledger {
       is_forecast(ledger, changed, run.room)
         and ledger.has_delivery()
@@ -69,12 +78,15 @@ spec fn marks_down_in_time(comparison: Comparison, run: Run) -> Bool {
 
 spec fn has_every_ending(outcomes: [Outcome], run: Run, next_launch: Week) -> Bool {
   (every outcome in outcomes { is_judged(outcome, run, next_launch) })
-    and every week in run.product.block.launch..next_launch { has_each(outcomes, week, markdowns) }
+    and every week in run.product.block.launch..next_launch {
+      not may_set(run, week) or has_each(outcomes, week, markdowns)
+    }
 }
 
 spec fn is_judged(outcome: Outcome, run: Run, next_launch: Week) -> Bool {
   ending = outcome.ending
   run.product.block.launch <= ending.last_order < next_launch
+    and may_set(run, ending.last_order)
     and outcome.clears == would_clear(run, ending.last_order, ending.markdown, next_launch)
 }
 
@@ -111,7 +123,7 @@ pub proof fn clearing_is_not_colliding(
   require is_season_of(season, plan) and season.runs.has(run)
   require is_season_of(next_season, next_plan) and next_season.runs.has(rerun)
   require is_ended(changed, run.product, changed.block.last_order, changed.markdown)
-  require replaces(changed, plan, next_plan)
+  require may_set(run, changed.block.last_order) and replaces(changed, plan, next_plan)
   require plan.next_launch(run.product.block) == next_launch
 
   claim would_clear(run, changed.block.last_order, changed.markdown, next_launch)
