@@ -1,8 +1,10 @@
 import json
+import random
 import time
-import ./fixtures { block, closed_with, lettered, pair, plan_of, slowing, snack }
+import ./endings { clear_collisions }
+import ./fixtures { block, closed_with, lettered, lived_plan, pair, plan_of, slowing, snack }
 import ./plan { Figures, ImpossibleFigures, Plan, Refusal, Shelf }
-import ./product { Block, Product }
+import ./product { Product, markdowns }
 import ./season { play }
 
 fn first_product(plan: Plan) -> Product { plan.find(1) else panic("there's no A") }
@@ -137,6 +139,60 @@ test "closed weeks read back, unless they've been edited to break a rule" {
 
   empty = json.encode(plan_of([]))
   expect json.try_decode<Plan>(empty.replace(`"closed":0`, `"closed":13`)) is none
+}
+
+// Each closed week of each product, with its facings, deliveries, sales, price, waste and profit.
+fn past_of(plan: Plan) -> List<List<Int>> {
+  var rows = List<List<Int>>()
+  for run in play(plan).runs {
+    for it in run.ledger.entries.filter(entry => entry.week <= plan.closed) {
+      profit = run.tally(it.week).profit
+      held = [1, 2, 3, 4, 5, 6].filter(facing => run.holds(facing, it.week))
+      rows.push(
+        [run.product.id, it.week, it.delivered, it.sold, it.price, it.written_off, profit] + held
+      )
+    }
+  }
+
+  rows.sorted()
+}
+
+// Changes one thing about a product, with no regard for what's allowed.
+fn tampered(product: Product, kind: Int, number: Int) -> Product {
+  (at, step) = (product.block, number % 5 - 2)
+  match kind {
+    0 => Product { ..product, block: at.moved(step, 0) else at }
+    1 => Product { ..product, block: at.moved(0, step) else at }
+    2 => Product { ..product, block: at.grown(step, 0) else at }
+    3 => Product { ..product, block: at.grown(0, step) else at }
+    4 => Product { ..product, case_size: number }
+    5 => Product { ..product, shelf_life: number }
+    6 => Product { ..product, price: number }
+    7 => Product { ..product, cost: number }
+    8 => Product { ..product, launch_sales: number, fade: number, lift: number }
+    9 => Product { ..product, markdown: markdowns[number % 6] }
+    else => snack(100 + number, block(number % 12 + 1, 12, number % 6 + 1, number % 6 + 1))
+  }
+}
+
+test "whatever is changed later, the closed weeks stay, and the plan can be read back" (seed: u32) {
+  var plan = lived_plan(seed), rng = random.new(seed)
+  past = past_of(plan)
+  for _ in 0..30 {
+    product =
+      copy plan.products.get(rng.below(plan.products.size + 1)) else snack(99, block(1, 1, 1, 1))
+    shelf = Shelf { ..plan.shelf, weeks: 6 + rng.below(10), depth: 1 + rng.below(9) }
+    match rng.below(12) {
+      0 => plan.remove(product.id) catch _ { continue }
+      1 => plan.set_shelf(shelf) catch _ { continue }
+      2 => clear_collisions(edit plan)
+      else => plan.put(tampered(product, rng.below(11), 1 + rng.below(50))) catch _ { continue }
+    }
+
+    expect past_of(plan) == past
+  }
+
+  expect json.try_decode<Plan>(json.encode(plan)) == plan
 }
 
 // The page wrote this before weeks could be closed.

@@ -140,3 +140,27 @@ pub fn busy_plan(seed: u32) -> Plan {
 
   plan
 }
+
+// A busy plan with some weeks closed, on figures that are often far from the forecast. Its
+// markdowns and guesses change along the way.
+pub fn lived_plan(seed: u32) -> Plan {
+  var rng = random.new(seed)
+  var plan = busy_plan(seed)
+  for week in 1..=1 + rng.below(12) {
+    figures = play(plan).runs.filter_map(run => {
+      entry = try run.ledger.entry_for(week)
+      can_come = entry.facings > 0 and week <= run.product.block.last_order
+      cases = if can_come { rng.below(entry.cases * 2 + 2) } else { 0 }
+      sold = min(rng.below(entry.sold * 3 + 2), entry.opening + cases * run.product.case_size)
+      Figures { id: run.product.id, cases, sold }
+    })
+
+    plan.close_week(figures) catch _ { panic("those figures are possible") }
+
+    product = plan.products[rng.below(plan.products.size)]
+    changed = Product { ..product, markdown: markdowns[rng.below(6)], launch_sales: rng.below(50) }
+    plan.put(changed) catch _ { panic("those numbers are free") }
+  }
+
+  plan
+}

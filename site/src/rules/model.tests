@@ -3,8 +3,8 @@
 // the facings over one by one, and keeps each delivery apart. It shares only `demand` with them.
 import ./bays { bays_in, waiting_in }
 import ./endings { Ending, clear_collisions, compare }
-import ./fixtures { Placing, busy_plan, crowded_plan }
-import ./plan { Plan, Shelf }
+import ./fixtures { Placing, busy_plan, crowded_plan, lived_plan }
+import ./plan { Plan }
 import ./product { Block, Product }
 import ./resolution { resolve }
 import ./season { Season, play }
@@ -17,6 +17,10 @@ data Account {
   written_off: Int = 0,
   missed: Int = 0,
   profit: Int = 0,
+  // What was sold and expected in each closed week that counts toward the pace.
+  evidence: List<(Int, Int)> = [],
+  // The last week in which it needed its space.
+  last_week: Int = 0,
 }
 
 data Story {
@@ -35,7 +39,9 @@ fn meet(a: Block, b: Block) -> Bool {
   max(a.first_facing, b.first_facing) <= min(a.last_facing, b.last_facing)
 }
 
-fn act_out(shelf: Shelf, products: [Product]) -> Story {
+// The plan gives only the shelf, and the number of weeks that are closed.
+fn act_out(plan: Plan, products: [Product]) -> Story {
+  shelf = plan.shelf
   in_order = products.sorted_by(product => product.block.launch)
   var story = Story { accounts: in_order.map(product => Account { product }) }
   var holders = List<Int?>.filled(shelf.facings, none)
@@ -59,7 +65,8 @@ fn act_out(shelf: Shelf, products: [Product]) -> Story {
         if holders[facing - 1] is none { holders[facing - 1] = account.product.id }
       }
 
-      account.trade(week, holders.count(holder => holder == account.product.id), shelf.depth)
+      facings = holders.count(holder => holder == account.product.id)
+      account.trade(week, facings, shelf.depth, is_closed: week <= plan.closed)
     }
 
     story.holders.push(holders)
@@ -68,26 +75,42 @@ fn act_out(shelf: Shelf, products: [Product]) -> Story {
   story
 }
 
-fn Account.trade(edit self, week: Int, facings: Int, depth: Int) {
+fn Account.pace(self) -> Int {
+  if @evidence.is_empty() { return 100 }
+  recent = @evidence.reversed()[..min(@evidence.size, 2)]
+  (sold, expected) = (recent.sum(it => it.0), recent.sum(it => it.1))
+  var pace = 25
+  while pace < 400 and (pace * 10 + 5) * expected <= sold * 1000 { pace += 1 }
+  pace
+}
+
+fn Account.trade(edit self, week: Int, facings: Int, depth: Int, is_closed: Bool) {
   product = copy @product
   is_ordering = week <= product.block.last_order
-  demand = product.demand(week, facings)
-  @missed += product.demand(week, product.block.width()) - demand
+  real = if is_closed { some(product.actuals[week - product.block.launch]) } else { none }
+  pace = if is_closed { 100 } else { @pace() }
+  demand = product.demand(week, facings, pace)
+  @missed += product.demand(week, product.block.width(), pace) - demand
+  @last_week = week
 
   var delivery = 0
   lacking = demand + facings * depth - @batches.sum()
   while is_ordering and delivery < lacking { delivery += product.case_size }
+  if real is some(it) { delivery = it.cases * product.case_size }
   @batches.push(delivery)
   @delivered += delivery
 
-  price = product.price
-    - if is_ordering { 0 } else { (product.price * product.markdown).ceil_div(100) }
+  markdown = real?.markdown else if is_ordering { 0 } else { product.markdown }
+  price = product.price - (product.price * markdown).ceil_div(100)
   var sold = 0
   for edit batch in @batches {
-    taken = min(batch, demand - sold)
+    taken = min(batch, (real?.sold else demand) - sold)
     batch -= taken
     sold += taken
   }
+
+  ran_short = @batches.sum() == 0 and sold < demand
+  if is_closed and demand > 0 and not ran_short { @evidence.push((sold, demand)) }
 
   stale = if @batches.size == product.shelf_life { @batches.remove(0) } else { 0 }
   @sold += sold
@@ -99,6 +122,12 @@ fn Story.profit(self) -> Int { @accounts.sum(account => account.profit) }
 
 fn Story.has_collision(self, id: Int) -> Bool { @collisions.any(it => it.0 == id) }
 
+// The ids of each tail and launch that both need their space in some open week.
+fn Story.listed(self, closed: Int) -> List<(Int, Int)> {
+  lasting = @accounts.filter(it => it.last_week > closed).map(it => it.product.id)
+  @collisions.map(it => (it.0, it.1)).filter(it => lasting.has(it.0) and lasting.has(it.1))
+}
+
 fn Story.delivers(self, id: Int) -> Bool {
   @accounts.any(it => it.product.id == id and it.delivered > 0)
 }
@@ -109,24 +138,27 @@ test "busy plans often have a tail from a launch that had to wait, and endings t
     plan => play(plan).collisions().any(it => it.tail.ledger.entries[0].facings == 0)
   ) >= 10
   expect plans.count(plan => plan.products.any(product => {
-    gains = try_endings(plan.shelf, plan.products, product).filter(it => it.1).map(it => it.2)
+    gains = try_endings(plan, plan.products, product).filter(it => it.1).map(it => it.2)
     gains.count(gain => gain == gains.max()) > 1
   })) >= 10
 }
 
 fn check_season(plan: Plan) {
-  (season, story) = (play(plan), act_out(plan.shelf, plan.products))
+  (season, story) = (play(plan), act_out(plan, plan.products))
   expect season.runs.map(run => run.product) == story.accounts.map(it => it.product)
   for i, it in story.accounts {
     tally = season.runs[i].tally(plan.shelf.weeks)
     expect (tally.delivered, tally.sold, tally.written_off, tally.on_hand)
       == (it.delivered, it.sold, it.written_off, it.batches.sum())
     expect (tally.missed, tally.profit) == (it.missed, it.profit)
+    expect season.runs[i].ledger.pace() == it.pace()
   }
 
   expect season.profit() == story.profit()
   expect season.collisions().map(it => (it.tail.product.id, it.launch.product.id, it.leftovers()))
     == story.collisions
+  expect season.open_collisions().map(it => (it.tail.product.id, it.launch.product.id))
+    == story.listed(plan.closed)
   for i, holders in story.holders { check_picture(season, i + 1, holders) }
 }
 
@@ -155,6 +187,17 @@ fn check_picture(season: Season, week: Int, holders: [Int?]) {
 
 test "a busy season goes as it does in the model" (seed: u32) { check_season(busy_plan(seed)) }
 
+test "so does one with closed weeks" (seed: u32) { check_season(lived_plan(seed)) }
+
+test "such plans often have a pace, a collision that's over and a last order that's fixed" {
+  seasons = List.filled_by(100, seed => play(lived_plan(u32(seed))))
+  expect seasons.count(it => it.runs.any(run => 25 < run.ledger.pace() < 100)) >= 10
+  expect seasons.count(it => it.collisions().size > it.open_collisions().size) >= 10
+  expect seasons.count(
+    it => it.open_collisions().any(found => found.tail.product.block.last_order < it.closed)
+  ) >= 10
+}
+
 test "so does one with extreme numbers" (placings: List<Placing>) {
   check_season(crowded_plan(placings))
 }
@@ -170,25 +213,40 @@ fn reordered(products: [Product], id: Int, ending: Ending) -> List<Product> {
   changed
 }
 
-// Each ending up to the next launch, with whether it clears and what it gains. There are none if no
-// launch follows.
-fn try_endings(shelf: Shelf, products: [Product], product: Product) -> List<(Ending, Bool, Int)> {
+// Each ending that may be set up to the next launch, with whether it clears and what it gains.
+// There are none if no launch follows, or the product is finished.
+fn try_endings(plan: Plan, products: [Product], product: Product) -> List<(Ending, Bool, Int)> {
   later = products
     .map(it => it.block)
     .filter(it => it.launch > product.block.launch and meet(it, product.block))
   next_launch = later.map(it => it.launch).min() else return []
-  as_planned = act_out(shelf, products).profit()
+  is_fixed = product.block.last_order < plan.closed
+  told = act_out(plan, products)
+  if is_fixed and told.accounts.any(it => it.product == product and is_sold_out(it, plan.closed)) {
+    return []
+  }
+
+  as_planned = told.profit()
   var tried = List<(Ending, Bool, Int)>()
   for last_order in product.block.launch..next_launch {
+    if last_order != product.block.last_order and (is_fixed or last_order < plan.closed) {
+      continue
+    }
+
     for markdown in 0..=50 by 10 {
       ending = Ending { last_order, markdown }
-      story = act_out(shelf, reordered(products, product.id, ending))
+      story = act_out(plan, reordered(products, product.id, ending))
       clears = story.delivers(product.id) and not story.has_collision(product.id)
       tried.push((ending, clears, story.profit() - as_planned))
     }
   }
 
   tried
+}
+
+// Once the season is over, what's on hand has no open week to show in.
+fn is_sold_out(account: Account, closed: Int) -> Bool {
+  account.last_week <= closed and account.batches.sum() == 0
 }
 
 fn winner(tried: [(Ending, Bool, Int)]) -> Ending? { richest(tried.filter(it => it.1)) }
@@ -200,10 +258,13 @@ fn richest(take finalists: List<(Ending, Bool, Int)>) -> Ending? {
   (try finalists.last_where(it => it.0.markdown == least_off)).0
 }
 
-test "every ending comes out as it does in the model" (seed: u32) {
-  plan = busy_plan(seed)
+test "every ending comes out as it does in the model" (seed: u32) { check_endings(busy_plan(seed)) }
+
+test "and so it does after closed weeks" (seed: u32) { check_endings(lived_plan(seed)) }
+
+fn check_endings(plan: Plan) {
   for run in play(plan).runs {
-    tried = try_endings(plan.shelf, plan.products, run.product)
+    tried = try_endings(plan, plan.products, run.product)
     comparison = compare(plan, run) else {
       expect tried.is_empty()
       continue
@@ -222,14 +283,20 @@ test "every ending comes out as it does in the model" (seed: u32) {
 }
 
 test "Resolve all gives each tail in turn the model's best ending" (seed: u32) {
-  var plan = busy_plan(seed)
+  check_turns(busy_plan(seed))
+}
+
+test "after closed weeks, it takes only the tails in the list" (seed: u32) {
+  check_turns(lived_plan(seed))
+}
+
+fn check_turns(take plan: Plan) {
   var expected = copy plan.products
   for product in plan.products.sorted_by(it => it.block.launch) {
-    if not act_out(plan.shelf, expected).has_collision(product.id) { continue }
-    tried = try_endings(plan.shelf, expected, product)
+    if not act_out(plan, expected).listed(plan.closed).any(it => it.0 == product.id) { continue }
+    tried = try_endings(plan, expected, product)
     helpful = tried.filter(
-      it => it.2 > 0
-        and act_out(plan.shelf, reordered(expected, product.id, it.0)).delivers(product.id)
+      it => it.2 > 0 and act_out(plan, reordered(expected, product.id, it.0)).delivers(product.id)
     )
     best = winner(tried) else richest(helpful) else continue
     expected = reordered(expected, product.id, best)
@@ -243,15 +310,18 @@ test "each product that Resolve all changes is still delivered" (seed: u32) {
   before = busy_plan(seed)
   var plan = copy before
   clear_collisions(edit plan)
-  for account in act_out(plan.shelf, plan.products).accounts {
+  for account in act_out(plan, plan.products).accounts {
     expect before.products.has(account.product) or account.delivered > 0
   }
 }
 
-test "Resolve all's harms are those of the model" (seed: u32) {
-  plan = busy_plan(seed)
+test "Resolve all's harms are those of the model" (seed: u32) { check_harms(busy_plan(seed)) }
+
+test "and so they are after closed weeks" (seed: u32) { check_harms(lived_plan(seed)) }
+
+fn check_harms(plan: Plan) {
   found = resolve(plan)
-  (was, now) = (act_out(plan.shelf, plan.products), act_out(plan.shelf, found.after.products))
+  (was, now) = (act_out(plan, plan.products), act_out(plan, found.after.products))
   known = was.collisions.flat_map(it => [(it.0, it.1), (it.1, it.0)])
   fresh = now.collisions.map(it => (it.0, it.1)).filter(pair => not known.has(pair))
   lost =
