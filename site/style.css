@@ -6,6 +6,8 @@
   --font-size: 14px;
   --paper: light-dark(#f6f2ea, #151412);
   --clash: light-dark(#cf1f2e, #ff7078);
+  --now: light-dark(#d97a00, #ffb84d);
+  --past: light-dark(#4a443526, #00000066);
   --hatching: repeating-linear-gradient(
     -45deg,
     color-mix(in srgb, var(--clash) 26%, transparent) 0 3px,

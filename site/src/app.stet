@@ -12,6 +12,7 @@ import ./resolve_all
 import ./shelf/shelf { ShelfPicture }
 import ./store
 import ./tables { Tables }
+import ./this_week { ThisWeek }
 import ./toolbar { Toolbar }
 import ./totals { Totals }
 
@@ -45,6 +46,7 @@ view Page() {
     </header>
     <main>
       <section class="panel" aria-label="Calendar">
+        <ThisWeek/>
         <Collisions/>
         <Calendar/>
         <Legend/>

@@ -5,9 +5,11 @@ import ./rules/fixtures { block, plan_of, snack }
 import ./rules/plan { Plan }
 import ./rules/product { Product }
 
-pub fn open_with(products: [Product]) -> BrowserTab {
+pub fn open_with(products: [Product]) -> BrowserTab { open_plan(plan_of(products)) }
+
+pub fn open_plan(plan: Plan) -> BrowserTab {
   tab = open_blank_tab()
-  tab.store(:local, "plan", json.encode(plan_of(products)))
+  tab.store(:local, "plan", json.encode(plan))
   tab.visit("/")
   tab
 }
@@ -20,6 +22,16 @@ pub fn reload_with(tab: BrowserTab, plan: Plan) {
 
 pub fn saved_plan(tab: BrowserTab) -> Plan {
   json.try_decode<Plan>(tab.stored(:local, "plan") else "") else panic("no plan is saved")
+}
+
+pub fn profit(tab: BrowserTab) -> Text { tab.texts(css("#profit"))[0] }
+
+// Enters A's figures, and leaves any other product's as they're filled in.
+pub fn close_week(tab: BrowserTab, week: Int, cases: Int, sold: Int) {
+  tab.click("Close week {week}")
+  tab.type("A, cases delivered", "{cases}")
+  tab.type("A, units sold", "{sold}")
+  tab.click("Save")
 }
 
 // Snack 1 is ordered 5, 1 and 1 cases, and has 14 units left. It sells 5, 3, 1 and 1 of them, and

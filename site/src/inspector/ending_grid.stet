@@ -25,6 +25,7 @@ pub view EndingGrid(run: Run, comparison: Comparison) {
       <small>"Last order"</small>
       for markdown in markdowns { <small>{markdown_name(markdown)}</small> }
       for last_order in run.product.block.launch..comparison.next_launch {
+        if not run.may_stop_in(last_order) { continue }
         <small>"Week {last_order}"</small>
         for markdown in markdowns {
           outcome = comparison.outcome_of(Ending { last_order, markdown })

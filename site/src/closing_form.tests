@@ -1,0 +1,133 @@
+import json
+import test_tabs { css, open_tab, role }
+import ./helpers { close_week, open_plan, profit, saved_plan }
+import ./rules/fixtures { closed_with, lettered, pair, plan_of, slowing }
+
+with test_tabs
+
+test "the form is filled in from the forecast, and Cancel or Escape changes nothing" {
+  tab = open_plan(pair())
+  tab.click("Close week 1")
+  expect tab.texts(css("dialog b")) == ["🍵 A"]
+  expect (tab.value("A, cases delivered"), tab.value("A, units sold")) == ("5", "40")
+  tab.type("A, units sold", "20")
+  tab.click("Cancel")
+  tab.click("Close week 1")
+  expect tab.value("A, units sold") == "40"
+  tab.press("escape")
+  expect tab.count(css("dialog")) == 0 and saved_plan(tab) == pair() and tab.is_disabled("Undo")
+}
+
+test "a refused number is told its range, nothing closes, and both ends of the range are taken" {
+  set_time_limit(3m)
+  tab = open_plan(pair())
+  for (field, most, range) in [
+    ("A, units sold", 60, "0 to 60"),
+    ("A, cases delivered", 41_666, "0 to 41,666"),
+  ] {
+    tab.click("Close week 1")
+    for text in ["-1", "{most + 1}", "1.5", "{Int.max_value()}", "9".repeat(20), ""] {
+      tab.type(field, text)
+      tab.click("Save")
+      expect tab.texts(role(:alert)) == ["“{field}” takes a whole number: {range}."]
+      expect tab.is_focused(field) and saved_plan(tab) == pair()
+    }
+
+    tab.click("Cancel")
+  }
+
+  for (cases, sold) in [(0, 0), (5, 60), (41_666, 499_992)] {
+    close_week(tab, 1, cases, sold)
+    expect saved_plan(tab) == closed_with(pair(), [(cases, sold)])
+    tab.click("Undo")
+  }
+}
+
+test "sales are limited by the stock carried in and the delivery that's entered" {
+  tab = open_plan(closed_with(pair(), [(5, 20)]))
+  close_week(tab, 2, 1, 53)
+  expect tab.texts(role(:alert)) == ["“A, units sold” takes a whole number: 0 to 52."]
+}
+
+test "there's no delivery after the last order, and a launch with no facing isn't listed" {
+  tab = open_plan(closed_with(pair(), slowing[..6]))
+  close_week(tab, 7, 1, 2)
+  expect tab.texts(css("dialog .line > div"))
+    == ["🍵 A 15 units carried in. Its last order was in week 4."]
+  expect tab.texts(role(:alert)) == ["“A, cases delivered” takes a whole number: 0."]
+  tab.type("A, cases delivered", "0")
+  tab.click("Save")
+  expect saved_plan(tab) == closed_with(pair(), slowing[..7])
+}
+
+test "each product in the form gets its own figures" {
+  tab = open_tab("/")
+  tab.click("Close week 1")
+  tab.type("Strawberry Sticks, units sold", "7")
+  tab.type("Honey Butter Chips, cases delivered", "9")
+  tab.click("Save")
+  expect saved_plan(tab).products
+      .flat_map(it => it.actuals.map(week => (it.id, week.cases, week.sold)))
+    == [(1, 7, 120), (2, 6, 7), (3, 9, 60)]
+}
+
+test "closing every week as it's filled in leaves the profit as it was" {
+  set_time_limit(2m)
+  tab = open_plan(pair())
+  for week in 1..=12 {
+    expect tab.is_visible("This week is week {week}")
+    tab.click("Close week {week}")
+    if week == 6 { expect tab.count(css("dialog input")) == 0 }
+    tab.click("Save")
+    expect profit(tab) == "¥18,240"
+  }
+
+  expect tab.texts(css(".this-week > *")) == ["Every week is closed", "Reopen week 12"]
+}
+
+test "closing and reopening are each one step, and outlast a reload" {
+  tab = open_plan(pair())
+  close_week(tab, 1, 5, 20)
+  tab.click("Undo")
+  expect saved_plan(tab) == pair() and tab.is_disabled("Undo")
+  tab.click("Redo")
+  tab.reload()
+  expect tab.is_visible("This week is week 2") and profit(tab) == "¥8,640"
+
+  tab.click("Reopen week 1")
+  expect saved_plan(tab) == pair() and profit(tab) == "¥18,240"
+  tab.click("Undo")
+  expect profit(tab) == "¥8,640" and tab.is_disabled("Undo")
+  tab.click("Reopen week 1")
+  tab.press_in(css("#block-1"), "down")
+  expect tab.name_of(css("#block-1")) == "A, weeks 1–4, facings 2–3"
+}
+
+test "the form can't be saved once another tab has closed the week, even if that's undone" {
+  (first, second) = (open_plan(pair()), open_tab("/"))
+  first.click("Close week 1")
+  close_week(second, 1, 5, 20)
+  expect first.is_disabled("Save") and first.has_text(css("dialog"), "The plan has changed")
+  first.press_in("A, units sold", "enter")
+  expect saved_plan(first) == closed_with(pair(), [(5, 20)])
+
+  second.click("Undo")
+  expect first.is_disabled("Save")
+}
+
+test "nor after a change that this tab hasn't heard of" {
+  tab = open_plan(pair())
+  theirs = plan_of([lettered(1, 1, 3)])
+  tab.click("Close week 1")
+  tab.store(:local, "plan", json.encode(theirs), is_heard: false)
+  tab.click("Save")
+  expect saved_plan(tab) == theirs and tab.is_disabled("Save")
+}
+
+test "Reopen doesn't discard a week that another tab has closed unnoticed" {
+  tab = open_plan(closed_with(pair(), slowing[..1]))
+  theirs = closed_with(pair(), slowing[..2])
+  tab.store(:local, "plan", json.encode(theirs), is_heard: false)
+  tab.click("Reopen week 1")
+  expect saved_plan(tab) == theirs and tab.is_visible("Reopen week 2")
+}
