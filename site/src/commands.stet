@@ -51,7 +51,16 @@ pub fn run_on_block(command: BlockCommand, id: Int) {
 pub fn add_product() {
   match free_block(store.season) {
     some(block) => add_product_at(block)
-    none => toasts.show("The shelf is full. Shorten or remove a block first.", kind: :warning)
+    none => toasts.show(why_nothing_fits(store.plan), kind: :warning)
+  }
+}
+
+fn why_nothing_fits(plan: Plan) -> Text {
+  if plan.closed == 0 { return "The shelf is full. Shorten or remove a block first." }
+  if plan.this_week() is none {
+    "Every week is closed, so nothing more can launch."
+  } else {
+    "The open weeks are full, and nothing can launch in a closed one. Make room first."
   }
 }
 

@@ -1,6 +1,6 @@
 import test_tabs { css }
-import ./helpers { open_with, open_with_collision, reload_with }
-import ./rules/fixtures { block, plan_of, small_shelf, snack }
+import ./helpers { open_plan, open_with, open_with_collision, reload_with, saved_plan }
+import ./rules/fixtures { block, closed_with, pair, plan_of, small_shelf, snack }
 import ./rules/plan { Shelf }
 
 with test_tabs
@@ -95,4 +95,34 @@ test "a block stays in sight wherever the arrow keys take it" {
     box = tab.bounding_box(css("#block-1"))
     expect 0.0 < box.x + box.width / 2.0 < 500.0 and 0.0 < box.y + box.height / 2.0 < 400.0
   }
+}
+
+test "no key moves, widens or removes a product that launched in a closed week" {
+  start = closed_with(pair(), [(5, 20)])
+  tab = open_plan(start)
+  for key in ["right", "down", "shift+down", "shift+up", "delete"] {
+    tab.press_in(css("#block-1"), key)
+    expect tab.has_text(css("[data-kind]"), "A launched in a closed week, so it")
+    tab.click("Dismiss")
+  }
+
+  tab.click("Remove A")
+  expect tab.is_visible("A launched in a closed week, so it can't be removed.")
+  expect saved_plan(tab) == start and tab.is_disabled("Undo")
+}
+
+test "Add product takes an open week, and says why if none has room" {
+  tab = open_plan(closed_with(pair(), [(5, 20)]))
+  tab.click("Add product")
+  expect tab.name_of(css("#block-3")) == "Sakura Special, weeks 2–4, facings 3–5"
+
+  var plan = plan_of([snack(1, block(2, 12, 1, 6))])
+  plan.close_week([])
+  reload_with(tab, plan)
+  tab.click("Add product")
+  expect tab.has_text(css("[data-kind]"), "The open weeks are full")
+
+  reload_with(tab, closed_with(plan_of([]), List.filled(12, (0, 0))))
+  tab.click("Add product")
+  expect tab.is_visible("Every week is closed, so nothing more can launch.")
 }

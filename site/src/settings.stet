@@ -41,16 +41,20 @@ pub view Settings(shelf: Shelf, on.close) {
     }
   }
 
-  // Gives the range of each field that's outside it. The shelf has to hold the blocks that it has.
+  // Gives the range of each field that's outside it. The shelf has to hold the blocks that it has,
+  // and the closed weeks.
   fn refuse(reason: Str) {
     var message = Text(reason)
-    if start_date(@start) is none {
+    if store.plan.closed > 0 and start_date(@start) != store.plan.shelf.start {
+      message.add(" {store.explain(:start_locked)}")
+    } else if start_date(@start) is none {
       message.add(" “First day of week 1” takes a date from 2000 to 2999.")
     }
 
     blocks = store.plan.products.map(product => product.block)
+    least_weeks = max(blocks.map(it => it.last_order).max() else 1, store.plan.closed)
     for (label, typed, least, most) in [
-      (weeks_label, @weeks, blocks.map(it => it.last_order).max() else 1, max_weeks),
+      (weeks_label, @weeks, least_weeks, max_weeks),
       (facings_label, @facings, blocks.map(it => it.last_facing).max() else 1, max_facings),
       (depth_label, @depth, 1, 99),
     ] {
@@ -67,7 +71,15 @@ pub view Settings(shelf: Shelf, on.close) {
 
     var next = copy store.plan
     next.set_shelf(wanted) catch refusal {
-      return refuse("{store.explain(refusal)} Move or remove it first.")
+      if refusal is :start_locked { return refuse("") }
+      is_fixed = next.products.any(it => next.has_launched(it) and not wanted.fits(it.block))
+      advice = if refusal is :off_shelf(_) and not is_fixed {
+        " Move or remove it first."
+      } else {
+        ""
+      }
+
+      return refuse("{store.explain(refusal)}{advice}")
     }
 
     if store.adopt(next) { on.close() }

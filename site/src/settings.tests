@@ -1,5 +1,6 @@
 import test_tabs { BrowserTab, css, open_tab, role }
-import ./helpers { open_with_collision, reload_with, saved_plan }
+import ./helpers { open_plan, open_with_collision, reload_with, saved_plan }
+import ./rules/fixtures { closed_with, lettered, pair, plan_of, slowing }
 
 with test_tabs
 
@@ -129,5 +130,46 @@ test "an entry stays in the dialog, while the other three settings follow anothe
 
     second.click("Save")
     for (field, text) in entries { expect first.value(field) == text }
+  }
+}
+
+test "closed weeks lock the first day, and can't be dropped" {
+  start = closed_with(plan_of([lettered(1, 1, 4)]), slowing[..6])
+  tab = open_plan(start)
+  for (field, text, reason) in [
+    ("First day of week 1", "2027-03-09", "The first day is locked while any week is closed."),
+    ("First day of week 1", "1999-03-09", "The first day is locked while any week is closed."),
+    (
+      "Weeks in the season",
+      "5",
+      "The season can't drop week 6, which is closed. “Weeks in the season” takes a whole number: 6 to 26.",
+    ),
+    (
+      "Shelf width, in facings",
+      "1",
+      "That would put A off the calendar. “Shelf width, in facings” takes a whole number: 2 to 24.",
+    ),
+  ] {
+    open_settings(tab)
+    tab.type(field, text)
+    tab.click("Save")
+    expect tab.texts(role(:alert)) == [reason] and saved_plan(tab) == start
+    tab.click("Cancel")
+  }
+
+  open_settings(tab)
+  tab.type("Weeks in the season", "6")
+  tab.click("Save")
+  expect tab.is_visible("Every week is closed")
+}
+
+test "an empty shelf and the sample have no closed week" {
+  tab = open_plan(closed_with(pair(), slowing))
+  for item in ["Start an empty shelf", "Load the sample season"] {
+    tab.click("Plan")
+    tab.click(item)
+    expect tab.is_visible("Close week 1")
+    tab.click("Undo")
+    expect tab.is_visible("Close week 9")
   }
 }

@@ -1,5 +1,6 @@
 import test_tabs { BrowserTab, css }
-import ../helpers { cells_under, open_with_collision, reload_with, saved_plan }
+import ../helpers { cells_under, open_plan, open_with_collision, reload_with, saved_plan }
+import ../rules/fixtures { closed_with, pair, slowing }
 
 with test_tabs
 
@@ -152,4 +153,26 @@ test "an entry is kept, whatever a finger or the mouse presses on the board" {
     tab.click(css("h1"))
     expect saved_plan(tab).products.map(product => product.case_size) == [12, 7]
   }
+}
+
+test "a drag that would change a closed week goes back, with the reason" {
+  start = closed_with(pair(), slowing[..3])
+  tab = open_plan(start)
+  for (from, to, reason) in [
+    ((1.5, 0.5), (1.5, 3.5), "A launched in a closed week"),
+    ((1.0, 1.92), (1.0, 3.9), "A launched in a closed week"),
+    ((3.95, 1.0), (1.95, 1.0), "A last order can't move to before week 3"),
+    ((7.5, 0.5), (3.5, 3.5), "Nothing can launch before week 4"),
+    ((0.5, 2.5), (0.5, 3.5), "Nothing can launch before week 4"),
+  ] {
+    start_drag(tab, from, to)
+    expect tab.count(css(".refused")) == 1
+    tab.pointer_up()
+    expect tab.has_text(css("[data-kind]"), reason) and saved_plan(tab) == start
+    tab.click("Dismiss")
+  }
+
+  start_drag(tab, (3.95, 1.0), (2.95, 1.0))
+  tab.pointer_up()
+  expect tab.name_of(css("#block-1")) == "A, weeks 1–3, facings 1–2"
 }

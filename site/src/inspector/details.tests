@@ -1,5 +1,6 @@
 import test_tabs { BrowserTab, css }
-import ../helpers { open_with_collision, reload_with, saved_plan }
+import ../helpers { open_plan, open_with_collision, profit, reload_with, saved_plan }
+import ../rules/fixtures { closed_with, pair, slowing }
 
 with test_tabs
 
@@ -147,4 +148,58 @@ test "the browser asks before a reload loses an entry, and only then" {
   tab.type("Name", "Plum Crisps")
   tab.reload()
   expect tab.browser_messages() == ["Leave site?"]
+}
+
+test "a locked number says why, whatever is typed, and the others stay free" {
+  set_time_limit(3m)
+  start = closed_with(pair(), [(5, 20)])
+  tab = open_plan(start)
+  tab.click("Details")
+  for field in [
+    "Units in a case",
+    "Shelf life, in weeks",
+    "Price, ¥",
+    "Cost, ¥",
+    "Launch week",
+    "First facing",
+    "Width, in facings",
+  ] {
+    was = tab.value(field)
+    for text in ["3", "-1", ""] {
+      enter(tab, field, text)
+      expect tab.has_text(
+        css("[data-kind]"),
+        "A launched in a closed week, so its launch, facings,",
+      )
+      tab.click("Dismiss")
+      expect tab.value(field) == was and saved_plan(tab) == start
+    }
+  }
+
+  enter(tab, "Sales in launch week", "20")
+  expect profit(tab) == "¥8,640"
+  enter(tab, "Sales in launch week", "40")
+  enter(tab, "Fade, % a week", "50")
+  expect profit(tab) == "¥9,440"
+}
+
+test "a last order or a launch that's typed into the past says why it's refused" {
+  tab = open_plan(closed_with(pair(), slowing[..4]))
+  tab.click("Details")
+  enter(tab, "Last order week", "3")
+  expect tab.is_visible(
+    "A last order can't move to before week 4, since weeks 1–4 are closed. “Last order week” takes a whole number: 4 to 6."
+  )
+  tab.click(css("#block-2"))
+  enter(tab, "First facing", "3")
+  enter(tab, "Launch week", "4")
+  expect tab.is_visible(
+    "Nothing can launch before week 5, since weeks 1–4 are closed. “Launch week” takes a whole number: 5 to 10."
+  )
+
+  reload_with(tab, closed_with(pair(), slowing[..5]))
+  tab.click("Details")
+  enter(tab, "Last order week", "6")
+  expect tab.is_visible("A week has closed since A's last order, so that can't move.")
+  expect tab.value("Last order week") == "4"
 }

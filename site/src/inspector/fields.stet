@@ -1,5 +1,6 @@
 // The number fields under Details. Whatever one refuses is told the numbers that it would take.
 import widgets/toasts
+import ../rules/plan { Plan, Refusal }
 import ../rules/product { Block, Product, max_facings, max_weeks }
 import ../store
 import ../words { allowed }
@@ -14,10 +15,17 @@ view Field(label: Str, number: Int, on.enter: Int?) {
   </label>
 }
 
-// The range includes both of its ends.
-pub view NumberField(label: Str, number: Int, range: (Int, Int), on.accept: Int) {
+// Why the numbers that a closed week depends on can't be changed, once they can't.
+pub fn lock_on(plan: Plan, product: Product) -> Refusal? {
+  if plan.has_launched(product) { some(:locked(product.name)) } else { none }
+}
+
+// The range includes both of its ends. One that's locked takes no other number, and says why.
+pub view NumberField(label: Str, number: Int, range: (Int, Int), lock: Refusal? = none, on.accept: Int) {
   fn enter(typed: Int?) {
-    if typed is some(wanted) and range.0 <= wanted <= range.1 {
+    if lock is some(reason) {
+      toasts.show(store.explain(reason), kind: :warning)
+    } else if typed is some(wanted) and range.0 <= wanted <= range.1 {
       on.accept(wanted)
     } else {
       toasts.show(allowed(label, [range]), kind: :warning)
@@ -57,9 +65,18 @@ fn placed(product: Product, measure: Measure, number: Int) -> Product? {
   Product { ..product, block }
 }
 
+fn lock_on_place(plan: Plan, product: Product, measure: Measure) -> Refusal? {
+  if measure != :last_order { return lock_on(plan, product) }
+  if product.block.last_order < plan.closed { some(:orders_over(product.name)) } else { none }
+}
+
 // What it takes depends on the shelf and on the other blocks, so it can have several ranges.
 pub view PlaceField(product: Product, measure: Measure) {
   fn enter(typed: Int?) {
+    if lock_on_place(store.plan, product, measure) is some(reason) {
+      return toasts.show(store.explain(reason), kind: :warning)
+    }
+
     number = typed else return refuse("")
     if not (1 <= number <= measure.most) { return refuse("") }
     if measure == :last_order and number < product.block.launch {
