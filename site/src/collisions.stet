@@ -7,12 +7,16 @@ import ./store
 import ./words { span, units }
 
 pub view Collisions() {
-  live found = store.season.collisions()
+  live found = store.season.open_collisions()
 
   <div class="collisions" tabindex="-1">
     if @found.is_empty() {
       <b class="success"><Icon name={icons.circle_check}/>"No collisions"</b>
-      <span class="muted">"Every launch gets all of its space."</span>
+      if store.season.collisions().is_empty() {
+        <span class="muted">"Every launch gets all of its space."</span>
+      } else {
+        <span class="muted">"Those that are drawn lie in closed weeks."</span>
+      }
     } else {
       <b class="danger">
         <Icon name={icons.triangle_alert}/>{@found.size.with_noun("collision", "collisions")}
@@ -35,7 +39,12 @@ view CollisionButton(collision: Collision) {
   live tail = collision.tail.product
   live launch = collision.launch.product
   live weeks = span("week", collision.first_week(), collision.last_week())
-  live story = "{@tail.name} has {units(collision.leftovers())} left when {@launch.name} launches"
+  live leftovers = units(collision.leftovers())
+  live story = if store.plan.has_launched(@launch) {
+    "{@tail.name} had {@leftovers} left when {@launch.name} launched"
+  } else {
+    "{@tail.name} has {@leftovers} left when {@launch.name} launches"
+  }
 
   fn inspect() {
     store.select(@tail.id)

@@ -29,11 +29,11 @@ pub fn download_orders() {
   Files.download(File(["\u{feff}{order_sheet(store.season)}"], "orders.csv"))
 }
 
-// There's a row for each delivery, in the order that they come.
+// There's a row for each delivery in an open week, in the order that they come.
 fn order_sheet(season: Season) -> Text {
   var sheet = csv.Writer.for_people(',', [:general, :general, :words])
   sheet.write_row(["Week", "Date", "Product", "Cases", "Units in a case", "Units"])
-  for week in 1..=season.shelf.weeks {
+  for week in season.closed + 1..=season.shelf.weeks {
     for run in season.runs {
       entry = run.ledger.entry_for(week) else continue
       if entry.cases == 0 { continue }

@@ -1,6 +1,6 @@
 import test_tabs { BrowserTab, css, open_blank_tab, open_tab }
-import ./helpers { open_with, open_with_collision }
-import ./rules/fixtures { block, snack }
+import ./helpers { open_plan, open_with, open_with_collision, profit }
+import ./rules/fixtures { block, closed_with, pair, snack }
 import ./rules/product { Product }
 
 with test_tabs
@@ -27,6 +27,12 @@ test "the order sheet has each delivery, and leaves out a week that needs none" 
   ]
 }
 
+test "the order sheet has only open weeks" {
+  sheet = download(open_plan(closed_with(pair(), [(5, 20)])), "Download the orders as CSV")
+  expect csv.rows(sheet, ',')[1..].map(row => row.join("|"))
+    == ["4|2027-03-23|A|1|12|12", "9|2027-04-27|B|3|12|36"]
+}
+
 test "a name can't add a column to the order sheet, or run as a formula" {
   tab = open_with([Product { ..snack(1, block(1, 1, 1, 2)), name: `=1+1,"桜"` }])
   rows = csv.rows(download(tab, "Download the orders as CSV"), ',')
@@ -39,6 +45,17 @@ test "a saved plan opens in another browser" {
   open_file(other, saved)
   expect other.is_visible("Opened the file. Undo brings back the plan you had.")
   expect other.texts(css("#profit")) == ["¥8,800"]
+}
+
+test "so do its closed weeks, unless their figures have been made impossible" {
+  saved = download(open_plan(closed_with(pair(), [(5, 20)])), "Save the plan as a file")
+  other = open_tab("/", browser: "colleague")
+  open_file(other, saved.replace(`"sold":20`, `"sold":61`))
+  expect other.is_visible("That file isn't a shelf plan, so nothing has changed.")
+  expect other.is_disabled("Undo") and other.count(css(".block")) == 12
+
+  open_file(other, saved)
+  expect other.is_visible("This week is week 2") and profit(other) == "¥8,640"
 }
 
 test "a file that isn't a plan changes nothing" {

@@ -2,6 +2,7 @@
 import widgets/dialog
 import widgets/toasts
 import ./rules/resolution { Resolution, resolve }
+import ./rules/season { Collision }
 import ./store
 import ./words { signed_yen }
 
@@ -63,9 +64,9 @@ fn report_outdated() {
 }
 
 fn report(resolution: Resolution) {
-  left = store.season.collisions().size
+  left = store.season.open_collisions()
   profit = "Profit: {signed_yen(resolution.gain)}."
-  if left == 0 {
+  if left.is_empty() {
     return toasts.show("Every tail now clears in time. {profit}", kind: :success)
   }
 
@@ -76,6 +77,17 @@ fn report(resolution: Resolution) {
     ""
   }
 
-  remaining = left.with_noun("collision is", "collisions are")
-  toasts.show("{done}{remaining} left. Try a smaller case, or a later launch.", kind: :warning)
+  remaining = left.size.with_noun("collision is", "collisions are")
+  toasts.show("{done}{remaining} left.{what_to_try(left)}", kind: :warning)
+}
+
+// A product's case size and its launch are locked once its launch week is closed.
+fn what_to_try(left: [Collision]) -> Text {
+  if left.any(it => not store.plan.has_launched(it.tail.product)) {
+    " Try a smaller case, or a later launch."
+  } else if left.any(it => not store.plan.has_launched(it.launch.product)) {
+    " Try a later launch."
+  } else {
+    ""
+  }
 }

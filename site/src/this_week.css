@@ -4,8 +4,8 @@
   align-items: center;
   justify-content: end;
   gap: 4px 6px;
-  margin: -6px 0 10px;
-  padding-bottom: 8px;
+  margin: -9px 0 8px;
+  padding-bottom: 5px;
   border-bottom: 1px solid var(--border);
   outline: none;
 }

@@ -18,17 +18,14 @@ pub view Choices(run: Run, comparison: Comparison) {
         />
       </EndingButton>
     } else {
-      <Unavailable title="Stop orders earlier" why={why_stopping_fails(comparison)}/>
+      <Unavailable title="Stop orders earlier" why={why_stopping_fails(run, comparison)}/>
     }
     if comparison.mark_down is some(ending) {
       <EndingButton id="mark-down" class="choice" run={run} ending={ending}>
         <Summary title="Mark the leftovers down" comparison={comparison} ending={ending}/>
       </EndingButton>
     } else {
-      <Unavailable
-        title="Mark the leftovers down"
-        why="Even half price wouldn't clear any more orders in time."
-      />
+      <Unavailable title="Mark the leftovers down" why={why_markdown_fails(run, comparison)}/>
     }
     <small>
       "Point at a choice to preview it, and press it to use it. Each sum is the change in the whole shelf's profit."
@@ -36,11 +33,27 @@ pub view Choices(run: Run, comparison: Comparison) {
   </section>
 }
 
-fn why_stopping_fails(comparison: Comparison) -> Text {
-  if comparison.outcomes.any(outcome => outcome.run.ledger.has_delivery()) {
+fn why_stopping_fails(run: Run, comparison: Comparison) -> Text {
+  if run.tally(run.room.closed).delivered > 0 {
+    "The stock that has already come outlasts the next launch."
+  } else if comparison.outcomes.any(outcome => outcome.run.ledger.has_delivery()) {
     "Even one week's order outlasts the next launch."
+  } else if run.ledger.entries.any(entry => entry.facings > 0) {
+    "No order can come before the next launch."
   } else {
     "It doesn't get a facing before the next launch."
+  }
+}
+
+fn why_markdown_fails(run: Run, comparison: Comparison) -> Text {
+  if not run.has_stopped() {
+    return "Even half price wouldn't clear any more orders in time."
+  }
+
+  if comparison.stop_earlier is none {
+    "Even half price wouldn't clear its stock in time."
+  } else {
+    "It needs no markdown, and its last order can't move."
   }
 }
 

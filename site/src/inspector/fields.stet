@@ -21,7 +21,13 @@ pub fn lock_on(plan: Plan, product: Product) -> Refusal? {
 }
 
 // The range includes both of its ends. One that's locked takes no other number, and says why.
-pub view NumberField(label: Str, number: Int, range: (Int, Int), lock: Refusal? = none, on.accept: Int) {
+pub view NumberField(
+  label: Str,
+  number: Int,
+  range: (Int, Int),
+  lock: Refusal? = none,
+  on.accept: Int,
+) {
   fn enter(typed: Int?) {
     if lock is some(reason) {
       toasts.show(store.explain(reason), kind: :warning)

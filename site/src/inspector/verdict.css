@@ -3,13 +3,24 @@
   display: grid;
   align-content: center;
   gap: 2px;
-  min-height: 8.2rem;
+  min-height: 9.6rem;
   padding: 8px 12px;
   border-left: 4px solid var(--input);
   border-radius: 8px;
   background: var(--muted);
   line-height: 1.35;
   overflow-wrap: anywhere;
+}
+
+.advice {
+  display: flex;
+  flex-wrap: wrap;
+  align-items: center;
+  gap: 2px 8px;
+}
+
+.badge {
+  background: var(--card);
 }
 
 .clears {

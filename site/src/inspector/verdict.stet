@@ -2,11 +2,9 @@
 import locale
 import ../rules/endings { Comparison, Ending, Outcome }
 import ../rules/plan { follows }
-import ../rules/season { Run }
+import ../rules/season { Run, still_collides }
 import ../store
 import ../words { units, yen }
-
-const undelivered = "It's never delivered, since its orders stop before it gets a facing."
 
 pub view Verdict(run: Run, comparison: Comparison?) {
   if comparison is some(found) {
@@ -15,7 +13,7 @@ pub view Verdict(run: Run, comparison: Comparison?) {
       <p>
         {if clears { clearing(run, found) } else { problem(run, found) }}
       </p>
-      <p><b>{suggestion(run, found)}</b></p>
+      <div class="advice"><p><b>{suggestion(run, found)}</b></p><Pace run={run}/></div>
       if found.suggested_last_order is some(last_order) {
         outcome = found.outcome_of(Ending { ..found.as_planned, last_order })
         if caveat(outcome) is some(text) { <small>{text}</small> }
@@ -28,11 +26,33 @@ pub view Verdict(run: Run, comparison: Comparison?) {
     </div>
   } else {
     <div class="verdict" role="status">
-      <p>"Nothing launches on these facings after it, so there's no date to clear by."</p>
-      <p><b>{open_ending(run)}</b></p>
+      if run.is_finished() {
+        <p>"It's finished, since it has no stock and its last order can't move."</p>
+      } else {
+        <p>"Nothing launches on these facings after it, so there's no date to clear by."</p>
+      }
+      <div class="advice"><p><b>{open_ending(run)}</b></p><Pace run={run}/></div>
     </div>
   }
   <Wait run={run}/>
+}
+
+view Pace(run: Run) {
+  <span
+    id="pace"
+    class="badge"
+    data-tip="Real sales against expected, in its last two closed weeks"
+  >
+    "Pace {run.ledger.pace()}%"
+  </span>
+}
+
+fn undelivered(run: Run) -> Text {
+  if run.ledger.entries.any(entry => entry.facings > 0) {
+    "It's never delivered, since no case came while it had a facing."
+  } else {
+    "It's never delivered, since its orders stop before it gets a facing."
+  }
 }
 
 fn clearing(run: Run, comparison: Comparison) -> Text {
@@ -40,9 +60,10 @@ fn clearing(run: Run, comparison: Comparison) -> Text {
 }
 
 fn problem(run: Run, comparison: Comparison) -> Text {
-  if not run.ledger.has_delivery() { return undelivered }
+  if not run.ledger.has_delivery() { return undelivered(run) }
   leftovers = run.tally(comparison.next_launch - 1).on_hand
-  "It still has {units(leftovers)} on the shelf at {launch(run, comparison)}."
+  has = if comparison.next_launch <= run.room.closed { "had" } else { "has" }
+  "It still {has} {units(leftovers)} on the shelf at {launch(run, comparison)}."
 }
 
 fn launch(run: Run, comparison: Comparison) -> Text {
@@ -76,7 +97,7 @@ fn caveat(suggested: Outcome) -> Text? {
 }
 
 fn open_ending(run: Run) -> Text {
-  if not run.ledger.has_delivery() { return undelivered }
+  if not run.ledger.has_delivery() { return undelivered(run) }
   on_hand = run.ledger.on_hand()
   if on_hand > 0 { return "It ends the season with {units(on_hand)} on hand." }
   "Its stock is gone by the end of week {run.gone() - 1}."
@@ -89,9 +110,11 @@ view Wait(run: Run) {
   if blockers.is_empty() { return }
 
   missed = run.tally(run.room.last_week).missed
+  is_over = not blockers.any(it => still_collides(it.tail, it.launch))
+  (misses, waits) = if is_over { ("missed", "waited") } else { ("misses", "waits") }
 
   <p class="wait">
-    "It misses {missed.with_noun("sale", "sales")} while it waits for "
+    "It {misses} {missed.with_noun("sale", "sales")} while it {waits} for "
     for i, blocker in blockers key i {
       if i > 0 { " and " }
       <button class="link" on.click={store.select(blocker.tail.product.id)}>

@@ -45,12 +45,15 @@ pub fn Run.stock_in(self, week: Int) -> Int {
 
 pub fn Run.tally(self, through_week: Int) -> Tally { @ledger.tally(through_week, @product.cost) }
 
+// Whether a week has closed since its last order, which then can't move.
+pub fn Run.has_stopped(self) -> Bool { @product.block.last_order < @room.closed }
+
 // It has no stock, and its last order can't move, so no ending would change anything.
 pub fn Run.is_finished(self) -> Bool {
   claim result
     == (@product.block.last_order < @room.closed and @through(@room.closed).last()?.closing == 0)
 
-  @product.block.last_order < @room.closed and @tally(@room.closed).on_hand == 0
+  @has_stopped() and @tally(@room.closed).on_hand == 0
 }
 
 pub fn Run.may_stop_in(self, week: Int) -> Bool { @product.block.may_stop_in(week, @room.closed) }
