@@ -89,7 +89,7 @@ main {
   display: flex;
   flex-wrap: wrap;
   align-items: center;
-  gap: 12px 32px;
+  gap: 12px 20px;
   padding-block: 14px;
 }
 

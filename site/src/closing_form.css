@@ -34,3 +34,18 @@
 .line [role="alert"] {
   grid-column: 1 / -1;
 }
+
+/* On a phone, the name needs a row of its own. */
+@media (width < 480px) {
+  .line {
+    grid-template-columns: repeat(2, minmax(0, 1fr));
+  }
+
+  .line > div {
+    grid-column: 1 / -1;
+  }
+
+  .line > small:first-child {
+    display: none;
+  }
+}

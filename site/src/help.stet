@@ -34,6 +34,10 @@ pub view Help(on.close) {
         </ul>
       </div>
       <div>
+        <h3>"Closing weeks"</h3>
+        <p>
+          "Close each week with its real deliveries and sales. What happened in it is then fixed, until you reopen it. A product's pace is what it sold against what was expected, over its last two closed weeks, leaving out any in which it ran short. Open weeks are forecast at that pace."
+        </p>
         <h3>"Keys"</h3>
         <shortcuts.Sheet commands={page_commands}/>
         <h3>"Keys on a block"</h3>

@@ -1,5 +1,6 @@
 // The numbers behind the calendar: the selected product's weeks, and every product's totals.
 import fields
+import icons { Icon }
 import extra/data_table { column }
 import widgets/tabs
 import ./rules/ledger { Entry }
@@ -54,6 +55,8 @@ data WeekRow {
   price: Int,
   written_off: Int,
   closing: Int,
+  // Only a closed week has this.
+  expected: Int?,
 }
 
 WeekRow is fields.Fields
@@ -69,20 +72,25 @@ fn week_row(entry: Entry) -> WeekRow {
     price: entry.price,
     written_off: entry.written_off,
     closing: entry.closing,
+    expected: entry.expected,
   }
 }
 
 view WeekTable(run: Run) {
   live columns = [
     figures("week", "Week", 60, sortable: false),
-    figures("facings", "Facings", 80, sortable: false),
+    figures("facings", "Facings", 72, sortable: false),
     figures("price", "Price", 80, sortable: false),
-    figures("cases", "Cases", 70, sortable: false),
-    figures("opening", "Carried in", 95, sortable: false),
-    figures("delivered", "+ Delivered", 105, sortable: false),
+    figures("cases", "Cases", 68, sortable: false),
+    figures("opening", "Carried in", 88, sortable: false),
+    figures("delivered", "+ Delivered", 96, sortable: false),
     figures("sold", "− Sold", 80, sortable: false),
-    figures("written_off", "− Written off", 115, sortable: false),
-    figures("closing", "= On hand", 100, sortable: false),
+    figures("written_off", "− Written off", 100, sortable: false),
+    figures("closing", "= On hand", 90, sortable: false),
+    data_table.Column {
+      ..figures("expected", "Expected", 80, sortable: false),
+      hidden: run.product.actuals.is_empty(),
+    },
   ]
   live table = data_table.table(
     run.ledger.entries.map(week_row),
@@ -93,10 +101,20 @@ view WeekTable(run: Run) {
 
   <p class="caption">
     "{run.product.flavor.emoji} {run.product.name}, in cases of {run.product.case_size}"
+    if not run.product.actuals.is_empty() {
+      ". Shaded weeks are closed, and have their real figures beside the sales that were expected."
+    }
   </p>
   <data_table.Table table={@table} label="Stock by week" cards={false} class="pin-first">
     view cell(row, field) {
-      if field == "price" { {yen(row.price)} } else { {@table.cell_text(row, field)} }
+      match field {
+        "week" if row.expected is not none => {
+          <span class="closed" role="img" aria-label="Closed"><Icon name={icons.lock}/></span>
+          "{row.week}"
+        }
+        "price" => "{yen(row.price)}"
+        else => "{@table.cell_text(row, field)}"
+      }
     }
   </data_table.Table>
 }

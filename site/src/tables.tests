@@ -1,5 +1,6 @@
 import test_tabs { css }
-import ./helpers { open_with, open_with_collision }
+import ./helpers { open_plan, open_with, open_with_collision, reload_with }
+import ./rules/fixtures { closed_with, pair }
 
 with test_tabs
 
@@ -15,6 +16,32 @@ test "the selected product's stock is listed week by week" {
     "7 2 ¥200 0 5 0 1 0 4",
     "8 2 ¥200 0 4 0 0 4 0",
   ]
+}
+
+test "closed weeks are marked, and have the sales that the present numbers expect" {
+  tab = open_plan(closed_with(pair(), [(5, 20)]))
+  expect tab.texts(css("tbody tr:has(td + td)"))[..6] == [
+    "1 2 ¥200 5 0 60 20 0 40 40",
+    "2 2 ¥200 0 40 0 15 0 25",
+    "3 2 ¥200 0 25 0 11 0 14",
+    "4 2 ¥200 1 14 12 8 0 18",
+    "5 2 ¥200 0 18 0 6 0 12",
+    "6 2 ¥200 0 12 0 5 0 7",
+  ]
+  expect not tab.overflows_horizontally(css(".pin-first"))
+
+  tab.click("Details")
+  tab.type("Sales in launch week", "20")
+  tab.press("enter")
+  expect tab.texts(css("tbody tr:has(.closed)")) == ["1 2 ¥200 5 0 60 20 0 40 20"]
+
+  reload_with(tab, closed_with(pair(), List.filled(1, (5, 0)) + List.filled(5, (0, 0))))
+  expect tab.texts(css("tbody tr:has(.closed)")).last() == "6 2 ¥200 0 60 0 0 60 0 9"
+}
+
+test "a week that's forecast after one with no sales writes off what's left of the real delivery" {
+  tab = open_plan(closed_with(pair(), [(5, 0)]))
+  expect tab.texts(css("tbody tr:has(td + td)")).last() == "6 2 ¥200 0 39 0 2 37 0"
 }
 
 test "every product's totals are listed, and can be sorted" {

@@ -15,3 +15,9 @@ p {
   padding-left: 8px;
   border-left: 4px solid var(--now);
 }
+
+@media (width < 480px) {
+  p {
+    flex-basis: 100%;
+  }
+}

@@ -6,6 +6,10 @@
   margin: 0;
 }
 
+.totals {
+  column-gap: 20px;
+}
+
 .figure {
   position: relative;
 }

@@ -1,9 +1,11 @@
-// The season's totals. They follow a preview, so that its effect shows before it's chosen.
+// The season's totals, over real and forecast weeks together. They follow a preview, so that its
+// effect shows before it's chosen.
 import ./store
 import ./words { yen }
 
 pub view Totals() {
   live tally = store.shown_season.tally(store.plan.shelf.weeks)
+  live so_far = store.season.tally(store.plan.closed).profit
 
   <dl class="totals" aria-label="Season totals">
     <div class="balance">
@@ -13,6 +15,7 @@ pub view Totals() {
       <Figure label="On hand at end" count={@tally.on_hand} sign="+"/>
     </div>
     <div class="figure"><dt>"Season's profit"</dt><dd id="profit">{yen(@tally.profit)}</dd></div>
+    <div class="figure"><dt>"Profit so far"</dt><dd id="so-far">{yen(@so_far)}</dd></div>
   </dl>
 }
 

@@ -59,6 +59,21 @@
   font-size: 0.68rem;
 }
 
+.week.closed {
+  background: var(--past);
+}
+
+.week b :global(svg) {
+  margin-right: 2px;
+  font-size: 0.7rem;
+  opacity: 0.7;
+}
+
+/* This week has an outline, and the week on show a fill, so one week can have both. */
+.week[aria-current] {
+  box-shadow: inset 2px 0 var(--now), inset -2px 0 var(--now), inset 0 3px var(--now);
+}
+
 .week:hover {
   background: var(--muted);
 }
@@ -79,6 +94,28 @@
   width: calc(100% / var(--weeks));
   background: color-mix(in srgb, var(--primary) 22%, transparent);
   pointer-events: none;
+}
+
+/* These two lie over the blocks and their tails, but under the names. */
+.past,
+.now {
+  position: absolute;
+  inset-block: 0;
+  z-index: 2;
+  pointer-events: none;
+}
+
+.past {
+  left: 0;
+  width: calc(var(--closed) * 100% / var(--weeks));
+  background: var(--past);
+}
+
+.now {
+  left: calc((var(--week) - 1) * 100% / var(--weeks));
+  width: calc(100% / var(--weeks));
+  border: 2px solid var(--now);
+  border-top: 0;
 }
 
 #board {

@@ -1,4 +1,5 @@
 // The calendar, with weeks along the top and the shelf's width down the side.
+import icons { Icon }
 import locale
 import ../rules/plan { Shelf }
 import ../shelf/playback
@@ -12,7 +13,7 @@ pub view Calendar() {
 
   <div class="scroller">
     <div class="calendar" style.--weeks={@shelf.weeks} style.--facings={@shelf.facings}>
-      <WeekHeadings shelf={@shelf}/>
+      <WeekHeadings shelf={@shelf} closed={@season.closed}/>
       <div class="facings" aria-hidden="true">
         for facing in 1..=@shelf.facings { <span>"{facing}"</span> }
       </div>
@@ -28,6 +29,8 @@ pub view Calendar() {
         on.keydown.escape={dragging.cancel()}
       >
         <div class="cursor" style.--week={playback.week}></div>
+        if @season.closed > 0 { <div class="past" style.--closed={@season.closed}></div> }
+        if store.plan.this_week() is some(week) { <div class="now" style.--week={week}></div> }
         if @season.runs.is_empty() {
           <p class="invitation">
             "The shelf is empty. Drag out a block here, or press Add product."
@@ -46,17 +49,22 @@ pub view Calendar() {
   </div>
 }
 
-view WeekHeadings(shelf: Shelf) {
+view WeekHeadings(shelf: Shelf, closed: Int) {
   <span class="corner" aria-hidden="true">"Week"</span>
   <div class="weeks">
     for week in 1..=shelf.weeks {
       <button
         class="week plain"
+        class.closed={week <= closed}
         aria-label="Show the shelf in week {week}"
+        aria-description={if week <= closed { some("Closed") } else { none }}
+        aria-current={if week == closed + 1 { some("date") } else { none }}
         aria-pressed={week == playback.week}
         on.click={playback.go_to(week)}
       >
-        <b>"{week}"</b>
+        <b>
+          if week <= closed { <Icon name={icons.lock}/> } "{week}"
+        </b>
         <small>{locale.date(shelf.first_day_of(week), :month_and_day)}</small>
       </button>
     }

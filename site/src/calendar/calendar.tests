@@ -1,6 +1,6 @@
 import test_tabs { BoundingBox, css, open_tab }
-import ../helpers { cells_under, open_with, open_with_collision, reload_with }
-import ../rules/fixtures { block, busy_plan, lettered, plan_of, snack }
+import ../helpers { cells_under, open_plan, open_with, open_with_collision, reload_with }
+import ../rules/fixtures { block, busy_plan, closed_with, lettered, pair, plan_of, slowing, snack }
 import ../rules/plan { Shelf }
 import ../rules/product { Product }
 import ../rules/season { play }
@@ -89,4 +89,26 @@ test "even on the smallest cells, no bin lies on a name or is cut off" {
       expect areas.any(area => encloses(area, bin))
     }
   }
+}
+
+test "closed weeks are shaded, and this week is marked apart from the week on show" {
+  tab = open_plan(pair())
+  expect tab.count(css(".past")) == 0 and cells_under(tab, css(".now")) == (1, 1, 1, 6)
+
+  reload_with(tab, closed_with(pair(), slowing[..3]))
+  expect cells_under(tab, css(".past")) == (1, 3, 1, 6)
+  expect cells_under(tab, css(".now")) == (4, 4, 1, 6)
+  expect tab.texts(css(".week.closed b")) == ["1", "2", "3"]
+  expect tab.texts(css(".week[aria-current] b")) == ["4"]
+  expect tab.texts(css(".week[aria-pressed=true] b")) == ["6"]
+
+  reload_with(tab, closed_with(plan_of([]), List.filled(12, (0, 0))))
+  expect cells_under(tab, css(".past")) == (1, 12, 1, 6) and tab.count(css(".now")) == 0
+}
+
+test "a markdown that's set after the stock has gone isn't drawn on the tail" {
+  tab = open_plan(closed_with(pair(), slowing))
+  tab.click("Details")
+  tab.type("Leftovers sell at", "20% off")
+  expect tab.texts(css("#tail-1 span")) == ["25 left"]
 }

@@ -37,6 +37,14 @@ i {
   background: var(--hatching);
 }
 
+.shaded {
+  background: var(--past);
+}
+
+.outlined {
+  border: 2px solid var(--now);
+}
+
 .flag :global(svg) {
   scale: -1 1;
   fill: currentColor;

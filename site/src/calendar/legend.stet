@@ -9,6 +9,8 @@ pub view Legend() {
     <li><i class="clash"></i>"Collision"</li>
     <li><Icon name={icons.trash_2}/>"Written off"</li>
     <li class="flag"><Icon name={icons.flag}/>"Suggested last order"</li>
+    <li><i class="shaded"></i>"Closed"</li>
+    <li><i class="outlined"></i>"This week"</li>
     <li class="hint">"Drag a block or its edges"</li>
   </ul>
 }

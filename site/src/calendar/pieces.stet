@@ -87,6 +87,9 @@ pub view Tail(run: Run) {
   entries = run.ledger.entries[block.order_weeks()..]
   first = entries.first() else return
 
+  // A markdown that was set after the stock had gone isn't on any of it.
+  markdown = run.product.markdown_in(run.gone() - 1)
+
   <Area
     id="tail-{run.product.id}"
     weeks={(first.week, run.gone() - 1)}
@@ -99,7 +102,7 @@ pub view Tail(run: Run) {
       <polygon points={outline(entries)}/>
     </svg>
     <span class="leftovers">"{first.opening} left"</span>
-    if run.product.markdown > 0 { <span class="sticker">"−{run.product.markdown}%"</span> }
+    if markdown > 0 { <span class="sticker">"−{markdown}%"</span> }
   </Area>
 }
 
