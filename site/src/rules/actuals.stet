@@ -15,7 +15,9 @@ pub data Actual { cases: Cases, sold: Sold, markdown: Markdown }
 
 pub type Actuals = List<Actual> where it.size <= max_weeks
 
-pub fn Product.actual_in(self, week: Int) -> Actual? { @actuals.get(week - @block.launch) }
+pub fn Product.actual_in(self, week: Int) -> Actual? {
+  if week < @block.launch { none } else { @actuals.get(week - @block.launch) }
+}
 
 // The first week from its launch on for which it has no figures.
 pub fn Product.unrecorded_week(self) -> Int { @block.launch + @actuals.size }
@@ -29,20 +31,32 @@ pub fn Product.most_cases_in(self, week: Int) -> Cases {
   if week > @block.last_order { 0 } else { max_delivery / @case_size }
 }
 
-// The stock after these weeks, which start at a launch. The oldest units sell first, so whatever
-// the newer deliveries can't account for has been written off.
-pub fn stock_left(weeks: [Actual], case_size: CaseSize, shelf_life: ShelfLife) -> Int {
-  require weeks.size <= max_weeks
+// Its stock after its first so many weeks. The oldest units sell first, so whatever the newer
+// deliveries can't account for has been written off.
+pub fn Product.stock_after(self, weeks: Size) -> Int {
+  require weeks <= @actuals.size
+  claim never panics
+  claim result == stock_left(@actuals[..weeks], @case_size, @shelf_life)
+
+  var stock = 0
+  for age in 0..weeks {
+    invariant stock == stock_left(@actuals[..age], @case_size, @shelf_life)
+
+    actual = @actuals[age]
+    in_date = @actuals[max(age + 2 - @shelf_life, 0)..age + 1].sum(it => it.cases)
+    stock = min(stock + actual.cases * @case_size - actual.sold, in_date * @case_size)
+  }
+
+  stock
+}
+
+pub spec fn stock_left(weeks: [Actual], case_size: CaseSize, shelf_life: ShelfLife) -> Int {
+  claim -max_delivery * max_weeks * weeks.size <= result <= max_delivery * 999 * weeks.size
 
   last = weeks.last() else return 0
   opening = stock_left(weeks[..weeks.size - 1], case_size, shelf_life)
-  in_date = weeks[max(weeks.size + 1 - shelf_life, 0)..].sum(week => week.cases * case_size)
-  min(opening + last.cases * case_size - last.sold, in_date)
-}
-
-// Its stock after its first so many weeks.
-pub fn Product.stock_after(self, weeks: Size) -> Int {
-  stock_left(@actuals[..weeks], @case_size, @shelf_life)
+  in_date = weeks[max(weeks.size + 1 - shelf_life, 0)..].sum(it => it.cases)
+  min(opening + last.cases * case_size - last.sold, in_date * case_size)
 }
 
 // Whether it still has orders or stock, after its first so many weeks.

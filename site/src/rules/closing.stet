@@ -62,6 +62,10 @@ pub fn had_facings(product: Product, products: [Product]) -> Bool {
 
 // In a closed week, an earlier launch was still there just if it has figures for that week.
 fn had_a_facing(products: [Product], block: Block, week: Int) -> Bool {
+  claim result == any facing in block.first_facing..=block.last_facing {
+    was_free(products, facing, block.launch, week)
+  }
+
   for facing in block.first_facing..=block.last_facing {
     is_taken = products.any(
       other => other.block.has_facing(facing)

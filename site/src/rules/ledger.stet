@@ -1,5 +1,5 @@
 // A product's stock, week by week, from its launch until the last unit has gone.
-import ./product { Actual, CaseSize, Closed, Pace, Product, Week, max_weeks, sales_in }
+import ./product { Actual, CaseSize, Closed, Pace, Product, Week, max_weeks, sales_in, stock_left }
 
 part specs/ledger
 part lemmas/ledger
@@ -26,7 +26,7 @@ pub type Entry {
   pub readonly expected: Size?,
 }
   claim @opening + @delivered == @sold + @written_off + @closing
-  claim @opening + @delivered <= most_stock
+  claim @opening + @delivered <= most_stock and (@expected else 0) <= most_in_a_week
 
 // What a product is given by the shelf and by the products that came before it.
 pub data Room {
@@ -86,16 +86,15 @@ fn pace_after(entries: [Entry]) -> Pace {
   claim never panics
   claim result == pace_from(entries)
 
-  var weeks = 0, sold = 0, expected = 0
-  for entry in reverse entries {
-    wanted = entry.expected else continue
-    ran_short = entry.sold == entry.opening + entry.delivered and entry.sold < wanted
-    if wanted == 0 or ran_short { continue }
-    (weeks, sold, expected) = (weeks + 1, sold + entry.sold, expected + wanted)
-    if weeks == 2 { break }
-  }
+  telling = entries.filter(entry => {
+    expected = entry.expected else 0
+    expected > 0 and not (entry.sold == entry.opening + entry.delivered and entry.sold < expected)
+  })
 
-  if weeks == 0 { return 100 }
+  if telling.is_empty() { return 100 }
+
+  recent = telling[max(telling.size - 2, 0)..]
+  (sold, expected) = (recent.sum(entry => entry.sold), recent.sum(entry => entry.expected else 0))
   ((sold * 200 + expected) / (expected * 2)).clamp(25, 400)
 }
 
@@ -116,11 +115,22 @@ pub fn forecast(product: Product, room: Room) -> Ledger {
     }
 
     invariant is_history(product, room, entries_so_far, week)
+    invariant week <= product.unrecorded_week() or product.unrecorded_week() > room.closed
     invariant every i, entry in entries_so_far {
       follows_the_rules(product, room, entries_so_far[..i], entry)
     }
 
-    if week > product.block.last_order and on_hand_after(entries_so_far) == 0 { break }
+    if week > product.block.last_order and on_hand_after(entries_so_far) == 0 {
+      prove week >= product.unrecorded_week() by {
+        if week < product.unrecorded_week() {
+          prove product.could_have(entries_so_far.size, product.actuals[entries_so_far.size])
+        }
+      }
+
+      break
+    }
+
+    prove week < product.unrecorded_week() or product.unrecorded_week() > room.closed
     entries_so_far.push(trade(product, room, week, entries_so_far))
   }
 
@@ -155,6 +165,7 @@ fn trade(product: Product, room: Room, week: Week, earlier: [Entry]) -> Entry {
 
   // The oldest units sell first, so whatever the newer deliveries can't account for is out of date.
   closing = min(unsold, still_in_date(product, week, delivered, earlier))
+  proof keeps_to_the_record(product, earlier)
 
   Entry {
     week,

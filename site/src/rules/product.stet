@@ -155,7 +155,7 @@ pub fn Product.demand(self, week: Int, facings: Size, pace: Pace = 100) -> Size 
   require facings <= @block.width()
   claim never panics
   claim result == sales_in(self, week, facings, pace)
-  claim result * 100 <= @launch_sales * 11 * pace + 50
+  claim result <= @launch_sales * 11 * if pace == 100 { 1 } else { 4 }
 
   // It launches with the sales that were entered, and sells nothing without a facing.
   claim if week == @block.launch and facings == @block.width() {
@@ -173,7 +173,12 @@ pub fn Product.demand(self, week: Int, facings: Size, pace: Pace = 100) -> Size 
   }
 
   lifted = millionths * (100 + @lift * @markdown_in(week) / 10) / 100
-  (lifted * facings * pace / (@block.width() * 100) + 500_000) / 1_000_000
+  paced = lifted * facings * pace / (@block.width() * 100)
+  prove lifted * facings * pace <= lifted * @block.width() * pace
+  prove paced * 100 <= lifted * pace
+  prove paced <= lifted * 4
+  prove if pace == 100 and facings == @block.width() { paced == lifted }
+  (paced + 500_000) / 1_000_000
 }
 
 // The faded sales, lifted by any markdown, shared out over the facings and multiplied by the pace.

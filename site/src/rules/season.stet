@@ -1,8 +1,10 @@
 // What happens when a plan is carried out. A product keeps its facings until its stock is gone, so
 // a launch that comes too soon has to wait for them. It sells less meanwhile, which can leave it
 // with a longer tail of its own.
-import ./ledger { Entry, Ledger, Room, Tally, forecast, has_one_forecast, is_forecast, profit_of }
-import ./plan { Figures, Plan, Shelf, follows }
+import ./ledger {
+  Entry, Ledger, Room, Tally, forecast, has_one_forecast, is_forecast, profit_of, shows_its_figures,
+}
+import ./plan { Figures, Plan, Shelf, follows, has_its_past, keeps_the_past, was_free }
 import ./product { Closed, Facing, Product, Week }
 
 part specs/season
@@ -97,21 +99,29 @@ fn run_after(earlier: [Run], product: Product, plan: Plan) -> Run {
     plan.products.has(run.product) and run.room.closed == plan.closed
   }
 
+  proved require every run in earlier {
+    run.product.block.launch < product.block.launch
+      or not run.product.block.shares_facings(product.block)
+  }
+
   claim result.product == product
   claim result.ledger.on_hand() == 0 or result.gone() > plan.shelf.weeks
   claim every run in earlier { waits_for(result, run) }
   claim keeps_its_space(result, earlier)
-  claim if every run in earlier {
-    run.product.block.launch < product.block.launch
-      or not run.product.block.shares_facings(product.block)
-  } {
-    has_its_room(result, earlier, plan.shelf, plan.closed)
-  }
+  claim has_its_room(result, earlier, plan.shelf, plan.closed)
 
   (block, shelf) = (product.block, plan.shelf)
   free_from =
     List.filled_by(block.width(), i => free_week(earlier, block.first_facing + i, block.launch))
   room = Room { free_from, depth: u8(shelf.depth), last_week: shelf.weeks, closed: plan.closed }
+  prove every age, actual in product.actuals {
+    if actual.cases > 0 {
+      any from in room.free_from { from <= block.launch + age }
+    }
+  } by {
+    had_its_facing(plan, product, earlier, room.free_from, block.launch + age)
+  }
+
   Run { product, room, ledger: forecast(product, room) }
 }
 

@@ -42,3 +42,108 @@ spec fn launches_again(runs: [Run], others: [Run], before: Int) -> Bool {
     run.product.block.launch >= before or any other in others { other.product == run.product }
   }
 }
+
+// A facing that the figures show to be free in a closed week is free in the product's room too.
+proof fn had_its_facing(plan: Plan, product: Product, earlier: [Run], free_from: [Int], week: Int) {
+  spec block = product.block
+
+  require block.launch <= week <= plan.closed and free_from.size == block.width()
+  require every run in earlier {
+    plan.products.has(run.product) and run.room.closed == plan.closed
+  }
+
+  require every i, from in free_from {
+    is_free_from(from, earlier, block.first_facing + i, block.launch)
+  }
+
+  require any facing in block.first_facing..=block.last_facing {
+    was_free(plan.products, facing, block.launch, week)
+  }
+
+  claim any from in free_from { from <= week }
+
+  prove every facing in block.first_facing..=block.last_facing {
+    if was_free(plan.products, facing, block.launch, week) {
+      free_from[facing - block.first_facing] <= week
+    }
+  }
+}
+
+// In a closed week, the figures alone say which facings a run has.
+proof fn goes_by_the_figures(plan: Plan, season: Season, run: Run, week: Int) {
+  spec block = run.product.block
+
+  require is_season_of(season, plan)
+    and season.runs.has(run)
+    and block.launch <= week <= plan.closed
+
+  claim every i, from in run.room.free_from {
+    (from <= week) == was_free(plan.products, block.first_facing + i, block.launch, week)
+  }
+
+  prove every other in season.runs {
+    (other.gone() <= week) == (other.product.unrecorded_week() <= week)
+  }
+}
+
+proof fn was_free_alike(before: Plan, plan: Plan, facing: Int, launch: Int, week: Int) {
+  require keeps_the_past(plan, before) and launch <= week <= before.closed
+  claim was_free(plan.products, facing, launch, week)
+    == was_free(before.products, facing, launch, week)
+}
+
+proof fn frees_the_same_facings(
+  before: Plan,
+  was: Season,
+  run: Run,
+  plan: Plan,
+  now: Season,
+  rerun: Run,
+  week: Week,
+) {
+  spec block = run.product.block
+
+  require keeps_the_past(plan, before) and block.launch <= week <= before.closed
+  require is_season_of(was, before) and was.runs.has(run)
+  require is_season_of(now, plan) and now.runs.has(rerun)
+  require has_its_past(rerun.product, run.product, before.closed)
+
+  claim every i, from in run.room.free_from { (from <= week) == (rerun.room.free_from[i] <= week) }
+
+  goes_by_the_figures(before, was, run, week)
+  goes_by_the_figures(plan, now, rerun, week)
+  prove every i, from in run.room.free_from {
+    (from <= week) == (rerun.room.free_from[i] <= week)
+  } by {
+    was_free_alike(before, plan, block.first_facing + i, block.launch, week)
+  }
+}
+
+proof fn counts_alike(ours: [Int], theirs: [Int], week: Int) {
+  require ours.size == theirs.size
+  require every i, from in ours { (from <= week) == (theirs[i] <= week) }
+  claim ours.count(from => from <= week) == theirs.count(from => from <= week)
+
+  if ours.size > 0 { counts_alike(ours[1..], theirs[1..], week) }
+}
+
+proof fn keeps_its_figures(run: Run, rerun: Run, week: Week) {
+  spec age = week - run.product.block.launch
+
+  require run.product.block.launch <= week <= run.room.closed <= rerun.room.closed
+  require has_its_past(rerun.product, run.product, run.room.closed)
+  require run.room.free_from.count(from => from <= week)
+    == rerun.room.free_from.count(from => from <= week)
+
+  claim rerun.results_in(week) == run.results_in(week)
+  claim (week < rerun.gone()) == (week < run.gone())
+
+  prove (week < rerun.gone()) == (week < run.gone())
+  if week < run.gone() {
+    prove run.product.actuals[..age] == rerun.product.actuals[..age]
+    prove run.product.actuals[..age + 1] == rerun.product.actuals[..age + 1]
+    prove run.product.actuals[age] == rerun.product.actuals[age]
+    shows_its_figures(run.product, run.room, run.ledger, age)
+    shows_its_figures(rerun.product, rerun.room, rerun.ledger, age)
+  }
+}

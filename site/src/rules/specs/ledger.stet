@@ -6,7 +6,7 @@ pub spec fn is_forecast(ledger: Ledger, product: Product, room: Room) -> Bool {
   entries = ledger.entries
   gone = product.block.launch + entries.size
   product.block.last_order < gone <= room.last_week + 1
-    and product.actuals.size <= entries.size
+    and min(gone, room.closed + 1) == min(product.unrecorded_week(), room.closed + 1)
     and (ledger.on_hand() == 0 or gone == room.last_week + 1)
     and (every entry in entries { entry.week <= product.block.last_order or entry.opening > 0 })
     and (every i, entry in entries { entry.week == product.block.launch + i })
@@ -21,6 +21,21 @@ pub proof fn has_one_forecast(product: Product, room: Room, a: Ledger, b: Ledger
   agree_until(product, room, a, b, min(a.entries.size, b.entries.size))
 }
 
+// With no week closed, every week is a plain forecast, at the numbers that were entered.
+pub proof fn is_plain_until_closed(product: Product, room: Room, ledger: Ledger, age: Size) {
+  require room.closed == 0 and room.bears_out(product) and is_forecast(ledger, product, room)
+  require age < ledger.entries.size
+
+  spec entry = ledger.entries[age]
+  claim orders_just_enough(product, room, 100, entry) and sells_what_is_wanted(product, 100, entry)
+
+  prove every i, it in ledger.entries { it.expected is none } by {
+    prove follows_the_rules(product, room, ledger.entries[..i], it)
+  }
+
+  prove pace_from(ledger.entries[..age]) == 100
+}
+
 spec fn follows_the_rules(product: Product, room: Room, earlier: [Entry], entry: Entry) -> Bool {
   opaque
 
@@ -29,6 +44,7 @@ spec fn follows_the_rules(product: Product, room: Room, earlier: [Entry], entry:
     and entry.price == product.price_in(entry.week)
     and match product.actuals.get(earlier.size) {
       some(actual) => is_as_entered(product, actual, entry)
+        and entry.closing == stock_recorded(product, earlier.size + 1)
       none => orders_just_enough(product, room, pace_from(earlier), entry)
         and sells_what_is_wanted(product, pace_from(earlier), entry)
     }
@@ -55,6 +71,11 @@ spec fn is_as_entered(product: Product, actual: Actual, entry: Entry) -> Bool {
     and entry.sold == actual.sold
     and entry.expected == wanted
     and entry.missed == sales_in(product, entry.week, product.block.width(), 100) - wanted
+}
+
+// The stock that a product's own figures leave after its first so many weeks.
+spec fn stock_recorded(product: Product, weeks: Int) -> Int {
+  stock_left(product.actuals[..weeks], product.case_size, product.shelf_life)
 }
 
 // Sales as a percentage of what was expected, over the last two closed weeks that tell anything.

@@ -52,3 +52,12 @@ spec fn has_figures(product: Product, was: Product, figures: [Figures], week: In
       none => product == was
     }
 }
+
+// By that closed week, everything that launched on the facing before `launch` had gone.
+pub spec fn was_free(products: [Product], facing: Int, launch: Int, week: Int) -> Bool {
+  every other in products {
+    not other.block.has_facing(facing)
+      or other.block.launch >= launch
+      or other.unrecorded_week() <= week
+  }
+}

@@ -80,3 +80,51 @@ pub proof fn marks_the_contested_cells(collision: Collision, week: Week, facing:
 spec fn Run.needs(self, facing: Int, week: Int) -> Bool {
   @product.block.has_facing(facing) and @product.block.launch <= week < @gone()
 }
+
+// The past is fixed. Every change to a plan but reopening is proved to keep its past, and then each
+// product has the same facings and figures in every week that was closed.
+pub proof fn closed_weeks_stay(
+  before: Plan,
+  was: Season,
+  run: Run,
+  plan: Plan,
+  now: Season,
+  rerun: Run,
+  week: Week,
+) {
+  require keeps_the_past(plan, before) and week <= before.closed
+  require is_season_of(was, before) and was.runs.has(run)
+  require is_season_of(now, plan) and now.runs.has(rerun)
+  require rerun.product.id == run.product.id
+
+  claim every facing: Facing { rerun.holds(facing, week) == run.holds(facing, week) }
+  claim rerun.results_in(week) == run.results_in(week)
+
+  if run.product.block.launch <= week or rerun.product.block.launch <= week {
+    prove has_its_past(rerun.product, run.product, before.closed)
+    frees_the_same_facings(before, was, run, plan, now, rerun, week)
+    counts_alike(run.room.free_from, rerun.room.free_from, week)
+    keeps_its_figures(run, rerun, week)
+  }
+}
+
+spec data Results {
+  facings: Int,
+  delivered: Int,
+  sold: Int,
+  price: Int,
+  written_off: Int,
+  profit: Int,
+}
+
+spec fn Run.results_in(self, week: Int) -> Results? {
+  entry = @ledger.entries.get(week - @product.block.launch) else return none
+  Results {
+    facings: entry.facings,
+    delivered: entry.delivered,
+    sold: entry.sold,
+    price: entry.price,
+    written_off: entry.written_off,
+    profit: profit_of([entry], @product.cost),
+  }
+}
