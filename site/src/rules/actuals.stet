@@ -40,6 +40,7 @@ pub fn Product.stock_after(self, weeks: Size) -> Int {
 
   var stock = 0
   for age in 0..weeks {
+    // The loop goes forward through the weeks that `stock_left` takes off the end.
     invariant stock == stock_left(@actuals[..age], @case_size, @shelf_life)
 
     actual = @actuals[age]

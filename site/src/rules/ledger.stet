@@ -167,6 +167,10 @@ fn trade(product: Product, room: Room, week: Week, earlier: [Entry]) -> Entry {
   closing = min(unsold, still_in_date(product, week, delivered, earlier))
   proof keeps_to_the_record(product, earlier)
 
+  // In a closed week, the ledger's stock is the one that the figures were checked against.
+  prove if actual is not none { opening == stock_recorded(product, earlier.size) }
+  prove if actual is not none { closing == stock_recorded(product, earlier.size + 1) }
+
   Entry {
     week,
     facings,
@@ -249,7 +253,6 @@ pub fn Ledger.tally(self, through_week: Int, unit_cost: Size) -> Tally {
   for done, entry in @entries {
     invariant adds_up(tally, @entries[..done], unit_cost)
     invariant tally.on_hand == on_hand_after(@entries[..done])
-    invariant done <= @through(through_week).size
 
     if entry.week > through_week { break }
     tally = Tally {

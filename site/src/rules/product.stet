@@ -174,7 +174,6 @@ pub fn Product.demand(self, week: Int, facings: Size, pace: Pace = 100) -> Size 
 
   lifted = millionths * (100 + @lift * @markdown_in(week) / 10) / 100
   paced = lifted * facings * pace / (@block.width() * 100)
-  prove lifted * facings * pace <= lifted * @block.width() * pace
   prove paced * 100 <= lifted * pace
   prove paced <= lifted * 4
   prove if pace == 100 and facings == @block.width() { paced == lifted }

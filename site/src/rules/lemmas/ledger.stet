@@ -46,7 +46,6 @@ proof fn keeps_to_the_record(product: Product, earlier: [Entry]) {
 
   if earlier.size <= product.actuals.size and is_on_record(product, earlier) {
     delivers_its_cases(earlier[first..], product.actuals[first..earlier.size], product.case_size)
-    prove earlier == earlier[..first] + earlier[first..]
   }
 }
 

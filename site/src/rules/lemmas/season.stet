@@ -86,12 +86,6 @@ proof fn goes_by_the_figures(plan: Plan, season: Season, run: Run, week: Int) {
   }
 }
 
-proof fn was_free_alike(before: Plan, plan: Plan, facing: Int, launch: Int, week: Int) {
-  require keeps_the_past(plan, before) and launch <= week <= before.closed
-  claim was_free(plan.products, facing, launch, week)
-    == was_free(before.products, facing, launch, week)
-}
-
 proof fn frees_the_same_facings(
   before: Plan,
   was: Season,
@@ -112,19 +106,6 @@ proof fn frees_the_same_facings(
 
   goes_by_the_figures(before, was, run, week)
   goes_by_the_figures(plan, now, rerun, week)
-  prove every i, from in run.room.free_from {
-    (from <= week) == (rerun.room.free_from[i] <= week)
-  } by {
-    was_free_alike(before, plan, block.first_facing + i, block.launch, week)
-  }
-}
-
-proof fn counts_alike(ours: [Int], theirs: [Int], week: Int) {
-  require ours.size == theirs.size
-  require every i, from in ours { (from <= week) == (theirs[i] <= week) }
-  claim ours.count(from => from <= week) == theirs.count(from => from <= week)
-
-  if ours.size > 0 { counts_alike(ours[1..], theirs[1..], week) }
 }
 
 proof fn keeps_its_figures(run: Run, rerun: Run, week: Week) {

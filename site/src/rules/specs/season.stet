@@ -101,9 +101,7 @@ pub proof fn closed_weeks_stay(
   claim rerun.results_in(week) == run.results_in(week)
 
   if run.product.block.launch <= week or rerun.product.block.launch <= week {
-    prove has_its_past(rerun.product, run.product, before.closed)
     frees_the_same_facings(before, was, run, plan, now, rerun, week)
-    counts_alike(run.room.free_from, rerun.room.free_from, week)
     keeps_its_figures(run, rerun, week)
   }
 }
