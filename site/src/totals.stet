@@ -15,7 +15,9 @@ pub view Totals() {
       <Figure label="On hand at end" count={@tally.on_hand} sign="+"/>
     </div>
     <div class="figure"><dt>"Season's profit"</dt><dd id="profit">{yen(@tally.profit)}</dd></div>
-    <div class="figure"><dt>"Profit so far"</dt><dd id="so-far">{yen(@so_far)}</dd></div>
+    if store.plan.closed > 0 {
+      <div class="figure"><dt>"Profit so far"</dt><dd id="so-far">{yen(@so_far)}</dd></div>
+    }
   </dl>
 }
 

@@ -10,9 +10,9 @@ test "the totals cover real and forecast weeks, with the profit so far beside th
   expect tab.texts(css(".totals dd")) == ["108", "108", "0", "0", "¥8,640", "¥1,600"]
 }
 
-test "the profit so far is that of the closed weeks" {
+test "the profit so far is that of the closed weeks, once there are any" {
   tab = open_plan(pair())
-  expect tab.texts(css("#so-far")) == ["¥0"]
+  expect tab.count(css("#so-far")) == 0
   for (closed, so_far) in [(4, "¥7,600"), (5, "¥8,160"), (8, "¥9,600")] {
     reload_with(tab, closed_with(pair(), slowing[..closed]))
     expect tab.texts(css("#so-far")) == [so_far]
