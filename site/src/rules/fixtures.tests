@@ -3,6 +3,7 @@ import random
 import time
 import ./plan { Figures, Plan, Shelf }
 import ./product { Block, Markdown, Product, markdowns }
+import ./pulling { PullLimit }
 import ./season { play }
 
 pub fn block(launch: Int, last_order: Int, first_facing: Int, last_facing: Int) -> Block {
@@ -48,6 +49,17 @@ pub fn plan_of(products: [Product]) -> Plan {
 
 // A is ordered in weeks 1 to 4, and B in weeks 7 to 9. They don't collide, and earn ¥18,240.
 pub fn pair() -> Plan { plan_of([lettered(1, 1, 4), lettered(2, 7, 9)]) }
+
+pub fn with_limit(take plan: Plan, pull_limit: PullLimit) -> Plan {
+  plan.set_shelf(Shelf { ..plan.shelf, pull_limit }) catch _ { panic("the limit is free") }
+  plan
+}
+
+// A is ordered for a week longer than in `pair`. With a limit of 0, B waits until week 9, and they
+// earn ¥14,400.
+pub fn waiting_pair(limit: PullLimit) -> Plan {
+  with_limit(plan_of([lettered(1, 1, 5), lettered(2, 7, 9)]), limit)
+}
 
 // Closes the next few weeks. Each has A's cases and units sold, and the rest go as forecast.
 pub fn closed_with(take plan: Plan, weeks: [(Int, Int)]) -> Plan {
@@ -140,6 +152,9 @@ pub fn busy_plan(seed: u32) -> Plan {
 
   plan
 }
+
+// A busy plan whose limit is enough for some of its tails, and not for others.
+pub fn pulling_plan(seed: u32) -> Plan { with_limit(busy_plan(seed), 1 + seed % 20) }
 
 // A busy plan with some weeks closed, on figures that are often far from the forecast. Its
 // markdowns and guesses change along the way.

@@ -1,5 +1,6 @@
 // A product's stock, week by week, from its launch until the last unit has gone.
 import ./product { Actual, CaseSize, Closed, Pace, Product, Week, max_weeks, sales_in, stock_left }
+import ./pulling { PullLimit, limit_in, units_pulled }
 
 part specs/ledger
 part lemmas/ledger
@@ -18,6 +19,8 @@ pub type Entry {
   pub readonly delivered: Size,
   pub readonly sold: Size,
   pub readonly written_off: Size,
+  // This many of those written off were pulled. The others went out of date.
+  pub readonly pulled: Size,
   pub readonly closing: Size,
   pub readonly price: Size,
   // Shoppers would have bought this many more if it had all of its facings.
@@ -28,7 +31,7 @@ pub type Entry {
   claim @opening + @delivered == @sold + @written_off + @closing
   claim @opening + @delivered <= most_stock and (@expected else 0) <= most_in_a_week
 
-// What a product is given by the shelf and by the products that came before it.
+// What a product is given by the shelf and by the other products on its facings.
 pub data Room {
   // For each of its facings, the first week in which that facing is its own.
   free_from: List<Int>,
@@ -36,6 +39,8 @@ pub data Room {
   depth: u8,
   last_week: Week,
   closed: Closed = 0,
+  next_launch: Week? = none,
+  pull_limit: PullLimit = 0,
 }
 
 fn Room.facings_in(self, week: Int) -> Size { @free_from.count(from => from <= week) }
@@ -137,7 +142,8 @@ pub fn forecast(product: Product, room: Room) -> Ledger {
   Ledger { entries: entries_so_far }
 }
 
-// In each week the delivery comes first, then shoppers buy, and then old stock is written off.
+// In each week the delivery comes first, then shoppers buy, then old stock is written off, and then
+// the last few units may be pulled.
 fn trade(product: Product, room: Room, week: Week, earlier: [Entry]) -> Entry {
   proved require is_history(product, room, earlier, week)
   proved require room.free_from.size == product.block.width() and room.bears_out(product)
@@ -164,7 +170,10 @@ fn trade(product: Product, room: Room, week: Week, earlier: [Entry]) -> Entry {
   unsold = opening + delivered - sold
 
   // The oldest units sell first, so whatever the newer deliveries can't account for is out of date.
-  closing = min(unsold, still_in_date(product, week, delivered, earlier))
+  left = min(unsold, still_in_date(product, week, delivered, earlier))
+  limit = if actual is none { limit_in(week, room.next_launch, room.pull_limit) } else { 0 }
+  pulled = units_pulled(left, limit)
+  closing = left - pulled
   proof keeps_to_the_record(product, earlier)
 
   // In a closed week, the ledger's stock is the one that the figures were checked against.
@@ -179,6 +188,7 @@ fn trade(product: Product, room: Room, week: Week, earlier: [Entry]) -> Entry {
     delivered,
     sold,
     written_off: unsold - closing,
+    pulled,
     closing,
     price: product.price_in(week),
     missed: product.demand(week, product.block.width(), pace) - demand,

@@ -3,9 +3,10 @@
 // the facings over one by one, and keeps each delivery apart. It shares only `demand` with them.
 import ./bays { bays_in, waiting_in }
 import ./endings { Ending, clear_collisions, compare }
-import ./fixtures { Placing, busy_plan, crowded_plan, lived_plan }
+import ./fixtures { Placing, busy_plan, crowded_plan, lived_plan, pulling_plan, with_limit }
 import ./plan { Plan }
 import ./product { Block, Product }
+import ./pulling { PullLimit }
 import ./resolution { resolve }
 import ./season { Season, play }
 
@@ -15,6 +16,8 @@ data Account {
   delivered: Int = 0,
   sold: Int = 0,
   written_off: Int = 0,
+  // Each week in which it was pulled, with the number of units.
+  pulls: List<(Int, Int)> = [],
   missed: Int = 0,
   profit: Int = 0,
   // What was sold and expected in each closed week that counts toward the pace.
@@ -67,6 +70,11 @@ fn act_out(plan: Plan, products: [Product]) -> Story {
 
       facings = holders.count(holder => holder == account.product.id)
       account.trade(week, facings, shelf.depth, is_closed: week <= plan.closed)
+
+      block = copy account.product.block
+      is_in_the_way =
+        in_order.any(it => meet(it.block, block) and block.launch < it.block.launch <= week + 1)
+      if is_in_the_way and week > plan.closed { account.pull(week, shelf.pull_limit) }
     }
 
     story.holders.push(holders)
@@ -118,6 +126,15 @@ fn Account.trade(edit self, week: Int, facings: Int, depth: Int, is_closed: Bool
   @profit += sold * (price - product.cost) - stale * product.cost
 }
 
+fn Account.pull(edit self, week: Int, limit: Int) {
+  left = @batches.sum()
+  if left == 0 or left > limit { return }
+  @batches.fill(0)
+  @pulls.push((week, left))
+  @written_off += left
+  @profit -= left * @product.cost
+}
+
 fn Story.profit(self) -> Int { @accounts.sum(account => account.profit) }
 
 fn Story.has_collision(self, id: Int) -> Bool { @collisions.any(it => it.0 == id) }
@@ -152,6 +169,8 @@ fn check_season(plan: Plan) {
       == (it.delivered, it.sold, it.written_off, it.batches.sum())
     expect (tally.missed, tally.profit) == (it.missed, it.profit)
     expect season.runs[i].ledger.pace() == it.pace()
+    pulls = season.runs[i].ledger.entries.filter(entry => entry.pulled > 0)
+    expect pulls.map(entry => (Int(entry.week), Int(entry.pulled))) == it.pulls
   }
 
   expect season.profit() == story.profit()
@@ -331,4 +350,29 @@ fn check_harms(plan: Plan) {
   expect found.new_collisions.map(it => (it.tail.product.id, it.launch.product.id)) == fresh
   expect found.undelivered.map(run => run.product.id) == lost
   expect found.does_harm() == (now.profit() < was.profit() or fresh.size + lost.size > 0)
+}
+
+test "with a limit, a season and its endings go as they do in the model" (seed: u32) {
+  check_season(pulling_plan(seed))
+  check_endings(pulling_plan(seed))
+}
+
+test "so does Resolve all" (seed: u32) {
+  check_turns(pulling_plan(seed))
+  check_harms(pulling_plan(seed))
+}
+
+test "and so does any limit, with extreme numbers" (placings: List<Placing>, limit: PullLimit) {
+  check_season(with_limit(crowded_plan(placings), limit))
+}
+
+test "such plans often have a pull that's in time for the launch, and one that's too late" {
+  stories = List.filled_by(100, seed => pulling_plan(u32(seed))).map(it => act_out(it, it.products))
+  for is_late in [false, true] {
+    expect stories.count(
+      story => story.accounts.any(
+        it => not it.pulls.is_empty() and story.has_collision(it.product.id) == is_late
+      )
+    ) >= 10
+  }
 }

@@ -2,6 +2,7 @@
 import json { Json }
 import time
 import ./product { Actual, Block, Cases, Closed, Facing, Product, Sold, Week }
+import ./pulling { PullLimit }
 
 part closing
 part specs/plan
@@ -9,7 +10,13 @@ part specs/plan
 pub type Depth = Int where 1 <= it <= 99, "A facing holds from 1 to 99 units."
 pub type StartDate = time.Date where 2000 <= it.year <= 2999, "Enter a date from 2000 to 2999."
 
-pub data Shelf { start: StartDate, weeks: Week, facings: Facing, depth: Depth }
+pub data Shelf {
+  start: StartDate,
+  weeks: Week,
+  facings: Facing,
+  depth: Depth,
+  pull_limit: PullLimit = 0,
+}
 
 pub fn Shelf.fits(self, block: Block) -> Bool {
   spec is_in_season = every week in block.launch..=block.last_order { week <= @weeks }

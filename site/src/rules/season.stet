@@ -87,13 +87,16 @@ pub fn play(plan: Plan) -> Season {
   for done, product in products {
     invariant runs_so_far.map(run => run.product) == products[..done]
 
-    runs_so_far.push(run_after(runs_so_far, product, plan))
+    // In this order the next launch is close by, so the whole plan needn't be searched for it.
+    next: read Product? =
+      products[done + 1..].first_where(other => follows(other.block, product.block))
+    runs_so_far.push(run_after(runs_so_far, product, next?.block.launch, plan))
   }
 
   Season { shelf: plan.shelf, closed: plan.closed, runs: runs_so_far }
 }
 
-fn run_after(earlier: [Run], product: Product, plan: Plan) -> Run {
+fn run_after(earlier: [Run], product: Product, next_launch: Week?, plan: Plan) -> Run {
   proved require plan.products.has(product)
   proved require every run in earlier {
     plan.products.has(run.product) and run.room.closed == plan.closed
@@ -113,7 +116,15 @@ fn run_after(earlier: [Run], product: Product, plan: Plan) -> Run {
   (block, shelf) = (product.block, plan.shelf)
   free_from =
     List.filled_by(block.width(), i => free_week(earlier, block.first_facing + i, block.launch))
-  room = Room { free_from, depth: u8(shelf.depth), last_week: shelf.weeks, closed: plan.closed }
+  room = Room {
+    free_from,
+    depth: u8(shelf.depth),
+    last_week: shelf.weeks,
+    closed: plan.closed,
+    next_launch,
+    pull_limit: shelf.pull_limit,
+  }
+
   prove every age, actual in product.actuals {
     if actual.cases > 0 {
       any from in room.free_from { from <= block.launch + age }

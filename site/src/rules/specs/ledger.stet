@@ -50,6 +50,7 @@ spec fn follows_the_rules(product: Product, room: Room, earlier: [Entry], entry:
     }
     and writes_off_what_expires(product, entry, earlier)
     and wastes_nothing_in_date(product, entry, earlier)
+    and pulls_the_last_few(product, room, entry, earlier)
 }
 
 // A product has each facing from the week in which that one is free, and no stock before the first.
@@ -115,13 +116,25 @@ spec fn sells_what_is_wanted(product: Product, pace: Int, entry: Entry) -> Bool 
 // the ones to write off are those that haven't left yet.
 spec fn writes_off_what_expires(product: Product, entry: Entry, earlier: [Entry]) -> Bool {
   expired = units_expired(product, earlier + [entry])
-  entry.written_off == max(expired - units_gone(earlier) - entry.sold, 0)
+  entry.written_off - entry.pulled == max(expired - units_gone(earlier) - entry.sold, 0)
 }
 
-// Nothing is thrown away but what's left of the delivery whose shelf life ends in this very week.
+// Unless it's pulled, nothing is thrown away but what's left of the delivery whose shelf life ends
+// in this very week.
 spec fn wastes_nothing_in_date(product: Product, entry: Entry, earlier: [Entry]) -> Bool {
   expiring = (earlier + [entry]).get(earlier.size + 1 - product.shelf_life)
-  entry.written_off <= (expiring?.delivered else 0)
+  entry.written_off - entry.pulled <= (expiring?.delivered else 0)
+}
+
+// From the week before the next launch, what's left after sales and expiry is all pulled if it's no
+// more than the limit. Otherwise none is.
+spec fn pulls_the_last_few(product: Product, room: Room, entry: Entry, earlier: [Entry]) -> Bool {
+  left = entry.pulled + entry.closing
+  is_due = product.actuals.get(earlier.size) is none
+    and room.next_launch is some(launch)
+    and entry.week >= launch - 1
+    and left <= room.pull_limit
+  entry.pulled == if is_due { left } else { 0 }
 }
 
 // A delivery's time is up once it has had `shelf_life` weeks, counting the one in which it came.
