@@ -10,8 +10,9 @@ pub type Closed = Int where 0 <= it <= max_weeks
 pub type Cases = Int where 0 <= it <= max_delivery
 pub type Sold = Int where 0 <= it <= max_delivery * max_weeks
 
-// One closed week of a product. Its markdown is kept, since the product's own may change later.
-pub data Actual { cases: Cases, sold: Sold, markdown: Markdown }
+// One closed week of a product. Its markdown is kept, since the product's own may change later. So
+// is the limit that applied to it, since the shelf's may change, and so may the next launch.
+pub data Actual { cases: Cases, sold: Sold, markdown: Markdown, pull_limit: PullLimit = 0 }
 
 pub type Actuals = List<Actual> where it.size <= max_weeks
 
@@ -32,7 +33,7 @@ pub fn Product.most_cases_in(self, week: Int) -> Cases {
 }
 
 // Its stock after its first so many weeks. The oldest units sell first, so whatever the newer
-// deliveries can't account for has been written off.
+// deliveries can't account for has been written off, as has what was pulled.
 pub fn Product.stock_after(self, weeks: Size) -> Int {
   require weeks <= @actuals.size
   claim never panics
@@ -45,7 +46,8 @@ pub fn Product.stock_after(self, weeks: Size) -> Int {
 
     actual = @actuals[age]
     in_date = @actuals[max(age + 2 - @shelf_life, 0)..age + 1].sum(it => it.cases)
-    stock = min(stock + actual.cases * @case_size - actual.sold, in_date * @case_size)
+    left = min(stock + actual.cases * @case_size - actual.sold, in_date * @case_size)
+    stock = left - units_pulled(left, actual.pull_limit)
   }
 
   stock
@@ -57,7 +59,8 @@ pub spec fn stock_left(weeks: [Actual], case_size: CaseSize, shelf_life: ShelfLi
   last = weeks.last() else return 0
   opening = stock_left(weeks[..weeks.size - 1], case_size, shelf_life)
   in_date = weeks[max(weeks.size + 1 - shelf_life, 0)..].sum(it => it.cases)
-  min(opening + last.cases * case_size - last.sold, in_date * case_size)
+  left = min(opening + last.cases * case_size - last.sold, in_date * case_size)
+  if 0 <= left <= last.pull_limit { 0 } else { left }
 }
 
 // Whether it still has orders or stock, after its first so many weeks.

@@ -20,19 +20,25 @@ pub fn Plan.close_week(edit self, figures: [Figures]) {
   claim @shelf == old @shelf
   claim if succeeds {
     @products.size == (old @products).size
-      and every i, was in old @products { has_figures(@products[i], was, figures, @closed) }
+      and every i, was in old @products { has_figures(@products[i], was, figures, old self) }
   }
 
   week = @this_week() else fail ImpossibleFigures {}
-  products = @products.map(product => with_figures(product, figures, week))
+  products = @products.map(product => @with_figures(product, figures, week))
   are_possible = products.all(it => it.is_recorded_through(week) and had_facings(it, products))
   if not are_possible { fail ImpossibleFigures {} }
   (@products, @closed) = (products, week)
 }
 
-fn with_figures(product: Product, figures: [Figures], week: Week) -> Product {
+fn Plan.with_figures(self, product: Product, figures: [Figures], week: Week) -> Product {
   found = figures.first_where(it => it.id == product.id) else return product
-  actual = Actual { cases: found.cases, sold: found.sold, markdown: product.markdown_in(week) }
+  actual = Actual {
+    cases: found.cases,
+    sold: found.sold,
+    markdown: product.markdown_in(week),
+    pull_limit: limit_in(week, @next_launch(product.block), @shelf.pull_limit),
+  }
+
   Product { ..product, actuals: product.actuals + [actual] }
 }
 

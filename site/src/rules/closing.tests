@@ -129,7 +129,10 @@ test "closed weeks read back, unless they've been edited to break a rule" {
     // B has no facing in weeks 7 and 8.
     (`"cases":0,"sold":0`, `"cases":1,"sold":0`),
     // A would have figures for week 8, after its stock had gone.
-    (`"sold":2,"markdown":0},{"cases":0,"sold":13`, `"sold":15,"markdown":0},{"cases":0,"sold":0`),
+    (
+      `"sold":2,"markdown":0,"pull_limit":0},{"cases":0,"sold":13`,
+      `"sold":15,"markdown":0,"pull_limit":0},{"cases":0,"sold":0`,
+    ),
     (`"closed":8`, `"closed":7`),
     (`"closed":8`, `"closed":9`),
     (`,"closed":8`, ""),
@@ -176,12 +179,22 @@ fn tampered(product: Product, kind: Int, number: Int) -> Product {
 }
 
 test "whatever is changed later, the closed weeks stay, and the plan can be read back" (seed: u32) {
-  var plan = lived_plan(seed), rng = random.new(seed)
+  for pulls in [false, true] { check_the_past(lived_plan(seed, pulls: pulls), seed) }
+}
+
+fn check_the_past(take plan: Plan, seed: u32) {
+  var rng = random.new(seed)
   past = past_of(plan)
   for _ in 0..30 {
     product =
       copy plan.products.get(rng.below(plan.products.size + 1)) else snack(99, block(1, 1, 1, 1))
-    shelf = Shelf { ..plan.shelf, weeks: 6 + rng.below(10), depth: 1 + rng.below(9) }
+    shelf = Shelf {
+      ..plan.shelf,
+      weeks: 6 + rng.below(10),
+      depth: 1 + rng.below(9),
+      pull_limit: rng.below(30),
+    }
+
     match rng.below(12) {
       0 => plan.remove(product.id) catch _ { continue }
       1 => plan.set_shelf(shelf) catch _ { continue }
@@ -202,3 +215,17 @@ const older_plan = `{"shelf":{"start":"2027-03-02","weeks":12,"facings":6,"depth
   + `"cost":120,"lift":40,"markdown":0}]}`
 
 expect json.try_decode<Plan>(older_plan) == plan_of([lettered(1, 1, 4)])
+
+// The page wrote this before leftovers could be pulled.
+const plan_without_limit = `{"shelf":{"start":"2027-03-02","weeks":12,"facings":6,"depth":5},`
+  + `"products":[{"id":1,"name":"A","flavor":"matcha","block":{"launch":1,"last_order":4,`
+  + `"first_facing":1,"last_facing":2},"case_size":12,"launch_sales":40,"fade":25,"shelf_life":6,`
+  + `"price":200,"cost":120,"lift":40,"markdown":0,"actuals":[{"cases":5,"sold":40,"markdown":0},`
+  + `{"cases":2,"sold":30,"markdown":0},{"cases":2,"sold":15,"markdown":0},`
+  + `{"cases":1,"sold":10,"markdown":0},{"cases":0,"sold":7,"markdown":0},`
+  + `{"cases":0,"sold":3,"markdown":0},{"cases":0,"sold":2,"markdown":0}]},{"id":2,"name":"B",`
+  + `"flavor":"matcha","block":{"launch":7,"last_order":9,"first_facing":1,"last_facing":2},`
+  + `"case_size":12,"launch_sales":40,"fade":25,"shelf_life":6,"price":200,"cost":120,"lift":40,`
+  + `"markdown":0,"actuals":[{"cases":0,"sold":0,"markdown":0}]}],"closed":7}`
+
+expect json.try_decode<Plan>(plan_without_limit) == closed_with(pair(), slowing[..7])

@@ -78,6 +78,14 @@ pub const slowing: List<(Int, Int)> = [
   (5, 40), (2, 30), (2, 15), (1, 10), (0, 7), (0, 3), (0, 2), (0, 13),
 ]
 
+pub fn closed_as_forecast(take plan: Plan, weeks: Int) -> Plan {
+  for _ in 0..weeks {
+    plan.close_week(play(plan).forecast_figures()) catch _ { panic("the forecast is possible") }
+  }
+
+  plan
+}
+
 pub type Small = Int where 1 <= it <= 6
 
 // A generated Product mostly has numbers at the ends of their ranges. These are more like a shop's,
@@ -157,8 +165,8 @@ pub fn busy_plan(seed: u32) -> Plan {
 pub fn pulling_plan(seed: u32) -> Plan { with_limit(busy_plan(seed), 1 + seed % 20) }
 
 // A busy plan with some weeks closed, on figures that are often far from the forecast. Its
-// markdowns and guesses change along the way.
-pub fn lived_plan(seed: u32) -> Plan {
+// markdowns and guesses change along the way, and if it pulls, so does its limit.
+pub fn lived_plan(seed: u32, pulls: Bool = false) -> Plan {
   var rng = random.new(seed)
   var plan = busy_plan(seed)
   for week in 1..=1 + rng.below(12) {
@@ -175,6 +183,7 @@ pub fn lived_plan(seed: u32) -> Plan {
     product = plan.products[rng.below(plan.products.size)]
     changed = Product { ..product, markdown: markdowns[rng.below(6)], launch_sales: rng.below(50) }
     plan.put(changed) catch _ { panic("those numbers are free") }
+    if pulls { plan = with_limit(plan, rng.below(30)) }
   }
 
   plan

@@ -171,7 +171,7 @@ fn trade(product: Product, room: Room, week: Week, earlier: [Entry]) -> Entry {
 
   // The oldest units sell first, so whatever the newer deliveries can't account for is out of date.
   left = min(unsold, still_in_date(product, week, delivered, earlier))
-  limit = if actual is none { limit_in(week, room.next_launch, room.pull_limit) } else { 0 }
+  limit = actual?.pull_limit else limit_in(week, room.next_launch, room.pull_limit)
   pulled = units_pulled(left, limit)
   closing = left - pulled
   proof keeps_to_the_record(product, earlier)

@@ -74,7 +74,11 @@ fn act_out(plan: Plan, products: [Product]) -> Story {
       block = copy account.product.block
       is_in_the_way =
         in_order.any(it => meet(it.block, block) and block.launch < it.block.launch <= week + 1)
-      if is_in_the_way and week > plan.closed { account.pull(week, shelf.pull_limit) }
+      if week <= plan.closed {
+        account.pull(week, account.product.actuals[week - block.launch].pull_limit)
+      } else if is_in_the_way {
+        account.pull(week, shelf.pull_limit)
+      }
     }
 
     story.holders.push(holders)
@@ -375,4 +379,23 @@ test "such plans often have a pull that's in time for the launch, and one that's
       )
     ) >= 10
   }
+}
+
+test "with a limit and closed weeks, a season and its endings go as in the model" (seed: u32) {
+  check_season(lived_plan(seed, pulls: true))
+  check_endings(lived_plan(seed, pulls: true))
+}
+
+test "and so does Resolve all" (seed: u32) {
+  check_turns(lived_plan(seed, pulls: true))
+  check_harms(lived_plan(seed, pulls: true))
+}
+
+test "such plans often have a pull in a closed week" {
+  seasons = List.filled_by(100, seed => play(lived_plan(u32(seed), pulls: true)))
+  expect seasons.count(
+    season => season.runs.any(
+      run => run.ledger.entries.any(it => it.pulled > 0 and it.week <= season.closed)
+    )
+  ) >= 10
 }

@@ -2,7 +2,7 @@
 import json { Json }
 import time
 import ./product { Actual, Block, Cases, Closed, Facing, Product, Sold, Week }
-import ./pulling { PullLimit }
+import ./pulling { PullLimit, limit_in }
 
 part closing
 part specs/plan

@@ -1,6 +1,7 @@
 // A product, and the block that it takes up on the calendar. Weeks and facings count from 1, as
 // they do on the page. A facing is the width of one packet.
 import json { Json }
+import ./pulling { PullLimit, units_pulled }
 
 part actuals
 

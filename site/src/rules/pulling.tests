@@ -2,9 +2,11 @@
 // units.
 import json
 import ./endings { Ending, compare, with_ending }
-import ./fixtures { block, lettered, plan_of, waiting_pair, with_limit }
+import ./fixtures {
+  block, closed_as_forecast, closed_with, lettered, plan_of, pulling_plan, waiting_pair, with_limit,
+}
 import ./plan { Plan }
-import ./product { Product }
+import ./product { Block, Product }
 import ./resolution { resolve }
 import ./season { Run, play }
 
@@ -90,5 +92,68 @@ test "the limit reads back, unless it's out of range" {
   expect json.try_decode<Plan>(saved) == waiting_pair(12)
   for bad in ["-1", "1.5", "1000"] {
     expect json.try_decode<Plan>(saved.replace(`"pull_limit":12`, `"pull_limit":` + bad)) is none
+  }
+}
+
+// Weeks 1 to 5 go as forecast, and leave A with 21 units for week 6.
+fn after_week_6(limit: Int, sold: Int) -> Plan {
+  closed_with(closed_as_forecast(waiting_pair(limit), 5), [(0, sold)])
+}
+
+fn profits(plan: Plan) -> (Int, Int) { (play(plan).profit(), play(plan).tally(plan.closed).profit) }
+
+test "the stock that real sales leave is pulled in the same way" {
+  expect pulls(after_week_6(12, 11)) == [(6, 10)]
+    and profits(after_week_6(12, 11)) == (18_160, 9520)
+  expect pulls(after_week_6(12, 8)) == [(7, 6)] and profits(after_week_6(12, 8)) == (16_080, 10_480)
+  expect run_of(after_week_6(12, 11), 1).is_finished()
+}
+
+test "closing each week as forecast pulls just what was forecast" (seed: u32) {
+  var plan = pulling_plan(seed)
+  for week in 1..=12 {
+    forecast = play(plan).tally(week)
+    plan = closed_as_forecast(plan, 1)
+    expect play(plan).tally(week) == forecast
+  }
+}
+
+test "a closed week keeps its pull, whatever becomes of the limit or the next launch" {
+  plan = after_week_6(12, 11)
+  var alone = copy plan
+  alone.remove(2)
+  for later in [with_limit(plan, 0), changed(plan, lettered(2, 10, 12)), alone] {
+    expect pulls(later) == [(6, 10)] and profits(later).1 == 9520
+    expect json.try_decode<Plan>(json.encode(later)) == later
+  }
+}
+
+test "a higher limit or an earlier launch pulls only in open weeks, until one is reopened" {
+  var raised = with_limit(after_week_6(0, 9), 12)
+  expect pulls(raised) == [(7, 5)]
+  raised.reopen_week()
+  expect pulls(raised) == [(6, 12)]
+
+  sooner = changed(closed_as_forecast(waiting_pair(30), 5), lettered(2, 6, 8))
+  expect pulls(sooner) == [(6, 12)]
+}
+
+test "one that's pulled in the last closed week can still be ordered for longer, and pulled again" {
+  var plan = closed_as_forecast(changed(waiting_pair(30), lettered(2, 6, 8)), 5)
+  plan.put(lettered(2, 7, 9))
+  a = run_of(plan, 1).product
+  plan.put(Product { ..a, block: Block { ..a.block, last_order: 6 } })
+
+  // Week 6 starts with nothing, and needs 9 + 10 units, which is 2 cases.
+  expect pulls(plan) == [(5, 21), (6, 15)] and collision_weeks(plan) == []
+  expect json.try_decode<Plan>(json.encode(plan)) == plan
+}
+
+test "a plan with figures for stock that was pulled is unreadable" {
+  saved = json.encode(closed_with(after_week_6(0, 9), [(0, 7)]))
+  good = `"sold":9,"markdown":0,"pull_limit":0`
+  for (limit, is_readable) in [(11, true), (12, false), (-1, false)] {
+    edited = saved.replace(good, `"sold":9,"markdown":0,"pull_limit":` + "{limit}")
+    expect (json.try_decode<Plan>(edited) is not none) == is_readable
   }
 }

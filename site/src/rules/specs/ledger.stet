@@ -127,13 +127,15 @@ spec fn wastes_nothing_in_date(product: Product, entry: Entry, earlier: [Entry])
 }
 
 // From the week before the next launch, what's left after sales and expiry is all pulled if it's no
-// more than the limit. Otherwise none is.
+// more than the limit. Otherwise none is. A closed week goes by the limit that was saved for it.
 spec fn pulls_the_last_few(product: Product, room: Room, entry: Entry, earlier: [Entry]) -> Bool {
   left = entry.pulled + entry.closing
-  is_due = product.actuals.get(earlier.size) is none
-    and room.next_launch is some(launch)
-    and entry.week >= launch - 1
-    and left <= room.pull_limit
+  is_due = match product.actuals.get(earlier.size) {
+    some(actual) => left <= actual.pull_limit
+    none =>
+      room.next_launch is some(launch) and entry.week >= launch - 1 and left <= room.pull_limit
+  }
+
   entry.pulled == if is_due { left } else { 0 }
 }
 

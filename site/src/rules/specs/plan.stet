@@ -43,12 +43,20 @@ spec fn spares_the_past(plan: Plan, product: Product) -> Bool {
 }
 
 // It has gained the figures that were given for it, with that week's markdown, and nothing else.
-spec fn has_figures(product: Product, was: Product, figures: [Figures], week: Int) -> Bool {
+// The shelf's limit applied to it just if a later product launches on its facings by the following
+// week.
+spec fn has_figures(product: Product, was: Product, figures: [Figures], before: Plan) -> Bool {
+  week = before.closed + 1
+  is_in_the_way = any it in before.products {
+    it.block.shares_facings(was.block) and was.block.launch < it.block.launch <= week + 1
+  }
+
   Product { ..product, actuals: was.actuals } == was
     and match figures.first_where(it => it.id == was.id) {
       some(given) => product.actual_in(week) is some(actual)
         and (actual.cases, actual.sold) == (given.cases, given.sold)
         and actual.markdown == (if week > was.block.last_order { was.markdown } else { 0 })
+        and actual.pull_limit == (if is_in_the_way { before.shelf.pull_limit } else { 0 })
       none => product == was
     }
 }
