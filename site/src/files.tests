@@ -1,6 +1,6 @@
 import test_tabs { BrowserTab, css, open_blank_tab, open_tab }
-import ./helpers { open_plan, open_with, open_with_collision, profit }
-import ./rules/fixtures { block, closed_with, pair, snack }
+import ./helpers { open_plan, open_with, open_with_collision, profit, saved_plan }
+import ./rules/fixtures { block, closed_with, pair, snack, waiting_pair }
 import ./rules/product { Product }
 
 with test_tabs
@@ -56,6 +56,19 @@ test "so do its closed weeks, unless their figures have been made impossible" {
 
   open_file(other, saved)
   expect other.is_visible("This week is week 2") and profit(other) == "¥8,640"
+}
+
+test "so does its limit, unless that's out of range, and an older file's is 0" {
+  saved = download(open_plan(waiting_pair(12)), "Save the plan as a file")
+  other = open_tab("/", browser: "colleague")
+  open_file(other, saved.replace(`"pull_limit":12`, `"pull_limit":1000`))
+  expect other.is_visible("That file isn't a shelf plan, so nothing has changed.")
+  expect other.is_disabled("Undo")
+
+  open_file(other, saved)
+  expect saved_plan(other).shelf.pull_limit == 12 and profit(other) == "¥17,760"
+  open_file(other, saved.replace(`,"pull_limit":12`, ""))
+  expect saved_plan(other).shelf.pull_limit == 0 and profit(other) == "¥14,400"
 }
 
 test "a file that isn't a plan changes nothing" {

@@ -1,14 +1,16 @@
-// The dialog that sets the size of the shelf and the dates of the season.
+// The dialog that sets the size of the shelf, the dates of the season and the limit for pulling.
 import time
 import widgets/dialog
 import ./rules/plan { Depth, Shelf, StartDate }
 import ./rules/product { Facing, Week, max_facings, max_weeks }
+import ./rules/pulling { PullLimit, max_pull_limit }
 import ./store
 import ./words { allowed }
 
 const weeks_label = "Weeks in the season"
 const facings_label = "Shelf width, in facings"
 const depth_label = "Units in a full facing"
+const pull_label = "Pull leftovers of up to"
 
 fn start_date(typed: Str) -> StartDate? { StartDate.of(try time.Date.parse(typed)) }
 
@@ -18,10 +20,11 @@ pub view Settings(shelf: Shelf, on.close) {
   var weeks = "{shelf.weeks}"
   var facings = "{shelf.facings}"
   var depth = "{shelf.depth}"
+  var pull_limit = "{shelf.pull_limit}"
   var problem: Text? = none
   var last_seen = copy shelf
 
-  // Save writes all four settings, so it would undo one that wasn't kept up to date.
+  // Save writes all five settings, so it would undo one that wasn't kept up to date.
   task follow_other_tabs {
     restart on shelf
 
@@ -29,6 +32,7 @@ pub view Settings(shelf: Shelf, on.close) {
     if shelf.weeks != @last_seen.weeks { @weeks = "{shelf.weeks}" }
     if shelf.facings != @last_seen.facings { @facings = "{shelf.facings}" }
     if shelf.depth != @last_seen.depth { @depth = "{shelf.depth}" }
+    if shelf.pull_limit != @last_seen.pull_limit { @pull_limit = "{shelf.pull_limit}" }
     @last_seen = shelf
   }
 
@@ -38,6 +42,7 @@ pub view Settings(shelf: Shelf, on.close) {
       weeks: try Week.of(try @weeks.to_int()),
       facings: try Facing.of(try @facings.to_int()),
       depth: try Depth.of(try @depth.to_int()),
+      pull_limit: try PullLimit.of(try @pull_limit.to_int()),
     }
   }
 
@@ -57,6 +62,7 @@ pub view Settings(shelf: Shelf, on.close) {
       (weeks_label, @weeks, least_weeks, max_weeks),
       (facings_label, @facings, blocks.map(it => it.last_facing).max() else 1, max_facings),
       (depth_label, @depth, 1, 99),
+      (pull_label, @pull_limit, 0, max_pull_limit),
     ] {
       if typed.to_int() is some(number) and least <= number <= most { continue }
       message.add(" {allowed(label, [(least, most)])}")
@@ -66,7 +72,10 @@ pub view Settings(shelf: Shelf, on.close) {
   }
 
   fn save() {
-    if [@start, @weeks, @facings, @depth].has("") { return refuse("Fill in all four fields.") }
+    if [@start, @weeks, @facings, @depth, @pull_limit].has("") {
+      return refuse("Fill in all five fields.")
+    }
+
     wanted = entered() else return refuse("")
 
     var next = copy store.plan
@@ -94,6 +103,10 @@ pub view Settings(shelf: Shelf, on.close) {
       <label>{depth_label} <input type="number" step="any" value={edit @depth}/></label>
       <small class="muted">
         "A facing is the width of one packet. Orders keep every facing full, so a deeper shelf leaves longer tails."
+      </small>
+      <label>{pull_label} <input type="number" step="any" value={edit @pull_limit}/></label>
+      <small class="muted">
+        "This is in units. From the week before a product's next launch, leftovers that are this few are taken off the shelf and written off. Closed weeks stay as they were."
       </small>
       if @problem is some(message) { <p class="alert danger" role="alert">{message}</p> }
       <footer>

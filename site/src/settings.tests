@@ -1,6 +1,6 @@
 import test_tabs { BrowserTab, css, open_tab, role }
-import ./helpers { open_plan, open_with_collision, reload_with, saved_plan }
-import ./rules/fixtures { closed_with, lettered, pair, plan_of, slowing }
+import ./helpers { open_plan, open_with_collision, profit, reload_with, saved_plan }
+import ./rules/fixtures { closed_with, lettered, pair, plan_of, slowing, waiting_pair }
 
 with test_tabs
 
@@ -34,7 +34,7 @@ test "a shelf that's too small or half filled in is refused, and Cancel forgets 
     == ["That would put Snack 2 off the calendar. Move or remove it first. {range}"]
   tab.type("Weeks in the season", "")
   tab.click("Save")
-  expect tab.texts(role(:alert)) == ["Fill in all four fields. {range}"]
+  expect tab.texts(role(:alert)) == ["Fill in all five fields. {range}"]
   tab.click("Cancel")
   expect tab.is_disabled("Undo")
   open_settings(tab)
@@ -49,6 +49,7 @@ test "every setting that's refused is told its range, and both ends of that rang
     ("Weeks in the season", 6, 26),
     ("Shelf width, in facings", 3, 24),
     ("Units in a full facing", 1, 99),
+    ("Pull leftovers of up to", 0, 999),
   ]
   tab = open_with_collision()
   for (field, least, most) in fields {
@@ -110,11 +111,12 @@ test "a dialog that's been left open doesn't undo another tab's setting" {
   expect (saved_plan(first).shelf.weeks, saved_plan(first).shelf.depth) == (13, 9)
 }
 
-test "an entry stays in the dialog, while the other three settings follow another tab" {
+test "an entry stays in the dialog, while the other four settings follow another tab" {
   set_time_limit(3m)
   entries = [
     ("First day of week 1", "2027-12-28"), ("Weeks in the season", "13"),
     ("Shelf width, in facings", "7"), ("Units in a full facing", "9"),
+    ("Pull leftovers of up to", "12"),
   ]
   (first, second) = (open_with_collision(), open_tab("/"))
   start = saved_plan(first)
@@ -171,5 +173,32 @@ test "an empty shelf and the sample have no closed week" {
     expect tab.is_visible("Close week 1")
     tab.click("Undo")
     expect tab.is_visible("Close week 9")
+  }
+}
+
+test "the limit is one step for Undo, and outlasts a reload" {
+  tab = open_plan(waiting_pair(0))
+  open_settings(tab)
+  tab.type("Pull leftovers of up to", "12")
+  tab.click("Save")
+  expect profit(tab) == "¥17,760"
+  tab.click("Undo")
+  expect profit(tab) == "¥14,400" and tab.is_disabled("Undo")
+  tab.click("Redo")
+  expect profit(tab) == "¥17,760"
+
+  tab.reload()
+  open_settings(tab)
+  expect tab.value("Pull leftovers of up to") == "12" and profit(tab) == "¥17,760"
+}
+
+test "an empty shelf keeps the limit, and the sample's is 0" {
+  tab = open_plan(waiting_pair(12))
+  for (item, limit) in [("Start an empty shelf", "12"), ("Load the sample season", "0")] {
+    tab.click("Plan")
+    tab.click(item)
+    open_settings(tab)
+    expect tab.value("Pull leftovers of up to") == limit
+    tab.click("Cancel")
   }
 }
