@@ -23,6 +23,9 @@ pub view Help(on.close) {
           <li>
             "A product keeps all of its facings until its last unit has gone. A launch has to wait for them, and loses that share of its sales."
           </li>
+          <li>
+            "From the week before the next launch, a product's last few units are pulled and written off, which frees its facings for the following week. Set how few under Plan, in Shelf and season."
+          </li>
           <li>"A markdown starts in the week after the last order."</li>
           <li>
             "The suggested last order is the latest that clears before the next launch on any of the same facings. It's never before the first delivery."

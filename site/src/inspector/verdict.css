@@ -12,6 +12,11 @@
   overflow-wrap: anywhere;
 }
 
+/* This leaves room for the line about a pull, which comes and goes with the ending. */
+.may-pull {
+  min-height: 10.85rem;
+}
+
 .advice {
   display: flex;
   flex-wrap: wrap;

@@ -9,7 +9,13 @@ import ../words { units, yen }
 pub view Verdict(run: Run, comparison: Comparison?) {
   if comparison is some(found) {
     clears = found.outcome_of(found.as_planned).clears
-    <div class="verdict" class.clears={clears} class.collides={not clears} role="status">
+    <div
+      class="verdict"
+      class.clears={clears}
+      class.collides={not clears}
+      class.may-pull={run.room.pull_limit > 0}
+      role="status"
+    >
       <p>
         {if clears { clearing(run, found) } else { problem(run, found) }}
       </p>
@@ -23,6 +29,7 @@ pub view Verdict(run: Run, comparison: Comparison?) {
           </small>
         }
       }
+      <Pulls run={run}/>
     </div>
   } else {
     <div class="verdict" role="status">
@@ -32,6 +39,7 @@ pub view Verdict(run: Run, comparison: Comparison?) {
         <p>"Nothing launches on these facings after it, so there's no date to clear by."</p>
       }
       <div class="advice"><p><b>{open_ending(run)}</b></p><Pace run={run}/></div>
+      <Pulls run={run}/>
     </div>
   }
   <Wait run={run}/>
@@ -45,6 +53,14 @@ view Pace(run: Run) {
   >
     "Pace {run.ledger.pace()}%"
   </span>
+}
+
+// There can be more than one, if its orders were made to go on after a pull in a closed week.
+view Pulls(run: Run) {
+  for entry in run.ledger.entries.filter(it => it.pulled > 0) key entry.week {
+    has = if entry.week <= run.room.closed { "It had" } else { "As planned, it has" }
+    <small class="pull">"{has} {units(entry.pulled)} pulled in week {entry.week}."</small>
+  }
 }
 
 fn undelivered(run: Run) -> Text {
