@@ -5,6 +5,7 @@ import ./inspector/inspector
 import ./rules/newcomers { free_block, newcomer }
 import ./rules/plan { Plan }
 import ./rules/product { Block, Product }
+import ./shelf/playback
 import ./store
 
 pub type PageCommand = add | undo | redo
@@ -83,8 +84,12 @@ pub fn remove_product(product: Product) {
 }
 
 pub fn replace_plan(plan: Plan, news: Str) {
-  if plan == store.plan { return toasts.show("That's the plan you already have.") }
+  was = copy store.plan
   if not store.adopt(plan) { return }
+
+  // The week that one season had reached means nothing in another.
+  if plan.closed > 0 or was.closed > 0 { playback.start_over() }
+  if plan == was { return toasts.show("That's the plan you already have.") }
   store.select(store.season.runs.first()?.product.id)
   toasts.show("{news} Undo brings back the plan you had.")
 }

@@ -1,5 +1,5 @@
 import test_tabs { BrowserTab, css, open_blank_tab, open_tab }
-import ./helpers { open_plan, open_with, open_with_collision, profit, saved_plan }
+import ./helpers { open_file, open_plan, open_with, open_with_collision, profit, saved_plan }
 import ./rules/fixtures { block, closed_with, pair, snack, waiting_pair }
 import ./rules/product { Product }
 
@@ -9,11 +9,6 @@ fn download(tab: BrowserTab, item: Str) -> Text {
   tab.click("Plan")
   tab.click(item)
   (tab.downloads().last() else panic("nothing was downloaded")).text()
-}
-
-fn open_file(tab: BrowserTab, text: Str) {
-  tab.add_file("plan.json", "application/json", text.bytes)
-  tab.type(css("input[type=file]"), "plan.json")
 }
 
 test "the order sheet has each delivery, and leaves out a week that needs none" {

@@ -7,7 +7,7 @@
   --row: clamp(30px, 384px / var(--facings), 64px);
   display: grid;
   grid-template-columns: 2.5rem 1fr;
-  min-width: calc(2.5rem + var(--weeks) * 46px);
+  min-width: calc(2.5rem + var(--weeks) * var(--least-week));
   user-select: none;
 }
 

@@ -7,11 +7,23 @@ import ../store
 import ./dragging
 import ./pieces { CollisionMark, ProductBlock, RefusedPlace, SuggestionFlag, Tail }
 
+// In pixels. A calendar that has to scroll has weeks of just this width.
+const least_week_width = 46
+
 pub view Calendar() {
   live season = store.shown_season
   live shelf = @season.shelf
 
-  <div class="scroller">
+  // The last two closed weeks stay in sight before this one. Scrolling its heading into view would
+  // hide the weeks to come, and could move the whole page.
+  task scroll_to_this_week {
+    restart on playback.openings
+
+    await next_draw()
+    Window.scroll("calendar", max(store.plan.closed - 2, 0) * least_week_width, 0)
+  }
+
+  <div id="calendar" class="scroller" style.--least-week="{least_week_width}px">
     <div class="calendar" style.--weeks={@shelf.weeks} style.--facings={@shelf.facings}>
       <WeekHeadings shelf={@shelf} closed={@season.closed}/>
       <div class="facings" aria-hidden="true">

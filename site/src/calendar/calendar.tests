@@ -99,6 +99,7 @@ test "closed weeks are shaded, and this week is marked apart from the week on sh
   expect cells_under(tab, css(".past")) == (1, 3, 1, 6)
   expect cells_under(tab, css(".now")) == (4, 4, 1, 6)
   expect tab.texts(css(".week.closed b")) == ["1", "2", "3"]
+  tab.click("Show the shelf in week 6")
   expect tab.texts(css(".week[aria-current] b")) == ["4"]
   expect tab.texts(css(".week[aria-pressed=true] b")) == ["6"]
 
