@@ -105,18 +105,22 @@ view WeekTable(run: Run) {
       ". Shaded weeks are closed, and have their real figures beside the sales that were expected."
     }
   </p>
-  <data_table.Table table={@table} label="Stock by week" cards={false} class="pin-first">
-    view cell(row, field) {
-      match field {
-        "week" if row.expected is not none => {
-          <span class="closed" role="img" aria-label="Closed"><Icon name={icons.lock}/></span>
-          "{row.week}"
+
+  // The last column takes any spare width, which would carry its figures away from the others.
+  <div style.max-width="{data_table.total_width(@table.visible_columns)}px">
+    <data_table.Table table={@table} label="Stock by week" cards={false} class="pin-first">
+      view cell(row, field) {
+        match field {
+          "week" if row.expected is not none => {
+            <span class="closed" role="img" aria-label="Closed"><Icon name={icons.lock}/></span>
+            "{row.week}"
+          }
+          "price" => "{yen(row.price)}"
+          else => "{@table.cell_text(row, field)}"
         }
-        "price" => "{yen(row.price)}"
-        else => "{@table.cell_text(row, field)}"
       }
-    }
-  </data_table.Table>
+    </data_table.Table>
+  </div>
 }
 
 data ProductRow {

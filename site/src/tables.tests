@@ -39,6 +39,15 @@ test "closed weeks are marked, and have the sales that the present numbers expec
   expect tab.texts(css("tbody tr:has(.closed)")).last() == "6 2 ¥200 0 60 0 0 60 0 9"
 }
 
+test "on a wide screen, Expected stays beside the other figures" {
+  tab = open_plan(closed_with(pair(), [(5, 20)]))
+  tab.resize(1920, 1080)
+  on_hand = tab.bounding_box(css("th", text: "= On hand"))
+  expected = tab.bounding_box(css("th", text: "Expected"))
+  expect 0.0 < expected.x + expected.width - (on_hand.x + on_hand.width) <= 100.0
+  expect not tab.overflows_horizontally(css(".pin-first"))
+}
+
 test "a week that's forecast after one with no sales writes off what's left of the real delivery" {
   tab = open_plan(closed_with(pair(), [(5, 0)]))
   expect tab.texts(css("tbody tr:has(td + td)")).last() == "6 2 ¥200 0 39 0 2 37 0"
