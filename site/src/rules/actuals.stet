@@ -58,9 +58,14 @@ pub spec fn stock_left(weeks: [Actual], case_size: CaseSize, shelf_life: ShelfLi
 
   last = weeks.last() else return 0
   opening = stock_left(weeks[..weeks.size - 1], case_size, shelf_life)
-  in_date = weeks[max(weeks.size + 1 - shelf_life, 0)..].sum(it => it.cases)
+  in_date = cases_in_date(weeks, shelf_life)
   left = min(opening + last.cases * case_size - last.sold, in_date * case_size)
   if 0 <= left <= last.pull_limit { 0 } else { left }
+}
+
+// The cases of those weeks whose shelf life isn't over by the end of the last.
+pub spec fn cases_in_date(weeks: [Actual], shelf_life: ShelfLife) -> Int {
+  weeks[max(weeks.size + 1 - shelf_life, 0)..].sum(it => it.cases)
 }
 
 // Whether it still has orders or stock, after its first so many weeks.

@@ -1,5 +1,7 @@
 // A product's stock, week by week, from its launch until the last unit has gone.
-import ./product { Actual, CaseSize, Closed, Pace, Product, Week, max_weeks, sales_in, stock_left }
+import ./product {
+  Actual, CaseSize, Closed, Pace, Product, Week, cases_in_date, max_weeks, sales_in, stock_left,
+}
 import ./pulling { PullLimit, limit_in, units_pulled }
 
 part specs/ledger

@@ -2,7 +2,8 @@
 // a launch that comes too soon has to wait for them. It sells less meanwhile, which can leave it
 // with a longer tail of its own.
 import ./ledger {
-  Entry, Ledger, Room, Tally, forecast, has_one_forecast, is_forecast, profit_of, shows_its_figures,
+  Entry, Ledger, Room, Tally, forecast, has_one_forecast, is_forecast, profit_of,
+  pulls_all_or_nothing, shows_its_figures,
 }
 import ./plan { Figures, Plan, Shelf, follows, has_its_past, keeps_the_past, was_free }
 import ./product { Closed, Facing, Product, Week }
@@ -86,10 +87,14 @@ pub fn play(plan: Plan) -> Season {
   var runs_so_far = List<Run>()
   for done, product in products {
     invariant runs_so_far.map(run => run.product) == products[..done]
+    invariant every run in runs_so_far {
+      run.room.next_launch == plan.next_launch(run.product.block)
+    }
 
     // In this order the next launch is close by, so the whole plan needn't be searched for it.
     next: read Product? =
       products[done + 1..].first_where(other => follows(other.block, product.block))
+    prove next?.block.launch == plan.next_launch(product.block)
     runs_so_far.push(run_after(runs_so_far, product, next?.block.launch, plan))
   }
 
@@ -107,7 +112,7 @@ fn run_after(earlier: [Run], product: Product, next_launch: Week?, plan: Plan) -
       or not run.product.block.shares_facings(product.block)
   }
 
-  claim result.product == product
+  claim result.product == product and result.room.next_launch == next_launch
   claim result.ledger.on_hand() == 0 or result.gone() > plan.shelf.weeks
   claim every run in earlier { waits_for(result, run) }
   claim keeps_its_space(result, earlier)

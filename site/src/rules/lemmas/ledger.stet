@@ -70,9 +70,22 @@ pub proof fn shows_its_figures(product: Product, room: Room, ledger: Ledger, age
   claim entry.opening == stock_left(product.actuals[..age], product.case_size, product.shelf_life)
   claim entry.closing
     == stock_left(product.actuals[..age + 1], product.case_size, product.shelf_life)
+  claim is_pulled_as_recorded(product, entry, age + 1)
 
   prove follows_the_rules(product, room, ledger.entries[..age], entry)
   if age > 0 {
     prove follows_the_rules(product, room, ledger.entries[..age - 1], ledger.entries[age - 1])
   }
+}
+
+pub proof fn pulls_all_or_nothing(product: Product, room: Room, ledger: Ledger, age: Size) {
+  spec entry = ledger.entries[age]
+
+  require is_forecast(ledger, product, room) and age < ledger.entries.size and entry.pulled > 0
+
+  claim entry.closing == 0
+  claim entry.week < product.block.last_order or ledger.entries.size == age + 1
+
+  prove follows_the_rules(product, room, ledger.entries[..age], entry)
+  if age + 1 < ledger.entries.size { prove ledger.entries[age + 1].opening == entry.closing }
 }

@@ -1,8 +1,8 @@
 // Steps toward the proofs in season.stet. They state no rule of their own.
 part of season
 
-// A run's room depends only on what launched before it, so nothing that's changed later can move
-// it.
+// A run's room depends only on what launched before it, and on the next launches, so no later
+// product's ending can move it.
 pub proof fn keeps_its_room(
   shelf: Shelf,
   closed: Closed,
@@ -20,6 +20,12 @@ pub proof fn keeps_its_room(
   require every run in ours { has_its_room(run, ours, shelf, closed) }
   require every run in theirs { has_its_room(run, theirs, shelf, closed) }
   require launches_again(ours, theirs, block.launch) and launches_again(theirs, ours, block.launch)
+  require our.room.next_launch == their.room.next_launch
+  require every a in ours {
+    every b in theirs {
+      a.product != b.product or a.room.next_launch == b.room.next_launch
+    }
+  }
 
   claim our.room == their.room
 

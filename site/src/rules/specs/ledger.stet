@@ -36,6 +36,19 @@ pub proof fn is_plain_until_closed(product: Product, room: Room, ledger: Ledger,
   prove pace_from(ledger.entries[..age]) == 100
 }
 
+// Every limit is 0 in a plan that was saved without one, and then only old stock is written off.
+pub proof fn pulls_nothing_without_a_limit(
+  product: Product,
+  room: Room,
+  ledger: Ledger,
+  age: Size,
+) {
+  require room.pull_limit == 0 and every actual in product.actuals { actual.pull_limit == 0 }
+  require is_forecast(ledger, product, room) and age < ledger.entries.size
+
+  claim ledger.entries[age].pulled == 0
+}
+
 spec fn follows_the_rules(product: Product, room: Room, earlier: [Entry], entry: Entry) -> Bool {
   opaque
 
@@ -45,6 +58,7 @@ spec fn follows_the_rules(product: Product, room: Room, earlier: [Entry], entry:
     and match product.actuals.get(earlier.size) {
       some(actual) => is_as_entered(product, actual, entry)
         and entry.closing == stock_recorded(product, earlier.size + 1)
+        and is_pulled_as_recorded(product, entry, earlier.size + 1)
       none => orders_just_enough(product, room, pace_from(earlier), entry)
         and sells_what_is_wanted(product, pace_from(earlier), entry)
     }
@@ -77,6 +91,12 @@ spec fn is_as_entered(product: Product, actual: Actual, entry: Entry) -> Bool {
 // The stock that a product's own figures leave after its first so many weeks.
 spec fn stock_recorded(product: Product, weeks: Int) -> Int {
   stock_left(product.actuals[..weeks], product.case_size, product.shelf_life)
+}
+
+// What a closed week could pull is the unsold stock that its own figures show to be in date.
+spec fn is_pulled_as_recorded(product: Product, entry: Entry, weeks: Int) -> Bool {
+  in_date = cases_in_date(product.actuals[..weeks], product.shelf_life) * product.case_size
+  entry.pulled + entry.closing == min(entry.opening + entry.delivered - entry.sold, in_date)
 }
 
 // Sales as a percentage of what was expected, over the last two closed weeks that tell anything.

@@ -44,7 +44,9 @@ pub spec fn is_season_of(season: Season, plan: Plan) -> Bool {
       any run in runs { run.product == product }
     })
     and every run in runs {
-      plan.products.has(run.product) and has_its_room(run, runs, plan.shelf, plan.closed)
+      plan.products.has(run.product)
+        and has_its_room(run, runs, plan.shelf, plan.closed)
+        and run.room.next_launch == plan.next_launch(run.product.block)
     }
 }
 
@@ -52,6 +54,7 @@ spec fn has_its_room(run: Run, runs: [Run], shelf: Shelf, closed: Closed) -> Boo
   block = run.product.block
   run.room.depth == shelf.depth
     and run.room.last_week == shelf.weeks
+    and run.room.pull_limit == shelf.pull_limit
     and run.room.closed == closed
     and every i, week in run.room.free_from {
       is_free_from(week, runs, block.first_facing + i, block.launch)
@@ -79,6 +82,26 @@ pub proof fn marks_the_contested_cells(collision: Collision, week: Week, facing:
 
 spec fn Run.needs(self, facing: Int, week: Int) -> Bool {
   @product.block.has_facing(facing) and @product.block.launch <= week < @gone()
+}
+
+// Good stock is never thrown away for nothing. In an open week, a pull takes no more than the
+// limit, comes only once the orders are over and a launch needs the space, and frees that space at
+// once.
+pub proof fn pulls_only_to_make_way(plan: Plan, season: Season, run: Run, age: Size) {
+  spec entry = run.ledger.entries[age]
+
+  require is_season_of(season, plan) and season.runs.has(run) and age < run.ledger.entries.size
+  require entry.week > plan.closed and entry.pulled > 0
+
+  claim entry.pulled <= min(plan.shelf.pull_limit, entry.written_off)
+  claim any other in plan.products {
+    other.block.shares_facings(run.product.block)
+      and run.product.block.last_order < other.block.launch <= entry.week + 1
+  }
+
+  claim run.gone() == entry.week + 1
+
+  pulls_all_or_nothing(run.product, run.room, run.ledger, age)
 }
 
 // The past is fixed. Every change to a plan but reopening is proved to keep its past, and then each
@@ -112,6 +135,7 @@ spec data Results {
   sold: Int,
   price: Int,
   written_off: Int,
+  pulled: Int,
   profit: Int,
 }
 
@@ -123,6 +147,7 @@ spec fn Run.results_in(self, week: Int) -> Results? {
     sold: entry.sold,
     price: entry.price,
     written_off: entry.written_off,
+    pulled: entry.pulled,
     profit: profit_of([entry], @product.cost),
   }
 }
