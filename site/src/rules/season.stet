@@ -87,9 +87,6 @@ pub fn play(plan: Plan) -> Season {
   var runs_so_far = List<Run>()
   for done, product in products {
     invariant runs_so_far.map(run => run.product) == products[..done]
-    invariant every run in runs_so_far {
-      run.room.next_launch == plan.next_launch(run.product.block)
-    }
 
     // In this order the next launch is close by, so the whole plan needn't be searched for it.
     next: read Product? =

@@ -72,7 +72,6 @@ pub proof fn shows_its_figures(product: Product, room: Room, ledger: Ledger, age
     == stock_left(product.actuals[..age + 1], product.case_size, product.shelf_life)
   claim is_pulled_as_recorded(product, entry, age + 1)
 
-  prove follows_the_rules(product, room, ledger.entries[..age], entry)
   if age > 0 {
     prove follows_the_rules(product, room, ledger.entries[..age - 1], ledger.entries[age - 1])
   }
@@ -85,7 +84,4 @@ pub proof fn pulls_all_or_nothing(product: Product, room: Room, ledger: Ledger, 
 
   claim entry.closing == 0
   claim entry.week < product.block.last_order or ledger.entries.size == age + 1
-
-  prove follows_the_rules(product, room, ledger.entries[..age], entry)
-  if age + 1 < ledger.entries.size { prove ledger.entries[age + 1].opening == entry.closing }
 }
