@@ -1,4 +1,4 @@
-// A and B are those of `waiting_pair`. With no limit, A ends weeks 5 to 8 with 21, 12, 5 and 0
+// A and B are those of `waiting_pair`. With a limit of 0, A ends weeks 5 to 8 with 21, 12, 5 and 0
 // units.
 import json
 import ./endings { Ending, compare, with_ending }
