@@ -74,3 +74,65 @@ These follow the rules as they're written, but could hurt a user.
    plan comes back whole, but with week 6 on show and the calendar at week 1.
 8. **Do the grid's cells need room for larger sums?** They overflow from about ¥100 million, and at
    the largest numbers they lose digits, so a larger sum can look smaller. The tooltip has it whole.
+
+## 2027-01-09, of 2a812b3
+
+This looked where the review above didn't. I found one bug, and no wrong figure, lost plan or panic.
+The code hasn't changed since that review, so its bugs and questions still stand.
+
+### What I tried
+
+All of it was on the built page, in Chromium.
+
+- Clicks and drags on a scrolled page, a drag that ends outside the window, and emulated touch.
+- 920 random steps on 23 plans, which mixed closing and reopening weeks with moves, endings,
+  settings and Resolve all. No closed week changed, and each ending earned what its cell promised.
+  Afterwards the totals, the shelf picture and the orders download all agreed with Week by week, and
+  undoing everything, redoing it and reloading lost nothing.
+- 40 plans saved by the page as it was before pulling (5637faa), most with real sales, and 40 opened
+  in the page from before closing (3e52bb8). Today's page gave the same figures and advice.
+- Numbers and dates typed key by key, Japanese input in Details, typing while the season plays, the
+  wheel over a field, and the shortcuts in dialogs and after a focused button has gone.
+- Blocked storage, an unreadable plan in full storage, dark mode, high contrast and three languages.
+- Up to 600 products, some ordered for 25 weeks, with weeks closed. Resolve all took at most 5.4 s.
+
+### The bug
+
+1. **A click on a block can move it to other facings, and that's saved without a word.**
+   - Input: open the sample at 1,920 × 1,080, and scroll to the foot of the page, where the calendar
+     and Week by week are both in view. Click the middle of Yuzu Pepper Twists, and let the mouse
+     slip one pixel sideways while the button is down.
+   - Right answer: it's selected, and stays on facings 5–7, with a profit of ¥138,616 and 3
+     collisions. Nothing was dragged. That's what happens at the top of the page.
+   - What it did: the page jumped 33 pixels, and the block moved to facings 4–6, for ¥130,000 and 4
+     collisions. There was no message, and it was still there after a reload. Undo mends it, if it's
+     noticed before then.
+   - The same click moves Grilled Corn Puffs from facings 8–9 to 4–5, also at 1,280 × 900 and
+     1,440 × 900. Six others answer it with "… is already being ordered for that space".
+   - A real drag goes astray too: Yuzu, dragged one week straight to the right, lands on facings 4–6.
+   - A still mouse is safe there, but not everywhere. Under the warning that the saved plan couldn't
+     be read, type a new number in Details and then click Ramune Fizz. The warning goes, the calendar
+     jumps 56 pixels, and the click is taken for a drag: "Melon Pan Cookies is already being ordered
+     for that space."
+
+### For the owner to decide
+
+These follow the rules as they're written, but could hurt a user. The shelf and the numbers in the
+first are the ticket's, as above.
+
+1. **Should the closing form show the price that it will record?** Order A in weeks 1–5 and B in
+   weeks 7–9, and close weeks 1–6 as they're filled in, so that A sells 9 at ¥200 in week 6. Give A
+   50% off from now on. Then reopen week 6, as if to correct it, and close it with the same 9 sold.
+   They're now recorded at ¥100, and the profit so far falls from ¥10,560 to ¥9,660. The form shows
+   no price or markdown, and it's filled in with the forecast's 21, not the 9 that were entered.
+2. **Should the first swipe on a phone move a product?** The help says to tap a block first, but the
+   sample opens with Sakura Mochi Bites selected. At 390 pixels wide, a swipe to the right on it
+   moves its launch to week 2 and saves that, for ¥129,688 against ¥138,616. A swipe up or to the
+   left on it scrolls nothing.
+3. **Should the facings' numbers stay in view?** A 26-week season with weeks 1–5 closed opens
+   scrolled, at 1,280 pixels wide, and they've gone off the left edge.
+4. **Should a new product's name be selected?** Press Add product and type "Nori". It's called
+   "Strawberry SpecialNori", or whichever flavor it was given.
+5. **Should the grid mark collisions in high contrast?** With forced colors, the stripes go from
+   every cell but the present one, so endings that collide look like those that clear, while the
+   caption still says "Striped endings collide". The tooltips do tell them apart.
