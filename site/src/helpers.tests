@@ -14,6 +14,14 @@ pub fn open_plan(plan: Plan) -> BrowserTab {
   tab
 }
 
+// The sample, under the warning that the saved plan couldn't be read. The first change removes it.
+pub fn open_under_warning() -> BrowserTab {
+  tab = open_blank_tab()
+  tab.store(:local, "plan", "not a plan")
+  tab.visit("/")
+  tab
+}
+
 // Starts the page afresh on another plan, which is much quicker than opening another tab.
 pub fn reload_with(tab: BrowserTab, plan: Plan) {
   tab.store(:local, "plan", json.encode(plan))
@@ -52,6 +60,25 @@ pub fn open_with_wait(last_order: Int, next_launch: Int) -> BrowserTab {
     snack(2, block(1, 1, 1, 2)),
     snack(3, block(next_launch, next_launch, 1, 2)),
   ])
+}
+
+pub fn scroll_to_foot(tab: BrowserTab) { scroll_page(tab, 10_000.0) }
+
+// The wheel is turned in the window's margin, where the pointer previews nothing.
+pub fn scroll_page(tab: BrowserTab, down: F64) {
+  point_in_window(tab, 2.0, 2.0)
+  tab.scroll_by(css("html"), 0.0, down)
+}
+
+// A hand moves the pointer in the window, and doesn't follow an element that shifts under it.
+pub fn point_in_window(tab: BrowserTab, x: F64, y: F64) {
+  page = tab.bounding_box(css("html"))
+  tab.point_at(css("html"), x - page.x, y - page.y)
+}
+
+pub fn middle_of(tab: BrowserTab, target: Str) -> (F64, F64) {
+  box = tab.bounding_box(target)
+  (box.x + box.width / 2.0, box.y + box.height / 2.0)
 }
 
 // The first and last weeks, and the first and last facings, that an element covers on the screen.

@@ -1,6 +1,10 @@
 import test_tabs { BrowserTab, css }
-import ../helpers { cells_under, open_plan, open_with_collision, reload_with, saved_plan }
+import ../helpers {
+  cells_under, middle_of, open_plan, open_under_warning, open_with_collision, point_in_window,
+  profit, reload_with, saved_plan, scroll_to_foot,
+}
 import ../rules/fixtures { closed_with, pair, slowing }
+import ../sample { sample_plan }
 
 with test_tabs
 
@@ -175,4 +179,51 @@ test "a drag that would change a closed week goes back, with the reason" {
   start_drag(tab, (3.95, 1.0), (2.95, 1.0))
   tab.pointer_up()
   expect tab.name_of(css("#block-1")) == "A, weeks 1–3, facings 1–2"
+}
+
+// Presses the middle of the target, moves the hand by this many pixels, and lets go.
+fn stroke(tab: BrowserTab, target: Str, across: F64, down: F64) {
+  (x, y) = middle_of(tab, target)
+  point_in_window(tab, x, y)
+  tab.pointer_down()
+  for part in [0.5, 1.0] { point_in_window(tab, x + across * part, y + down * part) }
+  tab.pointer_up()
+}
+
+fn is_untouched(tab: BrowserTab) -> Bool {
+  tab.count(css("[data-kind]")) == 0 and tab.is_disabled("Undo")
+}
+
+test "at the foot of the page, a click that slips a pixel only selects a block" {
+  for (width, height, id, name) in [
+    (1920, 1080, 6, "Yuzu Pepper Twists, weeks 5–7, facings 5–7"),
+    (1280, 900, 11, "Grilled Corn Puffs, weeks 12–14, facings 8–9"),
+  ] {
+    tab = open_plan(sample_plan())
+    tab.resize(width, height)
+    scroll_to_foot(tab)
+    stroke(tab, css("#block-{id}"), 1.0, 0.0)
+    expect tab.name_of(css(".block[aria-pressed=true]")) == name
+    expect is_untouched(tab) and profit(tab) == "¥138,616"
+    tab.close()
+  }
+}
+
+test "at the foot of the page, a drag straight to the right keeps the facings" {
+  tab = open_plan(sample_plan())
+  tab.resize(1920, 1080)
+  scroll_to_foot(tab)
+  stroke(tab, css("#block-6"), tab.bounding_box(css("#board")).width / 14.0, 0.0)
+  expect tab.name_of(css("#block-6")) == "Yuzu Pepper Twists, weeks 6–8, facings 5–7"
+  expect profit(tab) == "¥132,376" and tab.is_visible("3 collisions")
+}
+
+test "a click that saves an entry, and so removes the warning, is still a click" {
+  tab = open_under_warning()
+  tab.click("Details")
+  tab.type("Units in a case", "12")
+  stroke(tab, css("#block-10"), 0.0, 0.0)
+  expect saved_plan(tab).find(1)?.case_size == 12
+  expect tab.name_of(css(".block[aria-pressed=true]")) == "Ramune Fizz, weeks 11–13, facings 1–3"
+  expect tab.count(css("[data-kind]")) == 0
 }
