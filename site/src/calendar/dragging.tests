@@ -1,9 +1,12 @@
+import random
 import test_tabs { BrowserTab, css }
 import ../helpers {
   cells_under, middle_of, open_plan, open_under_warning, open_with_collision, point_in_window,
   profit, reload_with, saved_plan, scroll_to_foot,
 }
 import ../rules/fixtures { closed_with, pair, slowing }
+import ../rules/plan { Plan, Shelf }
+import ../rules/product { Block }
 import ../sample { sample_plan }
 
 with test_tabs
@@ -181,9 +184,9 @@ test "a drag that would change a closed week goes back, with the reason" {
   expect tab.name_of(css("#block-1")) == "A, weeks 1–3, facings 1–2"
 }
 
-// Presses the middle of the target, moves the hand by this many pixels, and lets go.
-fn stroke(tab: BrowserTab, target: Str, across: F64, down: F64) {
-  (x, y) = middle_of(tab, target)
+// Presses a point in the window, moves the hand by this many pixels, and lets go.
+fn stroke(tab: BrowserTab, from: (F64, F64), across: F64, down: F64) {
+  (x, y) = from
   point_in_window(tab, x, y)
   tab.pointer_down()
   for part in [0.5, 1.0] { point_in_window(tab, x + across * part, y + down * part) }
@@ -202,7 +205,7 @@ test "at the foot of the page, a click that slips a pixel only selects a block" 
     tab = open_plan(sample_plan())
     tab.resize(width, height)
     scroll_to_foot(tab)
-    stroke(tab, css("#block-{id}"), 1.0, 0.0)
+    stroke(tab, middle_of(tab, css("#block-{id}")), 1.0, 0.0)
     expect tab.name_of(css(".block[aria-pressed=true]")) == name
     expect is_untouched(tab) and profit(tab) == "¥138,616"
     tab.close()
@@ -213,7 +216,7 @@ test "at the foot of the page, a drag straight to the right keeps the facings" {
   tab = open_plan(sample_plan())
   tab.resize(1920, 1080)
   scroll_to_foot(tab)
-  stroke(tab, css("#block-6"), tab.bounding_box(css("#board")).width / 14.0, 0.0)
+  stroke(tab, middle_of(tab, css("#block-6")), tab.bounding_box(css("#board")).width / 14.0, 0.0)
   expect tab.name_of(css("#block-6")) == "Yuzu Pepper Twists, weeks 6–8, facings 5–7"
   expect profit(tab) == "¥132,376" and tab.is_visible("3 collisions")
 }
@@ -222,8 +225,106 @@ test "a click that saves an entry, and so removes the warning, is still a click"
   tab = open_under_warning()
   tab.click("Details")
   tab.type("Units in a case", "12")
-  stroke(tab, css("#block-10"), 0.0, 0.0)
+  stroke(tab, middle_of(tab, css("#block-10")), 0.0, 0.0)
   expect saved_plan(tab).find(1)?.case_size == 12
   expect tab.name_of(css(".block[aria-pressed=true]")) == "Ramune Fizz, weeks 11–13, facings 1–3"
   expect tab.count(css("[data-kind]")) == 0
+}
+
+// In each of these, a press can change the page under the pointer. At the foot, the next product's
+// table may be shorter. Under the warning, the press saves an entry, and so removes the warning.
+type Scene = at_foot | under_warning
+
+// Starts afresh on the sample, with all of the board in view, and returns the plan that a press
+// should leave if it moves nothing.
+fn set_scene(tab: BrowserTab, scene: Scene) -> Plan {
+  var plan = sample_plan()
+  if scene == :at_foot {
+    reload_with(tab, plan)
+    scroll_to_foot(tab)
+    return plan
+  }
+
+  tab.store(:local, "plan", "not a plan", is_heard: false)
+  tab.reload()
+  tab.click("Details")
+  tab.type("Units in a case", "12")
+  plan.put(Product { ..plan.products[0], case_size: 12 }) catch _ { panic("the case is free") }
+  plan
+}
+
+fn grip_of(tab: BrowserTab, id: Int, grip: Grip) -> (F64, F64) {
+  middle_of(tab, css(if grip == :body { "#block-{id}" } else { "#block-{id} .edge-{grip.name}" }))
+}
+
+fn sample_pixels(tab: BrowserTab, weeks: F64, facings: F64) -> (F64, F64) {
+  board = tab.bounding_box(css("#board"))
+  (weeks * board.width / 14.0, facings * board.height / 12.0)
+}
+
+test "whatever the page does, a slip of up to 4 pixels on any part of a block only selects it" {
+  set_time_limit(3m)
+  scene = each(Scene.all)
+  tab = open_plan(sample_plan())
+  tab.resize(1920, 1080)
+  var rng = random.new(1)
+  for product in sample_plan().products {
+    plan = set_scene(tab, scene)
+    grip = Grip.all[rng.below(Grip.all.size)]
+    stroke(tab, grip_of(tab, product.id, grip), F64(rng.below(9) - 4), F64(rng.below(9) - 4))
+    expect saved_plan(tab) == plan and tab.count(css("[data-kind]")) == 0
+    expect tab.texts(css(".inspector h2")) == [product.name]
+    expect tab.is_disabled("Undo") == (scene == :at_foot)
+  }
+}
+
+test "whatever the page does, a block or an edge moves as far as the hand did" {
+  set_time_limit(3m)
+  scene = each(Scene.all)
+  tab = open_plan(sample_plan())
+  tab.resize(1920, 1080)
+  var rng = random.new(2), moves = 0
+  while moves < 12 {
+    (id, grip) = (1 + rng.below(12), Grip.all[rng.below(Grip.all.size)])
+    (weeks, facings) = (rng.below(3) - 1, rng.below(3) - 1)
+    var moved = sample_plan()
+    product = moved.find(id) else panic("the sample has 12 products")
+    block = dragged(moved, product, grip, weeks, facings)
+    moved.put(Product { ..product, block }) catch _ { continue }
+    if block == product.block { continue }
+
+    _ = set_scene(tab, scene)
+    (across, down) = sample_pixels(tab, F64(weeks), F64(facings))
+    stroke(tab, grip_of(tab, id, grip), across, down)
+    expect saved_plan(tab).products.map(it => it.block) == moved.products.map(it => it.block)
+    moves += 1
+  }
+}
+
+test "whatever the page does, a block that's drawn is as large as the hand's stroke" {
+  scene = each(Scene.all)
+  tab = open_plan(sample_plan())
+  tab.resize(1920, 1080)
+  _ = set_scene(tab, scene)
+  board = tab.bounding_box(css("#board"))
+  (x, y) = sample_pixels(tab, 12.5, 3.5)
+  (across, down) = sample_pixels(tab, 1.0, 1.0)
+  stroke(tab, (board.x + x, board.y + y), across, down)
+  expect saved_plan(tab).find(13)?.block == Block.between(13, 14, 4, 5)
+}
+
+test "a held block goes along when the calendar is scrolled sideways, unless it's only clicked" {
+  var plan = pair()
+  plan.set_shelf(Shelf { ..plan.shelf, weeks: 26 })
+  tab = open_plan(plan)
+  for (down, name) in [(0.0, "B, weeks 7–9, facings 1–2"), (64.0, "B, weeks 10–12, facings 2–3")] {
+    reload_with(tab, plan)
+    (x, y) = middle_of(tab, css("#block-2"))
+    point_in_window(tab, x, y)
+    tab.pointer_down()
+    tab.scroll_by(css("#block-2"), 3.0 * 46.0, 0.0)
+    point_in_window(tab, x, y + down)
+    tab.pointer_up()
+    expect tab.name_of(css("#block-2")) == name
+  }
 }
