@@ -1,6 +1,14 @@
-import test_tabs { BrowserTab, css, wait }
-import ./helpers { middle_of, open_plan, point_in_window, profit, scroll_to_foot }
+import random
+import test_tabs { BoundingBox, BrowserTab, css, wait }
+import ./helpers {
+  middle_of, open_plan, open_under_warning, point_in_window, profit, saved_plan, scroll_page,
+  scroll_to_foot,
+}
+import ./rules/fixtures { block, lettered, plan_of, snack, with_limit }
+import ./rules/product { Product }
+import ./rules/season { play }
 import ./sample { sample_plan }
+import ./words { yen }
 
 with test_tabs
 
@@ -29,6 +37,71 @@ test "at the foot of the page, a second press picks what the first did" {
 
     tab.click("Undo")
     expect profit(tab) == "¥138,616" and tab.is_disabled("Undo")
+    tab.close()
+  }
+}
+
+// In each of these, an ending changes the height of something else.
+type Scene =
+  // Week by week gains and loses rows.
+  | sample
+  // The first press removes the warning.
+  | under_warning
+  // The totals lose digits, and make room for the toolbar on their line.
+  | large_sums
+  // The verdict above the choices has too many lines for the room that's kept for it.
+  | long_names
+
+fn open_scene(scene: Scene) -> BrowserTab {
+  match scene {
+    :sample => open_plan(sample_plan())
+    :under_warning => open_under_warning()
+    :large_sums => {
+      hit = Product { ..snack(1, block(1, 11, 1, 2)), launch_sales: 99_999, fade: 0, price: 99_999 }
+      open_plan(plan_of([hit, snack(2, block(12, 12, 1, 2))]))
+    }
+    :long_names => {
+      next = Product { ..lettered(2, 7, 9), name: "桜".repeat(50) }
+      open_plan(with_limit(plan_of([lettered(1, 1, 5), next]), 10))
+    }
+  }
+}
+
+// Points at a few of the endings and choices that are in view, and presses each.
+fn check_presses(tab: BrowserTab, height: Int, edit rng: random.Rng) {
+  buttons = css("button.choice, button.cell")
+  for _ in 0..4 {
+    boxes = tab.bounding_boxes(buttons)
+    in_view = boxes.filter(it => it.y > 0.0 and it.y + it.height < F64(height))
+    box = in_view[rng.below(in_view.size)]
+    point_in_window(tab, box.x + box.width / 2.0, box.y + box.height / 2.0)
+    id = tab.attribute(css("button:hover"), "id") else panic("every ending has an id")
+    previewed = profit(tab)
+    expect is_at(tab, id, box)
+
+    press(tab)
+    wait(1s)
+    expect is_at(tab, id, box)
+    expect profit(tab) == previewed
+    expect tab.is_disabled("Undo") or previewed == yen(play(saved_plan(tab)).profit())
+  }
+}
+
+// A page scrolls by whole pixels.
+fn is_at(tab: BrowserTab, id: Str, box: BoundingBox) -> Bool {
+  now = tab.bounding_box(css("#{id}"))
+  now.x == box.x and (now.y - box.y).abs() < 1.0
+}
+
+test "whatever an ending does to the page, it stays under the pointer, and is what's shown" {
+  set_time_limit(3m)
+  scene = each(Scene.all)
+  var rng = random.new(1)
+  for (width, height, scroll) in [(1280, 1100, 0.0), (1280, 800, 10_000.0), (390, 800, 900.0)] {
+    tab = open_scene(scene)
+    tab.resize(width, height)
+    scroll_page(tab, scroll)
+    check_presses(tab, height, edit rng)
     tab.close()
   }
 }
