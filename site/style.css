@@ -70,6 +70,15 @@ dialog h2 {
   white-space: nowrap;
 }
 
+/* The gutter keeps the page from shifting sideways as its scroll bar comes and goes. */
+html {
+  scrollbar-gutter: stable;
+}
+
+.page {
+  min-height: calc(100dvh + var(--least-scroll));
+}
+
 /* The stripes are a convenience store's awning. */
 .page::before {
   content: "";

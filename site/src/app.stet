@@ -10,6 +10,7 @@ import ./commands { page_commands, run_on_page }
 import ./inspector/inspector { Inspector }
 import ./resolve_all
 import ./shelf/shelf { ShelfPicture }
+import ./steady
 import ./store
 import ./tables { Tables }
 import ./this_week { ThisWeek }
@@ -29,6 +30,7 @@ view Page() {
 
   <div
     class="page"
+    style.--least-scroll="{steady.least_scroll}px"
     on.keydown={if @keys.press(event, page_commands) is some(command) { run_on_page(command) }}
   >
     <header class="masthead">

@@ -1,5 +1,5 @@
 import random
-import test_tabs { BoundingBox, BrowserTab, css, wait }
+import test_tabs { BoundingBox, BrowserTab, css, role, wait }
 import ./helpers {
   middle_of, open_plan, open_under_warning, point_in_window, profit, saved_plan, scroll_page,
   scroll_to_foot,
@@ -104,4 +104,31 @@ test "whatever an ending does to the page, it stays under the pointer, and is wh
     check_presses(tab, height, edit rng)
     tab.close()
   }
+}
+
+test "the page keeps no spare room once the pointer has left and it's been scrolled back" {
+  tab = open_under_warning()
+  tab.resize(1280, 900)
+  tab.click(css("#stop-orders"))
+  calendar = tab.bounding_box(role(:region, "Calendar"))
+  expect tab.bounding_box(css("aside")).y > calendar.y
+  tab.hover(css("h1"))
+  expect tab.bounding_box(css("aside")).y == calendar.y
+
+  length = tab.bounding_box(css(".page")).height
+  tab.click("Undo")
+  scroll_to_foot(tab)
+  tab.click(css("#ending-3-0"))
+  expect tab.bounding_box(css(".page")).height > length
+  scroll_page(tab, -10_000.0)
+  expect tab.bounding_box(css(".page")).height == length
+}
+
+test "at the foot of the page, the calendar stays put when a block is pressed" {
+  tab = open_plan(sample_plan())
+  tab.resize(1920, 1080)
+  scroll_to_foot(tab)
+  board = tab.bounding_box(css("#board"))
+  tab.click(css("#block-11"))
+  expect tab.bounding_box(css("#board")) == board
 }

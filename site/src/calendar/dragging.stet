@@ -4,6 +4,7 @@ import ../commands
 import ../rules/newcomers { newcomer }
 import ../rules/product { Product }
 import ../rules/reshaping { Grip, dragged, spanning }
+import ../steady
 import ../store
 
 // A press on a block that slips no more than this many pixels is a click.
@@ -48,6 +49,7 @@ fn begin(subject: Subject, event: PointerEvent) {
   from = point_of(event) else return
   scrolled = sideways_scroll() else return
   @drag = Drag { press: event, from, scrolled, subject }
+  steady.keep_scroll()
 }
 
 pub fn follow(event: PointerEvent) {

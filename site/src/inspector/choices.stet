@@ -1,6 +1,8 @@
 // Compares the plan as it stands with stopping orders earlier, and with marking the leftovers down.
 import ../rules/endings { Comparison, Ending, Outcome, with_ending }
+import ../rules/product { Product }
 import ../rules/season { Run }
+import ../steady
 import ../store
 import ../words { signed_yen }
 
@@ -64,15 +66,26 @@ fn stopping_title(comparison: Comparison, ending: Ending) -> Text {
 }
 
 // Pointing at it shows the ending on the calendar, and pressing it puts the ending in the plan.
-pub view EndingButton(run: Run, ending: Ending, children: view(), ...button) {
+pub view EndingButton(id: HtmlName, run: Run, ending: Ending, children: view(), ...button) {
   live changed = with_ending(run.product, ending)
 
+  fn preview(product: Product?) {
+    steady.keep_in_place(id)
+    store.preview(product)
+  }
+
+  fn pick() {
+    steady.keep_in_place(id)
+    store.put(@changed)
+  }
+
   <button
+    id={id}
     class="plain"
     aria-pressed={@changed == run.product}
-    on.pointerenter={if not event.touch { store.preview(@changed) }}
-    on.pointerleave={store.preview(none)}
-    on.click={store.put(@changed)}
+    on.pointerenter={if not event.touch { preview(@changed) }}
+    on.pointerleave={preview(none)}
+    on.click={pick()}
     ...
   >
     children()

@@ -3,6 +3,7 @@ import icons { Icon }
 import widgets/tabs
 import ../commands
 import ../rules/season { Run }
+import ../steady
 import ../store
 import ../words { span }
 import ./choices { Choices }
@@ -23,7 +24,13 @@ pub fn show(pane: Pane) {
 }
 
 pub view Inspector() {
-  <aside class="panel inspector" aria-label="Selected product">
+  // A finger leaves as the mouse does, at the next tap elsewhere. Its pointer leaves after each tap.
+  <aside
+    class="panel inspector"
+    aria-label="Selected product"
+    style.margin-top="{steady.gap}px"
+    on.mouseleave={steady.close_gap()}
+  >
     if store.selected is some(run) {
       <Heading run={run}/>
       <tabs.Tabs
