@@ -132,3 +132,16 @@ test "at the foot of the page, the calendar stays put when a block is pressed" {
   tab.click(css("#block-11"))
   expect tab.bounding_box(css("#board")) == board
 }
+
+// With 30% off it earns most. Once its last order is in week 5, 20% is the least that clears.
+test "a second press on Mark the leftovers down keeps the ending that the first picked" {
+  tab = open_plan(with_limit(plan_of([lettered(1, 1, 1), lettered(2, 7, 9)]), 4))
+  for _ in 0..2 {
+    tab.click(css("#mark-down"))
+    expect tab.texts(css("#as-planned .terms")) == ["Last order in week 5, then −30%"]
+    expect tab.texts(css("#mark-down .terms")) == ["Last order in week 5, then −30%"]
+  }
+
+  tab.hover(css("h1"))
+  expect tab.texts(css("#mark-down .terms")) == ["Last order in week 5, then −20%"]
+}
