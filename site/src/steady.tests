@@ -1,10 +1,11 @@
 import random
 import test_tabs { BoundingBox, BrowserTab, css, role, wait }
 import ./helpers {
-  middle_of, open_plan, open_under_warning, point_in_window, profit, saved_plan, scroll_page,
-  scroll_to_foot,
+  middle_of, open_plan, open_under_warning, point_in_window, profit, reload_with, saved_plan,
+  scroll_page, scroll_to_foot,
 }
-import ./rules/fixtures { block, lettered, plan_of, snack, with_limit }
+import ./rules/endings { compare, with_ending }
+import ./rules/fixtures { block, lettered, plan_of, pulling_plan, snack, with_limit }
 import ./rules/product { Product }
 import ./rules/season { play }
 import ./sample { sample_plan }
@@ -144,4 +145,23 @@ test "a second press on Mark the leftovers down keeps the ending that the first 
 
   tab.hover(css("h1"))
   expect tab.texts(css("#mark-down .terms")) == ["Last order in week 5, then −20%"]
+}
+
+test "on a busy shelf, pressing a choice twice saves just the ending that it offered" {
+  set_time_limit(3m)
+  tab = open_plan(sample_plan())
+  for seed in [7, 8, 14] {
+    plan = pulling_plan(u32(seed))
+    for run in play(plan).runs {
+      comparison = compare(plan, run) else continue
+      offers = [("#stop-orders", comparison.stop_earlier), ("#mark-down", comparison.mark_down)]
+      for (target, offer) in offers {
+        ending = offer else continue
+        reload_with(tab, plan)
+        tab.press_in(css("#block-{run.product.id}"), "enter")
+        tab.double_click(css(target))
+        expect saved_plan(tab).find(run.product.id) == with_ending(run.product, ending)
+      }
+    }
+  }
 }
