@@ -7,6 +7,11 @@ import ../store
 import ../words { signed_yen }
 
 pub view Choices(run: Run, comparison: Comparison) {
+  // Taking the markdown can change the one on offer. That waits until its button has been left, so
+  // that a second press doesn't pick another.
+  var taken: Ending? = none
+  live mark_down = if @taken == comparison.as_planned { @taken } else { comparison.mark_down }
+
   <section class="choices" aria-label="Ways to clear it">
     <div id="as-planned" class="choice">
       <Summary title="As planned" comparison={comparison} ending={comparison.as_planned}/>
@@ -22,8 +27,16 @@ pub view Choices(run: Run, comparison: Comparison) {
     } else {
       <Unavailable title="Stop orders earlier" why={why_stopping_fails(run, comparison)}/>
     }
-    if comparison.mark_down is some(ending) {
-      <EndingButton id="mark-down" class="choice" run={run} ending={ending}>
+    if @mark_down is some(ending) {
+      <EndingButton
+        id="mark-down"
+        class="choice"
+        run={run}
+        ending={ending}
+        on.click={@taken = ending}
+        on.mouseleave={@taken = none}
+        on.blur={@taken = none}
+      >
         <Summary title="Mark the leftovers down" comparison={comparison} ending={ending}/>
       </EndingButton>
     } else {
