@@ -1,7 +1,10 @@
 import json
-import test_tabs { css, open_tab, role }
+import test_tabs { BrowserTab, css, open_tab, role }
 import ./helpers { close_week, open_plan, profit, saved_plan }
-import ./rules/fixtures { closed_with, lettered, pair, plan_of, slowing }
+import ./rules/fixtures {
+  closed_as_forecast, closed_with, lettered, pair, plan_of, slowing, waiting_pair,
+}
+import ./rules/product { Product }
 
 with test_tabs
 
@@ -130,4 +133,79 @@ test "Reopen doesn't discard a week that another tab has closed unnoticed" {
   tab.store(:local, "plan", json.encode(theirs), is_heard: false)
   tab.click("Reopen week 1")
   expect saved_plan(tab) == theirs and tab.is_visible("Reopen week 2")
+}
+
+// A's units sold, markdown and price, as the form shows them.
+fn line_of_a(tab: BrowserTab) -> (Text, List<Text>, List<Text>) {
+  (tab.value("A, units sold"), markdowns_shown(tab), tab.texts(css("#price-1")))
+}
+
+fn markdowns_shown(tab: BrowserTab) -> List<Text> {
+  if tab.count(css("dialog select")) == 0 { [] } else { [tab.value("A, markdown")] }
+}
+
+// The season's profit, the profit so far and the selected product's pace.
+fn results(tab: BrowserTab) -> List<Text> { tab.texts(css("#profit, #so-far, #pace")) }
+
+// The last two rows of Week by week.
+fn last_weeks(tab: BrowserTab) -> List<Text> {
+  rows = tab.texts(css("tbody tr:has(td + td)"))
+  rows[rows.size - 2..]
+}
+
+test "a week that's closed again can have its old price back, whatever the markdown is now" {
+  tab = open_plan(closed_as_forecast(waiting_pair(0), 6))
+  tab.click("Details")
+  tab.type("Leftovers sell at", "50% off")
+  tab.click("Reopen week 6")
+  tab.click("Close week 6")
+  expect line_of_a(tab) == ("21", ["50"], ["¥100"])
+  tab.type("A, markdown", "Full price")
+  expect line_of_a(tab) == ("21", ["0"], ["¥200"])
+  tab.type("A, units sold", "9")
+  tab.click("Save")
+  expect results(tab) == ["¥16,080", "¥10,560", "Pace 100%"]
+  expect last_weeks(tab) == ["6 2 ¥200 0 21 0 9 0 12 9", "7 2 ¥100 0 12 0 12 0 0"]
+
+  // Reopening discards the choice with the week's other figures.
+  tab.click("Reopen week 6")
+  tab.click("Close week 6")
+  expect line_of_a(tab) == ("21", ["50"], ["¥100"])
+  tab.type("A, units sold", "9")
+  tab.click("Save")
+  expect results(tab) == ["¥15,180", "¥9,660", "Pace 54%"]
+}
+
+test "a markdown that's chosen in the form belongs to that week alone, and is one step" {
+  tab = open_plan(closed_as_forecast(waiting_pair(0), 5))
+  tab.click("Close week 6")
+  expect line_of_a(tab) == ("9", ["0"], ["¥200"])
+  tab.type("A, markdown", "20% off")
+  expect line_of_a(tab) == ("9", ["20"], ["¥160"]) and tab.value("A, cases delivered") == "0"
+  tab.type("A, units sold", "17")
+  tab.click("Save")
+  expect results(tab) == ["¥16,600", "¥10,520", "Pace 100%"]
+  expect last_weeks(tab) == ["6 2 ¥160 0 21 0 17 0 4 17", "7 2 ¥200 0 4 0 4 0 0"]
+
+  tab.click("Undo")
+  expect results(tab)[..2] == ["¥14,400", "¥9,840"] and tab.is_disabled("Undo")
+  tab.click("Redo")
+  tab.reload()
+  expect profit(tab) == "¥16,600"
+}
+
+test "up to the last order the price is full, and after it Cancel forgets the choice" {
+  marked_down = plan_of([Product { ..lettered(1, 1, 5), markdown: 30 }, lettered(2, 7, 9)])
+  tab = open_plan(closed_as_forecast(marked_down, 4))
+  tab.click("Close week 5")
+  expect line_of_a(tab) == ("13", [], ["¥200"])
+  tab.click("Save")
+
+  tab.click("Close week 6")
+  expect line_of_a(tab) == ("21", ["30"], ["¥140"])
+  tab.type("A, markdown", "50% off")
+  tab.click("Cancel")
+  expect profit(tab) == "¥18,900" and saved_plan(tab) == closed_as_forecast(marked_down, 5)
+  tab.click("Close week 6")
+  expect line_of_a(tab) == ("21", ["30"], ["¥140"])
 }
