@@ -30,7 +30,7 @@ fn Row.label(self, column: Column) -> Text { "{@product.name}, {column.label}" }
 fn Row.figures(self) -> Figures {
   cases = @number(:cases, @cases, @product.most_cases_in(@forecast.week))
   sold = @number(:sold, @sold, @forecast.opening + cases * @product.case_size)
-  Figures { id: @product.id, cases, sold }
+  Figures { id: @product.id, cases, sold, markdown: @product.markdown_in(@forecast.week) }
 }
 
 fn Row.number(self, column: Column, typed: Str, most: Int) -> Int {

@@ -1,10 +1,13 @@
 import json
+import random
 import test_tabs { BrowserTab, css, open_tab, role }
-import ./helpers { close_week, open_plan, profit, saved_plan }
+import ./helpers { close_week, open_plan, profit, reload_with, saved_plan }
 import ./rules/fixtures {
-  closed_as_forecast, closed_with, lettered, pair, plan_of, slowing, waiting_pair,
+  closed_as_forecast, closed_with, lettered, lived_plan, pair, plan_of, slowing, waiting_pair,
 }
-import ./rules/product { Product }
+import ./rules/product { Product, markdowns }
+import ./rules/season { play }
+import ./words { yen }
 
 with test_tabs
 
@@ -208,4 +211,44 @@ test "up to the last order the price is full, and after it Cancel forgets the ch
   expect profit(tab) == "¥18,900" and saved_plan(tab) == closed_as_forecast(marked_down, 5)
   tab.click("Close week 6")
   expect line_of_a(tab) == ("21", ["30"], ["¥140"])
+}
+
+test "on a busy shelf, a week is closed with just the cases, sales and prices that its form shows" {
+  set_time_limit(3m)
+  tab = open_plan(pair())
+  var rng = random.new(1), corrected = 0
+  for seed in 0..10 {
+    plan = lived_plan(u32(seed))
+    week = plan.this_week() else continue
+    listed = play(plan).runs
+      .filter(run => (run.ledger.entry_for(week)?.facings else 0) > 0)
+      .map(run => run.product)
+    reload_with(tab, plan)
+    tab.click("Close week {week}")
+
+    tails = listed.filter(it => week > it.block.last_order)
+    expect tab.count(css("dialog select")) == tails.size
+    for it in tails {
+      expect tab.value("{it.name}, markdown") == "{it.markdown}"
+      markdown = markdowns[rng.below(6)]
+      tab.type("{it.name}, markdown", if markdown == 0 { "Full price" } else { "{markdown}% off" })
+      if markdown != it.markdown { corrected += 1 }
+    }
+
+    shown = listed.map(it => {
+      cases = tab.value("{it.name}, cases delivered")
+      [cases, tab.value("{it.name}, units sold")] + tab.texts(css("#price-{it.id}"))
+    })
+
+    tab.click("Save")
+    season = play(saved_plan(tab))
+    for i, it in listed {
+      run = season.run_of(it.id) else panic("closing removes no product")
+      entry = run.ledger.entry_for(week) else panic("it had a facing")
+      expect shown[i] == ["{entry.cases}", "{entry.sold}", yen(entry.price)]
+      expect run.product.markdown == it.markdown
+    }
+  }
+
+  expect corrected >= 5
 }

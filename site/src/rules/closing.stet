@@ -1,8 +1,8 @@
 // Closing and reopening weeks, and what may change once some are closed.
 part of plan
 
-// What a product was delivered and sold, in the week that's being closed.
-pub data Figures { key id: Int, cases: Cases, sold: Sold }
+// What a product was delivered and sold, and at what markdown, in the week that's being closed.
+pub data Figures { key id: Int, cases: Cases, sold: Sold, markdown: Markdown }
 
 pub data ImpossibleFigures {}
 

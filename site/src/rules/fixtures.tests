@@ -66,7 +66,7 @@ pub fn closed_with(take plan: Plan, weeks: [(Int, Int)]) -> Plan {
   for (cases, sold) in weeks {
     figures = play(plan)
       .forecast_figures()
-      .map(it => if it.id == 1 { Figures { id: 1, cases, sold } } else { it })
+      .map(it => if it.id == 1 { Figures { ..it, cases, sold } } else { it })
     plan.close_week(figures) catch _ { panic("those figures are impossible") }
   }
 
@@ -164,8 +164,8 @@ pub fn busy_plan(seed: u32) -> Plan {
 // A busy plan whose limit is enough for some of its tails, and not for others.
 pub fn pulling_plan(seed: u32) -> Plan { with_limit(busy_plan(seed), 1 + seed % 20) }
 
-// A busy plan with some weeks closed, on figures that are often far from the forecast. Its
-// markdowns and guesses change along the way, and if it pulls, so does its limit.
+// A busy plan with some weeks closed, on figures and markdowns that are often far from the
+// forecast. Its own markdowns and guesses change along the way, and if it pulls, so does its limit.
 pub fn lived_plan(seed: u32, pulls: Bool = false) -> Plan {
   var rng = random.new(seed)
   var plan = busy_plan(seed)
@@ -175,7 +175,8 @@ pub fn lived_plan(seed: u32, pulls: Bool = false) -> Plan {
       can_come = entry.facings > 0 and week <= run.product.block.last_order
       cases = if can_come { rng.below(entry.cases * 2 + 2) } else { 0 }
       sold = min(rng.below(entry.sold * 3 + 2), entry.opening + cases * run.product.case_size)
-      Figures { id: run.product.id, cases, sold }
+      markdown = if week > run.product.block.last_order { markdowns[rng.below(6)] } else { 0 }
+      Figures { id: run.product.id, cases, sold, markdown }
     })
 
     plan.close_week(figures) catch _ { panic("those figures are possible") }

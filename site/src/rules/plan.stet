@@ -1,7 +1,7 @@
 // The shelf, and the products that are placed on it. This is all that the page saves.
 import json { Json }
 import time
-import ./product { Actual, Block, Cases, Closed, Facing, Product, Sold, Week }
+import ./product { Actual, Block, Cases, Closed, Facing, Markdown, Product, Sold, Week }
 import ./pulling { PullLimit, limit_in }
 
 part closing

@@ -147,8 +147,10 @@ pub fn Product.price_in(self, week: Int) -> Size {
   claim 0 <= hundredths_off - @price * @markdown_in(week) < 100
   claim if @markdown_in(week) == 0 { result == @price }
 
-  @price * (100 - @markdown_in(week)) / 100
+  @price_at(@markdown_in(week))
 }
+
+pub fn Product.price_at(self, markdown: Markdown) -> Size { @price * (100 - markdown) / 100 }
 
 // How many units shoppers would buy in a week, to the nearest one, if the product had this many
 // of its facings and sold at this pace.

@@ -189,7 +189,8 @@ pub fn Season.profit(self) -> Int {
 pub fn Season.forecast_figures(self) -> List<Figures> {
   @runs.filter_map(run => {
     entry = try run.ledger.entry_for(@closed + 1)
-    Figures { id: run.product.id, cases: entry.cases, sold: entry.sold }
+    markdown = run.product.markdown_in(entry.week)
+    Figures { id: run.product.id, cases: entry.cases, sold: entry.sold, markdown }
   })
 }
 

@@ -42,9 +42,9 @@ spec fn spares_the_past(plan: Plan, product: Product) -> Bool {
   }
 }
 
-// It has gained the figures that were given for it, with that week's markdown, and nothing else.
-// The shelf's limit applied to it just if a later product launches on its facings by the following
-// week.
+// It has gained the figures that were given for it, and nothing else. Its sales are at the price
+// that goes with them, which is full up to its last order. The shelf's limit applied to it just if
+// a later product launches on its facings by the following week.
 spec fn has_figures(product: Product, was: Product, figures: [Figures], before: Plan) -> Bool {
   week = before.closed + 1
   is_in_the_way = any it in before.products {
@@ -54,8 +54,9 @@ spec fn has_figures(product: Product, was: Product, figures: [Figures], before: 
   Product { ..product, actuals: was.actuals } == was
     and match figures.first_where(it => it.id == was.id) {
       some(given) => product.actual_in(week) is some(actual)
-        and (actual.cases, actual.sold) == (given.cases, given.sold)
-        and actual.markdown == (if week > was.block.last_order { was.markdown } else { 0 })
+        and (actual.cases, actual.sold, actual.markdown) == (given.cases, given.sold, given.markdown)
+        and product.price_in(week) == was.price_at(given.markdown)
+        and (week > was.block.last_order or product.price_in(week) == was.price)
         and actual.pull_limit == (if is_in_the_way { before.shelf.pull_limit } else { 0 })
       none => product == was
     }
