@@ -1,5 +1,5 @@
 .closing {
-  width: 36rem;
+  width: 48rem;
   max-width: calc(100vw - 1rem);
 }
 
@@ -16,7 +16,7 @@
 
 .line {
   display: grid;
-  grid-template-columns: minmax(0, 1fr) repeat(2, min(7rem, 24%));
+  grid-template-columns: minmax(0, 1fr) repeat(3, 7rem) 4rem;
   align-items: center;
   gap: 2px 8px;
   overflow-wrap: anywhere;
@@ -26,17 +26,22 @@
   display: grid;
 }
 
-.line input {
+.line :is(input, select) {
   width: 100%;
   min-width: 0;
+}
+
+.price {
+  font-variant-numeric: tabular-nums;
+  text-align: right;
 }
 
 .line [role="alert"] {
   grid-column: 1 / -1;
 }
 
-/* On a phone, the name needs a row of its own. */
-@media (width < 480px) {
+/* In a narrow window, the name needs a row of its own, and so do the markdown and the price. */
+@media (width < 680px) {
   .line {
     grid-template-columns: repeat(2, minmax(0, 1fr));
   }
@@ -45,7 +50,7 @@
     grid-column: 1 / -1;
   }
 
-  .line > small:first-child {
+  .line > small:is(:first-child, .pricing) {
     display: none;
   }
 }

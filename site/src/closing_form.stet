@@ -1,14 +1,14 @@
-// The form that closes a week with its real deliveries and sales.
+// The form that closes a week with its real deliveries, sales and prices.
 import widgets/dialog
 import ./rules/ledger { Entry }
 import ./rules/plan { Figures }
-import ./rules/product { Product, Week }
+import ./rules/product { Markdown, Product, Week, markdowns }
 import ./rules/season { Season }
 import ./store
-import ./words { allowed, units }
+import ./words { allowed, markdown_label, units, yen }
 
 // The fields hold text, since Stet would refuse a bad number by itself, and not give the range.
-data Row { product: Product, forecast: Entry, cases: Text, sold: Text }
+data Row { product: Product, forecast: Entry, cases: Text, sold: Text, markdown: Markdown }
 
 table Column | label: Str {
   cases      | "cases delivered"
@@ -20,7 +20,13 @@ data Problem { column: Column, message: Text }
 fn rows_for(season: Season, week: Week) -> List<Row> {
   season.runs.filter_map(run => {
     forecast = try run.ledger.entry_for(week)
-    Row { product: run.product, forecast, cases: "{forecast.cases}", sold: "{forecast.sold}" }
+    Row {
+      product: run.product,
+      forecast,
+      cases: "{forecast.cases}",
+      sold: "{forecast.sold}",
+      markdown: run.product.markdown_in(week),
+    }
   })
 }
 
@@ -30,7 +36,7 @@ fn Row.label(self, column: Column) -> Text { "{@product.name}, {column.label}" }
 fn Row.figures(self) -> Figures {
   cases = @number(:cases, @cases, @product.most_cases_in(@forecast.week))
   sold = @number(:sold, @sold, @forecast.opening + cases * @product.case_size)
-  Figures { id: @product.id, cases, sold, markdown: @product.markdown_in(@forecast.week) }
+  Figures { id: @product.id, cases, sold, markdown: @markdown }
 }
 
 fn Row.number(self, column: Column, typed: Str, most: Int) -> Int {
@@ -43,10 +49,11 @@ fn Row.problem(self) -> Problem? {
   none
 }
 
+fn Row.is_after_last_order(self) -> Bool { @forecast.week > @product.block.last_order }
+
 fn Row.hint(self) -> Text {
-  last_order = @product.block.last_order
-  delivery = if @forecast.week > last_order {
-    "Its last order was in week {last_order}."
+  delivery = if @is_after_last_order() {
+    "Its last order was in week {@product.block.last_order}."
   } else {
     "A case holds {@product.case_size}."
   }
@@ -99,6 +106,7 @@ pub view ClosingForm(week: Week, on.close) {
         <div class="products">
           <div class="line" aria-hidden="true">
             <small>"Product"</small><small>"Cases delivered"</small><small>"Units sold"</small>
+            <small class="pricing">"Markdown"</small><small class="pricing price">"Price"</small>
           </div>
           for i, row in @rows key i {
             if row.forecast.facings > 0 { <Line row={edit @rows[i]} is_judged={@was_refused}/> }
@@ -143,6 +151,18 @@ view Line(edit row: Row, is_judged: Bool) {
       aria-invalid={@problem?.column == :sold}
       value={edit @row.sold}
     />
+    if @row.is_after_last_order() {
+      <select aria-label="{@product.name}, markdown" value={edit @row.markdown}>
+        for markdown in markdowns {
+          <option value="{markdown}">{markdown_label(markdown)}</option>
+        }
+      </select>
+    } else {
+      <span class="muted">{markdown_label(@row.markdown)}</span>
+    }
+    <output id="price-{@product.id}" class="price" aria-label="{@product.name}, price">
+      {yen(@product.price_at(@row.markdown))}
+    </output>
     if @problem is some(found) { <small class="danger" role="alert">{found.message}</small> }
   </div>
 }

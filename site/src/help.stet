@@ -39,7 +39,7 @@ pub view Help(on.close) {
       <div>
         <h3>"Closing weeks"</h3>
         <p>
-          "Close each week with its real deliveries and sales. What happened in it is then fixed, until you reopen it. A product's pace is what it sold against what was expected, over its last two closed weeks, leaving out any in which it ran short. Open weeks are forecast at that pace."
+          "Close each week with its real deliveries and sales, and after a last order its real markdown. What happened in it is then fixed, until you reopen it. A product's pace is what it sold against what was expected, over its last two closed weeks, leaving out any in which it ran short. Open weeks are forecast at that pace."
         </p>
         <h3>"Keys"</h3>
         <shortcuts.Sheet commands={page_commands}/>

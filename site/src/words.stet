@@ -14,6 +14,10 @@ pub fn signed_yen(amount: Int) -> Text {
 
 pub fn units(count: Int) -> Text { count.with_noun("unit", "units") }
 
+pub fn markdown_label(markdown: Int) -> Text {
+  if markdown == 0 { "Full price" } else { "{markdown}% off" }
+}
+
 // Names one week or facing, or a range of them, as in "weeks 3–5".
 pub fn span(noun: Str, first: Int, last: Int) -> Text {
   if first == last { "{noun} {first}" } else { "{noun}s {first}–{last}" }

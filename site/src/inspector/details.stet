@@ -4,6 +4,7 @@ import unicode
 import widgets/toasts
 import ../rules/product { Flavor, Name, Product, markdowns }
 import ../store
+import ../words { markdown_label }
 import ./fields { Measure, NumberField, PlaceField, lock_on }
 
 pub view Details(product: Product) {
@@ -120,11 +121,7 @@ view Prices(product: Product) {
         value={product.markdown}
         on.change={store.put(Product { ..product, markdown: value })}
       >
-        for markdown in markdowns {
-          <option value="{markdown}">
-            if markdown == 0 { "Full price" } else { "{markdown}% off" }
-          </option>
-        }
+        for markdown in markdowns { <option value="{markdown}">{markdown_label(markdown)}</option> }
       </select>
     </label>
     <NumberField

@@ -35,7 +35,7 @@ fn Plan.with_figures(self, product: Product, figures: [Figures], week: Week) -> 
   actual = Actual {
     cases: found.cases,
     sold: found.sold,
-    markdown: product.markdown_in(week),
+    markdown: found.markdown,
     pull_limit: limit_in(week, @next_launch(product.block), @shelf.pull_limit),
   }
 

@@ -33,14 +33,20 @@ test "impossible figures close nothing" {
   expect plan.close_week([Figures { ..a, sold: 61 }]) fails ImpossibleFigures {}
   expect plan.close_week([Figures { ..a, cases: 41_667 }]) fails ImpossibleFigures {}
   expect plan.close_week([]) fails ImpossibleFigures {}
-  expect plan.close_week([a, Figures { id: 2, cases: 0, sold: 0, markdown: 0 }]) fails ImpossibleFigures {}
+  expect plan.close_week([
+    a,
+    Figures { id: 2, cases: 0, sold: 0, markdown: 0 },
+  ]) fails ImpossibleFigures {}
   expect plan == pair()
   plan.close_week([Figures { id: 1, cases: 41_666, sold: 499_992, markdown: 0 }])
 }
 
 test "there's no delivery after the last order, or without a facing" {
   var plan = closed_with(pair(), slowing[..6])
-  (a, b) = (Figures { id: 1, cases: 0, sold: 2, markdown: 0 }, Figures { id: 2, cases: 0, sold: 0, markdown: 0 })
+  (a, b) = (
+    Figures { id: 1, cases: 0, sold: 2, markdown: 0 },
+    Figures { id: 2, cases: 0, sold: 0, markdown: 0 },
+  )
   expect plan.close_week([Figures { ..a, cases: 1 }, b]) fails ImpossibleFigures {}
   expect plan.close_week([a, Figures { ..b, cases: 1 }]) fails ImpossibleFigures {}
   plan.close_week([a, b])

@@ -54,7 +54,8 @@ spec fn has_figures(product: Product, was: Product, figures: [Figures], before: 
   Product { ..product, actuals: was.actuals } == was
     and match figures.first_where(it => it.id == was.id) {
       some(given) => product.actual_in(week) is some(actual)
-        and (actual.cases, actual.sold, actual.markdown) == (given.cases, given.sold, given.markdown)
+        and (actual.cases, actual.sold, actual.markdown)
+          == (given.cases, given.sold, given.markdown)
         and product.price_in(week) == was.price_at(given.markdown)
         and (week > was.block.last_order or product.price_in(week) == was.price)
         and actual.pull_limit == (if is_in_the_way { before.shelf.pull_limit } else { 0 })
