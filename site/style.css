@@ -70,9 +70,9 @@ dialog h2 {
   white-space: nowrap;
 }
 
-/* The gutter keeps the page from shifting sideways as its scroll bar comes and goes. */
+/* A scroll bar that came and went with the page's length would shift the page sideways. */
 html {
-  scrollbar-gutter: stable;
+  overflow-y: scroll;
 }
 
 .page {
