@@ -1,7 +1,7 @@
 import json
 import test_tabs { BrowserTab, css, open_tab }
-import ./helpers { open_with, reload_with, saved_plan }
-import ./rules/fixtures { block, lettered, plan_of, snack }
+import ./helpers { open_plan, open_with, profit, reload_with, saved_plan }
+import ./rules/fixtures { block, closed_as_forecast, lettered, plan_of, snack }
 import ./rules/product { Product }
 import ./sample { sample_plan }
 
@@ -125,4 +125,20 @@ test "Apply keeps this tab's plan if the saved one has vanished unnoticed" {
   tab.store(:local, "plan", none, is_heard: false)
   tab.click("Apply")
   expect saved_plan(tab).find(1) == lettered(1, 1, 2)
+}
+
+test "a tail that collided in a closed week isn't said to clear, though the list is empty" {
+  launches = plan_of([lettered(1, 1, 5), lettered(2, 6, 6), lettered(3, 8, 9)])
+  tab = open_plan(closed_as_forecast(launches, 6))
+  tab.click("Resolve all")
+  expect saved_plan(tab).find(1)?.markdown == 20 and profit(tab) == "¥17,760"
+  expect tab.is_visible("No last order clears in time with 20% off.")
+  expect tab.is_visible(
+    "Changed 1 ending. Profit: +\u{2060}¥2,400. No collisions are left in open weeks."
+  )
+
+  reload_with(tab, plan_of([lettered(1, 1, 5), lettered(2, 7, 9)]))
+  tab.click("Resolve all")
+  expect saved_plan(tab).find(1)?.markdown == 30
+  expect tab.is_visible("Every tail now clears in time. Profit: +\u{2060}¥4,500.")
 }
