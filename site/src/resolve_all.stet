@@ -66,7 +66,7 @@ fn report_outdated() {
 fn report(resolution: Resolution) {
   left = store.season.open_collisions()
   profit = "Profit: {signed_yen(resolution.gain)}."
-  if left.is_empty() {
+  if resolution.clears_every_tail() {
     return toasts.show("Every tail now clears in time. {profit}", kind: :success)
   }
 

@@ -1,8 +1,9 @@
 import json
 import test_tabs { BrowserTab, css, open_tab }
 import ./helpers { open_plan, open_with, profit, reload_with, saved_plan }
-import ./rules/fixtures { block, closed_as_forecast, lettered, plan_of, snack }
+import ./rules/fixtures { block, closed_as_forecast, lettered, lived_plan, plan_of, snack }
 import ./rules/product { Product }
+import ./rules/season { play }
 import ./sample { sample_plan }
 
 with test_tabs
@@ -141,4 +142,24 @@ test "a tail that collided in a closed week isn't said to clear, though the list
   tab.click("Resolve all")
   expect saved_plan(tab).find(1)?.markdown == 30
   expect tab.is_visible("Every tail now clears in time. Profit: +\u{2060}¥4,500.")
+}
+
+test "after closed weeks, what Resolve all says agrees with the calendar and the list" {
+  set_time_limit(3m)
+  tab = open_with([])
+  var seen = Set<(Bool, Bool)>()
+  plans = List.filled_by(40, seed => lived_plan(u32(seed)))
+  for plan in plans.filter(it => not play(it).open_collisions().is_empty()) {
+    reload_with(tab, plan)
+    tab.click("Resolve all")
+    if tab.is_visible("Apply") { tab.click("Apply") }
+
+    (is_drawn, is_listed) = (tab.count(css(".collision")) > 0, tab.count(css(".chip")) > 0)
+    message = tab.texts(css("[data-kind]")).join(" ")
+    expect message.contains("clears") == not is_drawn
+    expect message.contains("No collisions are left in open weeks.") == (is_drawn and not is_listed)
+    seen.add((is_drawn, is_listed))
+  }
+
+  expect seen.size == 3
 }

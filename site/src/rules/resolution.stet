@@ -59,3 +59,11 @@ pub fn Resolution.does_harm(self) -> Bool {
 
   @gain < 0 or not @new_collisions.is_empty() or not @undelivered.is_empty()
 }
+
+// Whether it may be said that every tail now clears in time.
+pub fn Resolution.clears_every_tail(self) -> Bool {
+  spec runs = play(@after).runs
+  claim result == every tail in runs { every launch in runs { not collides(tail, launch) } }
+
+  play(@after).open_collisions().is_empty()
+}
