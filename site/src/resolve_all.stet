@@ -64,7 +64,6 @@ fn report_outdated() {
 }
 
 fn report(resolution: Resolution) {
-  left = store.season.open_collisions()
   profit = "Profit: {signed_yen(resolution.gain)}."
   if resolution.clears_every_tail() {
     return toasts.show("Every tail now clears in time. {profit}", kind: :success)
@@ -75,6 +74,11 @@ fn report(resolution: Resolution) {
     "Changed {changed.with_noun("ending", "endings")}. {profit} "
   } else {
     ""
+  }
+
+  left = store.season.open_collisions()
+  if left.is_empty() {
+    return toasts.show("{done}No collisions are left in open weeks.", kind: :success)
   }
 
   remaining = left.size.with_noun("collision is", "collisions are")

@@ -1,6 +1,6 @@
 // What Resolve all would make of a plan, and the harm that this would do.
 import ./endings { clear_collisions, differs_only_in_endings }
-import ./plan { Plan }
+import ./plan { Plan, follows }
 import ./season { Collision, Run, Season, collides, play }
 
 part specs/resolution
@@ -65,5 +65,14 @@ pub fn Resolution.clears_every_tail(self) -> Bool {
   spec runs = play(@after).runs
   claim result == every tail in runs { every launch in runs { not collides(tail, launch) } }
 
-  play(@after).open_collisions().is_empty()
+  // Then nothing is still on the shelf on the morning of a later launch that needs its facings.
+  claim if result {
+    every tail in runs {
+      every next in @after.products {
+        not follows(next.block, tail.product.block) or tail.stock_in(next.block.launch) == 0
+      }
+    }
+  }
+
+  play(@after).collisions().is_empty()
 }
