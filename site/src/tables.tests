@@ -1,4 +1,4 @@
-import test_tabs { css }
+import test_tabs { css, open_tab }
 import ./helpers { open_plan, open_with, open_with_collision, reload_with }
 import ./rules/fixtures { closed_with, pair }
 
@@ -69,4 +69,10 @@ test "the tables say so when there's nothing to list" {
   expect tab.is_visible("Select a block to follow its stock.")
   tab.click("All products")
   expect tab.is_visible("There are no products yet.")
+}
+
+test "the headings of All products are whole on a laptop" {
+  tab = open_tab("/")
+  tab.click("All products")
+  expect not tab.overflows_horizontally(css("thead span"))
 }
