@@ -1,4 +1,4 @@
-import test_tabs { css, open_tab }
+import test_tabs { BrowserTab, css, open_tab }
 import ./helpers { open_plan, open_with, open_with_collision, reload_with }
 import ./rules/fixtures { closed_with, pair }
 
@@ -75,4 +75,45 @@ test "the headings of All products are whole on a laptop" {
   tab = open_tab("/")
   tab.click("All products")
   expect not tab.overflows_horizontally(css("thead span"))
+}
+
+// No heading is shortened, and each lies within its own column.
+fn check_headings(tab: BrowserTab, count: Int) {
+  expect not tab.overflows_horizontally(css("thead span"))
+  (labels, cells) = (tab.bounding_boxes(css("thead span")), tab.bounding_boxes(css("thead th")))
+  expect labels.size == count and cells.size == count
+  for i, label in labels {
+    expect cells[i].x <= label.x and label.x + label.width <= cells[i].x + cells[i].width + 0.5
+  }
+}
+
+test "every heading of both tables is whole, at any width and however they're sorted" {
+  set_time_limit(3m)
+  tab = open_plan(closed_with(pair(), [(5, 20)]))
+  tab.resize(each(390, 1280, 1920), 900)
+  check_headings(tab, 10)
+
+  tab.click("All products")
+  headings = tab.texts(css("thead span"))
+  for heading in headings {
+    for _ in 0..2 {
+      tab.press_in(heading, "enter")
+      check_headings(tab, 8)
+    }
+  }
+
+  // Shift sorts by several columns, and each heading then has a number too.
+  tab.key_down("shift")
+  for heading in headings[..7] { tab.click(heading) }
+  expect tab.count(css("thead small")) == 8
+  check_headings(tab, 8)
+}
+
+test "both tables fit a laptop that shows a scroll bar" {
+  tab = open_plan(closed_with(pair(), [(5, 20)]))
+  tab.resize(1280 - 17, 800)
+  for sheet in ["Week by week", "All products"] {
+    tab.click(sheet)
+    expect not tab.overflows_horizontally(css(".pin-first"))
+  }
 }
