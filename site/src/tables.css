@@ -8,6 +8,15 @@
   --background: var(--card);
 }
 
+/* A heading that needs more room, for a sort's number or a wider font, runs into its padding. */
+.sheet :global(th.numeric) {
+  padding-left: 0;
+}
+
+.sheet :global(th button) {
+  max-width: none;
+}
+
 .sheet :global(td) {
   height: auto;
   padding-block: 6px;

@@ -78,8 +78,8 @@ fn week_row(entry: Entry) -> WeekRow {
 
 view WeekTable(run: Run) {
   live columns = [
-    figures("week", "Week", 60, sortable: false),
-    figures("facings", "Facings", 72, sortable: false),
+    figures("week", "Week", 52, sortable: false),
+    figures("facings", "Facings", 70, sortable: false),
     figures("price", "Price", 80, sortable: false),
     figures("cases", "Cases", 68, sortable: false),
     figures("opening", "Carried in", 88, sortable: false),
@@ -153,14 +153,15 @@ fn product_row(run: Run) -> ProductRow {
 }
 
 view ProductTable() {
+  // Each width has room for the heading and its arrow, and together they just fit a laptop.
   live columns = [
     column("name", "Product", width: 160),
-    figures("launch", "Launch", 90),
-    figures("delivered", "Delivered", 95),
+    figures("launch", "Launch", 86),
+    figures("delivered", "Delivered", 99),
     figures("sold", "Sold", 75),
-    figures("written_off", "Written off", 100),
-    figures("on_hand", "On hand", 90),
-    figures("missed", "Missed", 80),
+    figures("written_off", "Written off", 103),
+    figures("on_hand", "On hand", 94),
+    figures("missed", "Missed", 85),
     figures("profit", "Profit", 100),
   ]
   live table = data_table.table(

@@ -74,7 +74,7 @@ test "the tables say so when there's nothing to list" {
 test "the headings of All products are whole on a laptop" {
   tab = open_tab("/")
   tab.click("All products")
-  expect not tab.overflows_horizontally(css("thead span"))
+  check_headings(tab, 8)
 }
 
 // No heading is shortened, and each lies within its own column.
