@@ -1,4 +1,4 @@
-import test_tabs { BrowserTab, css, open_tab }
+import test_tabs { BrowserTab, css, open_blank_tab, open_tab }
 import ./helpers { open_plan, open_with, open_with_collision, reload_with }
 import ./rules/fixtures { closed_with, pair }
 
@@ -89,8 +89,14 @@ fn check_headings(tab: BrowserTab, count: Int) {
 
 test "every heading of both tables is whole, at any width and however they're sorted" {
   set_time_limit(3m)
-  tab = open_plan(closed_with(pair(), [(5, 20)]))
-  tab.resize(each(390, 1280, 1920), 900)
+  width = each(390, 1280, 1920)
+  tab = open_blank_tab()
+
+  // A touch screen gets larger text.
+  if width == 390 { tab.add_touch_screen() }
+  tab.resize(width, 900)
+  tab.visit("/")
+  reload_with(tab, closed_with(pair(), [(5, 20)]))
   check_headings(tab, 10)
 
   tab.click("All products")
@@ -103,8 +109,7 @@ test "every heading of both tables is whole, at any width and however they're so
   }
 
   // Shift sorts by several columns, and each heading then has a number too.
-  tab.key_down("shift")
-  for heading in headings[..7] { tab.click(heading) }
+  for heading in headings[..7] { tab.press_in(heading, "shift+enter") }
   expect tab.count(css("thead small")) == 8
   check_headings(tab, 8)
 }
