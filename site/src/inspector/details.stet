@@ -121,7 +121,9 @@ view Prices(product: Product) {
         value={product.markdown}
         on.change={store.put(Product { ..product, markdown: value })}
       >
-        for markdown in markdowns { <option value="{markdown}">{markdown_label(markdown)}</option> }
+        for markdown in markdowns {
+          <option value="{markdown}">{markdown_label(markdown)}</option>
+        }
       </select>
     </label>
     <NumberField

@@ -24,7 +24,7 @@ pub fn show(pane: Pane) {
 }
 
 pub view Inspector() {
-  // A finger leaves as the mouse does, at the next tap elsewhere. Its pointer leaves after each tap.
+  // For a finger, `mouseleave` waits for a tap elsewhere, while `pointerleave` comes in every tap.
   <aside
     class="panel inspector"
     aria-label="Selected product"

@@ -63,7 +63,9 @@ pub fn Resolution.does_harm(self) -> Bool {
 // Whether it may be said that every tail now clears in time.
 pub fn Resolution.clears_every_tail(self) -> Bool {
   spec runs = play(@after).runs
-  claim result == every tail in runs { every launch in runs { not collides(tail, launch) } }
+  claim result == every tail in runs {
+    every launch in runs { not collides(tail, launch) }
+  }
 
   // Then nothing is still on the shelf on the morning of a later launch that needs its facings.
   claim if result {
