@@ -1,5 +1,6 @@
+/* Any wider, and Save would leave the pointer on a laptop's side panel, previewing an ending. */
 .closing {
-  width: 48rem;
+  width: 36rem;
   max-width: calc(100vw - 1rem);
 }
 
@@ -16,14 +17,18 @@
 
 .line {
   display: grid;
-  grid-template-columns: minmax(0, 1fr) repeat(3, 7rem) 4rem;
+  grid-template-columns: repeat(3, minmax(0, 1fr)) 4rem;
   align-items: center;
   gap: 2px 8px;
   overflow-wrap: anywhere;
 }
 
 .line > div {
-  display: grid;
+  grid-column: 1 / -1;
+  display: flex;
+  flex-wrap: wrap;
+  align-items: baseline;
+  column-gap: 8px;
 }
 
 .line :is(input, select) {
@@ -40,17 +45,13 @@
   grid-column: 1 / -1;
 }
 
-/* In a narrow window, the name needs a row of its own, and so do the markdown and the price. */
-@media (width < 680px) {
+/* On a phone, the markdown and the price need a row of their own. */
+@media (width < 480px) {
   .line {
     grid-template-columns: repeat(2, minmax(0, 1fr));
   }
 
-  .line > div {
-    grid-column: 1 / -1;
-  }
-
-  .line > small:is(:first-child, .pricing) {
+  .pricing {
     display: none;
   }
 }

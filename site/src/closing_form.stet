@@ -105,7 +105,7 @@ pub view ClosingForm(week: Week, on.close) {
         </small>
         <div class="products">
           <div class="line" aria-hidden="true">
-            <small>"Product"</small><small>"Cases delivered"</small><small>"Units sold"</small>
+            <small>"Cases delivered"</small><small>"Units sold"</small>
             <small class="pricing">"Markdown"</small><small class="pricing price">"Price"</small>
           </div>
           for i, row in @rows key i {
