@@ -1,7 +1,8 @@
-import json
 import random
 import test_tabs { BrowserTab, css, open_tab, role }
-import ./helpers { close_week, open_plan, profit, reload_with, saved_plan }
+import ./helpers {
+  close_week, open_plan, pace, profit, profits, reload_with, save_unheard, saved_plan, table_rows,
+}
 import ./rules/fixtures {
   closed_as_forecast, closed_with, lettered, lived_plan, pair, plan_of, slowing, waiting_pair,
 }
@@ -125,7 +126,7 @@ test "nor after a change that this tab hasn't heard of" {
   tab = open_plan(pair())
   theirs = plan_of([lettered(1, 1, 3)])
   tab.click("Close week 1")
-  tab.store(:local, "plan", json.encode(theirs), is_heard: false)
+  save_unheard(tab, theirs)
   tab.click("Save")
   expect saved_plan(tab) == theirs and tab.is_disabled("Save")
 }
@@ -133,7 +134,7 @@ test "nor after a change that this tab hasn't heard of" {
 test "Reopen doesn't discard a week that another tab has closed unnoticed" {
   tab = open_plan(closed_with(pair(), slowing[..1]))
   theirs = closed_with(pair(), slowing[..2])
-  tab.store(:local, "plan", json.encode(theirs), is_heard: false)
+  save_unheard(tab, theirs)
   tab.click("Reopen week 1")
   expect saved_plan(tab) == theirs and tab.is_visible("Reopen week 2")
 }
@@ -148,11 +149,11 @@ fn markdowns_shown(tab: BrowserTab) -> List<Text> {
 }
 
 // The season's profit, the profit so far and the selected product's pace.
-fn results(tab: BrowserTab) -> List<Text> { tab.texts(css("#profit, #so-far, #pace")) }
+fn results(tab: BrowserTab) -> List<Text> { profits(tab) + [pace(tab)] }
 
 // The last two rows of Week by week.
 fn last_weeks(tab: BrowserTab) -> List<Text> {
-  rows = tab.texts(css("tbody tr:has(td + td)"))
+  rows = table_rows(tab)
   rows[rows.size - 2..]
 }
 

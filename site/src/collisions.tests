@@ -1,5 +1,5 @@
 import test_tabs { css, open_tab }
-import ./helpers { open_with, open_with_collision, reload_with, saved_plan }
+import ./helpers { messages, open_with, open_with_collision, profit, reload_with, saved_plan }
 import ./rules/fixtures { block, busy_plan, lettered, plan_of, snack }
 import ./rules/product { Product }
 import ./rules/resolution { resolve }
@@ -87,7 +87,7 @@ test "Resolve all clears the sample in one step" {
   tab = open_tab("/")
   tab.click("Resolve all")
   expect tab.is_visible("No collisions") and tab.count(css(".collision")) == 0
-  expect tab.texts(css("#profit")) == ["¥168,626"] and tab.count(css("[data-kind]")) == 1
+  expect profit(tab) == "¥168,626" and tab.count(messages) == 1
   tab.click("Undo")
   expect tab.is_visible("3 collisions")
 }
@@ -105,18 +105,18 @@ test "Resolve all frees a later launch from a tail that can't clear the next one
   tab = open_with([bulky, snack(2, block(2, 2, 1, 2)), snack(3, block(6, 6, 1, 2))])
   expect tab.is_visible("2 collisions")
   tab.click("Resolve all")
-  expect tab.has_text(css("[data-kind]"), "1 collision is left.") and tab.is_visible("1 collision")
+  expect tab.has_text(messages, "1 collision is left.") and tab.is_visible("1 collision")
 }
 
 test "Resolve all marks down a tail that no ending clears, and doesn't say that it clears" {
   bulky = Product { ..lettered(1, 1, 1), case_size: 200 }
   tab = open_with([bulky, lettered(2, 2, 2), lettered(3, 6, 6)])
-  expect tab.is_visible("2 collisions") and tab.texts(css("#profit")) == ["¥2,400"]
+  expect tab.is_visible("2 collisions") and profit(tab) == "¥2,400"
   tab.click("Resolve all")
   expect saved_plan(tab).find(1) == Product { ..bulky, markdown: 30 }
-  expect tab.texts(css("#profit")) == ["¥11,200"]
+  expect profit(tab) == "¥11,200"
   expect tab.name_of(css(".chip")) == "A has 160 units left when B launches, week 2"
-  expect tab.has_text(css("[data-kind]"), "Profit: +\u{2060}¥8,800. 1 collision is left.")
+  expect tab.has_text(messages, "Profit: +\u{2060}¥8,800. 1 collision is left.")
   expect tab.count(css(".cell.best")) == 0 and tab.count(css(".verdict.collides")) == 1
   expect tab.name_of(css("#ending-1-30")) == "Week 1, 30% off: collides, ¥0"
 }
@@ -175,7 +175,7 @@ test "Resolve all counts both launches that one tail runs into" {
   stubborn = Product { ..lettered(1, 1, 1), case_size: 200, lift: 0 }
   tab = open_with([stubborn, lettered(2, 2, 2), lettered(3, 6, 6)])
   tab.click("Resolve all")
-  expect tab.count(css(".chip")) == 2 and tab.has_text(css("[data-kind]"), "2 collisions")
+  expect tab.count(css(".chip")) == 2 and tab.has_text(messages, "2 collisions")
   expect tab.count(css("dialog")) == 0 and tab.is_disabled("Undo")
 }
 
@@ -191,7 +191,7 @@ test "on a busy shelf, Resolve all's message counts what's left in the list" {
     if tab.is_visible("Apply") { tab.click("Apply") }
 
     left = tab.count(css(".chip"))
-    message = " " + tab.texts(css("[data-kind]")).join(" ")
+    message = " " + tab.texts(messages).join(" ")
     expect message.contains(" {left} collision") == (left > 0)
     expect message.contains("Every tail now clears") == (left == 0)
     counts.add(left)
@@ -203,5 +203,5 @@ test "on a busy shelf, Resolve all's message counts what's left in the list" {
 test "Resolve all's message has a word joiner between the sign and the sum" {
   tab = open_tab("/")
   tab.click("Resolve all")
-  expect tab.has_text(css("[data-kind]"), "Profit: +\u{2060}¥30,010.")
+  expect tab.has_text(messages, "Profit: +\u{2060}¥30,010.")
 }

@@ -1,6 +1,8 @@
 import test_tabs { css }
-import ./helpers { open_plan, open_with, open_with_collision, reload_with, saved_plan }
-import ./rules/fixtures { block, closed_with, pair, plan_of, small_shelf, snack }
+import ./helpers { messages, open_plan, open_with, open_with_collision, reload_with, saved_plan }
+import ./rules/fixtures {
+  block, closed_as_forecast, closed_with, pair, plan_of, small_shelf, snack,
+}
 import ./rules/plan { Shelf }
 
 with test_tabs
@@ -102,7 +104,7 @@ test "no key moves, widens or removes a product that launched in a closed week" 
   tab = open_plan(start)
   for key in ["right", "down", "shift+down", "shift+up", "delete"] {
     tab.press_in(css("#block-1"), key)
-    expect tab.has_text(css("[data-kind]"), "A launched in a closed week, so it")
+    expect tab.has_text(messages, "A launched in a closed week, so it")
     tab.click("Dismiss")
   }
 
@@ -120,9 +122,9 @@ test "Add product takes an open week, and says why if none has room" {
   plan.close_week([])
   reload_with(tab, plan)
   tab.click("Add product")
-  expect tab.has_text(css("[data-kind]"), "The open weeks are full")
+  expect tab.has_text(messages, "The open weeks are full")
 
-  reload_with(tab, closed_with(plan_of([]), List.filled(12, (0, 0))))
+  reload_with(tab, closed_as_forecast(plan_of([]), 12))
   tab.click("Add product")
   expect tab.is_visible("Every week is closed, so nothing more can launch.")
 }

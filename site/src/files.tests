@@ -1,13 +1,15 @@
 import test_tabs { BrowserTab, css, open_blank_tab, open_tab }
-import ./helpers { open_file, open_plan, open_with, open_with_collision, profit, saved_plan }
+import ./helpers {
+  choose_from_menu, open_file, open_plan, open_under_warning, open_with, open_with_collision,
+  profit, saved_plan,
+}
 import ./rules/fixtures { block, closed_with, pair, snack, waiting_pair }
 import ./rules/product { Product }
 
 with test_tabs
 
 fn download(tab: BrowserTab, item: Str) -> Text {
-  tab.click("Plan")
-  tab.click(item)
+  choose_from_menu(tab, item)
   (tab.downloads().last() else panic("nothing was downloaded")).text()
 }
 
@@ -39,7 +41,7 @@ test "a saved plan opens in another browser" {
   other = open_tab("/", browser: "colleague")
   open_file(other, saved)
   expect other.is_visible("Opened the file. Undo brings back the plan you had.")
-  expect other.texts(css("#profit")) == ["¥8,800"]
+  expect profit(other) == "¥8,800"
 }
 
 test "so do its closed weeks, unless their figures have been made impossible" {
@@ -85,18 +87,14 @@ test "a file whose blocks overlap or are off its shelf changes nothing" {
 }
 
 test "the page says so if the plan in the browser is damaged" {
-  tab = open_blank_tab()
-  tab.store(:local, "plan", "not a plan")
-  tab.visit("/")
+  tab = open_under_warning()
   expect tab.is_visible("The plan saved in this browser couldn't be read, so this is the sample.")
 }
 
 const rescue = "Download the unreadable plan"
 
 test "an unreadable plan can be downloaded, also after a change and a reload" {
-  tab = open_blank_tab()
-  tab.store(:local, "plan", "not a plan")
-  tab.visit("/")
+  tab = open_under_warning()
   expect download(tab, rescue) == "not a plan"
   tab.click("Add product")
   expect download(tab, rescue) == "not a plan"

@@ -5,19 +5,19 @@ import ./rules/fixtures { block, plan_of, snack }
 import ./rules/plan { Plan }
 import ./rules/product { Product }
 
+// The messages that pop up at the window's edge. The toasts widget marks each with its kind.
+pub const messages = css("[data-kind]")
+
 pub fn open_with(products: [Product]) -> BrowserTab { open_plan(plan_of(products)) }
 
-pub fn open_plan(plan: Plan) -> BrowserTab {
-  tab = open_blank_tab()
-  tab.store(:local, "plan", json.encode(plan))
-  tab.visit("/")
-  tab
-}
+pub fn open_plan(plan: Plan) -> BrowserTab { open_stored(json.encode(plan)) }
 
 // The sample, under the warning that the saved plan couldn't be read. The first change removes it.
-pub fn open_under_warning() -> BrowserTab {
+pub fn open_under_warning() -> BrowserTab { open_stored("not a plan") }
+
+fn open_stored(text: Str) -> BrowserTab {
   tab = open_blank_tab()
-  tab.store(:local, "plan", "not a plan")
+  tab.store(:local, "plan", text)
   tab.visit("/")
   tab
 }
@@ -28,16 +28,47 @@ pub fn reload_with(tab: BrowserTab, plan: Plan) {
   tab.reload()
 }
 
+// Another tab saves this plan, and this one doesn't hear of it, as happens while it's frozen.
+pub fn save_unheard(tab: BrowserTab, theirs: Plan) {
+  tab.store(:local, "plan", json.encode(theirs), is_heard: false)
+}
+
 pub fn open_file(tab: BrowserTab, text: Str) {
   tab.add_file("plan.json", "application/json", text.bytes)
   tab.type(css("input[type=file]"), "plan.json")
+}
+
+pub fn choose_from_menu(tab: BrowserTab, item: Str) {
+  tab.click("Plan")
+  tab.click(item)
+}
+
+pub fn open_settings(tab: BrowserTab) { choose_from_menu(tab, "Shelf and season…") }
+
+// A field under Details is saved only once it's entered or left.
+pub fn enter(tab: BrowserTab, field: Str, text: Str) {
+  tab.type(field, text)
+  tab.press("enter")
 }
 
 pub fn saved_plan(tab: BrowserTab) -> Plan {
   json.try_decode<Plan>(tab.stored(:local, "plan") else "") else panic("no plan is saved")
 }
 
-pub fn profit(tab: BrowserTab) -> Text { tab.texts(css("#profit"))[0] }
+pub fn profit(tab: BrowserTab) -> Text { only_text(tab, "#profit") }
+
+// The season's profit, and then the profit so far if that's shown.
+pub fn profits(tab: BrowserTab) -> List<Text> { tab.texts(css("#profit, #so-far")) }
+
+pub fn pace(tab: BrowserTab) -> Text { only_text(tab, "#pace") }
+
+fn only_text(tab: BrowserTab, selector: Str) -> Text {
+  [text] = tab.texts(css(selector)) else panic("the page should show just one of these")
+  text
+}
+
+// The rows of figures in the table that's on show. A row with only one cell has none.
+pub fn table_rows(tab: BrowserTab) -> List<Text> { tab.texts(css("tbody tr:has(td + td)")) }
 
 // Enters A's figures, and leaves any other product's as they're filled in.
 pub fn close_week(tab: BrowserTab, week: Int, cases: Int, sold: Int) {

@@ -1,11 +1,9 @@
 // What the page advises once weeks are closed. A's figures are those of `slowing`, unless given.
 import test_tabs { BrowserTab, css }
-import ./helpers { cells_under, close_week, open_plan, profit, saved_plan }
+import ./helpers { cells_under, close_week, enter, messages, open_plan, pace, profit, saved_plan }
 import ./rules/fixtures { closed_with, lettered, pair, plan_of, slowing }
 
 with test_tabs
-
-fn pace(tab: BrowserTab) -> Text { tab.texts(css("#pace"))[0] }
 
 fn grid_weeks(tab: BrowserTab) -> List<Text> {
   tab.texts(css(".endings > small")).filter(text => text.starts_with("Week"))
@@ -49,8 +47,7 @@ test "the pace goes by the product's present numbers" {
     ("Sales in launch week", "40", 50),
     ("Fade, % a week", "50", 50),
   ] {
-    tab.type(field, text)
-    tab.press("enter")
+    enter(tab, field, text)
     expect pace(tab) == "Pace {percent}%"
   }
 }
@@ -72,7 +69,7 @@ test "once the last order can't move, Resolve all can only mark down the open we
 
   tab.click("Resolve all")
   expect saved_plan(tab).find(1)?.markdown == 30 and profit(tab) == "¥14,280"
-  expect tab.has_text(css("[data-kind]"), "1 collision is left. Try a later launch.")
+  expect tab.has_text(messages, "1 collision is left. Try a later launch.")
   for (week, price) in [(5, "¥200"), (6, "¥140")] {
     tab.click("Show the shelf in week {week}")
     expect tab.texts(css(".shelf .tag b")) == [price]

@@ -1,6 +1,5 @@
-import json
 import test_tabs { BrowserTab, css, open_tab }
-import ./helpers { open_plan, open_with, profit, reload_with, saved_plan }
+import ./helpers { messages, open_plan, open_with, profit, reload_with, save_unheard, saved_plan }
 import ./rules/fixtures { block, closed_as_forecast, lettered, lived_plan, plan_of, snack }
 import ./rules/product { Product }
 import ./rules/season { play }
@@ -23,15 +22,15 @@ fn ask_about(products: [Product]) -> BrowserTab {
 test "a loss is shown first, and Apply is one step for Undo" {
   tab = ask_about(costly_pair())
   expect tab.texts(css("dialog p")) == ["Change in profit: −\u{2060}¥960."]
-  expect tab.texts(css("#profit")) == ["¥11,520"]
+  expect profit(tab) == "¥11,520"
 
   tab.click("Apply")
   expect saved_plan(tab) == plan_of([lettered(1, 1, 2), costly_pair()[1]])
-  expect tab.is_visible("No collisions") and tab.texts(css("#profit")) == ["¥10,560"]
-  expect tab.count(css("[data-kind]")) == 1
+  expect tab.is_visible("No collisions") and profit(tab) == "¥10,560"
+  expect tab.count(messages) == 1
   expect tab.is_visible("Every tail now clears in time. Profit: −\u{2060}¥960.")
   tab.click("Undo")
-  expect tab.texts(css("#profit")) == ["¥11,520"] and tab.is_disabled("Undo")
+  expect profit(tab) == "¥11,520" and tab.is_disabled("Undo")
 }
 
 test "Cancel, Escape and a second Enter change nothing" {
@@ -57,8 +56,8 @@ test "a new collision and a lost launch are named, even though profit rises" {
 
   tab.click("Apply")
   expect saved_plan(tab).find(1)?.block.last_order == 1
-  expect tab.texts(css("#profit")) == ["¥15,600"]
-  expect tab.count(css(".chip")) == 1 and tab.has_text(css("[data-kind]"), " 1 collision is left.")
+  expect profit(tab) == "¥15,600"
+  expect tab.count(css(".chip")) == 1 and tab.has_text(messages, " 1 collision is left.")
 }
 
 test "a long list names every harm, and opens with the profit and the buttons in sight" {
@@ -93,7 +92,7 @@ test "the question goes when another tab changes the plan" {
   second = open_tab("/")
   second.click("Add product")
   expect not first.is_visible("Apply")
-  expect first.has_text(css("[data-kind]"), "The plan has changed, so nothing was applied.")
+  expect first.has_text(messages, "The plan has changed, so nothing was applied.")
   expect saved_plan(first).products[..2] == costly_pair()
 }
 
@@ -102,12 +101,12 @@ test "Apply is turned down after a change that this tab hasn't heard of, even to
   for theirs in [plan_of([lettered(1, 1, 3)]), sample_plan()] {
     reload_with(tab, plan_of(costly_pair()))
     tab.click("Resolve all")
-    tab.store(:local, "plan", json.encode(theirs), is_heard: false)
+    save_unheard(tab, theirs)
     tab.click("Apply")
     expect saved_plan(tab) == theirs and tab.is_disabled("Undo")
     expect tab.count(css(".block")) == theirs.products.size
-    expect tab.count(css("[data-kind]")) == 1
-    expect tab.has_text(css("[data-kind]"), "Another tab has changed the plan")
+    expect tab.count(messages) == 1
+    expect tab.has_text(messages, "Another tab has changed the plan")
   }
 }
 
@@ -155,7 +154,7 @@ test "after closed weeks, what Resolve all says agrees with the calendar and the
     if tab.is_visible("Apply") { tab.click("Apply") }
 
     (is_drawn, is_listed) = (tab.count(css(".collision")) > 0, tab.count(css(".chip")) > 0)
-    message = tab.texts(css("[data-kind]")).join(" ")
+    message = tab.texts(messages).join(" ")
     expect message.contains("clears") == not is_drawn
     expect message.contains("No collisions are left in open weeks.") == (is_drawn and not is_listed)
     seen.add((is_drawn, is_listed))

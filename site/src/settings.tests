@@ -1,13 +1,10 @@
 import test_tabs { BrowserTab, css, open_tab, role }
-import ./helpers { open_plan, open_with_collision, profit, reload_with, saved_plan }
+import ./helpers {
+  choose_from_menu, open_plan, open_settings, open_with_collision, profit, reload_with, saved_plan,
+}
 import ./rules/fixtures { closed_with, lettered, pair, plan_of, slowing, waiting_pair }
 
 with test_tabs
-
-fn open_settings(tab: BrowserTab) {
-  tab.click("Plan")
-  tab.click("Shelf and season…")
-}
 
 test "the season's dates and the shelf's size can be changed" {
   tab = open_with_collision()
@@ -90,8 +87,7 @@ test "so is a first day that's too early or too late" {
 test "the shelf can be emptied or given the sample, and both can be undone" {
   tab = open_with_collision()
   for (item, blocks) in [("Start an empty shelf", 0), ("Load the sample season", 12)] {
-    tab.click("Plan")
-    tab.click(item)
+    choose_from_menu(tab, item)
     expect tab.count(css(".block")) == blocks
   }
 
@@ -168,8 +164,7 @@ test "closed weeks lock the first day, and can't be dropped" {
 test "an empty shelf and the sample have no closed week" {
   tab = open_plan(closed_with(pair(), slowing))
   for item in ["Start an empty shelf", "Load the sample season"] {
-    tab.click("Plan")
-    tab.click(item)
+    choose_from_menu(tab, item)
     expect tab.is_visible("Close week 1")
     tab.click("Undo")
     expect tab.is_visible("Close week 9")
@@ -195,8 +190,7 @@ test "the limit is one step for Undo, and outlasts a reload" {
 test "an empty shelf keeps the limit, and the sample's is 0" {
   tab = open_plan(waiting_pair(12))
   for (item, limit) in [("Start an empty shelf", "12"), ("Load the sample season", "0")] {
-    tab.click("Plan")
-    tab.click(item)
+    choose_from_menu(tab, item)
     open_settings(tab)
     expect tab.value("Pull leftovers of up to") == limit
     tab.click("Cancel")

@@ -1,15 +1,18 @@
 import json
 import test_tabs { BrowserTab, css }
-import ./helpers { open_with_collision, reload_with, saved_plan }
+import ./helpers {
+  choose_from_menu, open_file, open_settings, open_with_collision, reload_with, save_unheard,
+  saved_plan,
+}
 import ./rules/fixtures { block, busy_plan, snack }
 
 with test_tabs
 
-// Another tab adds a product, and this one doesn't hear of it, as happens while it's frozen.
+// Another tab adds a product, and this one doesn't hear of it.
 fn add_unheard(tab: BrowserTab) -> Plan {
   var theirs = saved_plan(tab)
   theirs.put(snack(3, block(9, 9, 6, 6))) catch _ { panic("that place is free") }
-  tab.store(:local, "plan", json.encode(theirs), is_heard: false)
+  save_unheard(tab, theirs)
   theirs
 }
 
@@ -22,7 +25,7 @@ test "a tab that has missed another's change doesn't save over it" {
 
 test "nor does it save over the sample, if another tab has loaded that" {
   tab = open_with_collision()
-  tab.store(:local, "plan", json.encode(sample_plan()), is_heard: false)
+  save_unheard(tab, sample_plan())
   tab.click("Resolve all")
   expect saved_plan(tab) == sample_plan()
 }
@@ -66,21 +69,14 @@ fn make(tab: BrowserTab, change: Change) {
     :remove => tab.click("Remove Snack 1")
     :settings => {
       if tab.count(css("dialog")) == 0 {
-        tab.click("Plan")
-        tab.click("Shelf and season…")
+        open_settings(tab)
         tab.type("Weeks in the season", "13")
       }
 
       tab.click("Save")
     }
-    :empty => {
-      tab.click("Plan")
-      tab.click("Start an empty shelf")
-    }
-    :file => {
-      tab.add_file("plan.json", "application/json", json.encode(sample_plan()).bytes)
-      tab.type(css("input[type=file]"), "plan.json")
-    }
+    :empty => choose_from_menu(tab, "Start an empty shelf")
+    :file => open_file(tab, json.encode(sample_plan()))
     :undo => tab.click("Undo")
     :redo => tab.click("Redo")
   }

@@ -1,12 +1,12 @@
 import test_tabs { BrowserTab, css, open_blank_tab, open_tab }
-import ./helpers { open_plan, open_with, open_with_collision, reload_with }
+import ./helpers { enter, open_plan, open_with, open_with_collision, reload_with, table_rows }
 import ./rules/fixtures { closed_with, pair }
 
 with test_tabs
 
 test "the selected product's stock is listed week by week" {
   tab = open_with_collision()
-  expect tab.texts(css("tbody tr:has(td + td)")) == [
+  expect table_rows(tab) == [
     "1 2 ¥200 5 0 60 40 0 20",
     "2 2 ¥200 1 20 12 20 0 12",
     "3 2 ¥200 1 12 12 10 0 14",
@@ -20,7 +20,7 @@ test "the selected product's stock is listed week by week" {
 
 test "closed weeks are marked, and have the sales that the present numbers expect" {
   tab = open_plan(closed_with(pair(), [(5, 20)]))
-  expect tab.texts(css("tbody tr:has(td + td)"))[..6] == [
+  expect table_rows(tab)[..6] == [
     "1 2 ¥200 5 0 60 20 0 40 40",
     "2 2 ¥200 0 40 0 15 0 25",
     "3 2 ¥200 0 25 0 11 0 14",
@@ -31,8 +31,7 @@ test "closed weeks are marked, and have the sales that the present numbers expec
   expect not tab.overflows_horizontally(css(".pin-first"))
 
   tab.click("Details")
-  tab.type("Sales in launch week", "20")
-  tab.press("enter")
+  enter(tab, "Sales in launch week", "20")
   expect tab.texts(css("tbody tr:has(.closed)")) == ["1 2 ¥200 5 0 60 20 0 40 20"]
 
   reload_with(tab, closed_with(pair(), List.filled(1, (5, 0)) + List.filled(5, (0, 0))))
@@ -50,16 +49,16 @@ test "on a wide screen, Expected stays beside the other figures" {
 
 test "a week that's forecast after one with no sales writes off what's left of the real delivery" {
   tab = open_plan(closed_with(pair(), [(5, 0)]))
-  expect tab.texts(css("tbody tr:has(td + td)")).last() == "6 2 ¥200 0 39 0 2 37 0"
+  expect table_rows(tab).last() == "6 2 ¥200 0 39 0 2 37 0"
 }
 
 test "every product's totals are listed, and can be sorted" {
   tab = open_with_collision()
   tab.click("All products")
   (first, second) = ("Snack 1 1 84 80 4 0 0 ¥5,920", "Snack 2 5 36 36 0 0 37 ¥2,880")
-  expect tab.texts(css("tbody tr:has(td + td)")) == [first, second]
+  expect table_rows(tab) == [first, second]
   tab.click("Profit")
-  expect tab.texts(css("tbody tr:has(td + td)")) == [second, first]
+  expect table_rows(tab) == [second, first]
   tab.click(css("tbody button", text: "Snack 2"))
   expect tab.texts(css(".inspector h2")) == ["Snack 2"]
 }

@@ -1,7 +1,6 @@
 import test_tabs { css, open_tab }
-import ./helpers { open_plan, reload_with }
-import ./rules/fixtures { closed_with, pair, slowing }
-import ./rules/season { play }
+import ./helpers { open_plan, profits, reload_with }
+import ./rules/fixtures { closed_as_forecast, closed_with, pair, slowing }
 
 with test_tabs
 
@@ -18,10 +17,8 @@ test "the profit so far is that of the closed weeks, once there are any" {
     expect tab.texts(css("#so-far")) == [so_far]
   }
 
-  var plan = pair()
-  for (weeks, so_far) in [(3, "¥7,440"), (9, "¥18,240")] {
-    for _ in 0..weeks { plan.close_week(play(plan).forecast_figures()) }
-    reload_with(tab, plan)
+  for (closed, so_far) in [(3, "¥7,440"), (12, "¥18,240")] {
+    reload_with(tab, closed_as_forecast(pair(), closed))
     expect tab.texts(css("#so-far")) == [so_far]
   }
 }
@@ -29,7 +26,7 @@ test "the profit so far is that of the closed weeks, once there are any" {
 test "a markdown from Resolve all leaves it as it was" {
   tab = open_plan(closed_with(pair(), slowing[..5]))
   tab.click("Resolve all")
-  expect tab.texts(css("#profit, #so-far")) == ["¥14,280", "¥8,160"]
+  expect profits(tab) == ["¥14,280", "¥8,160"]
 }
 
 test "the totals and the buttons share one row on a laptop" {

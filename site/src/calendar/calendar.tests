@@ -1,6 +1,8 @@
 import test_tabs { BoundingBox, css, open_tab }
 import ../helpers { cells_under, open_plan, open_with, open_with_collision, reload_with }
-import ../rules/fixtures { block, busy_plan, closed_with, lettered, pair, plan_of, slowing, snack }
+import ../rules/fixtures {
+  block, busy_plan, closed_as_forecast, closed_with, lettered, pair, plan_of, slowing, snack,
+}
 import ../rules/plan { Shelf }
 import ../rules/product { Product }
 import ../rules/season { play }
@@ -103,7 +105,7 @@ test "closed weeks are shaded, and this week is marked apart from the week on sh
   expect tab.texts(css(".week[aria-current] b")) == ["4"]
   expect tab.texts(css(".week[aria-pressed=true] b")) == ["6"]
 
-  reload_with(tab, closed_with(plan_of([]), List.filled(12, (0, 0))))
+  reload_with(tab, closed_as_forecast(plan_of([]), 12))
   expect cells_under(tab, css(".past")) == (1, 12, 1, 6) and tab.count(css(".now")) == 0
 }
 

@@ -1,10 +1,10 @@
 import random
 import test_tabs { BrowserTab, css }
 import ../helpers {
-  cells_under, middle_of, open_plan, open_under_warning, open_with_collision, point_in_window,
-  profit, reload_with, saved_plan, scroll_to_foot,
+  cells_under, messages, middle_of, open_plan, open_under_warning, open_with_collision,
+  point_in_window, profit, reload_with, saved_plan, scroll_to_foot,
 }
-import ../rules/fixtures { closed_with, pair, slowing }
+import ../rules/fixtures { closed_with, pair, slowing, small_shelf }
 import ../rules/plan { Plan, Shelf }
 import ../rules/product { Block }
 import ../sample { sample_plan }
@@ -12,9 +12,9 @@ import ../sample { sample_plan }
 with test_tabs
 
 // A point is in weeks and facings from the board's corner, so (0.5, 0.5) is in the first cell.
-fn pixels(tab: BrowserTab, weeks: F64, facings: F64) -> (F64, F64) {
+fn pixels(tab: BrowserTab, weeks: F64, facings: F64, shelf: Shelf = small_shelf()) -> (F64, F64) {
   board = tab.bounding_box(css("#board"))
-  (weeks * board.width / 12.0, facings * board.height / 6.0)
+  (weeks * board.width / F64(shelf.weeks), facings * board.height / F64(shelf.facings))
 }
 
 fn move_to(tab: BrowserTab, weeks: F64, facings: F64) {
@@ -175,7 +175,7 @@ test "a drag that would change a closed week goes back, with the reason" {
     start_drag(tab, from, to)
     expect tab.count(css(".refused")) == 1
     tab.pointer_up()
-    expect tab.has_text(css("[data-kind]"), reason) and saved_plan(tab) == start
+    expect tab.has_text(messages, reason) and saved_plan(tab) == start
     tab.click("Dismiss")
   }
 
@@ -193,9 +193,7 @@ fn stroke(tab: BrowserTab, from: (F64, F64), across: F64, down: F64) {
   tab.pointer_up()
 }
 
-fn is_untouched(tab: BrowserTab) -> Bool {
-  tab.count(css("[data-kind]")) == 0 and tab.is_disabled("Undo")
-}
+fn is_untouched(tab: BrowserTab) -> Bool { tab.count(messages) == 0 and tab.is_disabled("Undo") }
 
 test "at the foot of the page, a click that slips a pixel only selects a block" {
   for (width, height, id, name) in [
@@ -216,7 +214,8 @@ test "at the foot of the page, a drag straight to the right keeps the facings" {
   tab = open_plan(sample_plan())
   tab.resize(1920, 1080)
   scroll_to_foot(tab)
-  stroke(tab, middle_of(tab, css("#block-6")), tab.bounding_box(css("#board")).width / 14.0, 0.0)
+  (across, down) = pixels(tab, 1.0, 0.0, shelf: sample_plan().shelf)
+  stroke(tab, middle_of(tab, css("#block-6")), across, down)
   expect tab.name_of(css("#block-6")) == "Yuzu Pepper Twists, weeks 6–8, facings 5–7"
   expect profit(tab) == "¥132,376" and tab.is_visible("3 collisions")
 }
@@ -228,7 +227,7 @@ test "a click that saves an entry, and so removes the warning, is still a click"
   stroke(tab, middle_of(tab, css("#block-10")), 0.0, 0.0)
   expect saved_plan(tab).find(1)?.case_size == 12
   expect tab.name_of(css(".block[aria-pressed=true]")) == "Ramune Fizz, weeks 11–13, facings 1–3"
-  expect tab.count(css("[data-kind]")) == 0
+  expect tab.count(messages) == 0
 }
 
 // In each of these, a press can change the page under the pointer. At the foot, the next product's
@@ -257,11 +256,6 @@ fn grip_of(tab: BrowserTab, id: Int, grip: Grip) -> (F64, F64) {
   middle_of(tab, css(if grip == :body { "#block-{id}" } else { "#block-{id} .edge-{grip.name}" }))
 }
 
-fn sample_pixels(tab: BrowserTab, weeks: F64, facings: F64) -> (F64, F64) {
-  board = tab.bounding_box(css("#board"))
-  (weeks * board.width / 14.0, facings * board.height / 12.0)
-}
-
 test "whatever the page does, a slip of up to 4 pixels on any part of a block only selects it" {
   set_time_limit(3m)
   scene = each(Scene.all)
@@ -272,7 +266,7 @@ test "whatever the page does, a slip of up to 4 pixels on any part of a block on
     plan = set_scene(tab, scene)
     grip = Grip.all[rng.below(Grip.all.size)]
     stroke(tab, grip_of(tab, product.id, grip), F64(rng.below(9) - 4), F64(rng.below(9) - 4))
-    expect saved_plan(tab) == plan and tab.count(css("[data-kind]")) == 0
+    expect saved_plan(tab) == plan and tab.count(messages) == 0
     expect tab.texts(css(".inspector h2")) == [product.name]
     expect tab.is_disabled("Undo") == (scene == :at_foot)
   }
@@ -294,7 +288,7 @@ test "whatever the page does, a block or an edge moves as far as the hand did" {
     if block == product.block { continue }
 
     _ = set_scene(tab, scene)
-    (across, down) = sample_pixels(tab, F64(weeks), F64(facings))
+    (across, down) = pixels(tab, F64(weeks), F64(facings), shelf: sample_plan().shelf)
     stroke(tab, grip_of(tab, id, grip), across, down)
     expect saved_plan(tab).products.map(it => it.block) == moved.products.map(it => it.block)
     moves += 1
@@ -307,8 +301,8 @@ test "whatever the page does, a block that's drawn is as large as the hand's str
   tab.resize(1920, 1080)
   _ = set_scene(tab, scene)
   board = tab.bounding_box(css("#board"))
-  (x, y) = sample_pixels(tab, 12.5, 3.5)
-  (across, down) = sample_pixels(tab, 1.0, 1.0)
+  (x, y) = pixels(tab, 12.5, 3.5, shelf: sample_plan().shelf)
+  (across, down) = pixels(tab, 1.0, 1.0, shelf: sample_plan().shelf)
   stroke(tab, (board.x + x, board.y + y), across, down)
   expect saved_plan(tab).find(13)?.block == Block.between(13, 14, 4, 5)
 }

@@ -1,5 +1,7 @@
 import test_tabs { BrowserTab, css }
-import ../helpers { open_plan, open_with_collision, profit, reload_with, saved_plan }
+import ../helpers {
+  enter, messages, open_plan, open_with_collision, profit, reload_with, saved_plan,
+}
 import ../rules/fixtures { closed_with, pair, slowing }
 
 with test_tabs
@@ -8,11 +10,6 @@ fn open_details() -> BrowserTab {
   tab = open_with_collision()
   tab.click("Details")
   tab
-}
-
-fn enter(tab: BrowserTab, field: Str, text: Str) {
-  tab.type(field, text)
-  tab.press("enter")
 }
 
 test "a new case size changes the orders and the tail" {
@@ -167,10 +164,7 @@ test "a locked number says why, whatever is typed, and the others stay free" {
     was = tab.value(field)
     for text in ["3", "-1", ""] {
       enter(tab, field, text)
-      expect tab.has_text(
-        css("[data-kind]"),
-        "A launched in a closed week, so its launch, facings,",
-      )
+      expect tab.has_text(messages, "A launched in a closed week, so its launch, facings,")
       tab.click("Dismiss")
       expect tab.value(field) == was and saved_plan(tab) == start
     }

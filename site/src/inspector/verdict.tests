@@ -1,5 +1,5 @@
 import test_tabs { BrowserTab, css }
-import ../helpers { cells_under, close_week, open_plan, profit, reload_with }
+import ../helpers { cells_under, close_week, open_plan, profit, profits, reload_with, table_rows }
 import ../rules/fixtures { closed_as_forecast, lettered, plan_of, waiting_pair, with_limit }
 import ../rules/product { Product }
 
@@ -35,18 +35,18 @@ test "so is one that's too late for the launch" {
 test "a week's row has all that's written off, while only the pulled units are called so" {
   plan = plan_of([Product { ..lettered(1, 1, 4), fade: 50, shelf_life: 4 }, lettered(2, 5, 7)])
   tab = open_plan(with_limit(plan, 12))
-  expect tab.texts(css("tbody tr:has(td + td)")).last() == "6 2 ¥200 0 18 0 1 17 0"
+  expect table_rows(tab).last() == "6 2 ¥200 0 18 0 1 17 0"
   expect pulls(tab) == ["As planned, it has 12 units pulled in week 6."]
 }
 
 test "a pull follows the real sales, and is still told once the product is finished" {
   tab = open_plan(closed_as_forecast(waiting_pair(12), 5))
-  for (sold, told, profits) in [
+  for (sold, told, earned) in [
     (8, "As planned, it has 6 units pulled in week 7.", "¥16,080 ¥10,480"),
     (11, "It had 10 units pulled in week 6.", "¥18,160 ¥9,520"),
   ] {
     close_week(tab, 6, 0, sold)
-    expect pulls(tab) == [told] and tab.texts(css("#profit, #so-far")).join(" ") == profits
+    expect pulls(tab) == [told] and profits(tab).join(" ") == earned
     expect tab.has_text(css(".verdict"), "It's finished") == (sold == 11)
     tab.click("Undo")
   }

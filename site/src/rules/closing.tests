@@ -2,7 +2,9 @@ import json
 import random
 import time
 import ./endings { clear_collisions }
-import ./fixtures { block, closed_with, lettered, lived_plan, pair, plan_of, slowing, snack }
+import ./fixtures {
+  block, closed_as_forecast, closed_with, lettered, lived_plan, pair, plan_of, slowing, snack,
+}
 import ./plan { Figures, ImpossibleFigures, Plan, Refusal, Shelf }
 import ./product { Product, markdowns }
 import ./season { play }
@@ -13,7 +15,7 @@ test "closing every week as forecast changes no total, and then no week is left"
   var plan = pair()
   for week in 1..=12 {
     expect plan.this_week() == week
-    plan.close_week(play(plan).forecast_figures())
+    plan = closed_as_forecast(plan, 1)
     expect play(plan).tally(12) == play(pair()).tally(12)
   }
 

@@ -1,11 +1,9 @@
 import ./fixtures {
-  Placing, block, closed_with, crowded_plan, lettered, pair, plan_of, slowing, snack,
+  Placing, block, closed_with, crowded_plan, lettered, pair, plan_of, run_of, slowing, snack,
 }
 
-fn run_in(plan: Plan, id: Int) -> Run { play(plan).run_of(id) else panic("no such product") }
-
 fn comparison_of(plan: Plan, id: Int) -> Comparison {
-  compare(plan, run_in(plan, id)) else panic("no launch follows")
+  compare(plan, run_of(plan, id)) else panic("no launch follows")
 }
 
 // Snack 1 has 20, 12 and 14 units after its three orders, and can sell 20, 10, 5 and 3 in weeks 2
@@ -34,7 +32,7 @@ test "nothing is suggested if even the first order outlasts the next launch" {
 
 test "there's nothing to compare if no launch follows" {
   plan = plan_with_launch_in(5)
-  expect compare(plan, run_in(plan, 2)) is none
+  expect compare(plan, run_of(plan, 2)) is none
 }
 
 test "stopping earlier is weighed against the smallest markdown that clears" {
@@ -87,7 +85,7 @@ test "taking the suggestion ends a collision, and no later order would" (placing
     var latest: Week? = none
     for last_order in run.product.block.launch..next_launch {
       changed = ended(plan, run.product, Ending { last_order, markdown })
-      is_delivered = run_in(changed, run.product.id).tally(12).delivered > 0
+      is_delivered = run_of(changed, run.product.id).tally(12).delivered > 0
       if is_delivered and not has_collision(changed, run.product.id) { latest = last_order }
     }
 
@@ -118,7 +116,7 @@ test "a launch that has to wait isn't told to stop before its first delivery" {
 
   var plan = copy before
   clear_collisions(edit plan)
-  expect run_in(plan, 2).tally(12).delivered == 36
+  expect run_of(plan, 2).tally(12).delivered == 36
 }
 
 test "a tail that can't clear is left alone if another ending would only earn the same" {
@@ -136,7 +134,7 @@ test "a tail that can't clear isn't canceled, even if that would earn most" {
   var plan = plan_of([lettered(1, 1, 1), loser, lettered(3, 4, 4)])
   expect comparison_of(plan, 2).outcomes.max_by(it => it.gain)?.ending.last_order == 2
   clear_collisions(edit plan)
-  expect run_in(plan, 2).tally(12).delivered == 200
+  expect run_of(plan, 2).tally(12).delivered == 200
 }
 
 fn last_orders(comparison: Comparison) -> List<Int> {
@@ -161,8 +159,8 @@ test "a last order that can't move leaves only the markdown to choose" {
 
 test "a product is finished once its stock is gone and its last order can't move" {
   plan = closed_with(pair(), slowing)
-  expect run_in(plan, 1).is_finished() and compare(plan, run_in(plan, 1)) is none
-  expect not run_in(closed_with(pair(), slowing[..7]), 1).is_finished()
+  expect run_of(plan, 1).is_finished() and compare(plan, run_of(plan, 1)) is none
+  expect not run_of(closed_with(pair(), slowing[..7]), 1).is_finished()
 
   // It has sold out in the week of its last order, which can still move.
   sold_out = closed_with(plan_of([lettered(1, 1, 1), lettered(2, 4, 4)]), [(5, 60)])

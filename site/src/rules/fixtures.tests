@@ -4,7 +4,7 @@ import time
 import ./plan { Figures, Plan, Shelf }
 import ./product { Block, Markdown, Product, markdowns }
 import ./pulling { PullLimit }
-import ./season { play }
+import ./season { Run, play }
 
 pub fn block(launch: Int, last_order: Int, first_facing: Int, last_facing: Int) -> Block {
   Block.between(launch, last_order, first_facing, last_facing) else panic("that isn't a block")
@@ -46,6 +46,8 @@ pub fn plan_of(products: [Product]) -> Plan {
 
   plan
 }
+
+pub fn run_of(plan: Plan, id: Int) -> Run { play(plan).run_of(id) else panic("no such product") }
 
 // A is ordered in weeks 1 to 4, and B in weeks 7 to 9. They don't collide, and earn ¥18,240.
 pub fn pair() -> Plan { plan_of([lettered(1, 1, 4), lettered(2, 7, 9)]) }

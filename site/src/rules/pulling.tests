@@ -3,14 +3,13 @@
 import json
 import ./endings { Ending, compare, with_ending }
 import ./fixtures {
-  block, closed_as_forecast, closed_with, lettered, plan_of, pulling_plan, waiting_pair, with_limit,
+  block, closed_as_forecast, closed_with, lettered, plan_of, pulling_plan, run_of, waiting_pair,
+  with_limit,
 }
 import ./plan { Plan }
 import ./product { Block, Product }
 import ./resolution { resolve }
 import ./season { Run, play }
-
-fn run_of(plan: Plan, id: Int) -> Run { play(plan).run_of(id) else panic("that's in the plan") }
 
 // Each week in which some of A is pulled, with the number of units.
 fn pulls(plan: Plan) -> List<(Int, Int)> {

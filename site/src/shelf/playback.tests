@@ -1,6 +1,6 @@
 import json
 import test_tabs { BrowserTab, css, open_tab }
-import ../helpers { close_week, open_file, open_plan, reload_with }
+import ../helpers { choose_from_menu, close_week, open_file, open_plan, reload_with }
 import ../rules/fixtures { closed_as_forecast, waiting_pair }
 import ../rules/plan { Shelf }
 
@@ -43,8 +43,7 @@ test "so does a file, even the one that's open, and the sample still opens on we
     expect shows(tab, week)
   }
 
-  tab.click("Plan")
-  tab.click("Load the sample season")
+  choose_from_menu(tab, "Load the sample season")
   expect shows(tab, 6)
 }
 
