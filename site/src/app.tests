@@ -23,11 +23,3 @@ test "clicking and typing at random breaks nothing" {
   set_time_limit(3m)
   open_tab("/").run_random_steps(80)
 }
-
-test "no column of a table is cut off on a laptop" {
-  tab = open_tab("/")
-  for sheet in ["Week by week", "All products"] {
-    tab.click(sheet)
-    expect not tab.overflows_horizontally(css(".pin-first"))
-  }
-}

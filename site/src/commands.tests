@@ -1,7 +1,10 @@
 import test_tabs { css }
-import ./helpers { messages, open_plan, open_with, open_with_collision, reload_with, saved_plan }
+import ./helpers {
+  choose_from_menu, messages, open_plan, open_settings, open_with, open_with_collision, reload_with,
+  saved_plan,
+}
 import ./rules/fixtures {
-  block, closed_as_forecast, closed_with, pair, plan_of, small_shelf, snack,
+  block, closed_as_forecast, closed_with, pair, plan_of, slowing, small_shelf, snack, waiting_pair,
 }
 import ./rules/plan { Shelf }
 
@@ -65,24 +68,6 @@ test "a key can't push a block off the calendar's start" {
   expect tab.is_visible("That would put Snack 1 off the calendar.") and tab.is_disabled("Undo")
 }
 
-test "the last 200 changes can be undone, and no more" {
-  set_time_limit(3m)
-  tab = open_with([snack(1, block(1, 1, 1, 1))])
-  tab.focus(css("#block-1"))
-  tab.press("right")
-  for _ in 0..100 {
-    tab.press("down")
-    tab.press("up")
-  }
-
-  for _ in 0..199 { tab.press("ctrl+z") }
-  expect tab.name_of(css("#block-1")) == "Snack 1, week 2, facing 2"
-  tab.press("ctrl+z")
-  expect tab.name_of(css("#block-1")) == "Snack 1, week 2, facing 1" and tab.is_disabled("Undo")
-  tab.press("ctrl+shift+z")
-  expect tab.name_of(css("#block-1")) == "Snack 1, week 2, facing 2"
-}
-
 test "a block stays in sight wherever the arrow keys take it" {
   set_time_limit(3m)
   var plan = plan_of([snack(1, block(1, 2, 1, 2))])
@@ -127,4 +112,36 @@ test "Add product takes an open week, and says why if none has room" {
   reload_with(tab, closed_as_forecast(plan_of([]), 12))
   tab.click("Add product")
   expect tab.is_visible("Every week is closed, so nothing more can launch.")
+}
+
+test "the shelf can be emptied or given the sample, and both can be undone" {
+  tab = open_with_collision()
+  for (item, blocks) in [("Start an empty shelf", 0), ("Load the sample season", 12)] {
+    choose_from_menu(tab, item)
+    expect tab.count(css(".block")) == blocks
+  }
+
+  tab.click("Undo")
+  tab.click("Undo")
+  expect tab.count(css(".block")) == 2
+}
+
+test "an empty shelf and the sample have no closed week" {
+  tab = open_plan(closed_with(pair(), slowing))
+  for item in ["Start an empty shelf", "Load the sample season"] {
+    choose_from_menu(tab, item)
+    expect tab.is_visible("Close week 1")
+    tab.click("Undo")
+    expect tab.is_visible("Close week 9")
+  }
+}
+
+test "an empty shelf keeps the limit, and the sample's is 0" {
+  tab = open_plan(waiting_pair(12))
+  for (item, limit) in [("Start an empty shelf", "12"), ("Load the sample season", "0")] {
+    choose_from_menu(tab, item)
+    open_settings(tab)
+    expect tab.value("Pull leftovers of up to") == limit
+    tab.click("Cancel")
+  }
 }

@@ -1,8 +1,6 @@
 import test_tabs { BrowserTab, css, open_tab, role }
-import ./helpers {
-  choose_from_menu, open_plan, open_settings, open_with_collision, profit, reload_with, saved_plan,
-}
-import ./rules/fixtures { closed_with, lettered, pair, plan_of, slowing, waiting_pair }
+import ./helpers { open_plan, open_settings, open_with_collision, profit, reload_with, saved_plan }
+import ./rules/fixtures { closed_with, lettered, plan_of, slowing, waiting_pair }
 
 with test_tabs
 
@@ -84,18 +82,6 @@ test "so is a first day that's too early or too late" {
   }
 }
 
-test "the shelf can be emptied or given the sample, and both can be undone" {
-  tab = open_with_collision()
-  for (item, blocks) in [("Start an empty shelf", 0), ("Load the sample season", 12)] {
-    choose_from_menu(tab, item)
-    expect tab.count(css(".block")) == blocks
-  }
-
-  tab.click("Undo")
-  tab.click("Undo")
-  expect tab.count(css(".block")) == 2
-}
-
 test "a dialog that's been left open doesn't undo another tab's setting" {
   (first, second) = (open_with_collision(), open_tab("/"))
   open_settings(first)
@@ -161,16 +147,6 @@ test "closed weeks lock the first day, and can't be dropped" {
   expect tab.is_visible("Every week is closed")
 }
 
-test "an empty shelf and the sample have no closed week" {
-  tab = open_plan(closed_with(pair(), slowing))
-  for item in ["Start an empty shelf", "Load the sample season"] {
-    choose_from_menu(tab, item)
-    expect tab.is_visible("Close week 1")
-    tab.click("Undo")
-    expect tab.is_visible("Close week 9")
-  }
-}
-
 test "the limit is one step for Undo, and outlasts a reload" {
   tab = open_plan(waiting_pair(0))
   open_settings(tab)
@@ -185,14 +161,4 @@ test "the limit is one step for Undo, and outlasts a reload" {
   tab.reload()
   open_settings(tab)
   expect tab.value("Pull leftovers of up to") == "12" and profit(tab) == "¥17,760"
-}
-
-test "an empty shelf keeps the limit, and the sample's is 0" {
-  tab = open_plan(waiting_pair(12))
-  for (item, limit) in [("Start an empty shelf", "12"), ("Load the sample season", "0")] {
-    choose_from_menu(tab, item)
-    open_settings(tab)
-    expect tab.value("Pull leftovers of up to") == limit
-    tab.click("Cancel")
-  }
 }

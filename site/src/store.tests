@@ -1,12 +1,38 @@
 import json
-import test_tabs { BrowserTab, css }
+import test_tabs { BrowserTab, css, open_tab }
 import ./helpers {
-  choose_from_menu, open_file, open_settings, open_with_collision, reload_with, save_unheard,
-  saved_plan,
+  choose_from_menu, open_file, open_settings, open_with, open_with_collision, reload_with,
+  save_unheard, saved_plan,
 }
 import ./rules/fixtures { block, busy_plan, snack }
 
 with test_tabs
+
+test "the last 200 changes can be undone, and no more" {
+  set_time_limit(3m)
+  tab = open_with([snack(1, block(1, 1, 1, 1))])
+  tab.focus(css("#block-1"))
+  tab.press("right")
+  for _ in 0..100 {
+    tab.press("down")
+    tab.press("up")
+  }
+
+  for _ in 0..199 { tab.press("ctrl+z") }
+  expect tab.name_of(css("#block-1")) == "Snack 1, week 2, facing 2"
+  tab.press("ctrl+z")
+  expect tab.name_of(css("#block-1")) == "Snack 1, week 2, facing 1" and tab.is_disabled("Undo")
+  tab.press("ctrl+shift+z")
+  expect tab.name_of(css("#block-1")) == "Snack 1, week 2, facing 2"
+}
+
+test "a change in another tab shows here, and Undo can't erase it" {
+  first = open_with_collision()
+  first.click(css("#stop-orders"))
+  second = open_tab("/")
+  second.click(css("#mark-down"))
+  expect first.texts(css("#tail-1 .sticker")) == ["−40%"] and first.is_disabled("Undo")
+}
 
 // Another tab adds a product, and this one doesn't hear of it.
 fn add_unheard(tab: BrowserTab) -> Plan {

@@ -1,6 +1,7 @@
 import test_tabs { BrowserTab, css, open_blank_tab, open_tab }
 import ./helpers { enter, open_plan, open_with, open_with_collision, reload_with, table_rows }
 import ./rules/fixtures { closed_with, pair }
+import ./sample { sample_plan }
 
 with test_tabs
 
@@ -113,9 +114,10 @@ test "every heading of both tables is whole, at any width and however they're so
   check_headings(tab, 8)
 }
 
-test "both tables fit a laptop that shows a scroll bar" {
-  tab = open_plan(closed_with(pair(), [(5, 20)]))
-  tab.resize(1280 - 17, 800)
+test "both tables fit a laptop, even with a scroll bar and a column for expected sales" {
+  (plan, width) = each((sample_plan(), 1280), (closed_with(pair(), [(5, 20)]), 1280 - 17))
+  tab = open_plan(plan)
+  tab.resize(width, 800)
   for sheet in ["Week by week", "All products"] {
     tab.click(sheet)
     expect not tab.overflows_horizontally(css(".pin-first"))

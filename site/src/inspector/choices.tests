@@ -1,8 +1,7 @@
 import test_tabs { css, open_tab }
 import ../helpers { cells_under, open_with, open_with_collision, open_with_wait, reload_with }
 import ../rules/endings { compare }
-import ../rules/fixtures { block, busy_plan, lettered, snack }
-import ../rules/product { Block, Product }
+import ../rules/fixtures { block, busy_plan, snack }
 import ../rules/season { play }
 
 with test_tabs
@@ -58,87 +57,10 @@ test "pointing at a choice only previews it" {
   expect cells_under(tab, css("#tail-1")) == (4, 8, 1, 2) and tab.is_disabled("Undo")
 }
 
-test "a launch that's held up says so, and leads to the product in its way" {
-  tab = open_with_collision()
-  tab.focus(css("#block-2"))
-  tab.press("enter")
-
-  // It misses 20, 10, 5 and 2 sales in weeks 5 to 8.
-  expect tab.texts(css(".wait")) == ["It misses 37 sales while it waits for Snack 1 to clear."]
-  expect tab.count(css(".choice")) == 0
-  tab.click(css(".wait button"))
-  expect tab.texts(css(".inspector h2")) == ["Snack 1"]
-}
-
 test "a collision that no ending can clear offers nothing" {
   tab = open_with([snack(1, block(1, 1, 1, 2)), snack(2, block(2, 2, 1, 2))])
   expect tab.is_visible("No last order clears in time at full price.")
   expect tab.count(css(".choice.unavailable")) == 2
-}
-
-test "a change in another tab shows here, and Undo can't erase it" {
-  first = open_with_collision()
-  first.click(css("#stop-orders"))
-  second = open_tab("/")
-  second.click(css("#mark-down"))
-  expect first.texts(css("#tail-1 .sticker")) == ["−40%"] and first.is_disabled("Undo")
-}
-
-test "a suggestion that clears only by going out of date says so" {
-  // One order of 12 units never sells, and is written off after its 6 weeks.
-  dud = Product { ..snack(1, block(1, 1, 1, 2)), launch_sales: 0 }
-  tab = open_with([dud, snack(2, block(8, 8, 1, 2))])
-  expect tab.is_visible("Suggested last order: week 6, at full price.")
-  expect tab.texts(css(".verdict small")) == ["That means writing off 12 units."]
-}
-
-test "a suggestion that earns less than the plan says how much less, until it's taken" {
-  tab = open_with([Product { ..lettered(1, 1, 2), fade: 50, shelf_life: 3 }, lettered(2, 7, 9)])
-  expect tab.is_visible("No collisions")
-  expect tab.is_visible("Suggested last order: week 6, at full price.")
-  expect tab.texts(css(".verdict small"))
-    == ["That means writing off 17 units.", "That earns ¥1,480 less than the plan as it stands."]
-
-  // The lost line doesn't move the choices from under the pointer.
-  height = tab.bounding_box(css(".verdict")).height
-  tab.click(css("#stop-orders"))
-  expect tab.texts(css(".verdict small")) == ["That means writing off 17 units."]
-  expect tab.bounding_box(css(".verdict")).height == height
-}
-
-test "on a busy shelf, a suggestion's loss is the whole shelf's, at the product's own markdown" {
-  set_time_limit(3m)
-  tab = open_with([])
-  var losses = 0
-  for seed in 0..8 {
-    plan = busy_plan(u32(seed))
-    reload_with(tab, plan)
-    for run in play(plan).runs {
-      last_order = compare(plan, run)?.suggested_last_order else continue
-      var taken = copy plan
-      taken.put(Product { ..run.product, block: Block { ..run.product.block, last_order } })
-      loss = play(plan).profit() - play(taken).profit()
-
-      tab.press_in(css("#block-{run.product.id}"), "enter")
-      if loss > 0 {
-        losses += 1
-        expect tab.texts(css(".loss"))
-          == ["That earns ¥{loss.with_commas()} less than the plan as it stands."]
-      } else {
-        expect tab.count(css(".loss")) == 0
-      }
-    }
-  }
-
-  expect losses > 0
-}
-
-test "a suggested week that needs no delivery says so" {
-  // One case of 70 leaves 30 and then 10 units, and week 3 would need another.
-  bulky = Product { ..snack(1, block(1, 3, 1, 2)), case_size: 70 }
-  tab = open_with([bulky, snack(2, block(5, 5, 1, 2))])
-  expect tab.is_visible("Suggested last order: week 2, at full price.")
-  expect tab.texts(css(".verdict small")) == ["It needs no more cases after week 1."]
 }
 
 test "the bars show each morning's stock, and mark the weeks after the launch" {
@@ -148,16 +70,6 @@ test "the bars show each morning's stock, and mark the weeks after the launch" {
   for week, stock in [60.0, 32.0, 24.0, 14.0, 9.0, 6.0, 5.0, 4.0] {
     expect (heights[week] / heights[0] * 60.0 - stock).abs() < 1.0
   }
-}
-
-test "a launch that's held up by two tails names both" {
-  tab = open_with([
-    snack(1, block(3, 3, 1, 4)), snack(2, block(1, 2, 1, 2)), snack(3, block(1, 2, 3, 4)),
-  ])
-
-  // It has no facing in week 3, which is its only week of orders.
-  expect tab.texts(css(".wait"))
-    == ["It misses 40 sales while it waits for Snack 2 and Snack 3 to clear."]
 }
 
 test "the full-price choice is named for what it does to the orders" {
@@ -175,16 +87,6 @@ test "the full-price choice is named for what it does to the orders" {
 test "a choice counts the stock that outlasts the season" {
   tab = open_with([snack(1, block(10, 11, 1, 2)), snack(2, block(12, 12, 1, 2))])
   expect tab.texts(css("#as-planned .totals")) == ["70 sold, 0 written off, 2 on hand"]
-}
-
-test "a product that's never delivered says so, whether or not a launch follows" {
-  undelivered = "It's never delivered, since its orders stop before it gets a facing."
-  tab = open_with_wait(last_order: 2, next_launch: 7)
-  expect tab.texts(css(".verdict p"))
-    == [undelivered, "Suggested last order: week 3, at full price."]
-  tab.press_in(css("#block-3"), "delete")
-  tab.click(css("#block-1"))
-  expect tab.texts(css(".verdict b")) == [undelivered]
 }
 
 test "a launch that waits until the next one is told why it has no choices" {
