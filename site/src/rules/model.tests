@@ -1,6 +1,7 @@
 // A slow, plain version of the whole shelf, written from README.md, and the tests that compare the
 // rules with it. The rules follow one product at a time, while this goes a week at a time, hands
 // the facings over one by one, and keeps each delivery apart. It shares only `demand` with them.
+import random
 import ./bays { bays_in, waiting_in }
 import ./endings { Ending, clear_collisions, compare }
 import ./fixtures { Placing, busy_plan, crowded_plan, lived_plan, pulling_plan, with_limit }
@@ -153,15 +154,33 @@ fn Story.delivers(self, id: Int) -> Bool {
   @accounts.any(it => it.product.id == id and it.delivered > 0)
 }
 
-test "busy plans often have a tail from a launch that had to wait, and endings that tie" {
-  plans = List.filled_by(100, seed => busy_plan(u32(seed)))
-  expect plans.count(
-    plan => play(plan).collisions().any(it => it.tail.ledger.entries[0].facings == 0)
-  ) >= 10
-  expect plans.count(plan => plan.products.any(product => {
-    gains = try_endings(plan, plan.products, product).filter(it => it.1).map(it => it.2)
-    gains.count(gain => gain == gains.max()) > 1
-  })) >= 10
+// Each check below is made on every kind of plan.
+type Kind = busy | with_closed_weeks | with_a_limit | with_both
+
+fn generated(kind: Kind, seed: u32) -> Plan {
+  match kind {
+    :busy => busy_plan(seed)
+    :with_closed_weeks => lived_plan(seed)
+    :with_a_limit => pulling_plan(seed)
+    :with_both => lived_plan(seed, pulls: true)
+  }
+}
+
+// Stet gives a slow test only 200 inputs, so each input stands for several plans.
+fn batch(kind: Kind, seed: u32) -> List<Plan> {
+  var rng = random.new(seed)
+  List.filled_by(20, _ => generated(kind, u32(rng.below(u32.max_value()))))
+}
+
+test "a season goes as it does in the model" (seed: u32) {
+  for plan in batch(each(Kind.all), seed) { check_season(plan) }
+}
+
+test "a season with extreme numbers goes as it does in the model, with any limit or none" (
+  placings: List<Placing>,
+  limit: PullLimit,
+) {
+  check_season(with_limit(crowded_plan(placings), each(0, limit)))
 }
 
 fn check_season(plan: Plan) {
@@ -206,23 +225,6 @@ fn check_picture(season: Season, week: Int, holders: [Int?]) {
       .flat_map(bay => bay.units.map(units => (bay.holder?.product.id, units)))
     == expected
   expect waiting_in(season, week).map(((run, lacking)) => (run.product.id, lacking)) == waiting
-}
-
-test "a busy season goes as it does in the model" (seed: u32) { check_season(busy_plan(seed)) }
-
-test "so does one with closed weeks" (seed: u32) { check_season(lived_plan(seed)) }
-
-test "such plans often have a pace, a collision that's over and a last order that's fixed" {
-  seasons = List.filled_by(100, seed => play(lived_plan(u32(seed))))
-  expect seasons.count(it => it.runs.any(run => 25 < run.ledger.pace() < 100)) >= 10
-  expect seasons.count(it => it.collisions().size > it.open_collisions().size) >= 10
-  expect seasons.count(
-    it => it.open_collisions().any(found => found.tail.product.block.last_order < it.closed)
-  ) >= 10
-}
-
-test "so does one with extreme numbers" (placings: List<Placing>) {
-  check_season(crowded_plan(placings))
 }
 
 fn reordered(products: [Product], id: Int, ending: Ending) -> List<Product> {
@@ -281,9 +283,9 @@ fn richest(take finalists: List<(Ending, Bool, Int)>) -> Ending? {
   (try finalists.last_where(it => it.0.markdown == least_off)).0
 }
 
-test "every ending comes out as it does in the model" (seed: u32) { check_endings(busy_plan(seed)) }
-
-test "and so it does after closed weeks" (seed: u32) { check_endings(lived_plan(seed)) }
+test "every ending comes out as it does in the model" (seed: u32) {
+  for plan in batch(each(Kind.all), seed) { check_endings(plan) }
+}
 
 fn check_endings(plan: Plan) {
   for run in play(plan).runs {
@@ -305,12 +307,8 @@ fn check_endings(plan: Plan) {
   }
 }
 
-test "Resolve all gives each tail in turn the model's best ending" (seed: u32) {
-  check_turns(busy_plan(seed))
-}
-
-test "after closed weeks, it takes only the tails in the list" (seed: u32) {
-  check_turns(lived_plan(seed))
+test "Resolve all gives each tail in the list the model's best ending, in turn" (seed: u32) {
+  for plan in batch(each(Kind.all), seed) { check_turns(plan) }
 }
 
 fn check_turns(take plan: Plan) {
@@ -338,9 +336,9 @@ test "each product that Resolve all changes is still delivered" (seed: u32) {
   }
 }
 
-test "Resolve all's harms are those of the model" (seed: u32) { check_harms(busy_plan(seed)) }
-
-test "and so they are after closed weeks" (seed: u32) { check_harms(lived_plan(seed)) }
+test "Resolve all's harms are those of the model" (seed: u32) {
+  for plan in batch(each(Kind.all), seed) { check_harms(plan) }
+}
 
 fn check_harms(plan: Plan) {
   found = resolve(plan)
@@ -356,22 +354,33 @@ fn check_harms(plan: Plan) {
   expect found.does_harm() == (now.profit() < was.profit() or fresh.size + lost.size > 0)
 }
 
-test "with a limit, a season and its endings go as they do in the model" (seed: u32) {
-  check_season(pulling_plan(seed))
-  check_endings(pulling_plan(seed))
+// The tests above are only as good as their plans, so those below see that the hard cases come up.
+fn hundred_plans(kind: Kind) -> List<Plan> {
+  List.filled_by(100, seed => generated(kind, u32(seed)))
 }
 
-test "so does Resolve all" (seed: u32) {
-  check_turns(pulling_plan(seed))
-  check_harms(pulling_plan(seed))
+test "busy plans often have a tail from a launch that had to wait, and endings that tie" {
+  plans = hundred_plans(:busy)
+  expect plans.count(
+    plan => play(plan).collisions().any(it => it.tail.ledger.entries[0].facings == 0)
+  ) >= 10
+  expect plans.count(plan => plan.products.any(product => {
+    gains = try_endings(plan, plan.products, product).filter(it => it.1).map(it => it.2)
+    gains.count(gain => gain == gains.max()) > 1
+  })) >= 10
 }
 
-test "and so does any limit, with extreme numbers" (placings: List<Placing>, limit: PullLimit) {
-  check_season(with_limit(crowded_plan(placings), limit))
+test "plans with closed weeks often have a pace, a past collision and a fixed last order" {
+  seasons = hundred_plans(:with_closed_weeks).map(play)
+  expect seasons.count(it => it.runs.any(run => 25 < run.ledger.pace() < 100)) >= 10
+  expect seasons.count(it => it.collisions().size > it.open_collisions().size) >= 10
+  expect seasons.count(
+    it => it.open_collisions().any(found => found.tail.product.block.last_order < it.closed)
+  ) >= 10
 }
 
-test "such plans often have a pull that's in time for the launch, and one that's too late" {
-  stories = List.filled_by(100, seed => pulling_plan(u32(seed))).map(it => act_out(it, it.products))
+test "plans with a limit often have a pull that's in time for the launch, and one that's too late" {
+  stories = hundred_plans(:with_a_limit).map(it => act_out(it, it.products))
   for is_late in [false, true] {
     expect stories.count(
       story => story.accounts.any(
@@ -381,18 +390,8 @@ test "such plans often have a pull that's in time for the launch, and one that's
   }
 }
 
-test "with a limit and closed weeks, a season and its endings go as in the model" (seed: u32) {
-  check_season(lived_plan(seed, pulls: true))
-  check_endings(lived_plan(seed, pulls: true))
-}
-
-test "and so does Resolve all" (seed: u32) {
-  check_turns(lived_plan(seed, pulls: true))
-  check_harms(lived_plan(seed, pulls: true))
-}
-
-test "such plans often have a pull in a closed week" {
-  seasons = List.filled_by(100, seed => play(lived_plan(u32(seed), pulls: true)))
+test "plans with a limit and closed weeks often have a pull in a closed week" {
+  seasons = hundred_plans(:with_both).map(play)
   expect seasons.count(
     season => season.runs.any(
       run => run.ledger.entries.any(it => it.pulled > 0 and it.week <= season.closed)
