@@ -122,7 +122,7 @@ test "the form can't be saved once another tab has closed the week, even if that
   expect first.is_disabled("Save")
 }
 
-test "nor after a change that this tab hasn't heard of" {
+test "the form can't be saved after a change that this tab hasn't heard of" {
   tab = open_plan(pair())
   theirs = plan_of([lettered(1, 1, 3)])
   tab.click("Close week 1")

@@ -44,7 +44,7 @@ test "a saved plan opens in another browser" {
   expect profit(other) == "¥8,800"
 }
 
-test "so do its closed weeks, unless their figures have been made impossible" {
+test "a file's closed weeks open in another browser, unless their figures are impossible" {
   saved = download(open_plan(closed_with(pair(), [(5, 20)])), "Save the plan as a file")
   other = open_tab("/", browser: "colleague")
   open_file(other, saved.replace(`"sold":20`, `"sold":61`))
@@ -55,7 +55,7 @@ test "so do its closed weeks, unless their figures have been made impossible" {
   expect other.is_visible("This week is week 2") and profit(other) == "¥8,640"
 }
 
-test "so does its limit, unless that's out of range, and an older file's is 0" {
+test "a file's limit opens with it, unless that's out of range, and an older file's is 0" {
   saved = download(open_plan(waiting_pair(12)), "Save the plan as a file")
   other = open_tab("/", browser: "colleague")
   open_file(other, saved.replace(`"pull_limit":12`, `"pull_limit":1000`))
@@ -102,7 +102,7 @@ test "an unreadable plan can be downloaded, also after a change and a reload" {
   expect download(tab, rescue) == "not a plan"
 }
 
-test "it's offered only while there is one, and comes exactly as it was stored" {
+test "an unreadable plan is offered only while there is one, and comes just as it was stored" {
   tab = open_with_collision()
   good = tab.stored(:local, "plan")
   for text in ["", " \{\"shelf\": \"桜🌸\"}\r\n\t"] {

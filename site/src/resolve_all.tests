@@ -97,7 +97,7 @@ fn ask_about(products: [Product]) -> BrowserTab {
   tab
 }
 
-test "a loss is shown first, and Apply is one step for Undo" {
+test "Resolve all shows a loss first, and Apply is one step for Undo" {
   tab = ask_about(costly_pair())
   expect tab.texts(css("dialog p")) == ["Change in profit: −\u{2060}¥960."]
   expect profit(tab) == "¥11,520"
@@ -111,7 +111,7 @@ test "a loss is shown first, and Apply is one step for Undo" {
   expect profit(tab) == "¥11,520" and tab.is_disabled("Undo")
 }
 
-test "Cancel, Escape and a second Enter change nothing" {
+test "at Resolve all's question, Cancel, Escape and a second Enter change nothing" {
   tab = ask_about(costly_pair())
   tab.click("Cancel")
   for key in ["escape", "enter"] {
@@ -165,7 +165,7 @@ test "a long list names every harm, and opens with the profit and the buttons in
   }
 }
 
-test "the question goes when another tab changes the plan" {
+test "Resolve all's question goes when another tab changes the plan" {
   first = ask_about(costly_pair())
   second = open_tab("/")
   second.click("Add product")

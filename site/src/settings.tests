@@ -71,7 +71,7 @@ test "every setting that's refused is told its range, and both ends of that rang
   }
 }
 
-test "so is a first day that's too early or too late" {
+test "a first day that's too early or too late is told its range" {
   tab = open_with_collision()
   for day in ["1999-12-31", "3000-01-01", "20271-03-02"] {
     open_settings(tab)

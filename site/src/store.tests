@@ -49,7 +49,7 @@ test "a tab that has missed another's change doesn't save over it" {
   expect saved_plan(tab).find(3)?.name == "Snack 3"
 }
 
-test "nor does it save over the sample, if another tab has loaded that" {
+test "a tab doesn't save over the sample, if it has missed another tab's loading that" {
   tab = open_with_collision()
   save_unheard(tab, sample_plan())
   tab.click("Resolve all")

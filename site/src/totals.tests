@@ -52,7 +52,7 @@ test "the profit so far is that of the closed weeks, once there are any" {
   }
 }
 
-test "a markdown from Resolve all leaves it as it was" {
+test "a markdown from Resolve all leaves the profit so far as it was" {
   tab = open_plan(closed_with(pair(), slowing[..5]))
   tab.click("Resolve all")
   expect profits(tab) == ["¥14,280", "¥8,160"]

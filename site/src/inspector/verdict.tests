@@ -119,7 +119,7 @@ test "a pull is told beside the suggestion, and counts wherever write-offs do" {
   expect pulls(tab) == [] and tab.count(css("#block-1 .waste")) == 0
 }
 
-test "so is one that's too late for the launch" {
+test "a pull that's too late for the launch is still told" {
   tab = open_plan(waiting_pair(11))
   expect pulls(tab) == ["As planned, it has 5 units pulled in week 7."]
   expect cells_under(tab, css(".collision")) == (7, 7, 1, 2) and profit(tab) == "¥16,280"

@@ -77,7 +77,7 @@ test "the pace is that of the last two weeks together, with halves up, from 25% 
   expect (pace_of([(5, 0)]), pace_of([(20, 200)])) == (25, 400)
 }
 
-test "a week that ran short is ignored, but not one that sold out as expected or better" {
+test "the pace ignores a week that ran short, but not one that sold out as expected or better" {
   expect pace_of([(2, 24)]) == 100 and pace_of([(0, 0)]) == 100
   expect pace_of([(5, 60)]) == 150
   expect pace_of([(5, 30), (0, 30)]) == 86
@@ -86,7 +86,7 @@ test "a week that ran short is ignored, but not one that sold out as expected or
   expect pace_of([(3, 20), (0, 16), (1, 12), (2, 17)]) == 65
 }
 
-test "so is a week in which nothing was expected, while one that ends in waste counts" {
+test "the pace ignores a week in which nothing was expected, and counts one that ends in waste" {
   expect ledger_after(Product { ..lettered(1, 1, 4), fade: 100 }, [(5, 20), (0, 9)]).pace() == 50
   expect ledger_after(Product { ..lettered(1, 1, 4), shelf_life: 1 }, [(5, 20)]).pace() == 50
 }
@@ -123,7 +123,7 @@ test "the ledger agrees with a model that tracks each delivery" (drawn: Product,
   expect movements(forecast(product, room)) == movements_by_batches(product, room)
 }
 
-test "it agrees when the launch waits, too" (
+test "the ledger of a launch that waits agrees with a model that tracks each delivery" (
   numbers: Typical,
   weeks: Small,
   free_from: [Small; 3],

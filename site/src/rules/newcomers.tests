@@ -6,12 +6,12 @@ test "a new product goes after the tails that are in its way" {
   expect free_block(play(plan)) == block(5, 7, 1, 3)
 }
 
-test "it goes under a tail only if there's nowhere else, and nowhere on a full shelf" {
+test "a new product goes under a tail only as a last resort, and nowhere on a full shelf" {
   expect free_block(play(plan_of([snack(1, block(1, 11, 1, 6))]))) == block(12, 12, 1, 1)
   expect free_block(play(plan_of([snack(1, block(1, 12, 1, 6))]))) is none
 }
 
-test "it goes in open weeks only" {
+test "a new product goes in open weeks only" {
   expect free_block(play(closed_with(pair(), slowing[..2]))) == block(3, 5, 3, 5)
 
   var plan = plan_of([])

@@ -48,7 +48,7 @@ test "leftovers within the limit are pulled in the week before the launch, and n
   }
 }
 
-test "those that are too many then are pulled once they're few enough" {
+test "leftovers that are too many before the launch are pulled once they're few enough" {
   for plan in [waiting_pair(11), waiting_pair(5)] {
     expect pulls(plan) == [(7, 5)] and collision_weeks(plan) == [(7, 7)]
     expect first_delivery(plan) == (8, 4) and play(plan).profit() == 16_280
@@ -137,7 +137,7 @@ test "a higher limit or an earlier launch pulls only in open weeks, until one is
   expect pulls(sooner) == [(6, 12)]
 }
 
-test "one that's pulled in the last closed week can still be ordered for longer, and pulled again" {
+test "a product pulled in the last closed week can be ordered for longer, and pulled again" {
   var plan = closed_as_forecast(changed(waiting_pair(30), lettered(2, 6, 8)), 5)
   plan.put(lettered(2, 7, 9))
   a = run_of(plan, 1).product

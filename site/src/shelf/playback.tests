@@ -32,7 +32,7 @@ test "a season that's under way opens on this week, or on its last once it's ove
   }
 }
 
-test "so does a file, even the one that's open, and the sample still opens on week 6" {
+test "a file opens on this week, even if it's the plan that's open, and the sample on week 6" {
   set_time_limit(3m)
   tab = open_tab("/")
   tab.resize(1280, 800)
