@@ -198,6 +198,31 @@ test "a markdown that's chosen in the form belongs to that week alone, and is on
   expect profit(tab) == "¥16,600"
 }
 
+test "a week that's closed at a markdown can end in a pull, and the whole page shows both" {
+  tab = open_plan(closed_as_forecast(waiting_pair(12), 5))
+  tab.click("Close week 6")
+  tab.type("A, markdown", "20% off")
+  tab.type("A, units sold", "17")
+  tab.click("Save")
+  expect profits(tab) == ["¥18,680", "¥10,040"] and tab.is_visible("No collisions")
+  expect tab.has_text(css(".verdict"), "It's finished")
+  expect tab.texts(css(".pull")) == ["It had 4 units pulled in week 6."]
+  expect tab.texts(css("#block-1 .waste")) == ["4"]
+  expect tab.texts(css("#tail-1 span")) == ["21 left", "−20%"]
+  tab.click("Show the shelf in week 6")
+  expect tab.texts(css(".shelf .tag b")) == ["¥160"]
+}
+
+test "a markdown that's chosen in the form rounds the price down, and leaves the sales as filled in" {
+  odd_price = plan_of([Product { ..lettered(1, 1, 5), price: 199 }, lettered(2, 7, 9)])
+  tab = open_plan(closed_as_forecast(odd_price, 5))
+  tab.click("Close week 6")
+  tab.type("A, markdown", "30% off")
+  expect line_of_a(tab) == ("9", ["30"], ["¥139"])
+  tab.click("Save")
+  expect results(tab) == ["¥10,836", "¥9,888", "Pace 65%"]
+}
+
 test "up to the last order the price is full, and after it Cancel forgets the choice" {
   marked_down = plan_of([Product { ..lettered(1, 1, 5), markdown: 30 }, lettered(2, 7, 9)])
   tab = open_plan(closed_as_forecast(marked_down, 4))

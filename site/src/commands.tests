@@ -1,7 +1,7 @@
-import test_tabs { css }
+import test_tabs { css, open_tab }
 import ./helpers {
-  choose_from_menu, messages, open_plan, open_settings, open_with, open_with_collision, reload_with,
-  saved_plan,
+  choose_from_menu, messages, open_plan, open_settings, open_with, open_with_collision, profit,
+  reload_with, saved_plan,
 }
 import ./rules/fixtures {
   block, closed_as_forecast, closed_with, pair, plan_of, slowing, small_shelf, snack, waiting_pair,
@@ -144,4 +144,21 @@ test "an empty shelf keeps the limit, and the sample's is 0" {
     expect tab.value("Pull leftovers of up to") == limit
     tab.click("Cancel")
   }
+}
+
+test "replacing the plan says what it did, or that it's the same plan" {
+  tab = open_tab("/")
+  choose_from_menu(tab, "Load the sample season")
+  expect tab.is_visible("That's the plan you already have.") and tab.is_disabled("Undo")
+
+  choose_from_menu(tab, "Start an empty shelf")
+  expect tab.is_visible("Emptied the shelf. Undo brings back the plan you had.")
+  tab.click("Close week 1")
+  expect tab.is_visible("No product has a facing this week, so there's nothing to enter.")
+  tab.click("Save")
+  expect tab.is_visible("This week is week 2")
+
+  choose_from_menu(tab, "Load the sample season")
+  expect tab.is_visible("Loaded the sample. Undo brings back the plan you had.")
+  expect tab.is_visible("This week is week 1") and profit(tab) == "¥138,616"
 }

@@ -37,6 +37,16 @@ test "Resolve all owns up to what it can't clear" {
   expect tab.is_disabled("Undo")
 }
 
+test "Resolve all has nothing to suggest once both products have launched in closed weeks" {
+  stubborn = Product { ..lettered(1, 1, 1), case_size: 200, lift: 0 }
+  tab = open_plan(closed_as_forecast(plan_of([stubborn, lettered(2, 2, 4)]), 2))
+  expect tab.is_visible("It still had 160 units on the shelf at the launch of B in week 2.")
+  expect profit(tab) == "¥2,400"
+  tab.click("Resolve all")
+  expect tab.count(messages) == 1 and tab.is_visible("1 collision is left.")
+  expect profit(tab) == "¥2,400" and tab.is_disabled("Undo")
+}
+
 test "Resolve all frees a later launch from a tail that can't clear the next one" {
   // One case of 80 leaves 40 units, which reach both launches. At half price they go in week 2.
   bulky = Product { ..snack(1, block(1, 1, 1, 2)), case_size: 80 }

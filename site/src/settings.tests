@@ -71,6 +71,21 @@ test "every setting that's refused is told its range, and both ends of that rang
   }
 }
 
+test "several settings that are refused are all told their ranges, in one message" {
+  tab = open_plan(waiting_pair(0))
+  open_settings(tab)
+  tab.type("Weeks in the season", "8")
+  tab.type("Units in a full facing", "100")
+  tab.type("Pull leftovers of up to", "1000")
+  tab.click("Save")
+  expect saved_plan(tab) == waiting_pair(0)
+  expect tab.texts(role(:alert)) == [
+    "“Weeks in the season” takes a whole number: 9 to 26. "
+      + "“Units in a full facing” takes a whole number: 1 to 99. "
+      + "“Pull leftovers of up to” takes a whole number: 0 to 999.",
+  ]
+}
+
 test "a first day that's too early or too late is told its range" {
   tab = open_with_collision()
   for day in ["1999-12-31", "3000-01-01", "20271-03-02"] {

@@ -1,7 +1,9 @@
 import test_tabs { css, open_tab }
-import ../helpers { cells_under, open_with, open_with_collision, open_with_wait, reload_with }
+import ../helpers {
+  cells_under, open_with, open_with_collision, open_with_wait, profit, reload_with,
+}
 import ../rules/endings { compare }
-import ../rules/fixtures { block, busy_plan, snack }
+import ../rules/fixtures { block, busy_plan, lettered, snack }
 import ../rules/season { play }
 
 with test_tabs
@@ -61,6 +63,15 @@ test "a collision that no ending can clear offers nothing" {
   tab = open_with([snack(1, block(1, 1, 1, 2)), snack(2, block(2, 2, 1, 2))])
   expect tab.is_visible("No last order clears in time at full price.")
   expect tab.count(css(".choice.unavailable")) == 2
+}
+
+test "each choice says why it's missing, if even the first order outlasts the next launch" {
+  tab = open_with([lettered(1, 1, 1), lettered(2, 2, 2)])
+  expect profit(tab) == "¥4,800"
+  expect tab.texts(css(".why")) == [
+    "Even one week's order outlasts the next launch.",
+    "Even half price wouldn't clear any more orders in time.",
+  ]
 }
 
 test "the bars show each morning's stock, and mark the weeks after the launch" {

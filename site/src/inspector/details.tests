@@ -2,7 +2,7 @@ import test_tabs { BrowserTab, css }
 import ../helpers {
   enter, messages, open_plan, open_with_collision, profit, reload_with, saved_plan,
 }
-import ../rules/fixtures { closed_with, pair, slowing }
+import ../rules/fixtures { closed_as_forecast, closed_with, pair, slowing, waiting_pair }
 
 with test_tabs
 
@@ -196,4 +196,20 @@ test "a last order or a launch that's typed into the past says why it's refused"
   enter(tab, "Last order week", "6")
   expect tab.is_visible("A week has closed since A's last order, so that can't move.")
   expect tab.value("Last order week") == "4"
+}
+
+test "a launch that's refused in a closed week is taken once that week is reopened" {
+  tab = open_plan(closed_as_forecast(waiting_pair(0), 1))
+  tab.click(css("#block-2"))
+  tab.click("Details")
+  enter(tab, "First facing", "3")
+  enter(tab, "Launch week", "1")
+  expect tab.is_visible(
+    "Nothing can launch before week 2, since week 1 is closed. “Launch week” takes a whole number: 2 to 10."
+  )
+
+  tab.click("Reopen week 1")
+  expect tab.is_visible("Reopened week 1. Undo brings its figures back.")
+  enter(tab, "Launch week", "1")
+  expect tab.name_of(css("#block-2")) == "B, weeks 1–3, facings 3–4" and profit(tab) == "¥20,160"
 }
