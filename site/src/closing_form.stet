@@ -19,13 +19,13 @@ data Problem { column: Column, message: Text }
 
 fn rows_for(season: Season, week: Week) -> List<Row> {
   season.runs.filter_map(run => {
-    forecast = try run.ledger.entry_for(week)
+    figures = try run.forecast_figures(week)
     Row {
       product: run.product,
-      forecast,
-      cases: "{forecast.cases}",
-      sold: "{forecast.sold}",
-      markdown: run.product.markdown_in(week),
+      forecast: try run.ledger.entry_for(week),
+      cases: "{figures.cases}",
+      sold: "{figures.sold}",
+      markdown: figures.markdown,
     }
   })
 }

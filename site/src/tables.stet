@@ -138,7 +138,7 @@ data ProductRow {
 ProductRow is fields.Fields
 
 fn product_row(run: Run) -> ProductRow {
-  tally = run.tally(run.room.last_week)
+  tally = run.totals()
   ProductRow {
     id: run.product.id,
     name: run.product.name,

@@ -31,7 +31,7 @@ pub view ProductBlock(run: Run) {
   live block = @product.block
   live weeks = span("week", @block.launch, @block.last_order)
   live facings = span("facing", @block.first_facing, @block.last_facing)
-  live written_off = run.tally(run.room.last_week).written_off
+  live written_off = run.totals().written_off
 
   <Area
     weeks={(@block.launch, @block.last_order)}

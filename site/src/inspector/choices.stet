@@ -107,7 +107,7 @@ pub view EndingButton(id: HtmlName, run: Run, ending: Ending, children: view(), 
 
 view Summary(title: Str, comparison: Comparison, ending: Ending) {
   outcome = comparison.outcome_of(ending)
-  tally = outcome.run.tally(outcome.run.room.last_week)
+  tally = outcome.run.totals()
 
   <b class="title">{title}</b>
   <b class="gain" class.success={outcome.gain > 0} class.danger={outcome.gain < 0}>

@@ -5,7 +5,7 @@ import widgets/toasts
 import ../rules/product { Flavor, Name, Product, markdowns }
 import ../store
 import ../words { markdown_label }
-import ./fields { Measure, NumberField, PlaceField, lock_on }
+import ./fields { Measure, NumberField, PlaceField }
 
 pub view Details(product: Product) {
   var is_typing = false
@@ -23,7 +23,7 @@ pub view Details(product: Product) {
     on.focusout={@is_typing = false}
   >
     <Naming product={product}/>
-    if lock_on(store.plan, product) is some(reason) {
+    if store.plan.lock_on(product) is some(reason) {
       <small id="lock">{store.explain(reason)} " A new markdown applies only to open weeks."</small>
     }
     <Stock product={product}/>
@@ -64,14 +64,14 @@ view Stock(product: Product) {
       label="Units in a case"
       number={product.case_size}
       range={(1, 999)}
-      lock={lock_on(store.plan, product)}
+      lock={store.plan.lock_on(product)}
       on.accept={store.put(Product { ..product, case_size: value })}
     />
     <NumberField
       label="Shelf life, in weeks"
       number={product.shelf_life}
       range={(1, 52)}
-      lock={lock_on(store.plan, product)}
+      lock={store.plan.lock_on(product)}
       on.accept={store.put(Product { ..product, shelf_life: value })}
     />
     <NumberField
@@ -105,14 +105,14 @@ view Prices(product: Product) {
       label="Price, ¥"
       number={product.price}
       range={(0, 99_999)}
-      lock={lock_on(store.plan, product)}
+      lock={store.plan.lock_on(product)}
       on.accept={store.put(Product { ..product, price: value })}
     />
     <NumberField
       label="Cost, ¥"
       number={product.cost}
       range={(0, 99_999)}
-      lock={lock_on(store.plan, product)}
+      lock={store.plan.lock_on(product)}
       on.accept={store.put(Product { ..product, cost: value })}
     />
     <label>

@@ -15,11 +15,6 @@ view Field(label: Str, number: Int, on.enter: Int?) {
   </label>
 }
 
-// Why the numbers that a closed week depends on can't be changed, once they can't.
-pub fn lock_on(plan: Plan, product: Product) -> Refusal? {
-  if plan.has_launched(product) { some(:locked(product.name)) } else { none }
-}
-
 // The range includes both of its ends. One that's locked takes no other number, and says why.
 pub view NumberField(
   label: Str,
@@ -72,8 +67,7 @@ fn placed(product: Product, measure: Measure, number: Int) -> Product? {
 }
 
 fn lock_on_place(plan: Plan, product: Product, measure: Measure) -> Refusal? {
-  if measure != :last_order { return lock_on(plan, product) }
-  if product.block.last_order < plan.closed { some(:orders_over(product.name)) } else { none }
+  if measure == :last_order { plan.lock_on_last_order(product) } else { plan.lock_on(product) }
 }
 
 // What it takes depends on the shelf and on the other blocks, so it can have several ranges.

@@ -101,7 +101,7 @@ fn suggestion(run: Run, comparison: Comparison) -> Text {
 // The latest order isn't always a good one, since stock also clears by going out of date.
 fn caveat(suggested: Outcome) -> Text? {
   run = suggested.run
-  written_off = run.tally(run.room.last_week).written_off
+  written_off = run.totals().written_off
   if written_off > 0 { return "That means writing off {units(written_off)}." }
 
   last_delivery = (try run.ledger.entries.last_where(entry => entry.cases > 0)).week
@@ -125,7 +125,7 @@ view Wait(run: Run) {
 
   if blockers.is_empty() { return }
 
-  missed = run.tally(run.room.last_week).missed
+  missed = run.totals().missed
   is_over = not blockers.any(it => still_collides(it.tail, it.launch))
   (misses, waits) = if is_over { ("missed", "waited") } else { ("misses", "waits") }
 

@@ -90,9 +90,12 @@ pub fn Product.could_have(self, age: Size, actual: Actual) -> Bool {
     and (week > @block.last_order or actual.markdown == 0)
 }
 
+// Whether a week has closed since a block's last order, which then can't move.
+pub fn Block.has_stopped(self, closed: Closed) -> Bool { @last_order < closed }
+
 // Whether a block's last order may be in this week. It may always stay where it is.
 pub fn Block.may_stop_in(self, week: Int, closed: Closed) -> Bool {
   claim result == (week == @last_order or (@last_order >= closed and week >= closed))
 
-  week == @last_order or min(week, @last_order) >= closed
+  week == @last_order or (not @has_stopped(closed) and week >= closed)
 }

@@ -84,15 +84,24 @@ fn had_a_facing(products: [Product], block: Block, week: Int) -> Bool {
   false
 }
 
+// Why a product's launch, facings, case size, shelf life, price and cost can't change, if so.
+pub fn Plan.lock_on(self, product: Product) -> Refusal? {
+  if @has_launched(product) { some(:locked(product.name)) } else { none }
+}
+
+// Why its last order can't move to any other week, if so.
+pub fn Plan.lock_on_last_order(self, product: Product) -> Refusal? {
+  if product.block.has_stopped(@closed) { some(:orders_over(product.name)) } else { none }
+}
+
 // Fails if putting this product in the plan would change a closed week.
 fn Plan.check_past(self, product: Product) {
   claim succeeds == spares_the_past(self, product)
 
-  if @find(product.id) is some(was) and @has_launched(was) {
-    if not has_locked_numbers(product, was) { fail Refusal.locked(was.name) }
+  if @find(product.id) is some(was) and @lock_on(was) is some(lock) {
+    if not has_locked_numbers(product, was) { fail lock }
     if not was.block.may_stop_in(product.block.last_order, @closed) {
-      if was.block.last_order < @closed { fail Refusal.orders_over(was.name) }
-      fail Refusal.early_last_order(@closed)
+      fail (@lock_on_last_order(was) else Refusal.early_last_order(@closed))
     }
   } else if @has_launched(product) {
     fail Refusal.early_launch(@closed)

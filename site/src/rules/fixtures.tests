@@ -63,12 +63,15 @@ pub fn waiting_pair(limit: PullLimit) -> Plan {
   with_limit(plan_of([lettered(1, 1, 5), lettered(2, 7, 9)]), limit)
 }
 
+// What the closing form would be filled in with.
+fn filled_in(plan: Plan) -> List<Figures> {
+  play(plan).runs.filter_map(run => run.forecast_figures(plan.closed + 1))
+}
+
 // Closes the next few weeks. Each has A's cases and units sold, and the rest go as forecast.
 pub fn closed_with(take plan: Plan, weeks: [(Int, Int)]) -> Plan {
   for (cases, sold) in weeks {
-    figures = play(plan)
-      .forecast_figures()
-      .map(it => if it.id == 1 { Figures { ..it, cases, sold } } else { it })
+    figures = filled_in(plan).map(it => if it.id == 1 { Figures { ..it, cases, sold } } else { it })
     plan.close_week(figures) catch _ { panic("those figures are impossible") }
   }
 
@@ -82,7 +85,7 @@ pub const slowing: List<(Int, Int)> = [
 
 pub fn closed_as_forecast(take plan: Plan, weeks: Int) -> Plan {
   for _ in 0..weeks {
-    plan.close_week(play(plan).forecast_figures()) catch _ { panic("the forecast is possible") }
+    plan.close_week(filled_in(plan)) catch _ { panic("the forecast is possible") }
   }
 
   plan

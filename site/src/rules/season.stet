@@ -48,8 +48,17 @@ pub fn Run.stock_in(self, week: Int) -> Int {
 
 pub fn Run.tally(self, through_week: Int) -> Tally { @ledger.tally(through_week, @product.cost) }
 
-// Whether a week has closed since its last order, which then can't move.
-pub fn Run.has_stopped(self) -> Bool { @product.block.last_order < @room.closed }
+// Its totals for the whole season, closed weeks included.
+pub fn Run.totals(self) -> Tally { @tally(@room.last_week) }
+
+// The figures that would close a week just as it's forecast, if it has orders or stock then.
+pub fn Run.forecast_figures(self, week: Int) -> Figures? {
+  entry = try @ledger.entry_for(week)
+  markdown = @product.markdown_in(week)
+  Figures { id: @product.id, cases: entry.cases, sold: entry.sold, markdown }
+}
+
+pub fn Run.has_stopped(self) -> Bool { @product.block.has_stopped(@room.closed) }
 
 // It has no stock, and its last order can't move, so no ending would change anything.
 pub fn Run.is_finished(self) -> Bool {
@@ -183,15 +192,6 @@ pub fn Season.profit(self) -> Int {
   claim result == @runs.sum(run => profit_of(run.through(@shelf.weeks), run.product.cost))
 
   @tally(@shelf.weeks).profit
-}
-
-// The figures that would close this week just as it's forecast.
-pub fn Season.forecast_figures(self) -> List<Figures> {
-  @runs.filter_map(run => {
-    entry = try run.ledger.entry_for(@closed + 1)
-    markdown = run.product.markdown_in(entry.week)
-    Figures { id: run.product.id, cases: entry.cases, sold: entry.sold, markdown }
-  })
 }
 
 // One product still has stock when another launches on some of its facings.
