@@ -86,9 +86,11 @@ pub view ClosingForm(week: Week, on.close) {
       })
     }
 
-    var next = copy store.plan
-    next.close_week(figures) catch _ { panic("every figure is within its range") }
-    if store.adopt(next) { on.close() }
+    is_saved = store.change(plan => plan.close_week(figures)) catch _ {
+      panic("every figure is within its range")
+    }
+
+    if is_saved { on.close() }
   }
 
   // A stray click outside mustn't throw a week's figures away.

@@ -2,6 +2,7 @@
 import widgets/shortcuts { Command }
 import widgets/toasts
 import ./inspector/inspector
+import ./refusals
 import ./rules/newcomers { free_block, newcomer }
 import ./rules/plan { Plan }
 import ./rules/product { Block, Product }
@@ -43,9 +44,17 @@ pub fn run_on_block(command: BlockCommand, id: Int) {
   product = store.plan.find(id) else return
   store.select(id)
   match command {
-    :move(weeks, facings) => store.place(product, product.block.moved(weeks, facings))
-    :grow(weeks, facings) => store.place(product, product.block.grown(weeks, facings))
+    :move(weeks, facings) => place(product, product.block.moved(weeks, facings))
+    :grow(weeks, facings) => place(product, product.block.grown(weeks, facings))
     :remove => remove_product(product)
+  }
+}
+
+// A block of none is one that would be beyond the edge of any calendar.
+fn place(product: Product, block: Block?) {
+  match block {
+    some(wanted) => store.put(Product { ..product, block: wanted })
+    none => refusals.tell(:off_shelf(product.name))
   }
 }
 
@@ -74,12 +83,7 @@ pub fn add_product_at(block: Block) {
 }
 
 pub fn remove_product(product: Product) {
-  var next = copy store.plan
-  next.remove(product.id) catch refusal {
-    return toasts.show(store.explain(refusal), kind: :warning)
-  }
-
-  if not store.adopt(next) { return }
+  if not store.change_or_tell(plan => plan.remove(product.id)) { return }
   toasts.show("Removed {product.name}. Undo brings it back.")
 }
 

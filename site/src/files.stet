@@ -12,8 +12,6 @@ pub fn save_plan() {
   Files.download(File([json.encode(store.plan)], "shelf-plan.json"))
 }
 
-pub fn download_unreadable(text: Str) { Files.download(File([text], "unreadable-plan.txt")) }
-
 pub action open_plan(file: File) {
   queue if running
 

@@ -43,6 +43,11 @@ pub fn choose_from_menu(tab: BrowserTab, item: Str) {
   tab.click(item)
 }
 
+pub fn download(tab: BrowserTab, item: Str) -> Text {
+  choose_from_menu(tab, item)
+  (tab.downloads().last() else panic("nothing was downloaded")).text()
+}
+
 pub fn open_settings(tab: BrowserTab) { choose_from_menu(tab, "Shelf and season…") }
 
 // A field under Details is saved only once it's entered or left.

@@ -1,7 +1,8 @@
 // The dialog that sets the size of the shelf, the dates of the season and the limit for pulling.
 import time
 import widgets/dialog
-import ./rules/plan { Depth, Shelf, StartDate }
+import ./refusals
+import ./rules/plan { Depth, Plan, Refusal, Shelf, StartDate }
 import ./rules/product { Facing, Week, max_facings, max_weeks }
 import ./rules/pulling { PullLimit, max_pull_limit }
 import ./store
@@ -51,7 +52,7 @@ pub view Settings(shelf: Shelf, on.close) {
   fn refuse(reason: Str) {
     var message = Text(reason)
     if store.plan.closed > 0 and start_date(@start) != store.plan.shelf.start {
-      message.add(" {store.explain(:start_locked)}")
+      message.add(" {refusals.explain(:start_locked)}")
     } else if start_date(@start) is none {
       message.add(" “First day of week 1” takes a date from 2000 to 2999.")
     }
@@ -78,20 +79,11 @@ pub view Settings(shelf: Shelf, on.close) {
 
     wanted = entered() else return refuse("")
 
-    var next = copy store.plan
-    next.set_shelf(wanted) catch refusal {
-      if refusal is :start_locked { return refuse("") }
-      is_fixed = next.products.any(it => next.has_launched(it) and not wanted.fits(it.block))
-      advice = if refusal is :off_shelf(_) and not is_fixed {
-        " Move or remove it first."
-      } else {
-        ""
-      }
-
-      return refuse("{store.explain(refusal)}{advice}")
+    is_saved = store.change(plan => plan.set_shelf(wanted)) catch refusal {
+      return refuse(reason_for(refusal, store.plan, wanted))
     }
 
-    if store.adopt(next) { on.close() }
+    if is_saved { on.close() }
   }
 
   <dialog.Dialog aria-label="Shelf and season" on.close={on.close()}>
@@ -115,4 +107,12 @@ pub view Settings(shelf: Shelf, on.close) {
       </footer>
     </form>
   </dialog.Dialog>
+}
+
+fn reason_for(refusal: Refusal, plan: Plan, wanted: Shelf) -> Text {
+  // This one is told with the first day's other problems.
+  if refusal is :start_locked { return "" }
+  is_fixed = plan.products.any(it => plan.has_launched(it) and not wanted.fits(it.block))
+  advice = if refusal is :off_shelf(_) and not is_fixed { " Move or remove it first." } else { "" }
+  "{refusals.explain(refusal)}{advice}"
 }

@@ -1,15 +1,18 @@
-// The plan, which is saved in the browser, and the product that's selected.
+// The plan, with its saving and its Undo, and the product that's selected.
 import json
 import storage
 import extra/undo
 import widgets/toasts
+import ./refusals
 import ./rules/endings { compare }
 import ./rules/plan { Plan, Refusal }
-import ./rules/product { Block, Product }
+import ./rules/product { Product }
 import ./rules/season { play }
 import ./sample { sample_plan }
 
-live saved = storage.slot("plan", sample_plan(), on.outside_change: forget_history())
+pub const plan_key = "plan"
+
+live saved = storage.slot(plan_key, sample_plan(), on.outside_change: forget_history())
 
 var history = undo.History<Plan>.new(200)
 var selected_id: Int? = 1
@@ -40,6 +43,24 @@ pub fn select(id: Int?) { (@selected_id, @trial) = (id, none) }
 
 pub fn preview(product: Product?) { @trial = product }
 
+// Makes a change to a copy of the plan, and adopts that. A refusal is left to the caller.
+pub fn change<E>(make_change: fn(edit Plan) fails E) -> ignorable Bool fails E {
+  var next = copy @plan
+  make_change(edit next)
+  adopt(next)
+}
+
+// Makes a change, or else tells the person why it's refused and returns false.
+pub fn change_or_tell(make_change: fn(edit Plan) fails Refusal) -> Bool {
+  change(make_change) catch refusal {
+    refusals.tell(refusal)
+    false
+  }
+}
+
+// Adds or changes a product.
+pub fn put(product: Product) -> ignorable Bool { change_or_tell(next => next.put(product)) }
+
 // Makes this the plan, as one step that can be undone. Returns false if `save` turns it down.
 pub fn adopt(next: Plan) -> Bool {
   @trial = none
@@ -54,7 +75,7 @@ pub fn adopt(next: Plan) -> Bool {
 // person and returns false.
 fn save(next: Plan) -> ignorable Bool {
   known = copy @plan
-  stored = Storage.get(:local, "plan") else ""
+  stored = Storage.get(:local, plan_key) else ""
   is_saved = @saved.change(newest => {
     // The sample stands in when no plan is saved, and then it's nobody's work.
     is_safe = newest == known or not is_plan(stored)
@@ -70,60 +91,7 @@ fn save(next: Plan) -> ignorable Bool {
   is_saved
 }
 
-fn is_plan(text: Str) -> Bool { json.try_decode<Plan>(text) is not none }
-
-// The texts that couldn't be read, oldest first. One stays in the plan's place until the next save,
-// which moves it to "plan.unread", or to "plan.unread.2" and so on if that's taken.
-pub fn unreadable_plans() -> List<Text> {
-  var texts = Storage.keys(:local)
-    .filter(key => key.starts_with("plan.unread"))
-    .sorted_by(key => key.size)
-    .filter_map(key => Storage.get(:local, key))
-  if Storage.get(:local, "plan") is some(text) and not is_plan(text) and not texts.has(text) {
-    texts.push(text)
-  }
-
-  texts
-}
-
-// Adds or changes a product. If it can't, this tells the person why and returns false.
-pub fn put(product: Product) -> ignorable Bool {
-  var next = copy @plan
-  next.put(product) catch refusal {
-    toasts.show(explain(refusal), kind: :warning)
-    return false
-  }
-
-  adopt(next)
-}
-
-// A block of none is one that would be beyond the edge of any calendar.
-pub fn place(product: Product, block: Block?) {
-  match block {
-    some(wanted) => put(Product { ..product, block: wanted })
-    none => toasts.show(explain(:off_shelf(product.name)), kind: :warning)
-  }
-}
-
-pub fn explain(refusal: Refusal) -> Text {
-  match refusal {
-    :off_shelf(name) => "That would put {name} off the calendar."
-    :taken_by(name) => "{name} is already being ordered for that space."
-    :locked(name) => "{name} launched in a closed week, so its launch, facings, case size, shelf life, price and cost are locked."
-    :launched(name) => "{name} launched in a closed week, so it can't be removed."
-    :orders_over(name) => "A week has closed since {name}'s last order, so that can't move."
-    :early_launch(closed) =>
-      "Nothing can launch before week {closed + 1}, since {closed_weeks(closed)}."
-    :early_last_order(closed) =>
-      "A last order can't move to before week {closed}, since {closed_weeks(closed)}."
-    :start_locked => "The first day is locked while any week is closed."
-    :short_season(closed) => "The season can't drop week {closed}, which is closed."
-  }
-}
-
-fn closed_weeks(closed: Int) -> Text {
-  if closed == 1 { "week 1 is closed" } else { "weeks 1–{closed} are closed" }
-}
+pub fn is_plan(text: Str) -> Bool { json.try_decode<Plan>(text) is not none }
 
 pub fn undo_step() {
   var restored = copy @plan

@@ -32,8 +32,7 @@ pub view ThisWeek() {
 }
 
 fn reopen() {
-  var next = copy store.plan
-  next.reopen_week()
-  if not store.adopt(next) { return }
-  toasts.show("Reopened week {next.closed + 1}. Undo brings its figures back.")
+  week = store.plan.closed
+  if not store.change(plan => plan.reopen_week()) { return }
+  toasts.show("Reopened week {week}. Undo brings its figures back.")
 }

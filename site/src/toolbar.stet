@@ -9,6 +9,7 @@ import ./rules/plan { Plan }
 import ./sample { sample_plan }
 import ./settings { Settings }
 import ./store
+import ./unreadable { UnreadablePlans }
 
 pub view Toolbar() {
   var shows_help = false
@@ -77,17 +78,5 @@ view PlanMenu() {
   </menus.Menu>
   if @shows_settings {
     <Settings shelf={store.plan.shelf} on.close={@shows_settings = false}/>
-  }
-}
-
-view UnreadablePlans() {
-  // This is read afresh each time that the menu opens.
-  var texts = store.unreadable_plans()
-
-  for i, text in @texts key i {
-    <menus.MenuItem on.click={files.download_unreadable(text)}>
-      "Download the unreadable plan"
-      if @texts.size > 1 { " ({i + 1} of {@texts.size})" }
-    </menus.MenuItem>
   }
 }

@@ -2,6 +2,7 @@
 import router
 import unicode
 import widgets/toasts
+import ../refusals
 import ../rules/product { Flavor, Name, Product, markdowns }
 import ../store
 import ../words { markdown_label }
@@ -24,7 +25,9 @@ pub view Details(product: Product) {
   >
     <Naming product={product}/>
     if store.plan.lock_on(product) is some(reason) {
-      <small id="lock">{store.explain(reason)} " A new markdown applies only to open weeks."</small>
+      <small id="lock">
+        {refusals.explain(reason)} " A new markdown applies only to open weeks."
+      </small>
     }
     <Stock product={product}/>
     <Prices product={product}/>

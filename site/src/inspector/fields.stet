@@ -1,5 +1,6 @@
 // The number fields under Details. Whatever one refuses is told the numbers that it would take.
 import widgets/toasts
+import ../refusals
 import ../rules/plan { Plan, Refusal }
 import ../rules/product { Block, Product, max_facings, max_weeks }
 import ../store
@@ -25,7 +26,7 @@ pub view NumberField(
 ) {
   fn enter(typed: Int?) {
     if lock is some(reason) {
-      toasts.show(store.explain(reason), kind: :warning)
+      refusals.tell(reason)
     } else if typed is some(wanted) and range.0 <= wanted <= range.1 {
       on.accept(wanted)
     } else {
@@ -73,9 +74,7 @@ fn lock_on_place(plan: Plan, product: Product, measure: Measure) -> Refusal? {
 // What it takes depends on the shelf and on the other blocks, so it can have several ranges.
 pub view PlaceField(product: Product, measure: Measure) {
   fn enter(typed: Int?) {
-    if lock_on_place(store.plan, product, measure) is some(reason) {
-      return toasts.show(store.explain(reason), kind: :warning)
-    }
+    if lock_on_place(store.plan, product, measure) is some(reason) { return refusals.tell(reason) }
 
     number = typed else return refuse("")
     if not (1 <= number <= measure.most) { return refuse("") }
@@ -83,11 +82,9 @@ pub view PlaceField(product: Product, measure: Measure) {
       return refuse("The last order can't come before the launch.")
     }
 
-    changed =
-      placed(product, measure, number) else return refuse(store.explain(:off_shelf(product.name)))
-    var next = copy store.plan
-    next.put(changed) catch refusal { return refuse(store.explain(refusal)) }
-    _ = store.adopt(next)
+    changed = placed(product, measure, number)
+      else return refuse(refusals.explain(:off_shelf(product.name)))
+    _ = store.change(plan => plan.put(changed)) catch refusal { refuse(refusals.explain(refusal)) }
   }
 
   fn refuse(reason: Str) {
