@@ -3,11 +3,12 @@ import widgets/dialog
 import ./rules/ledger { Entry }
 import ./rules/plan { Figures }
 import ./rules/product { Markdown, Product, Week, markdowns }
+import ./rules/range { Range }
 import ./rules/season { Season }
 import ./store
-import ./words { allowed, markdown_label, units, yen }
+import ./typed_numbers { read_number }
+import ./words { markdown_label, units, yen }
 
-// The fields hold text, since Stet would refuse a bad number by itself, and not give the range.
 data Row { product: Product, forecast: Entry, cases: Text, sold: Text, markdown: Markdown }
 
 table Column | label: Str {
@@ -40,8 +41,9 @@ fn Row.figures(self) -> Figures {
 }
 
 fn Row.number(self, column: Column, typed: Str, most: Int) -> Int {
-  if typed.to_int() is some(number) and 0 <= number <= most { return number }
-  fail Problem { column, message: allowed(@label(column), [(0, most)]) }
+  read_number(@label(column), typed, Range { least: 0, most }) catch bad {
+    fail Problem { column, message: bad.message }
+  }
 }
 
 fn Row.problem(self) -> Problem? {

@@ -23,21 +23,6 @@ pub fn span(noun: Str, first: Int, last: Int) -> Text {
   if first == last { "{noun} {first}" } else { "{noun}s {first}–{last}" }
 }
 
-// Tells what a field allows. Each range has its first number and its last.
-pub fn allowed(label: Str, ranges: [(Int, Int)]) -> Text {
-  parts = ranges.map(((first, last)) => {
-    if first == last {
-      first.with_commas()
-    } else {
-      "{first.with_commas()} to {last.with_commas()}"
-    }
-  })
-
-  "“{label}” takes a whole number: {parts.join(", or ")}."
-}
-
-expect allowed("Week", [(1, 1), (3, 5)]) == "“Week” takes a whole number: 1, or 3 to 5."
-
 expect [yen(0), yen(-1200), signed_yen(1200), signed_yen(0)]
   == ["¥0", "−\u{2060}¥1,200", "+\u{2060}¥1,200", "¥0"]
 

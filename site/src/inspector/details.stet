@@ -3,7 +3,10 @@ import router
 import unicode
 import widgets/toasts
 import ../refusals
-import ../rules/product { Flavor, Name, Product, markdowns }
+import ../rules/product {
+  Flavor, Name, Product, case_size_range, fade_range, lift_range, markdowns, max_name_length,
+  price_range, sales_range, shelf_life_range,
+}
 import ../store
 import ../words { markdown_label }
 import ./fields { Measure, NumberField, PlaceField }
@@ -40,7 +43,7 @@ view Naming(product: Product) {
 
   fn rename(typed: Str) {
     trimmed = Name.of(Text(unicode.trim(typed))) else {
-      toasts.show("A product needs a name, of up to 50 characters.", kind: :warning)
+      toasts.show("A product needs a name, of up to {max_name_length} characters.", kind: :warning)
       return
     }
 
@@ -48,7 +51,9 @@ view Naming(product: Product) {
   }
 
   <div class="fields">
-    <label>"Name" <input id="name" maxlength="50" value={@name} on.change={rename(value)}/></label>
+    <label>
+      "Name" <input id="name" maxlength={max_name_length} value={@name} on.change={rename(value)}/>
+    </label>
     <label>
       "Flavor"
       <select value={product.flavor} on.change={store.put(Product { ..product, flavor: value })}>
@@ -66,27 +71,27 @@ view Stock(product: Product) {
     <NumberField
       label="Units in a case"
       number={product.case_size}
-      range={(1, 999)}
+      range={case_size_range}
       lock={store.plan.lock_on(product)}
       on.accept={store.put(Product { ..product, case_size: value })}
     />
     <NumberField
       label="Shelf life, in weeks"
       number={product.shelf_life}
-      range={(1, 52)}
+      range={shelf_life_range}
       lock={store.plan.lock_on(product)}
       on.accept={store.put(Product { ..product, shelf_life: value })}
     />
     <NumberField
       label="Sales in launch week"
       number={product.launch_sales}
-      range={(0, 99_999)}
+      range={sales_range}
       on.accept={store.put(Product { ..product, launch_sales: value })}
     />
     <NumberField
       label="Fade, % a week"
       number={product.fade}
-      range={(0, 100)}
+      range={fade_range}
       on.accept={store.put(Product { ..product, fade: value })}
     />
   </div>
@@ -107,14 +112,14 @@ view Prices(product: Product) {
     <NumberField
       label="Price, ¥"
       number={product.price}
-      range={(0, 99_999)}
+      range={price_range}
       lock={store.plan.lock_on(product)}
       on.accept={store.put(Product { ..product, price: value })}
     />
     <NumberField
       label="Cost, ¥"
       number={product.cost}
-      range={(0, 99_999)}
+      range={price_range}
       lock={store.plan.lock_on(product)}
       on.accept={store.put(Product { ..product, cost: value })}
     />
@@ -132,7 +137,7 @@ view Prices(product: Product) {
     <NumberField
       label="% more sales per 10% off"
       number={product.lift}
-      range={(0, 200)}
+      range={lift_range}
       on.accept={store.put(Product { ..product, lift: value })}
     />
   </div>

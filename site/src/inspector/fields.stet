@@ -2,46 +2,39 @@
 import widgets/toasts
 import ../refusals
 import ../rules/plan { Plan, Refusal }
-import ../rules/product { Block, Product, max_facings, max_weeks }
+import ../rules/product { Block, Product, facing_range, week_range }
+import ../rules/range { Range }
 import ../store
-import ../words { allowed }
+import ../typed_numbers { allowed, read_number }
 
-// It holds text, since Stet would refuse a bad number by itself, and not give the range.
-view Field(label: Str, number: Int, on.enter: Int?) {
+view Field(label: Str, number: Int, on.enter: Text) {
   live text = "{number}"
 
   <label>
     {label}
-    <input type="number" step="any" value={@text} on.change={on.enter(value.to_int())}/>
+    <input type="number" step="any" value={@text} on.change={on.enter(value)}/>
   </label>
 }
 
-// The range includes both of its ends. One that's locked takes no other number, and says why.
-pub view NumberField(
-  label: Str,
-  number: Int,
-  range: (Int, Int),
-  lock: Refusal? = none,
-  on.accept: Int,
-) {
-  fn enter(typed: Int?) {
-    if lock is some(reason) {
-      refusals.tell(reason)
-    } else if typed is some(wanted) and range.0 <= wanted <= range.1 {
-      on.accept(wanted)
-    } else {
-      toasts.show(allowed(label, [range]), kind: :warning)
+// One that's locked takes no other number, and says why.
+pub view NumberField(label: Str, number: Int, range: Range, lock: Refusal? = none, on.accept: Int) {
+  fn enter(typed: Str) {
+    if lock is some(reason) { return refusals.tell(reason) }
+    wanted = read_number(label, typed, range) catch bad {
+      return toasts.show(bad.message, kind: :warning)
     }
+
+    on.accept(wanted)
   }
 
   <Field label={label} number={number} on.enter={enter(value)}/>
 }
 
-pub table Measure | label: Str          | most: Int {
-  launch          | "Launch week"       | max_weeks
-  last_order      | "Last order week"   | max_weeks
-  first_facing    | "First facing"      | max_facings
-  width           | "Width, in facings" | max_facings
+pub table Measure | label: Str          | range: Range {
+  launch          | "Launch week"       | week_range
+  last_order      | "Last order week"   | week_range
+  first_facing    | "First facing"      | facing_range
+  width           | "Width, in facings" | facing_range
 }
 
 fn measured(block: Block, measure: Measure) -> Int {
@@ -73,11 +66,10 @@ fn lock_on_place(plan: Plan, product: Product, measure: Measure) -> Refusal? {
 
 // What it takes depends on the shelf and on the other blocks, so it can have several ranges.
 pub view PlaceField(product: Product, measure: Measure) {
-  fn enter(typed: Int?) {
+  fn enter(typed: Str) {
     if lock_on_place(store.plan, product, measure) is some(reason) { return refusals.tell(reason) }
 
-    number = typed else return refuse("")
-    if not (1 <= number <= measure.most) { return refuse("") }
+    number = read_number(measure.label, typed, measure.range) catch _ { return refuse("") }
     if measure == :last_order and number < product.block.launch {
       return refuse("The last order can't come before the launch.")
     }
@@ -97,15 +89,15 @@ pub view PlaceField(product: Product, measure: Measure) {
   <Field label={measure.label} number={measured(product.block, measure)} on.enter={enter(value)}/>
 }
 
-fn free_ranges(product: Product, measure: Measure) -> List<(Int, Int)> {
-  var ranges = List<(Int, Int)>()
-  for number in 1..=measure.most {
+fn free_ranges(product: Product, measure: Measure) -> List<Range> {
+  var ranges = List<Range>()
+  for number in measure.range.least..=measure.range.most {
     changed = placed(product, measure, number) else continue
     if not store.accepts(changed) { continue }
-    if ranges.last()?.1 == number - 1 {
-      ranges[ranges.size - 1].1 = number
+    if ranges.last()?.most == number - 1 {
+      ranges[ranges.size - 1].most = number
     } else {
-      ranges.push((number, number))
+      ranges.push(Range { least: number, most: number })
     }
   }
 

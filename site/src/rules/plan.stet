@@ -3,12 +3,16 @@ import json { Json }
 import time
 import ./product { Actual, Block, Cases, Closed, Facing, Markdown, Product, Sold, Week }
 import ./pulling { PullLimit, limit_in }
+import ./range { Range }
 
 part closing
 part specs/plan
 
-pub type Depth = Int where 1 <= it <= 99, "A facing holds from 1 to 99 units."
-pub type StartDate = time.Date where 2000 <= it.year <= 2999, "Enter a date from 2000 to 2999."
+pub const depth_range = Range { least: 1, most: 99 }
+pub const year_range = Range { least: 2000, most: 2999 }
+
+pub type Depth = Int where depth_range.least <= it <= depth_range.most
+pub type StartDate = time.Date where year_range.least <= it.year <= year_range.most
 
 pub data Shelf {
   start: StartDate,

@@ -2,21 +2,36 @@
 // they do on the page. A facing is the width of one packet.
 import json { Json }
 import ./pulling { PullLimit, units_pulled }
+import ./range { Range }
 
 part actuals
 
 pub const max_weeks = 26
 pub const max_facings = 24
 
-pub type Week = Int where 1 <= it <= max_weeks, "Enter a week from 1 to 26."
-pub type Facing = Int where 1 <= it <= max_facings, "Enter a number from 1 to 24."
-pub type Name = Text where 1 <= it.size <= 200, "Enter a shorter name."
-pub type CaseSize = Int where 1 <= it <= 999, "A case holds from 1 to 999 units."
-pub type Sales = Int where 0 <= it <= 99_999, "Enter from 0 to 99,999 units."
-pub type Fade = Int where 0 <= it <= 100, "Enter from 0 to 100 percent."
-pub type ShelfLife = Int where 1 <= it <= 52, "Enter from 1 to 52 weeks."
-pub type Price = Int where 0 <= it <= 99_999, "Enter from 0 to 99,999 yen."
-pub type Lift = Int where 0 <= it <= 200, "Enter from 0 to 200 percent."
+// In characters.
+pub const max_name_length = 50
+
+pub const week_range = Range { least: 1, most: max_weeks }
+pub const facing_range = Range { least: 1, most: max_facings }
+pub const case_size_range = Range { least: 1, most: 999 }
+pub const sales_range = Range { least: 0, most: 99_999 }
+pub const fade_range = Range { least: 0, most: 100 }
+pub const shelf_life_range = Range { least: 1, most: 52 }
+pub const price_range = Range { least: 0, most: 99_999 }
+pub const lift_range = Range { least: 0, most: 200 }
+
+pub type Week = Int where week_range.least <= it <= week_range.most
+pub type Facing = Int where facing_range.least <= it <= facing_range.most
+pub type CaseSize = Int where case_size_range.least <= it <= case_size_range.most
+pub type Sales = Int where sales_range.least <= it <= sales_range.most
+pub type Fade = Int where fade_range.least <= it <= fade_range.most
+pub type ShelfLife = Int where shelf_life_range.least <= it <= shelf_life_range.most
+pub type Price = Int where price_range.least <= it <= price_range.most
+pub type Lift = Int where lift_range.least <= it <= lift_range.most
+
+// A text's size is in bytes, and a character takes up to four.
+pub type Name = Text where 1 <= it.size <= max_name_length * 4
 
 // Real sales as a percentage of those that were expected.
 pub type Pace = Int where 25 <= it <= 400

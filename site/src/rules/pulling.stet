@@ -1,9 +1,10 @@
 // Taking a product's last few units off the shelf, to make way for the next launch.
+import ./range { Range }
 
-pub const max_pull_limit = 999
+pub const pull_limit_range = Range { least: 0, most: 999 }
 
 // Leftovers of up to this many units are pulled, so a limit of 0 pulls nothing.
-pub type PullLimit = Int where 0 <= it <= max_pull_limit
+pub type PullLimit = Int where pull_limit_range.least <= it <= pull_limit_range.most
 
 // The shelf's limit applies to a product from the week before its next launch.
 pub fn limit_in(week: Int, next_launch: Int?, limit: PullLimit) -> PullLimit {
