@@ -75,10 +75,6 @@ html {
   overflow-y: scroll;
 }
 
-.page {
-  min-height: calc(100dvh + var(--least-scroll));
-}
-
 /* The stripes are a convenience store's awning. */
 .page::before {
   content: "";

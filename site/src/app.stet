@@ -28,9 +28,8 @@ claim before resolve_all.apply(resolution) {
 view Page() {
   var keys = shortcuts.Listener()
 
-  <div
+  <steady.Frame
     class="page"
-    style.--least-scroll="{steady.least_scroll}px"
     on.keydown={if @keys.press(event, page_commands) is some(command) { run_on_page(command) }}
   >
     <header class="masthead">
@@ -60,5 +59,5 @@ view Page() {
     <dialog.ConfirmDialog/>
     <toasts.ToastList/>
     <tooltips.Tooltips/>
-  </div>
+  </steady.Frame>
 }

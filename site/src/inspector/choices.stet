@@ -1,17 +1,10 @@
 // Compares the plan as it stands with stopping orders earlier, and with marking the leftovers down.
-import ../rules/endings { Comparison, Ending, Outcome, with_ending }
-import ../rules/product { Product }
+import ../rules/endings { Comparison, Ending, Outcome }
 import ../rules/season { Run }
-import ../steady
-import ../store
 import ../words { signed_yen }
+import ./ending_button { EndingButton, HeldOffer }
 
 pub view Choices(run: Run, comparison: Comparison) {
-  // Taking the markdown can change the one on offer. That waits until its button has been left, so
-  // that a second press doesn't pick another.
-  var taken: Ending? = none
-  live mark_down = if @taken == comparison.as_planned { @taken } else { comparison.mark_down }
-
   <section class="choices" aria-label="Ways to clear it">
     <div id="as-planned" class="choice">
       <Summary title="As planned" comparison={comparison} ending={comparison.as_planned}/>
@@ -27,21 +20,15 @@ pub view Choices(run: Run, comparison: Comparison) {
     } else {
       <Unavailable title="Stop orders earlier" why={why_stopping_fails(run, comparison)}/>
     }
-    if @mark_down is some(ending) {
-      <EndingButton
-        id="mark-down"
-        class="choice"
-        run={run}
-        ending={ending}
-        on.click={@taken = ending}
-        on.mouseleave={@taken = none}
-        on.blur={@taken = none}
-      >
+    // Taking the markdown can change which one is on offer.
+    <HeldOffer id="mark-down" class="choice" run={run} offer={comparison.mark_down}>
+      view offered(ending) {
         <Summary title="Mark the leftovers down" comparison={comparison} ending={ending}/>
-      </EndingButton>
-    } else {
-      <Unavailable title="Mark the leftovers down" why={why_markdown_fails(run, comparison)}/>
-    }
+      }
+      view unavailable() {
+        <Unavailable title="Mark the leftovers down" why={why_markdown_fails(run, comparison)}/>
+      }
+    </HeldOffer>
     <small>
       "Point at a choice to preview it, and press it to use it. Each sum is the change in the whole shelf's profit."
     </small>
@@ -76,33 +63,6 @@ fn stopping_title(comparison: Comparison, ending: Ending) -> Text {
   planned = comparison.as_planned.last_order
   if ending.last_order < planned { return "Stop orders earlier" }
   if ending.last_order > planned { "Order for longer" } else { "Sell out at full price" }
-}
-
-// Pointing at it shows the ending on the calendar, and pressing it puts the ending in the plan.
-pub view EndingButton(id: HtmlName, run: Run, ending: Ending, children: view(), ...button) {
-  live changed = with_ending(run.product, ending)
-
-  fn preview(product: Product?) {
-    steady.keep_in_place(id)
-    store.preview(product)
-  }
-
-  fn pick() {
-    steady.keep_in_place(id)
-    store.put(@changed)
-  }
-
-  <button
-    id={id}
-    class="plain"
-    aria-pressed={@changed == run.product}
-    on.pointerenter={if not event.touch { preview(@changed) }}
-    on.pointerleave={preview(none)}
-    on.click={pick()}
-    ...
-  >
-    children()
-  </button>
 }
 
 view Summary(title: Str, comparison: Comparison, ending: Ending) {

@@ -3,7 +3,7 @@ import ../rules/endings { Comparison, Ending, Outcome }
 import ../rules/product { markdowns }
 import ../rules/season { Run }
 import ../words { signed_yen }
-import ./choices { EndingButton }
+import ./ending_button { EndingButton }
 
 table Fate    | label: Str {
   clears      | "clears"

@@ -24,13 +24,7 @@ pub fn show(pane: Pane) {
 }
 
 pub view Inspector() {
-  // For a finger, `mouseleave` waits for a tap elsewhere, while `pointerleave` comes in every tap.
-  <aside
-    class="panel inspector"
-    aria-label="Selected product"
-    style.margin-top="{steady.gap}px"
-    on.mouseleave={steady.close_gap()}
-  >
+  <steady.SidePanel class="panel inspector" aria-label="Selected product">
     if store.selected is some(run) {
       <Heading run={run}/>
       <tabs.Tabs
@@ -54,7 +48,7 @@ pub view Inspector() {
     } else {
       <p class="empty">"Select a block to see how its stock clears."</p>
     }
-  </aside>
+  </steady.SidePanel>
 }
 
 view Heading(run: Run) {

@@ -1,4 +1,5 @@
-/* Its height is steady, so that the choices below don't move when one of them is picked. */
+/* Most verdicts fit in this height, so picking a choice below seldom changes it. A longer one
+   grows, and then steady.stet keeps the choice under the pointer. */
 .verdict {
   display: grid;
   align-content: center;
