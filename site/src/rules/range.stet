@@ -1,3 +1,3 @@
-// A range of whole numbers, which includes both of its ends. Each number that can be typed has one,
-// which gives both its type's bounds and what its field takes.
+// A range of whole numbers, which includes both of its ends. A type and the field that takes its
+// numbers share one, so that they can't disagree.
 pub data Range { least: Int, most: Int }
